@@ -1,0 +1,163 @@
+// What a study is made of: its samples, its panel, and the size of each order.
+import json { Json }
+import unicode
+
+// Each sample goes by a letter, and the count tables have a row and a column for each.
+pub const max_samples = 26
+pub const max_panelists = 60
+pub const max_sessions = 6
+pub const max_positions = 8
+pub const max_pause_minutes = 30
+
+// An id stays with its owner when others are removed, so that printed paper stays right.
+pub type SampleId = Int where 0 <= it < max_samples
+pub type PanelistId = Int where 0 <= it < max_panelists
+
+pub type SessionCount = Int where 1 <= it <= max_sessions
+pub type PositionCount = Int where 1 <= it <= max_positions
+pub type Minutes = Int where 1 <= it <= max_pause_minutes
+
+pub data Sample { key id: SampleId, name: Text, is_heavy: Bool = false }
+pub data Panelist { key id: PanelistId, name: Text, excluded: List<SampleId> = [] }
+
+// A place for one serving. Sessions and positions count from 0.
+pub data Slot { panelist: PanelistId, session: Int, position: Int }
+
+pub data Setup {
+  title: Text = "",
+  samples: List<Sample> = [],
+  panelists: List<Panelist> = [],
+  sessions: SessionCount = 1,
+  positions: PositionCount = 3,
+  pause_minutes: Minutes = 3,
+}
+  where are_rising(samples.map(sample => Int(sample.id)))
+    and are_rising(panelists.map(panelist => Int(panelist.id)))
+
+pub Setup is Json
+
+pub type NameProblem = blank | taken | full
+
+fn are_rising(ids: [Int]) -> Bool {
+  for at in 1..ids.size {
+    if ids[at - 1] >= ids[at] { return false }
+  }
+
+  true
+}
+
+pub fn letter(sample: SampleId) -> Text { "{Char(u8(65 + sample))}" }
+
+pub fn panelist_number(panelist: PanelistId) -> Text { "P{(panelist + 1).zero_pad(2)}" }
+
+// An order is what one panelist smells in one session.
+pub fn Slot.shares_order(self, other: Slot) -> Bool {
+  @panelist == other.panelist and @session == other.session
+}
+
+pub fn Setup.sample_ids(self) -> List<SampleId> { @samples.map(sample => sample.id) }
+
+pub fn Setup.sample_name(self, id: SampleId) -> Text {
+  @samples.first_where(sample => sample.id == id)?.name else letter(id)
+}
+
+pub fn Setup.panelist_name(self, id: PanelistId) -> Text {
+  @panelists.first_where(panelist => panelist.id == id)?.name else panelist_number(id)
+}
+
+pub fn Setup.is_heavy(self, id: SampleId) -> Bool {
+  @samples.any(sample => sample.id == id and sample.is_heavy)
+}
+
+pub fn Setup.excludes(self, id: PanelistId, sample: SampleId) -> Bool {
+  @panelists.any(panelist => panelist.id == id and panelist.excluded.has(sample))
+}
+
+pub fn Setup.has_slot(self, slot: Slot) -> Bool {
+  0 <= slot.session < @sessions
+    and 0 <= slot.position < @positions
+    and @panelists.any(panelist => panelist.id == slot.panelist)
+}
+
+// Whether the slot and the sample are both in the study, and its panelist may smell that sample.
+pub fn Setup.allows(self, slot: Slot, id: SampleId) -> Bool {
+  @has_slot(slot) and @samples.any(sample => sample.id == id) and not @excludes(slot.panelist, id)
+}
+
+pub fn Setup.order_slots(self, panelist: PanelistId, session: Int) -> List<Slot> {
+  List.filled_by(@positions, position => Slot { panelist, session, position })
+}
+
+// Every slot, by panelist, then by session, and then by position.
+pub fn Setup.slots(self) -> List<Slot> {
+  var slots = List<Slot>()
+  for panelist in @panelists {
+    for session in 0..@sessions { slots.append(@order_slots(panelist.id, session)) }
+  }
+
+  slots
+}
+
+fn checked_name(typed: Str, others: [Text]) -> Text {
+  name = unicode.trim(typed)
+  if name.is_empty() { fail NameProblem.blank }
+  if others.any(other => unicode.name_key(other) == unicode.name_key(name)) {
+    fail NameProblem.taken
+  }
+
+  name
+}
+
+// Ids rise along their list, so the first that's free is also the place to insert it.
+fn first_free(ids: [Int]) -> Int {
+  for at, id in ids {
+    if id != at { return at }
+  }
+
+  ids.size
+}
+
+pub fn Setup.add_sample(edit self, typed: Str) {
+  name = checked_name(typed, @samples.map(sample => sample.name))
+  id = SampleId.of(first_free(@samples.map(sample => Int(sample.id)))) else fail NameProblem.full
+  @samples.insert(id, Sample { id, name })
+}
+
+pub fn Setup.add_panelist(edit self, typed: Str) {
+  name = checked_name(typed, @panelists.map(panelist => panelist.name))
+  id = PanelistId.of(first_free(@panelists.map(panelist => Int(panelist.id))))
+    else fail NameProblem.full
+  @panelists.insert(id, Panelist { id, name })
+}
+
+pub fn Setup.rename_sample(edit self, id: SampleId, typed: Str) {
+  name = checked_name(typed, @samples.filter(other => other.id != id).map(other => other.name))
+  if edit @samples.first_where(other => other.id == id) is some(sample) { sample.name = name }
+}
+
+pub fn Setup.rename_panelist(edit self, id: PanelistId, typed: Str) {
+  name = checked_name(typed, @panelists.filter(other => other.id != id).map(other => other.name))
+  if edit @panelists.first_where(other => other.id == id) is some(panelist) { panelist.name = name }
+}
+
+pub fn Setup.set_heavy(edit self, id: SampleId, is_heavy: Bool) {
+  if edit @samples.first_where(other => other.id == id) is some(sample) {
+    sample.is_heavy = is_heavy
+  }
+}
+
+pub fn Setup.set_excluded(edit self, id: PanelistId, excluded: [SampleId]) {
+  if edit @panelists.first_where(other => other.id == id) is some(panelist) {
+    panelist.excluded = excluded.sorted()
+  }
+}
+
+// Its exclusions go too, or the next sample to get this letter would inherit them.
+pub fn Setup.remove_sample(edit self, id: SampleId) {
+  @samples.retain(sample => sample.id != id)
+  for edit panelist in @panelists { panelist.excluded.retain(excluded => excluded != id) }
+}
+
+pub fn Setup.remove_panelist(edit self, id: PanelistId) {
+  @panelists.retain(panelist => panelist.id != id)
+}
