@@ -31,8 +31,6 @@ pub data Setup {
   positions: PositionCount = 3,
   pause_minutes: Minutes = 3,
 }
-  where are_rising(samples.map(sample => Int(sample.id)))
-    and are_rising(panelists.map(panelist => Int(panelist.id)))
 
 pub Setup is Json
 
@@ -44,6 +42,11 @@ fn are_rising(ids: [Int]) -> Bool {
   }
 
   true
+}
+
+// This also means that no two samples, and no two panelists, share an id.
+pub fn Setup.has_rising_ids(self) -> Bool {
+  are_rising(@samples.map(it => Int(it.id))) and are_rising(@panelists.map(it => Int(it.id)))
 }
 
 pub fn letter(sample: SampleId) -> Text { "{Char(u8(65 + sample))}" }

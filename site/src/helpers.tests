@@ -1,0 +1,75 @@
+import random
+import ./plan { Plan, Refusal }
+import ./setup { Setup, Slot, letter }
+
+const sample_names = ["Rose", "Iris", "Oud", "Neroli", "Vetiver", "Cedar", "Musk", "Amber"]
+const panelist_names = ["Anne", "Bruno", "Chloé", "David", "Elsa", "Farid", "Gaëlle", "Hugo"]
+
+pub fn slot_at(panelist: Int, session: Int, position: Int) -> Slot {
+  Slot { panelist, session, position }
+}
+
+// Builds a plan from a row for each panelist, such as "AB. CDA". A space parts the sessions, and a
+// dot is an empty position. The codes run from 101, in reading order.
+pub fn plan_of(samples: Int, rows: [Str]) -> Plan {
+  orders = rows[0].split(' ').list()
+  var setup = Setup { title: "Trial", sessions: orders.size, positions: orders[0].size }
+  for name in sample_names[..samples] {
+    setup.add_sample(name) catch _ { panic("a bad name") }
+  }
+
+  for name in panelist_names[..rows.size] {
+    setup.add_panelist(name) catch _ { panic("a bad name") }
+  }
+
+  var plan = Plan(setup)
+  letters = rows.join("").replace(" ", "")
+  for at, slot in setup.slots() {
+    if letters[at] == '.' { continue }
+    plan.put(slot, letters[at] - 'A', 101 + at) catch _ { panic("the rows break a rule") }
+  }
+
+  plan
+}
+
+// The opposite of `plan_of`.
+pub fn rows_of(plan: Plan) -> List<Text> {
+  plan.setup.panelists.map(panelist => {
+    orders = List.filled_by(plan.setup.sessions, session => {
+      slots = plan.setup.order_slots(panelist.id, session)
+      slots.map(slot => plan.sample_at(slot).map(letter) else ".").join("")
+    })
+
+    orders.join(" ")
+  })
+}
+
+pub fn with_setup<E>(plan: Plan, change: fn(edit Setup) fails E) -> Plan fails E {
+  var changed = plan, setup = copy plan.setup
+  change(edit setup)
+  changed.set_setup(setup)
+  changed
+}
+
+// A small untidy plan, with gaps, pins, exclusions, heavy samples and ids that skip a number.
+pub fn random_plan(seed: Int) -> Plan {
+  var rng = random.new(seed)
+  var setup = Setup { sessions: rng.between(1, 3), positions: rng.between(1, 4) }
+  for name in sample_names[..rng.between(1, 7)] { setup.add_sample(name) }
+  for name in panelist_names[..rng.between(1, 6)] { setup.add_panelist(name) }
+  for id in 0..6 {
+    setup.set_excluded(id, setup.sample_ids().filter(_ => rng.chance(0.2)))
+  }
+
+  for id in 0..7 { setup.set_heavy(id, rng.chance(0.3)) }
+  setup.remove_sample(rng.below(8))
+  setup.remove_panelist(rng.below(8))
+
+  var plan = Plan(setup)
+  for slot in setup.slots() + setup.slots() {
+    plan.put(slot, rng.below(7), rng.between(100, 130)) catch _ { continue }
+    plan.set_pinned(slot, rng.chance(0.1))
+  }
+
+  plan
+}

@@ -1,0 +1,182 @@
+// Who smells what, in which order and under which code. Only this file can change a plan, and
+// everything in it has to keep the claims on `Plan`.
+import json { Json }
+import ./setup { SampleId, Setup, Slot }
+
+// Codes have three digits, as is usual in sensory work, until those have all been taken.
+pub const first_code = 100
+pub const last_short_code = 999
+
+pub type Code = Int where it >= first_code
+
+pub data Serving { sample: SampleId, code: Code, is_pinned: Bool = false }
+
+pub type Plan { pub readonly setup: Setup, pub readonly servings: Map<Slot, Serving> }
+  where setup.has_rising_ids()
+  // Every serving is of one of the study's samples, in one of its slots.
+  claim every slot, serving in @servings { @setup.allows(slot, serving.sample) }
+  // Nobody is served a sample that they exclude.
+  // allow(slow-guard): This and the next two are tested only as a plan is read, and it has at
+  // most 2,880 slots.
+  claim every slot, serving in @servings {
+    every panelist in @setup.panelists {
+      panelist.id != slot.panelist or not panelist.excluded.has(serving.sample)
+    }
+  }
+  // No two servings share a code.
+  // allow(slow-guard): As above.
+  claim every slot, serving in @servings {
+    every other_slot, other in @servings { slot == other_slot or serving.code != other.code }
+  }
+  // Nobody smells a sample twice in one session.
+  // allow(slow-guard): As above.
+  claim every slot, serving in @servings {
+    every other_slot, other in @servings {
+      slot == other_slot or serving.sample != other.sample or not slot.shares_order(other_slot)
+    }
+  }
+
+pub Plan is Json
+
+pub type Move = put(slot: Slot, sample: SampleId) | swap(from: Slot, to: Slot)
+
+pub type Refusal =
+  | excluded(slot: Slot, sample: SampleId)
+  | repeated(slot: Slot, sample: SampleId)
+  | pinned
+  | missing
+
+pub fn Move.slots(self) -> List<Slot> {
+  match self {
+    :put(slot, _) => [slot]
+    :swap(from, to) => [from, to]
+  }
+}
+
+// allow(slow-guard): There are only a few dozen ids to check.
+pub fn Plan.new(setup: Setup) -> Plan { Plan { setup, servings: Map() } }
+
+pub fn Plan.sample_at(self, slot: Slot) -> SampleId? { @servings.get(slot)?.sample }
+
+pub fn Plan.is_pinned(self, slot: Slot) -> Bool { @servings.get(slot)?.is_pinned else false }
+
+pub fn Plan.empty_slots(self) -> List<Slot> {
+  @setup.slots().filter(slot => not @servings.has(slot))
+}
+
+// Finds the sample in the order that `slot` is part of.
+pub fn Plan.find_in_order(self, slot: Slot, sample: SampleId) -> Slot? {
+  claim if result is some(found) { found.shares_order(slot) and @sample_at(found) == sample }
+  claim if result is none {
+    every other, serving in @servings { serving.sample != sample or not other.shares_order(slot) }
+  }
+
+  for position in 0..@setup.positions {
+    other = Slot { ..slot, position }
+    if @sample_at(other) == sample { return other }
+  }
+
+  none
+}
+
+// Fails unless the sample may go in `slot`, once whatever is in `leaving` has left.
+fn Plan.check_arrival(self, slot: Slot, sample: SampleId, leaving: Slot) {
+  if @setup.excludes(slot.panelist, sample) { fail Refusal.excluded(slot, sample) }
+  if not @setup.allows(slot, sample) { fail Refusal.missing }
+  if @find_in_order(slot, sample) is some(found) and found != slot and found != leaving {
+    fail Refusal.repeated(slot, sample)
+  }
+}
+
+// Returns `wanted` if it's free, and otherwise the next code that is.
+fn Plan.free_code(self, wanted: Code) -> Code {
+  claim every _, serving in @servings { serving.code != result }
+
+  if not @servings.any((_, serving) => serving.code == wanted) { return wanted }
+  taken = Set.of(@servings.map((_, serving) => Int(serving.code)))
+  for code in wanted..=last_short_code {
+    if not taken.has(code) { return code }
+  }
+
+  var code = first_code
+  while taken.has(code) { code += 1 }
+  code
+}
+
+// Makes a new serving, in place of any that's there. The caller draws `wanted_code` at random.
+pub fn Plan.put(edit self, slot: Slot, sample: SampleId, wanted_code: Code) {
+  claim @setup == old @setup
+  claim if fails { identical(self, old self) } else { @sample_at(slot) == sample }
+  claim every other: Slot {
+    other == slot or @servings.get(other) == (old @servings).get(other)
+  }
+
+  claim if old @is_pinned(slot) { fails }
+
+  if @is_pinned(slot) { fail Refusal.pinned }
+  if @sample_at(slot) == sample { return }
+  @check_arrival(slot, sample, slot)
+  @servings[slot] = Serving { sample, code: @free_code(wanted_code) }
+}
+
+// A code goes with its serving, so a blotter that has been labeled is still right after a swap.
+// Either slot may be empty.
+pub fn Plan.swap(edit self, from: Slot, to: Slot) {
+  claim @setup == old @setup
+  claim if fails { identical(self, old self) }
+  claim if succeeds { @servings.get(to) == (old @servings).get(from) }
+  claim if succeeds { @servings.get(from) == (old @servings).get(to) }
+  claim every other: Slot {
+    other == from or other == to or @servings.get(other) == (old @servings).get(other)
+  }
+
+  claim if old @is_pinned(from) or old @is_pinned(to) { fails }
+
+  if @is_pinned(from) or @is_pinned(to) { fail Refusal.pinned }
+  (going, coming) = (copy @servings.get(from), copy @servings.get(to))
+  if going is some(serving) { @check_arrival(to, serving.sample, from) }
+  if coming is some(serving) { @check_arrival(from, serving.sample, to) }
+
+  if going is some(serving) { @servings[to] = serving } else { @servings.swap_remove(to) }
+  if coming is some(serving) { @servings[from] = serving } else { @servings.swap_remove(from) }
+}
+
+pub fn Plan.make(edit self, move: Move, wanted_code: Code) {
+  match move {
+    :put(slot, sample) => @put(slot, sample, wanted_code)
+    :swap(from, to) => @swap(from, to)
+  }
+}
+
+// The move that brings a sample to a slot. If the order has it already, the two trade places.
+pub fn Plan.move_to(self, slot: Slot, sample: SampleId) -> Move {
+  if @find_in_order(slot, sample) is some(found) { :swap(found, slot) } else { :put(slot, sample) }
+}
+
+// Empties those of the slots that aren't pinned.
+pub fn Plan.clear(edit self, slots: [Slot]) {
+  claim @setup == old @setup
+  claim every slot, serving in old @servings {
+    @servings.get(slot)
+      == if slots.has(slot) and not serving.is_pinned { none } else { some(serving) }
+  }
+
+  chosen = Set.of(slots)
+  @servings.retain((slot, serving) => serving.is_pinned or not chosen.has(slot))
+}
+
+pub fn Plan.set_pinned(edit self, slot: Slot, is_pinned: Bool) {
+  if edit @servings.get(slot) is some(serving) { serving.is_pinned = is_pinned }
+}
+
+// Takes out just the servings that the new setup rules out. An exclusion outranks a pin.
+// allow(slow-guard): There are only a few dozen ids to check.
+pub fn Plan.set_setup(edit self, setup: Setup) {
+  claim @setup == setup
+  claim every slot, serving in old @servings {
+    @servings.get(slot) == if setup.allows(slot, serving.sample) { some(serving) } else { none }
+  }
+
+  @servings.retain((slot, serving) => setup.allows(slot, serving.sample))
+  @setup = setup
+}

@@ -1,0 +1,75 @@
+import json
+import ./helpers { plan_of, random_plan, rows_of, slot_at, with_setup }
+
+test "an excluded sample is refused, whether it's put or swapped in" {
+  var plan = with_setup(plan_of(3, ["AB", "CA"]), it => it.set_excluded(0, [2]))
+  expect plan.put(slot_at(0, 0, 0), 2, 500) fails :excluded(_, 2)
+  expect plan.swap(slot_at(0, 0, 1), slot_at(1, 0, 0)) fails :excluded(_, 2)
+  expect plan.swap(slot_at(1, 0, 0), slot_at(0, 0, 1)) fails :excluded(_, 2)
+  expect rows_of(plan) == ["AB", "CA"]
+}
+
+test "a sample may come back in another session, but not in the same one" {
+  var plan = plan_of(3, ["AB C."])
+  expect plan.put(slot_at(0, 1, 1), 2, 500) fails :repeated(_, 2)
+  plan.put(slot_at(0, 1, 1), 0, 500)
+  expect plan.swap(slot_at(0, 0, 1), slot_at(0, 1, 1)) fails :repeated(_, 0)
+  expect rows_of(plan) == ["AB CA"]
+}
+
+test "bringing in a sample that the order already has swaps it, with its code" {
+  var plan = plan_of(3, ["AB."])
+  plan.make(plan.move_to(slot_at(0, 0, 2), 0), 500)
+  expect rows_of(plan) == [".BA"]
+  expect plan.servings[slot_at(0, 0, 2)].code == 101
+}
+
+test "a pinned serving stays, until its sample is excluded" {
+  var plan = plan_of(3, ["AB"])
+  plan.set_pinned(slot_at(0, 0, 0), true)
+  expect plan.put(slot_at(0, 0, 0), 2, 500) fails :pinned
+  expect plan.swap(slot_at(0, 0, 1), slot_at(0, 0, 0)) fails :pinned
+  plan.clear(plan.setup.slots())
+  expect rows_of(plan) == ["A."]
+  expect rows_of(with_setup(plan, it => it.set_excluded(0, [0]))) == [".."]
+}
+
+test "a smaller study keeps the servings that still fit" {
+  plan = plan_of(4, ["ABC DAB", "BCD ABC"])
+  expect rows_of(with_setup(plan, it => it.positions = 2)) == ["AB DA", "BC AB"]
+  expect rows_of(with_setup(plan, it => it.sessions = 1)) == ["ABC", "BCD"]
+  expect rows_of(with_setup(plan, it => it.remove_sample(1))) == ["A.C DA.", ".CD A.C"]
+  expect with_setup(plan, it => it.remove_panelist(0)).servings.size == 6
+}
+
+test "codes get a fourth digit only when all 900 shorter ones are taken" {
+  set_time_limit(120s)
+  var plan = with_setup(plan_of(8, ["........ ........"]), setup => {
+    for number in 1..57 { setup.add_panelist("Panelist {number}") }
+  })
+
+  for slot in plan.setup.slots() { plan.put(slot, slot.position, 998) }
+  codes = plan.servings.map((_, serving) => Int(serving.code))
+  expect codes[..3] == [998, 999, 100]
+  expect codes.sorted() == List.filled_by(912, at => 100 + at)
+}
+
+test "a saved plan reads back" (seed: u16) {
+  plan = random_plan(seed)
+  expect json.try_decode<Plan>(json.encode(plan)) == plan
+}
+
+test "a saved plan that breaks a rule isn't read" {
+  text = json.encode(plan_of(3, ["AB"]))
+  expect json.try_decode<Plan>(text) is not none
+  for (good, bad) in [
+    (`"code":102`, `"code":101`),
+    (`"sample":1`, `"sample":0`),
+    (`"sample":1`, `"sample":7`),
+    (`"position":1`, `"position":2`),
+    (`"excluded":[]`, `"excluded":[1]`),
+    (`"id":2`, `"id":1`),
+  ] {
+    expect json.try_decode<Plan>(text.replace(good, bad)) is none
+  }
+}
