@@ -1,0 +1,160 @@
+// The numbers in the live tables. Each is defined once as a `spec fn`, in the brief's words, and
+// the code that counts a whole table at once is proved to agree with it.
+import ./plan { Plan }
+import ./setup { PanelistId, SampleId, Slot }
+
+// How many times a sample is served at this position of an order.
+spec fn times_at(plan: Plan, sample: Int, position: Int) -> Int {
+  plan.servings.count((slot, serving) => serving.sample == sample and slot.position == position)
+}
+
+// How many times a sample is served to this panelist.
+spec fn times_served(plan: Plan, sample: Int, panelist: Int) -> Int {
+  plan.servings.count((slot, serving) => serving.sample == sample and slot.panelist == panelist)
+}
+
+spec fn smells(plan: Plan, panelist: Int, sample: Int) -> Bool {
+  plan.servings.any((slot, serving) => slot.panelist == panelist and serving.sample == sample)
+}
+
+// How many panelists smell both samples, in whichever of their sessions.
+spec fn panelists_smelling(plan: Plan, one: Int, other: Int) -> Int {
+  plan.setup.panelists.count(it => smells(plan, it.id, one) and smells(plan, it.id, other))
+}
+
+// How many times `second` is at the position just after `first`, for the same panelist and in the
+// same session.
+spec fn times_followed(plan: Plan, first: Int, second: Int) -> Int {
+  plan.servings.count((slot, serving) => {
+    serving.sample == first and plan.servings.any((later, next) => {
+      next.sample == second
+        and later.panelist == slot.panelist
+        and later.session == slot.session
+        and later.position == slot.position + 1
+    })
+  })
+}
+
+// A table of counts.
+pub type Tally { cells: Map<(Int, Int), Int> = Map() }
+
+pub fn Tally.at(self, row: Int, column: Int) -> Int { @cells.get((row, column)) else 0 }
+
+fn Tally.add(edit self, row: Int, column: Int) { @cells[(row, column)] = @at(row, column) + 1 }
+
+// Every table has a row for each sample. The columns of `servings` are panelists.
+pub data Counts { positions: Tally, servings: Tally, pairs: Tally, successions: Tally }
+
+pub fn count(plan: Plan) -> Counts {
+  claim every sample: Int, position: Int {
+    result.positions.at(sample, position) == times_at(plan, sample, position)
+  }
+
+  claim every sample: Int, panelist: Int {
+    result.servings.at(sample, panelist) == times_served(plan, sample, panelist)
+  }
+
+  claim every one: Int, other: Int {
+    result.pairs.at(one, other) == panelists_smelling(plan, one, other)
+  }
+
+  claim every first: Int, second: Int {
+    result.successions.at(first, second) == times_followed(plan, first, second)
+  }
+
+  Counts {
+    positions: tally_servings(plan, :position),
+    servings: tally_servings(plan, :panelist),
+    pairs: tally_pairs(plan),
+    successions: tally_servings(plan, :next_sample),
+  }
+}
+
+// What a table's columns stand for.
+type Heading = position | panelist | next_sample
+
+fn column_of(plan: Plan, slot: Slot, heading: Heading) -> Int? {
+  match heading {
+    :position => slot.position
+    :panelist => Int(slot.panelist)
+    :next_sample => Int(try plan.sample_at(Slot { ..slot, position: slot.position + 1 }))
+  }
+}
+
+fn tally_servings(plan: Plan, heading: Heading) -> Tally {
+  claim every row: Int, column: Int {
+    result.at(row, column) == plan.servings.count((slot, serving) => {
+      serving.sample == row and column_of(plan, slot, heading) == column
+    })
+  }
+
+  var tally = Tally {}
+  entries = plan.servings.entry_list()
+  for done, entry in entries {
+    invariant every row: Int, column: Int {
+      tally.at(row, column) == entries[..done].count(it => {
+        it.value.sample == row and column_of(plan, it.key, heading) == column
+      })
+    }
+
+    if column_of(plan, entry.key, heading) is some(column) { tally.add(entry.value.sample, column) }
+  }
+
+  tally
+}
+
+fn smelled_by(plan: Plan, panelist: PanelistId) -> Set<Int> {
+  claim every sample: Int { result.has(sample) == smells(plan, panelist, sample) }
+
+  own = plan.servings.entry_list().filter(entry => entry.key.panelist == panelist)
+  Set.of(own.map(entry => Int(entry.value.sample)))
+}
+
+fn Tally.add_to_row(edit self, row: Int, columns: Set<Int>) {
+  claim every one: Int, other: Int {
+    @at(one, other) == old @at(one, other) + Int(one == row and columns.has(other))
+  }
+
+  for column in columns {
+    invariant every one: Int, other: Int {
+      @at(one, other)
+        == old @at(one, other) + Int(one == row and columns.has(other) and not _rest.has(other))
+    }
+
+    @add(row, column)
+  }
+}
+
+fn Tally.add_pairs(edit self, smelled: Set<Int>) {
+  claim every one: Int, other: Int {
+    @at(one, other) == old @at(one, other) + Int(smelled.has(one) and smelled.has(other))
+  }
+
+  for row in smelled {
+    invariant every one: Int, other: Int {
+      @at(one, other)
+        == old @at(one, other) + Int(smelled.has(one) and smelled.has(other) and not _rest.has(one))
+    }
+
+    @add_to_row(row, smelled)
+  }
+}
+
+fn tally_pairs(plan: Plan) -> Tally {
+  claim every one: Int, other: Int {
+    result.at(one, other) == panelists_smelling(plan, one, other)
+  }
+
+  var tally = Tally {}
+  for done, panelist in plan.setup.panelists {
+    invariant every one: Int, other: Int {
+      tally.at(one, other) == plan.setup.panelists[..done].count(it => {
+        smells(plan, it.id, one) and smells(plan, it.id, other)
+      })
+    }
+
+    tally.add_pairs(smelled_by(plan, panelist.id))
+  }
+
+  tally
+}

@@ -1,0 +1,26 @@
+import ./helpers { plan_of }
+
+// Writes a table as a word of digits for each of the samples A, B and C.
+fn digits(tally: Tally, columns: Int) -> List<Text> {
+  List.filled_by(3, row => List.filled_by(columns, column => "{tally.at(row, column)}").join(""))
+}
+
+test "positions are counted over all sessions, and servings for each panelist" {
+  counts = count(plan_of(3, ["AB AC", "BA .C"]))
+  expect digits(counts.positions, 2) == ["21", "11", "02"]
+  expect digits(counts.servings, 2) == ["21", "11", "11"]
+}
+
+test "a pair counts once for a person, across sessions, however often they smell it" {
+  expect digits(count(plan_of(3, ["AB BA", "A. .C"])).pairs, 3) == ["211", "110", "101"]
+}
+
+test "a succession has a direction" {
+  expect digits(count(plan_of(3, ["ABC", "CAB"])).successions, 3) == ["020", "001", "100"]
+}
+
+test "a succession doesn't cross to the next session, the next panelist or over a gap" {
+  for plan in [plan_of(3, [".A B."]), plan_of(3, [".A", "B."]), plan_of(3, ["A.B"])] {
+    expect digits(count(plan).successions, 3) == ["000", "000", "000"]
+  }
+}
