@@ -1,0 +1,160 @@
+// A scratch copy of a plan, on which a move can be tried without counting everything again. It only
+// proposes. Nothing that it finds reaches the page until the plan's own rules have passed it.
+import ./plan { Move, Plan }
+import ./setup { SampleId, Slot, max_samples }
+
+// Counts that ought to be equal, with the running sums that give their unevenness. Only `in_use`
+// of them belong to the group, and the rest stay at zero.
+type Group { counts: List<Int>, in_use: Int, total: Int = 0, squares: Int = 0 }
+
+fn Group.new(room: Size, in_use: Int) -> Group { Group { counts: List.filled(room, 0), in_use } }
+
+fn Group.bump(edit self, at: Int, step: Int) {
+  @squares += step * (2 * @counts[at] + step)
+  @counts[at] += step
+  @total += step
+}
+
+// This is the sum in balance.unevenness, multiplied out.
+fn Group.unevenness(self) -> Int {
+  if @in_use == 0 { return 0 }
+  low = @total / @in_use
+  (@squares - (2 * low + 1) * @total + @in_use * low * (low + 1)) / 2
+}
+
+// A move whose slots are given by their places in `Sketch.slots`.
+pub type Step = set(at: Int, sample: SampleId?) | swap(from: Int, to: Int)
+
+pub data Score { imbalance: Int, repeats: Int }
+
+pub type Sketch {
+  pub readonly slots: List<Slot>,
+  pub readonly samples: List<SampleId>,
+  pub readonly served: List<SampleId?>,
+  allowed: List<List<SampleId>>,
+  slots_per_panelist: Int,
+  totals: Group,
+  positions: List<Group>,
+  pairs: Group,
+  successions: Group,
+  by_panelist: List<Group>,
+  repeats: Int = 0,
+}
+
+pub fn Sketch.new(plan: Plan) -> Sketch {
+  setup = plan.setup
+  (slots, samples) = (setup.slots(), setup.sample_ids())
+  allowed = setup.panelists.map(panelist => samples.filter(id => not panelist.excluded.has(id)))
+  ordered_pairs = samples.size * (samples.size - 1)
+  var sketch = Sketch {
+    slots,
+    samples,
+    served: List<SampleId?>.filled(slots.size, none),
+    allowed,
+    slots_per_panelist: setup.sessions * setup.positions,
+    totals: Group(max_samples, samples.size),
+    positions: List.filled(setup.positions, Group(max_samples, samples.size)),
+    pairs: Group(max_samples * max_samples, ordered_pairs / 2),
+    successions: Group(max_samples * max_samples, ordered_pairs),
+    by_panelist: allowed.map(own => Group(max_samples, own.size)),
+  }
+
+  for at, slot in slots { sketch.set(at, plan.sample_at(slot)) }
+  sketch
+}
+
+pub fn Sketch.score(self) -> Score {
+  positions = @positions.sum(group => group.unevenness())
+  tables = @totals.unevenness() + positions + @pairs.unevenness() + @successions.unevenness()
+  Score { imbalance: tables + @repeats, repeats: @repeats }
+}
+
+pub fn Sketch.allowed_at(self, at: Int) -> [SampleId] { @allowed[at / @slots_per_panelist] }
+
+pub fn Sketch.permits(self, step: Step) -> Bool {
+  match step {
+    :set(at, sample) => sample != @served[at] and @fits(at, sample, at)
+    :swap(from, to) => @served[from] != @served[to]
+      and @fits(to, @served[from], from)
+      and @fits(from, @served[to], to)
+  }
+}
+
+fn Sketch.fits(self, at: Int, arriving: SampleId?, leaving: Int) -> Bool {
+  sample = arriving else return true
+  start = at - @slots[at].position
+  for other in start..start + @positions.size {
+    if other != at and other != leaving and @served[other] == sample { return false }
+  }
+
+  @allowed_at(at).has(sample)
+}
+
+// Returns the step that undoes this one.
+pub fn Sketch.make(edit self, step: Step) -> ignorable Step {
+  match step {
+    :set(at, sample) => :set(at, @set(at, sample))
+    :swap(from, to) => {
+      going = @set(from, none)
+      coming = @set(to, going)
+      @set(from, coming)
+      step
+    }
+  }
+}
+
+// What the score would be. The sketch is left as it was.
+pub fn Sketch.score_after(edit self, step: Step) -> Score {
+  undo = @make(step)
+  score = @score()
+  @make(undo)
+  score
+}
+
+pub fn Sketch.move_for(self, step: Step) -> Move? {
+  match step {
+    :set(at, sample) => Move.put(@slots[at], try sample)
+    :swap(from, to) => Move.swap(@slots[from], @slots[to])
+  }
+}
+
+// Returns what was there before.
+fn Sketch.set(edit self, at: Int, sample: SampleId?) -> ignorable SampleId? {
+  before = replace(edit @served[at], sample)
+  if before is some(leaving) { @count(at, leaving, -1) }
+  if sample is some(arriving) { @count(at, arriving, 1) }
+  before
+}
+
+// Adds one serving to every count that it's part of, or takes it off them if `step` is -1.
+fn Sketch.count(edit self, at: Int, sample: SampleId, step: Int) {
+  position = @slots[at].position
+  @totals.bump(sample, step)
+  @positions[position].bump(sample, step)
+  if position > 0 and @served[at - 1] is some(previous) {
+    @successions.bump(cell(previous, sample), step)
+  }
+
+  if position + 1 < @positions.size and @served[at + 1] is some(next) {
+    @successions.bump(cell(sample, next), step)
+  }
+
+  @count_for_panelist(at / @slots_per_panelist, sample, step)
+}
+
+fn Sketch.count_for_panelist(edit self, row: Int, sample: SampleId, step: Int) {
+  edit own = @by_panelist[row]
+  was_smelled = own.counts[sample] > 0
+  @repeats -= own.unevenness()
+  own.bump(sample, step)
+  @repeats += own.unevenness()
+
+  if was_smelled == (own.counts[sample] > 0) { return }
+  for other in @samples {
+    if other != sample and own.counts[other] > 0 {
+      @pairs.bump(cell(min(sample, other), max(sample, other)), step)
+    }
+  }
+}
+
+fn cell(row: Int, column: Int) -> Int { row * max_samples + column }

@@ -1,0 +1,28 @@
+import ./balance { weigh }
+import ./counts { count }
+import ./helpers { random_plan }
+
+test "a sketch permits what the plan does, and scores it as a full count would" (
+  seed: u16,
+  tries: List<(u8, u8, Bool)>,
+) {
+  var plan = random_plan(seed)
+  var sketch = Sketch(plan)
+  size = sketch.slots.size
+  if size == 0 { return }
+  for slot in sketch.slots { plan.set_pinned(slot, false) }
+
+  for (one, other, is_swap) in tries {
+    at = Int(one) % size
+    step: Step = if is_swap { :swap(at, Int(other) % size) } else { :set(at, Int(other) % 8) }
+    before = sketch.slots.map(slot => plan.sample_at(slot))
+    plan.make(sketch.move_for(step) else panic("it has a sample"), 500) catch _ {}
+    after = sketch.slots.map(slot => plan.sample_at(slot))
+    expect sketch.permits(step) == (after != before)
+
+    if sketch.permits(step) { sketch.make(step) }
+    balance = weigh(plan.setup, count(plan))
+    expect sketch.served == after
+    expect sketch.score() == Score { imbalance: balance.imbalance(), repeats: balance.repeats }
+  }
+}
