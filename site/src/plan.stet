@@ -60,6 +60,8 @@ pub fn Plan.sample_at(self, slot: Slot) -> SampleId? { @servings.get(slot)?.samp
 
 pub fn Plan.is_pinned(self, slot: Slot) -> Bool { @servings.get(slot)?.is_pinned else false }
 
+pub fn Plan.is_movable(self, slot: Slot) -> Bool { @servings.has(slot) and not @is_pinned(slot) }
+
 pub fn Plan.empty_slots(self) -> List<Slot> {
   @setup.slots().filter(slot => not @servings.has(slot))
 }

@@ -1,5 +1,6 @@
 // A scratch copy of a plan, on which a move can be tried without counting everything again. It only
 // proposes. Nothing that it finds reaches the page until the plan's own rules have passed it.
+import random { Rng }
 import ./plan { Move, Plan }
 import ./setup { SampleId, Slot, max_samples }
 
@@ -115,6 +116,30 @@ pub fn Sketch.move_for(self, step: Step) -> Move? {
   match step {
     :set(at, sample) => Move.put(@slots[at], try sample)
     :swap(from, to) => Move.swap(@slots[from], @slots[to])
+  }
+}
+
+pub fn Sketch.step_for(self, move: Move) -> Step {
+  match move {
+    :put(slot, sample) => :set(@place_of(slot), sample)
+    :swap(from, to) => :swap(@place_of(from), @place_of(to))
+  }
+}
+
+fn Sketch.place_of(self, slot: Slot) -> Int { @slots.find(slot) else panic("no such slot") }
+
+pub fn Sketch.places_where(self, is_wanted: fn(Slot) -> Bool) -> List<Int> {
+  List.filled_by(@slots.size, at => Int(at)).filter(at => is_wanted(@slots[at]))
+}
+
+// A step among `places`, which may not be permitted. A third of them are swaps between neighbors,
+// which usually belong to one panelist and so leave the pairs alone.
+pub fn Sketch.random_step(self, places: [Int], edit rng: Rng) -> Step {
+  pick = rng.below(places.size)
+  match rng.below(3) {
+    0 => :set(places[pick], rng.choice(@samples))
+    1 => :swap(places[pick], places[rng.below(places.size)])
+    else => :swap(places[pick], places[(pick + rng.between(1, @positions.size)) % places.size])
   }
 }
 

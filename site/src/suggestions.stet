@@ -1,0 +1,115 @@
+// Moves that would even a plan out. A sketch finds them, and each is then made on a copy of the
+// real plan and counted in full before it's offered.
+import random
+import ./balance { Balance, weigh }
+import ./counts { Counts, count }
+import ./plan { Move, Plan, first_code }
+import ./setup { SampleId, Slot }
+import ./sketch { Sketch, Step }
+
+const most_suggested = 3
+
+// Suggestions follow every edit, so a plan with more moves than this has only a sample tried.
+const most_tried = 12_000
+
+// `counts` and `balance` are what the plan would have after the move.
+pub data Suggestion { move: Move, counts: Counts, balance: Balance }
+
+spec fn excludes_arrival(plan: Plan, from: Slot, to: Slot) -> Bool {
+  plan.sample_at(from) is some(sample) and plan.setup.excludes(to.panelist, sample)
+}
+
+// Whether the move would bring someone a sample that they exclude.
+spec fn serves_excluded(plan: Plan, move: Move) -> Bool {
+  match move {
+    :put(slot, sample) => plan.setup.excludes(slot.panelist, sample)
+    :swap(from, to) => excludes_arrival(plan, from, to) or excludes_arrival(plan, to, from)
+  }
+}
+
+// The best few moves, of which no two touch the same slot. `now` is the plan's balance.
+pub fn suggest(plan: Plan, now: Balance) -> List<Suggestion> {
+  claim every it in result { not serves_excluded(plan, it.move) }
+  claim every it in result { it.balance.imbalance() < now.imbalance() }
+
+  var found = List<Suggestion>(), touched = List<Slot>()
+  for move in promising_moves(plan) {
+    if found.size == most_suggested { break }
+    if move.slots().any(slot => touched.has(slot)) { continue }
+    suggestion = rehearse(plan, move) else continue
+    if suggestion.balance.imbalance() >= now.imbalance() { continue }
+    found.push(suggestion)
+    touched.append(move.slots())
+  }
+
+  found
+}
+
+fn rehearse(plan: Plan, move: Move) -> Suggestion? {
+  claim if result is some(it) { not serves_excluded(plan, it.move) }
+
+  var after = copy plan
+  after.make(move, first_code) catch _ { return none }
+  counts = count(after)
+  Suggestion { move, counts, balance: weigh(after.setup, counts) }
+}
+
+// The moves that lower the imbalance without adding a repeat, best first. A swap wins a tie with a
+// replacement, since it needs no new blotter.
+fn promising_moves(plan: Plan) -> List<Move> {
+  var sketch = Sketch(plan), better = List<(Int, Step)>()
+  now = sketch.score()
+  for step in steps_to_try(sketch, sketch.places_where(slot => plan.is_movable(slot))) {
+    if not sketch.permits(step) { continue }
+    score = sketch.score_after(step)
+    if score.imbalance < now.imbalance and score.repeats <= now.repeats {
+      better.push((score.imbalance, step))
+    }
+  }
+
+  better.sort_by(((imbalance, step)) => (imbalance, step is :set(_, _)))
+  better.filter_map(((_, step)) => sketch.move_for(step))
+}
+
+fn steps_to_try(sketch: Sketch, places: [Int]) -> List<Step> {
+  if places.size * (places.size / 2 + sketch.samples.size) > most_tried {
+    // The seed is fixed so that a plan always gets the same suggestions.
+    var rng = random.new(1)
+    return List.filled_by(most_tried, _ => sketch.random_step(places, edit rng))
+  }
+
+  var steps = List<Step>()
+  for done, at in places {
+    for other in places[done + 1..] { steps.push(:swap(at, other)) }
+    for sample in sketch.samples { steps.push(:set(at, sample)) }
+  }
+
+  steps
+}
+
+// A sample that could go in a slot, and by how much that would change the imbalance.
+pub data Choice { key sample: SampleId, change: Int, adds_repeat: Bool, is_swap: Bool }
+
+// What else could go in one slot, best first.
+pub fn choices(plan: Plan, slot: Slot) -> List<Choice> {
+  claim every choice in result { not plan.setup.excludes(slot.panelist, choice.sample) }
+
+  var sketch = Sketch(plan), found = List<Choice>()
+  now = sketch.score()
+  for sample in plan.setup.sample_ids() {
+    if not plan.setup.allows(slot, sample) or plan.sample_at(slot) == sample { continue }
+    move = plan.move_to(slot, sample)
+    if move.slots().any(it => plan.is_pinned(it)) { continue }
+    score = sketch.score_after(sketch.step_for(move))
+    found.push(Choice {
+      sample,
+      change: score.imbalance - now.imbalance,
+      adds_repeat: score.repeats > now.repeats,
+      is_swap: move is :swap(_, _),
+    })
+  }
+
+  // A swap with an empty slot would only move the gap, so it goes last.
+  is_empty = not plan.servings.has(slot)
+  found.sorted_by(choice => (is_empty and choice.is_swap, choice.adds_repeat, choice.change))
+}
