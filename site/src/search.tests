@@ -1,0 +1,55 @@
+import ./balance { weigh }
+import ./counts { count }
+import ./helpers { plan_of, random_plan, rows_of, with_setup }
+
+fn searched(plan: Plan, goal: Goal) -> Plan {
+  var search = Search(plan, goal, 1)
+  while not search.is_done() { search.run_round() }
+  search.finish()
+}
+
+// One round is enough to show what a search may touch.
+fn searched_briefly(plan: Plan, goal: Goal) -> Plan {
+  var search = Search(plan, goal, 1)
+  if not search.is_done() { search.run_round() }
+  search.finish()
+}
+
+fn imbalance_of(plan: Plan) -> Int { weigh(plan.setup, count(plan)).imbalance() }
+
+test "it finds the perfect design for seven people who each smell three of seven samples" {
+  plan = searched(plan_of(7, ["..."; 7]), :fill)
+  expect plan.servings.size == 21 and imbalance_of(plan) == 0
+}
+
+test "it turns a cyclic square into a Williams square, and each code keeps its sample" {
+  before = plan_of(4, ["ABCD", "BCDA", "CDAB", "DABC"])
+  after = searched(before, :even_out)
+  expect imbalance_of(after) == 0
+  expect after.servings.values().sorted_by(it => it.code)
+    == before.servings.values().sorted_by(it => it.code)
+}
+
+test "a gap stays if the panelist has nothing left to smell" {
+  plan = with_setup(plan_of(3, ["A.."]), it => it.set_excluded(0, [1]))
+  expect rows_of(searched(plan, :fill)) == ["AC."]
+}
+
+test "filling leaves every serving alone, and fills all that can be filled" (seed: u16) {
+  set_time_limit(120s)
+  before = random_plan(seed)
+  var after = searched_briefly(before, :fill)
+  expect before.servings.all((slot, serving) => after.servings.get(slot) == serving)
+  for slot in after.empty_slots() {
+    for sample in before.setup.sample_ids() { expect after.put(slot, sample, 500) fails _ }
+  }
+}
+
+test "evening out keeps the pins and the gaps, and never makes things worse" (seed: u16) {
+  set_time_limit(120s)
+  before = random_plan(seed)
+  after = searched_briefly(before, :even_out)
+  expect before.servings.all((slot, it) => not it.is_pinned or after.servings.get(slot) == it)
+  expect after.empty_slots() == before.empty_slots()
+  expect after == before or imbalance_of(after) < imbalance_of(before)
+}
