@@ -30,6 +30,8 @@ pub data Setup {
   sessions: SessionCount = 1,
   positions: PositionCount = 3,
   pause_minutes: Minutes = 3,
+  // A pause tells a panelist that the scent was heavy, unless every scent has one.
+  pauses_after_all: Bool = false,
 }
 
 pub Setup is Json
@@ -70,6 +72,10 @@ pub fn Setup.panelist_name(self, id: PanelistId) -> Text {
 
 pub fn Setup.is_heavy(self, id: SampleId) -> Bool {
   @samples.any(sample => sample.id == id and sample.is_heavy)
+}
+
+pub fn Setup.pause_after(self, id: SampleId) -> Minutes? {
+  if @pauses_after_all or @is_heavy(id) { @pause_minutes } else { none }
 }
 
 pub fn Setup.excludes(self, id: PanelistId, sample: SampleId) -> Bool {

@@ -1,0 +1,28 @@
+import ./helpers { plan_of, slot_at, with_setup }
+
+test "a sample's codes are listed for one session" {
+  plan = plan_of(3, ["AB CA", "BA AB"])
+  expect codes_of(plan, 0, 0) == [101, 106]
+  expect codes_of(plan, 2, 0).is_empty()
+}
+
+test "a session's edition changes with its orders and pauses, but not with another session" {
+  before = plan_of(3, ["AB CA"])
+  var swapped = copy before
+  swapped.swap(slot_at(0, 1, 0), slot_at(0, 1, 1))
+  swapped.set_pinned(slot_at(0, 0, 0), true)
+  expect edition(swapped, 0) == edition(before, 0)
+  expect edition(swapped, 1) != edition(before, 1)
+  expect edition(with_setup(before, it => it.set_heavy(1, true)), 0) != edition(before, 0)
+  expect edition(plan_of(3, ["AC CA"]), 0) != edition(before, 0)
+}
+
+test "the spreadsheet has a row for each serving" {
+  plan = with_setup(plan_of(3, ["B. .C"]), setup => {
+    setup.set_heavy(2, true)
+    setup.rename_sample(1, "Iris, aged")
+  })
+
+  expect to_csv(plan).lines()[1..]
+    == [`101,P01,Anne,1,1,B,"Iris, aged",no`, "104,P01,Anne,2,2,C,Oud,yes"]
+}
