@@ -1,0 +1,29 @@
+// Small pieces that several screens share.
+import icons { Icon }
+import extra/data_table
+import ./setup { SampleId, letter, max_panelists }
+
+// The tables here are short enough to go on one page.
+pub const all_rows = data_table.Query { page_size: max_panelists }
+
+// The first eight are far apart, and each later eight falls between those before it.
+const hues = [100, 55, 10, 250, 300, 150, 340, 195]
+
+pub fn hue(sample: SampleId) -> Int { hues[sample % hues.size] + 14 * (sample / hues.size) }
+
+pub table ordinal(position: Int) -> Text {
+  0    => "1st"
+  1    => "2nd"
+  2    => "3rd"
+  else => "{position + 1}th"
+}
+
+pub view Letter(sample: SampleId) {
+  <span class="letter" style.--hue={hue(sample)}>{letter(sample)}</span>
+}
+
+pub view PauseMark() {
+  <span class="pause-mark" role="img" aria-label="then a pause">
+    <Icon name={icons.hourglass}/>
+  </span>
+}

@@ -1,0 +1,52 @@
+/* The counts sit beside the orders if there's room, and otherwise under them. */
+.workbench { display: flex; flex-wrap: wrap; align-items: start; gap: 20px }
+.orders { display: grid; flex: 1 1 auto; grid-template-columns: minmax(0, 1fr); gap: 12px; min-width: 0 }
+
+.board {
+  --row-background: var(--surface);
+  margin-inline: 0;
+  padding-inline: 0;
+  max-height: max(26rem, 100dvh - 270px);
+  border: 1px solid var(--rule);
+  border-radius: 12px;
+  background: var(--surface);
+}
+
+.board :is(td, th) { height: auto; padding: 5px 8px; border-color: var(--rule) }
+.board th { background: var(--surface); vertical-align: bottom }
+.board th small { padding-inline-start: 6px; font-weight: 400 }
+.session-name { padding-inline-start: 6px; color: var(--foreground); font-weight: 600 }
+
+.order { display: grid; grid-auto-flow: column; grid-auto-columns: minmax(106px, 1fr); gap: 3px }
+
+.who { display: flex; align-items: baseline; gap: 6px; max-width: 14rem }
+.who > :is(span, .excludes) { overflow: hidden; text-overflow: ellipsis }
+.who small { color: var(--muted-foreground); font-size: 11px }
+.who .excludes { color: light-dark(#a3362b, #f0a097) }
+
+button.place {
+  position: relative;
+  display: flex;
+  align-items: center;
+  gap: 4px;
+  height: 32px;
+  padding: 0 5px;
+  border-radius: 7px;
+  background: light-dark(oklch(0.96 0.03 var(--hue)), oklch(0.31 0.035 var(--hue)));
+  font-size: 12px;
+  text-align: start;
+  user-select: none;
+}
+
+button.place:hover { background: light-dark(oklch(0.92 0.05 var(--hue)), oklch(0.38 0.05 var(--hue))) }
+.place .name { flex: 1; overflow: hidden; text-overflow: ellipsis; white-space: nowrap }
+
+/* A long name is cut short, and doesn't widen its column. */
+.order .place { contain: inline-size }
+
+button.place.vacant {
+  justify-content: center;
+  border: 1px dashed var(--input);
+  background: none;
+  color: var(--muted-foreground);
+}

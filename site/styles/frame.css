@@ -1,0 +1,64 @@
+:root {
+  --font-size: 14px;
+  --font-heading: "Iowan Old Style", "Palatino Linotype", Palatino, Georgia, "Liberation Serif", serif;
+  --radius: 8px;
+  --desk: light-dark(#f7f3ec, #171415);
+  --surface: light-dark(#fffefb, #211d1f);
+  --rule: light-dark(#e5ddd1, #3a3436);
+}
+
+@media screen {
+  :root, body { background: var(--desk) }
+  .app > main { max-width: 1680px; margin-inline: auto; padding: 20px 24px 48px }
+}
+
+h1 { font-size: 1.75rem; font-weight: 500; overflow-wrap: anywhere }
+h2 { font-size: 1.2rem; font-weight: 600 }
+
+.top-bar {
+  display: flex;
+  flex-wrap: wrap;
+  align-items: center;
+  gap: 0 32px;
+  min-height: 52px;
+  padding: 0 24px;
+  border-bottom: 1px solid var(--rule);
+  background: var(--surface);
+}
+
+.wordmark {
+  display: flex;
+  align-items: center;
+  gap: 8px;
+  color: var(--primary-text);
+  font: italic 1.2rem var(--font-heading);
+}
+
+.screen-head {
+  display: flex;
+  flex-wrap: wrap;
+  align-items: center;
+  justify-content: space-between;
+  gap: 12px;
+}
+
+.letter {
+  display: inline-grid;
+  flex: none;
+  place-items: center;
+  width: 20px;
+  height: 20px;
+  border-radius: 50%;
+  background: oklch(0.83 0.11 var(--hue));
+  color: oklch(0.25 0.05 var(--hue));
+  font-size: 11px;
+  font-weight: 700;
+  line-height: 1;
+}
+
+.pause-mark { display: inline-flex; flex: none; font-size: 11px }
+
+@media screen and (max-width: 700px) {
+  .app > main { padding-inline: 12px }
+  .top-bar { gap: 0; padding: 6px 12px 0 }
+}
