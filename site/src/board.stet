@@ -1,8 +1,13 @@
 // The grid of orders, with a row for each panelist and a column for each session.
 import fields
+import icons { Icon }
 import extra/data_table
-import ./parts { Letter, PauseMark, all_rows, hue, ordinal }
-import ./setup { PanelistId, SampleId, Slot, letter, panelist_number }
+import widgets/menus
+import ./editing
+import ./parts { all_rows }
+import ./place { Place }
+import ./wording { ordinal }
+import ./setup { PanelistId, SampleId, letter, panelist_number }
 import ./study
 
 data Row { id: PanelistId, name: Text, excluded: List<SampleId> }
@@ -38,7 +43,25 @@ pub view Board() {
 }
 
 view SessionHeading(session: Int) {
-  <div class="session-name">"Session {session + 1}"</div>
+  live slots = study.setup.slots().filter(slot => slot.session == session)
+
+  fn clear() {
+    chosen = copy @slots
+    study.change(plan => plan.clear(chosen))
+  }
+
+  <menus.Menu class="session-name ghost small">
+    view label() { "Session {session + 1}" <Icon name={icons.chevron_down}/> }
+    <menus.MenuItem on.click={editing.set_pinned(@slots, true)}>
+      <Icon name={icons.pin}/>"Pin the whole session"
+    </menus.MenuItem>
+    <menus.MenuItem on.click={editing.set_pinned(@slots, false)}>
+      <Icon name={icons.pin_off}/>"Unpin the whole session"
+    </menus.MenuItem>
+    <menus.MenuItem on.click={clear()}>
+      <Icon name={icons.eraser}/>"Clear all that isn't pinned"
+    </menus.MenuItem>
+  </menus.Menu>
   <div class="order">
     for position in 0..study.setup.positions { <small>{ordinal(position)}</small> }
   </div>
@@ -52,18 +75,4 @@ view Who(row: Row) {
       <small class="excludes">"no {row.excluded.map(letter).join(" ")}"</small>
     }
   </div>
-}
-
-view Place(slot: Slot) {
-  live sample = study.plan.sample_at(slot)
-
-  <button class="place plain" class.vacant={@sample is none} style.--hue={@sample.map(hue) else 0}>
-    if @sample is some(sample) {
-      <Letter sample={sample}/>
-      <span class="name">{study.setup.sample_name(sample)}</span>
-      if study.setup.is_heavy(sample) { <PauseMark/> }
-    } else {
-      "+"
-    }
-  </button>
 }

@@ -19,3 +19,7 @@ pub fn orders_on(tab: BrowserTab) -> List<Text> {
     at => places[at * positions..(at + 1) * positions].join(""),
   )
 }
+
+pub fn place(panelist: Int, session: Int, position: Int) -> Text {
+  css("#place-{panelist}-{session}-{position}")
+}

@@ -11,13 +11,6 @@ const hues = [100, 55, 10, 250, 300, 150, 340, 195]
 
 pub fn hue(sample: SampleId) -> Int { hues[sample % hues.size] + 14 * (sample / hues.size) }
 
-pub table ordinal(position: Int) -> Text {
-  0    => "1st"
-  1    => "2nd"
-  2    => "3rd"
-  else => "{position + 1}th"
-}
-
 pub view Letter(sample: SampleId) {
   <span class="letter" style.--hue={hue(sample)}>{letter(sample)}</span>
 }

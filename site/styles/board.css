@@ -50,3 +50,30 @@ button.place.vacant {
   background: none;
   color: var(--muted-foreground);
 }
+
+.place[aria-expanded="true"], .place:focus-visible { outline: 2px solid var(--primary-text); outline-offset: 0 }
+
+/* The focus mustn't end up behind the sticky headings. */
+.place { scroll-margin: 70px 10px 10px 150px }
+
+.place .pin {
+  position: absolute;
+  inset: -4px -1px auto auto;
+  display: flex;
+  padding: 2px;
+  border-radius: 50%;
+  background: var(--primary);
+  color: var(--primary-foreground);
+  font-size: 8px;
+}
+
+.place-menu { width: 16rem; white-space: normal }
+.place-menu p {
+  display: flex;
+  justify-content: space-between;
+  padding: 4px 8px;
+  color: var(--muted-foreground);
+  font-size: 12px;
+}
+.choice small { color: var(--muted-foreground) }
+.choice b { margin-inline-start: auto; font-weight: 500; font-variant-numeric: tabular-nums }

@@ -34,6 +34,8 @@ h2 { font-size: 1.2rem; font-weight: 600 }
   font: italic 1.2rem var(--font-heading);
 }
 
+.top-actions { display: flex; gap: 2px; margin-inline-start: auto }
+
 .screen-head {
   display: flex;
   flex-wrap: wrap;

@@ -1,0 +1,67 @@
+// Changes that are made by hand on the board, and the cursor that the keyboard moves over it.
+import widgets/toasts
+import ./plan { Move, first_code, last_short_code }
+import ./setup { Slot, letter }
+import ./study
+import ./wording { refusal_text }
+
+var last_focused: Slot? = none
+
+// The board is one stop for the Tab key, and this is the slot that it stops at.
+pub live cursor: Slot? = if @last_focused is some(slot) and study.setup.has_slot(slot) {
+  slot
+} else {
+  copy study.setup.slots().first()
+}
+
+pub fn note_focus(slot: Slot) { @last_focused = slot }
+
+pub fn place_id(slot: Slot) -> HtmlName { "place-{slot.panelist}-{slot.session}-{slot.position}" }
+
+// If the move is refused, this says why and returns false.
+pub fn attempt(move: Move) -> ignorable Bool {
+  code = first_code + Random.below(last_short_code - first_code + 1)
+  study.change(plan => plan.make(move, code)) catch refusal {
+    toasts.show(refusal_text(study.setup, refusal))
+    return false
+  }
+
+  true
+}
+
+pub fn clear(slot: Slot) {
+  if study.plan.is_pinned(slot) { toasts.show(refusal_text(study.setup, :pinned)) }
+  study.change(plan => plan.clear([slot]))
+}
+
+pub fn set_pinned(slots: [Slot], is_pinned: Bool) {
+  study.change(plan => {
+    for slot in slots { plan.set_pinned(slot, is_pinned) }
+  })
+}
+
+// Moves the focus along the board in reading order, unless that would leave it.
+fn step_from(slot: Slot, distance: Int) {
+  slots = study.setup.slots()
+  at = slots.find(slot) else return
+  if slots.get(at + distance) is some(next) { Window.focus("{place_id(next)}") }
+}
+
+pub fn press(slot: Slot, event: KeyEvent) {
+  if event.ctrl or event.meta or event.alt { return }
+  row = study.setup.sessions * study.setup.positions
+  match event.key {
+    "ArrowLeft" => step_from(slot, -1)
+    "ArrowRight" => step_from(slot, 1)
+    "ArrowUp" => step_from(slot, -row)
+    "ArrowDown" => step_from(slot, row)
+    "Delete" | "Backspace" => clear(slot)
+    else => {
+      ids = study.setup.sample_ids()
+      sample = ids.first_where(id => letter(id) == event.key.upper_ascii()) else return
+      if attempt(study.plan.move_to(slot, sample)) { step_from(slot, 1) }
+    }
+  }
+
+  event.prevent_default()
+}

@@ -1,0 +1,85 @@
+import test_tabs { css, open_tab }
+import ./helpers { plan_of, with_setup }
+import ./page_helpers { open_with, orders_on, place }
+
+with test_tabs
+
+test "a position's menu ranks what may go there, and never offers what's excluded" {
+  tab = open_with(with_setup(plan_of(5, ["AB C."]), it => it.set_excluded(0, [4])))
+  tab.click("Anne, session 2, 2nd: empty")
+  expect tab.texts(css(".choice"))
+    == ["D Neroli 0", "A Rose repeat +2", "B Iris repeat +3", "C Oud swap 0"]
+  expect tab.is_visible("Excluded: Vetiver")
+  tab.click(css(".choice", showing: "Neroli"))
+  expect orders_on(tab) == ["AB", "CD"]
+  expect tab.is_focused(place(0, 1, 1))
+}
+
+test "typing letters fills one position after another, and arrows and Delete work" {
+  tab = open_with(plan_of(3, ["..", ".."]))
+  tab.focus(place(0, 0, 0))
+  for key in ["b", "z", "a", "c", "b"] { tab.press(key) }
+  expect orders_on(tab) == ["BA", "CB"]
+  for key in ["c", "up", "left", "left", "delete", "down", "right"] { tab.press(key) }
+  expect orders_on(tab) == [".A", "BC"]
+  expect tab.is_focused(place(1, 0, 1))
+}
+
+test "typing an excluded sample is refused, with the reason" {
+  tab = open_with(with_setup(plan_of(3, [".."]), it => it.set_excluded(0, [2])))
+  tab.press_in(place(0, 0, 0), "c")
+  expect tab.is_visible("Oud is excluded for Anne.")
+  expect orders_on(tab) == [".."]
+  expect tab.is_focused(place(0, 0, 0)) and tab.is_disabled("Undo")
+}
+
+test "a pinned serving can't be typed over or cleared until it's unpinned" {
+  tab = open_with(plan_of(3, ["AB CA"]))
+  tab.click(place(0, 0, 0))
+  tab.click("Pin in place")
+  tab.press_in(place(0, 0, 0), "c")
+  expect tab.is_visible("That would move a pinned serving. Unpin it first.")
+  tab.click("Session 1")
+  tab.click("Clear all that isn't pinned")
+  expect orders_on(tab) == ["A.", "CA"]
+
+  for item in ["Unpin", "Clear"] {
+    tab.click(place(0, 0, 0))
+    tab.click(item)
+  }
+
+  expect orders_on(tab) == ["..", "CA"]
+}
+
+test "a whole session can be pinned and unpinned" {
+  tab = open_with(plan_of(3, ["AB CA"]))
+  tab.click("Session 2")
+  tab.click("Pin the whole session")
+  expect tab.texts(css(".place:has(.pin)")) == ["C Oud", "A Rose"]
+  tab.click("Session 2")
+  tab.click("Unpin the whole session")
+  expect tab.count(css(".place:has(.pin)")) == 0
+}
+
+test "changes can be undone and redone, and are still there after a reload" {
+  tab = open_with(plan_of(3, [".."]))
+  tab.focus(place(0, 0, 0))
+  for key in ["a", "b", "ctrl+z"] { tab.press(key) }
+  expect orders_on(tab) == ["A."]
+  tab.click("Undo")
+  expect orders_on(tab) == [".."] and tab.is_disabled("Undo")
+  tab.click("Redo")
+  tab.reload()
+  expect orders_on(tab) == ["A."]
+}
+
+test "two tabs build on each other's changes, and neither can undo the other's" {
+  one = open_with(plan_of(3, ["..."]))
+  other = open_tab("/")
+  one.press_in(place(0, 0, 0), "a")
+  one.click(place(0, 0, 2))
+  other.press_in(place(0, 0, 1), "b")
+  expect one.is_disabled("Undo")
+  one.click(css(".choice", showing: "Oud"))
+  expect orders_on(one) == ["ABC"] and orders_on(other) == ["ABC"]
+}

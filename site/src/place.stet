@@ -1,0 +1,88 @@
+// One position on the board, and the menu that chooses what's served there.
+import icons { Icon }
+import widgets/menus
+import ./editing { place_id }
+import ./parts { Letter, PauseMark, hue }
+import ./setup { Slot }
+import ./study
+import ./suggestions { Choice, choices }
+import ./wording { signed, slot_name }
+
+pub view Place(slot: Slot) {
+  var is_choosing = false
+  live sample = study.plan.sample_at(slot)
+  live name = @sample.map(id => study.setup.sample_name(id)) else "empty"
+  live is_pinned = study.plan.is_pinned(slot)
+
+  <button
+    id={place_id(slot)}
+    class="place plain"
+    class.vacant={@sample is none}
+    style.--hue={@sample.map(hue) else 0}
+    title={@name}
+    aria-label="{slot_name(study.setup, slot)}: {@name}{if @is_pinned { ", pinned" } else { "" }}"
+    aria-haspopup="menu"
+    aria-expanded={@is_choosing}
+    tabindex={if editing.cursor == slot { 0 } else { -1 }}
+    on.focus={editing.note_focus(slot)}
+    on.keydown={editing.press(slot, event)}
+    on.click={@is_choosing = true}
+  >
+    if @sample is some(sample) {
+      <Letter sample={sample}/>
+      <span class="name">{@name}</span>
+      if study.setup.is_heavy(sample) { <PauseMark/> }
+      if @is_pinned { <span class="pin"><Icon name={icons.pin}/></span> }
+    } else {
+      "+"
+    }
+  </button>
+  if @is_choosing { <PlaceMenu slot={slot} on.close={@is_choosing = false}/> }
+}
+
+view PlaceMenu(slot: Slot, on.close) {
+  live offered = choices(study.plan, slot)
+  live excluded = study.setup.samples.filter(it => study.setup.excludes(slot.panelist, it.id))
+
+  <menus.ContextMenu
+    anchor={:element("#{place_id(slot)}")}
+    popup_label={slot_name(study.setup, slot)}
+    popup_class="place-menu"
+    on.close={on.close()}
+  >
+    if not @offered.is_empty() { <p><span>"Best fit first"</span><span>"Imbalance"</span></p> }
+    for choice in @offered { <ChoiceItem slot={slot} choice={choice}/> }
+    if study.plan.is_pinned(slot) {
+      <menus.MenuItem on.click={editing.set_pinned([slot], false)}>
+        <Icon name={icons.pin_off}/>"Unpin"
+      </menus.MenuItem>
+    } else if study.plan.servings.has(slot) {
+      <hr/>
+      <menus.MenuItem on.click={editing.set_pinned([slot], true)}>
+        <Icon name={icons.pin}/>"Pin in place"
+      </menus.MenuItem>
+      <menus.MenuItem on.click={editing.clear(slot)}>
+        <Icon name={icons.eraser}/>"Clear"
+      </menus.MenuItem>
+    } else if @offered.is_empty() {
+      <p>"No sample is left for this position."</p>
+    }
+    if not @excluded.is_empty() { <p>"Excluded: {@excluded.map(it => it.name).join(", ")}"</p> }
+  </menus.ContextMenu>
+}
+
+view ChoiceItem(slot: Slot, choice: Choice) {
+  <menus.MenuItem
+    class="choice"
+    on.click={editing.attempt(study.plan.move_to(slot, choice.sample))}
+  >
+    <Letter sample={choice.sample}/>
+    <span>{study.setup.sample_name(choice.sample)}</span>
+    if choice.is_swap {
+      <small>"swap"</small>
+    } else if choice.adds_repeat {
+      <small>"repeat"</small>
+    }
+    <b class.success={choice.change < 0}>{signed(choice.change)}</b>
+  </menus.MenuItem>
+}
