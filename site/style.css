@@ -1,5 +1,6 @@
 @import "stet/look";
 @import "./styles/frame.css";
 @import "./styles/board.css";
+@import "./styles/counts.css";
 
 @palette { color: #6b2d5c; gray: warm }

@@ -77,7 +77,7 @@ fn column_of(plan: Plan, slot: Slot, heading: Heading) -> Int? {
   match heading {
     :position => slot.position
     :panelist => Int(slot.panelist)
-    :next_sample => Int(try plan.sample_at(Slot { ..slot, position: slot.position + 1 }))
+    :next_sample => Int(try plan.sample_at(slot.next()))
   }
 }
 

@@ -1,6 +1,7 @@
 // One position on the board, and the menu that chooses what's served there.
 import icons { Icon }
 import widgets/menus
+import ./analysis
 import ./editing { place_id }
 import ./parts { Letter, PauseMark, hue }
 import ./setup { Slot }
@@ -18,6 +19,7 @@ pub view Place(slot: Slot) {
     id={place_id(slot)}
     class="place plain"
     class.vacant={@sample is none}
+    class.dimmed={analysis.lit_slots is some(lit) and not lit.has(slot)}
     style.--hue={@sample.map(hue) else 0}
     title={@name}
     aria-label="{slot_name(study.setup, slot)}: {@name}{if @is_pinned { ", pinned" } else { "" }}"

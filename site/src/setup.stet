@@ -60,6 +60,8 @@ pub fn Slot.shares_order(self, other: Slot) -> Bool {
   @panelist == other.panelist and @session == other.session
 }
 
+pub fn Slot.next(self) -> Slot { Slot { ..self, position: @position + 1 } }
+
 pub fn Setup.sample_ids(self) -> List<SampleId> { @samples.map(sample => sample.id) }
 
 pub fn Setup.sample_name(self, id: SampleId) -> Text {

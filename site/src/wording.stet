@@ -1,4 +1,6 @@
 // How the page puts a plan's parts into words.
+import ./balance { FairShare }
+import ./cells { Cell }
 import ./plan { Refusal }
 import ./setup { Setup, Slot }
 
@@ -25,5 +27,23 @@ pub fn refusal_text(setup: Setup, refusal: Refusal) -> Text {
     :repeated(slot, sample) => "{setup.panelist_name(slot.panelist)} already smells {setup.sample_name(sample)} in that session."
     :pinned => "That would move a pinned serving. Unpin it first."
     :missing => "That sample or position is no longer in the study."
+  }
+}
+
+pub fn share_text(share: FairShare) -> Text {
+  if share.low == share.high { "{share.low}" } else { "{share.low}–{share.high}" }
+}
+
+pub fn cell_text(setup: Setup, cell: Cell, count: Int) -> Text {
+  times = count.with_noun("time", "times")
+  match cell {
+    :total(sample) => "{setup.sample_name(sample)} is served {times}."
+    :position(sample, at) => "{setup.sample_name(sample)} is in {ordinal(at)} position {times}."
+    :pair(one, other) => {
+      people = count.with_noun("person smells", "people smell")
+      "{people} both {setup.sample_name(one)} and {setup.sample_name(other)}."
+    }
+    :succession(first, second) =>
+      "{setup.sample_name(second)} comes right after {setup.sample_name(first)} {times}."
   }
 }

@@ -1,6 +1,6 @@
 /* The counts sit beside the orders if there's room, and otherwise under them. */
 .workbench { display: flex; flex-wrap: wrap; align-items: start; gap: 20px }
-.orders { display: grid; flex: 1 1 auto; grid-template-columns: minmax(0, 1fr); gap: 12px; min-width: 0 }
+.orders { display: grid; flex: 100 1 calc(140px + var(--places) * 88px); grid-template-columns: minmax(0, 1fr); gap: 12px; min-width: 0 }
 
 .board {
   --row-background: var(--surface);
@@ -17,7 +17,7 @@
 .board th small { padding-inline-start: 6px; font-weight: 400 }
 .session-name { padding-inline-start: 6px; color: var(--foreground); font-weight: 600 }
 
-.order { display: grid; grid-auto-flow: column; grid-auto-columns: minmax(106px, 1fr); gap: 3px }
+.order { display: grid; grid-auto-flow: column; grid-auto-columns: minmax(80px, 1fr); gap: 3px }
 
 .who { display: flex; align-items: baseline; gap: 6px; max-width: 14rem }
 .who > :is(span, .excludes) { overflow: hidden; text-overflow: ellipsis }

@@ -12,6 +12,7 @@
   .app > main { max-width: 1680px; margin-inline: auto; padding: 20px 24px 48px }
 }
 
+.app p { margin-block: 0 }
 h1 { font-size: 1.75rem; font-weight: 500; overflow-wrap: anywhere }
 h2 { font-size: 1.2rem; font-weight: 600 }
 
@@ -43,6 +44,24 @@ h2 { font-size: 1.2rem; font-weight: 600 }
   justify-content: space-between;
   gap: 12px;
 }
+
+.tile {
+  min-width: 0;
+  padding: 12px 14px 14px;
+  border: 1px solid var(--rule);
+  border-radius: 12px;
+  background: var(--surface);
+  --row-background: var(--surface);
+}
+
+.tile > header {
+  display: grid;
+  grid-template-columns: 1fr auto;
+  align-items: baseline;
+  margin-bottom: 8px;
+}
+
+.tile > header p { grid-column: 1 / -1; color: var(--muted-foreground); font-size: 12px }
 
 .letter {
   display: inline-grid;

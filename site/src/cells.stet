@@ -1,0 +1,80 @@
+// The cells of the live tables: what each counts, how it stands, and the servings behind it.
+import ./balance { FairShare, fair_share }
+import ./counts { Counts }
+import ./plan { Plan }
+import ./setup { SampleId, Setup, Slot }
+
+pub type Cell =
+  | total(sample: SampleId)
+  | position(sample: SampleId, position: Int)
+  | pair(one: SampleId, other: SampleId)
+  | succession(first: SampleId, second: SampleId)
+
+pub fn Cell.count(self, setup: Setup, counts: Counts) -> Int {
+  match self {
+    :total(sample) => balance.total_of(setup, counts, sample)
+    :position(sample, position) => counts.positions.at(sample, position)
+    :pair(one, other) => counts.pairs.at(one, other)
+    :succession(first, second) => counts.successions.at(first, second)
+  }
+}
+
+pub data Shares {
+  totals: FairShare,
+  positions: List<FairShare>,
+  pairs: FairShare,
+  successions: FairShare,
+}
+
+pub fn Shares.new(setup: Setup, counts: Counts) -> Shares {
+  Shares {
+    totals: fair_share(balance.total_counts(setup, counts)),
+    positions: List.filled_by(
+      setup.positions,
+      at => fair_share(balance.position_counts(setup, counts, at)),
+    ),
+    pairs: fair_share(balance.pair_counts(setup, counts)),
+    successions: fair_share(balance.succession_counts(setup, counts)),
+  }
+}
+
+pub fn Shares.of(self, cell: Cell) -> FairShare {
+  match cell {
+    :total(_) => @totals
+    :position(_, position) => @positions[position]
+    :pair(_, _) => @pairs
+    :succession(_, _) => @successions
+  }
+}
+
+// While there are gaps, one position can have a larger share than another.
+pub fn Shares.positions_overall(self) -> FairShare {
+  FairShare {
+    low: @positions.map(share => share.low).min() else 0,
+    high: @positions.map(share => share.high).max() else 0,
+  }
+}
+
+// The slots whose servings make up this cell's count.
+pub fn Cell.slots(self, plan: Plan) -> List<Slot> {
+  match self {
+    :total(sample) => slots_of(plan, sample)
+    :position(sample, position) => slots_of(plan, sample).filter(slot => slot.position == position)
+    :pair(one, other) => {
+      (ones, others) = (slots_of(plan, one), slots_of(plan, other))
+      sharing_a_panelist(ones, others) + sharing_a_panelist(others, ones)
+    }
+    :succession(first, second) => {
+      starts = slots_of(plan, first).filter(slot => plan.sample_at(slot.next()) == second)
+      starts + starts.map(slot => slot.next())
+    }
+  }
+}
+
+fn slots_of(plan: Plan, sample: SampleId) -> List<Slot> {
+  plan.servings.filter((_, serving) => serving.sample == sample).keys()
+}
+
+fn sharing_a_panelist(slots: [Slot], others: [Slot]) -> List<Slot> {
+  slots.filter(slot => others.any(other => other.panelist == slot.panelist))
+}

@@ -1,0 +1,101 @@
+// The three live tables.
+import fields
+import extra/data_table
+import ./analysis
+import ./balance { FairShare }
+import ./cells { Cell }
+import ./parts { Letter, all_rows }
+import ./setup { SampleId, letter }
+import ./study
+import ./wording { cell_text, ordinal, share_text }
+
+table Kind    | title: Str    | hint: Str {
+  positions   | "Positions"   | "Times served 1st, 2nd and so on"
+  pairs       | "Pairs"       | "People who smell both"
+  successions | "Successions" | "The row, and right after it the column"
+}
+
+data Row { id: SampleId, name: Text }
+Row is fields.Fields
+
+pub view CountTables() {
+  <CountTable kind={:positions} share={analysis.shares.positions_overall()}/>
+  <CountTable kind={:pairs} share={analysis.shares.pairs}/>
+  <CountTable kind={:successions} share={analysis.shares.successions}/>
+}
+
+// A column's field is the number of its position or its sample, or else "all".
+fn columns_of(kind: Kind, positions: Size, samples: [SampleId]) -> List<data_table.Column> {
+  headings: List<(Text, Text)> = if kind == :positions {
+    List.filled_by(positions, at => ("{at}", ordinal(at))) + [("all", "All")]
+  } else {
+    samples.map(id => ("{id}", letter(id)))
+  }
+
+  [data_table.column("name", "Sample", sortable: false)]
+    + headings.map(((field, label)) => data_table.column(field, label, has_data: false))
+}
+
+fn cell_at(kind: Kind, row: SampleId, field: Str) -> Cell? {
+  column = field.to_int() else return Cell.total(row)
+  if kind != :positions and column == row { return none }
+  match kind {
+    :positions => Cell.position(row, column)
+    :pairs => Cell.pair(row, column)
+    :successions => Cell.succession(row, column)
+  }
+}
+
+view CountTable(kind: Kind, share: FairShare) {
+  live rows = study.setup.samples.map(sample => Row { id: sample.id, name: sample.name })
+  live columns = columns_of(kind, study.setup.positions, study.setup.sample_ids())
+  live table = data_table.table(@rows, row => "{row.id}", @columns, all_rows)
+
+  <section class="tile counts of-{kind.name}">
+    <header>
+      <h2>{kind.title}</h2>
+      <span class="aim">"aim for {share_text(share)}"</span>
+      <p>{kind.hint}</p>
+    </header>
+    <data_table.Table table={@table} label={kind.title} class="heat" cards={false}>
+      view header(index, column) {
+        <th scope="col">
+          if kind != :positions and column.field.to_int() is some(id) {
+            <Letter sample={id}/>
+          } else {
+            <span class.sr-only={index == 0}>{column.label}</span>
+          }
+        </th>
+      }
+      view cell(row, field) {
+        if field == "name" {
+          <span class="row-name" title={row.name}>
+            <Letter sample={row.id}/>
+            if kind == :positions { <span>{row.name}</span> }
+          </span>
+        } else if cell_at(kind, row.id, field) is some(counted) {
+          <Count cell={counted}/>
+        } else {
+          <span class="count itself">"·"</span>
+        }
+      }
+    </data_table.Table>
+  </section>
+}
+
+view Count(cell: Cell) {
+  live count = cell.count(study.setup, analysis.counts)
+  live standing = analysis.shares.of(cell).standing(@count)
+
+  <button
+    class="count plain is-{@standing.name}"
+    tabindex="-1"
+    aria-label={cell_text(study.setup, cell, @count)}
+    aria-pressed={analysis.kept_cell == cell}
+    on.pointerenter={analysis.point_at(cell)}
+    on.pointerleave={analysis.point_at(none)}
+    on.click={analysis.toggle_kept(cell)}
+  >
+    "{@count}"
+  </button>
+}

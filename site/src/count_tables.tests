@@ -1,0 +1,64 @@
+import test_tabs { BrowserTab, css }
+import ./helpers { plan_of, with_setup }
+import ./page_helpers { open_with, place }
+
+with test_tabs
+
+fn open_uneven() -> BrowserTab { open_with(plan_of(3, ["AB AC", "AB .B", "AB CA"])) }
+
+fn cells(tab: BrowserTab, table: Str) -> Text { tab.texts(css(".of-{table} .count")).join("") }
+
+fn lit(tab: BrowserTab) -> Text { tab.texts(css(".place:not(.dimmed) .letter")).join("") }
+
+test "the tables show counts that were worked out by hand" {
+  tab = open_uneven()
+  expect cells(tab, "positions") == "415" + "044" + "112"
+  expect cells(tab, "pairs") == "·32" + "3·2" + "22·"
+  expect cells(tab, "successions") == "·31" + "0·0" + "10·"
+  expect tab.texts(css(".aim")) == ["aim for 1–2", "aim for 2–3", "aim for 0–1"]
+  expect tab.texts(css(".balance .figure")) == ["2", "7", "0", "3", "1"]
+  expect tab.texts(css(".imbalance")) == ["13"]
+}
+
+test "counts are marked if they're over or under their share" {
+  tab = open_uneven()
+  expect tab.texts(css(".count.is-over")) == ["4", "5", "4", "3"]
+  expect tab.texts(css(".count.is-under")) == ["1", "0", "1", "2"]
+}
+
+test "the tables follow an edit" {
+  tab = open_uneven()
+  tab.press_in(place(1, 1, 0), "c")
+  expect cells(tab, "positions") == "415" + "044" + "213"
+  expect cells(tab, "pairs") == "·33" + "3·3" + "33·"
+  expect cells(tab, "successions") == "·31" + "0·0" + "11·"
+}
+
+test "the tables are right when a letter is missing from the samples" {
+  tab = open_with(with_setup(plan_of(3, ["AC", "AC", "CA"]), it => it.remove_sample(1)))
+  expect tab.texts(css(".of-successions th .letter")) == ["A", "C"]
+  expect cells(tab, "successions") == "·2" + "1·"
+}
+
+test "pointing at a count says what it means, and lights the servings behind it" {
+  tab = open_uneven()
+  for (meaning, letters) in [
+    ("Rose comes right after Oud 1 time.", "CA"),
+    ("2 people smell both Iris and Oud.", "BCBC"),
+    ("Rose is in 1st position 4 times.", "AAAA"),
+    ("Oud is served 2 times.", "CC"),
+    ("Rose comes right after Iris 0 times.", ""),
+  ] {
+    tab.hover(meaning)
+    expect tab.texts(css(".caption")) == [meaning] and lit(tab) == letters
+  }
+}
+
+test "a click keeps a count's servings lit, until all are shown again" {
+  tab = open_uneven()
+  tab.click("Oud is served 2 times.")
+  tab.hover(css("h1"))
+  expect lit(tab) == "CC"
+  tab.click("Show all")
+  expect lit(tab) == "ABACABBABCA"
+}

@@ -1,0 +1,67 @@
+.analysis { display: flex; flex: 1 1 532px; flex-wrap: wrap; gap: 12px; min-width: 0 }
+.analysis .tile { flex: 1 1 auto; min-width: min(100%, 260px) }
+
+.caption { display: flex; gap: 12px; color: var(--muted-foreground); font-size: 13px; contain: inline-size }
+.caption strong { color: var(--foreground); font-weight: 600 }
+.caption button { font: inherit }
+
+.place { transition: opacity 120ms }
+.place.dimmed { opacity: 0.22 }
+
+.aim { color: var(--muted-foreground); font-size: 12px }
+
+.heat { margin: 0; padding: 0 }
+.heat :is(td, th), .heat tr > :is(:first-child, :last-child) {
+  height: auto;
+  padding: 1px;
+  border: 0;
+  background: none;
+  box-shadow: none;
+  font-size: 12px;
+  text-align: center;
+}
+.heat thead th:nth-child(n) { height: 26px }
+
+.row-name { display: flex; align-items: center; gap: 6px; max-width: 9rem }
+.row-name span + span { overflow: hidden; text-overflow: ellipsis }
+
+.heat .count {
+  position: relative;
+  display: grid;
+  place-items: center;
+  width: 100%;
+  min-width: 23px;
+  height: 23px;
+  border-radius: 4px;
+  font-variant-numeric: tabular-nums;
+}
+
+.heat button.count:is(:hover, [aria-pressed="true"]) { outline: 2px solid var(--foreground); outline-offset: -2px }
+.count.itself { color: var(--muted-foreground) }
+
+/* A line below or above the number tells these apart without color. */
+.tile .is-under {
+  background: light-dark(#d3e5f7, #1f3b57);
+  box-shadow: inset 0 -2px light-dark(#4a86c2, #6aa6e0);
+  color: light-dark(#143d66, #d3e5f7);
+  font-weight: 600;
+}
+.tile .is-over {
+  background: light-dark(#fad9b8, #5c3413);
+  box-shadow: inset 0 2px light-dark(#d2732a, #e8944f);
+  color: light-dark(#6b2f00, #fad9b8);
+  font-weight: 600;
+}
+.tile .is-fair { background: light-dark(#eef2e6, #2a2f27); color: light-dark(#4c5a43, #b9c7ae) }
+
+.balance { display: flex; flex-direction: column; justify-content: space-between; gap: 8px }
+.imbalance { font: 2.4rem / 1 var(--font-heading); font-variant-numeric: lining-nums }
+.balance dl { display: grid; grid-template-columns: 1fr; gap: 10px }
+.balance dl div { display: grid; grid-template-columns: 5.5rem 1fr minmax(2rem, auto); align-items: center; gap: 6px }
+.balance .figure { display: flex; align-items: center; justify-content: end; gap: 2px; font-variant-numeric: tabular-nums }
+
+.gauge { height: 6px; border-radius: 3px; background: var(--rule) }
+.gauge span { display: block; height: 100%; border-radius: inherit; background: var(--primary-text); transition: width 300ms }
+
+.legend { display: flex; gap: 3px; padding: 0; font-size: 11px; list-style: none; text-align: center }
+.legend li { flex: 1; margin: 0; padding: 3px; border-radius: 4px }
