@@ -2,18 +2,30 @@
 import ./balance { weigh }
 import ./cells { Cell, Shares }
 import ./counts { count }
+import ./plan { Move }
 import ./study
+import ./suggestions { suggest }
 
 pub live counts = count(study.plan)
 pub live balance = weigh(study.setup, @counts)
 pub live shares = Shares(study.setup, @counts)
+pub live suggestions = suggest(study.plan, @balance)
 
+var considered: Move? = none
 var pointed_cell: Cell? = none
 pub var kept_cell: Cell? = none
 
-// The board dims everything but the servings behind this cell.
+pub live preview = copy @suggestions.first_where(suggestion => suggestion.move == @considered)
 pub live lit_cell = if @pointed_cell is none { @kept_cell } else { @pointed_cell }
-pub live lit_slots = @lit_cell.map(cell => Set.of(cell.slots(study.plan)))
+
+// The board dims every slot but these.
+pub live lit_slots = if @preview is some(suggestion) {
+  some(Set.of(suggestion.move.slots()))
+} else {
+  @lit_cell.map(cell => Set.of(cell.slots(study.plan)))
+}
+
+pub fn consider(move: Move?) { @considered = move }
 
 pub fn point_at(cell: Cell?) { @pointed_cell = cell }
 
@@ -21,4 +33,6 @@ pub fn toggle_kept(cell: Cell) {
   @kept_cell = if @kept_cell == cell { none } else { cell }
 }
 
-pub fn show_all() { (@pointed_cell, @kept_cell) = (none, none) }
+pub fn show_all() {
+  (@considered, @pointed_cell, @kept_cell) = (none, none, none)
+}

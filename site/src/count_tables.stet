@@ -7,7 +7,7 @@ import ./cells { Cell }
 import ./parts { Letter, all_rows }
 import ./setup { SampleId, letter }
 import ./study
-import ./wording { cell_text, ordinal, share_text }
+import ./wording { cell_text, ordinal, share_text, signed }
 
 table Kind    | title: Str    | hint: Str {
   positions   | "Positions"   | "Times served 1st, 2nd and so on"
@@ -86,6 +86,7 @@ view CountTable(kind: Kind, share: FairShare) {
 view Count(cell: Cell) {
   live count = cell.count(study.setup, analysis.counts)
   live standing = analysis.shares.of(cell).standing(@count)
+  live change = analysis.preview.map(it => cell.count(study.setup, it.counts) - @count) else 0
 
   <button
     class="count plain is-{@standing.name}"
@@ -97,5 +98,6 @@ view Count(cell: Cell) {
     on.click={analysis.toggle_kept(cell)}
   >
     "{@count}"
+    if @change != 0 { <small class="change">{signed(@change)}</small> }
   </button>
 }

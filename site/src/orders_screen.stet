@@ -4,7 +4,8 @@ import ./balance_tile { BalanceTile }
 import ./board { Board }
 import ./count_tables { CountTables }
 import ./study
-import ./wording { cell_text }
+import ./suggestion_tile { SuggestionTile }
+import ./wording { cell_text, move_text }
 
 pub view OrdersScreen() {
   <div class="workbench">
@@ -19,6 +20,7 @@ pub view OrdersScreen() {
       <Board/>
     </section>
     <aside class="analysis" aria-label="Counts">
+      <SuggestionTile/>
       <BalanceTile/>
       <CountTables/>
     </aside>
@@ -27,7 +29,9 @@ pub view OrdersScreen() {
 
 view Caption() {
   <p class="caption">
-    if analysis.lit_cell is some(cell) {
+    if analysis.preview is some(suggestion) {
+      <strong>{move_text(study.plan, suggestion.move)}</strong>
+    } else if analysis.lit_cell is some(cell) {
       <strong>{cell_text(study.setup, cell, cell.count(study.setup, analysis.counts))}</strong>
       if analysis.kept_cell is not none {
         <button class="link" on.click={analysis.show_all()}>"Show all"</button>

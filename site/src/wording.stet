@@ -1,7 +1,7 @@
 // How the page puts a plan's parts into words.
 import ./balance { FairShare }
 import ./cells { Cell }
-import ./plan { Refusal }
+import ./plan { Move, Plan, Refusal }
 import ./setup { Setup, Slot }
 
 pub table ordinal(position: Int) -> Text {
@@ -45,5 +45,17 @@ pub fn cell_text(setup: Setup, cell: Cell, count: Int) -> Text {
     }
     :succession(first, second) =>
       "{setup.sample_name(second)} comes right after {setup.sample_name(first)} {times}."
+  }
+}
+
+fn serving_name(plan: Plan, slot: Slot) -> Text {
+  name = plan.sample_at(slot).map(id => plan.setup.sample_name(id)) else "nothing"
+  "{name} ({slot_name(plan.setup, slot)})"
+}
+
+pub fn move_text(plan: Plan, move: Move) -> Text {
+  match move {
+    :put(slot, sample) => "Replace {serving_name(plan, slot)} with {plan.setup.sample_name(sample)}"
+    :swap(from, to) => "Swap {serving_name(plan, from)} with {serving_name(plan, to)}"
   }
 }

@@ -65,3 +65,35 @@
 
 .legend { display: flex; gap: 3px; padding: 0; font-size: 11px; list-style: none; text-align: center }
 .legend li { flex: 1; margin: 0; padding: 3px; border-radius: 4px }
+
+.analysis .suggestions { flex-basis: 100%; min-height: 156px; outline: none }
+.suggestions ul { margin: 0; padding: 0; list-style: none }
+.suggestions li { display: flex; align-items: center; gap: 10px; margin: 0 -6px; padding: 3px 6px; border-radius: 8px; font-size: 13px }
+.suggestions li:hover { background: var(--desk) }
+.suggestions li button { width: 4.6rem }
+
+.move { display: grid; flex: 1; grid-template-columns: minmax(0, 11rem) auto minmax(0, 1fr); align-items: center; gap: 8px }
+.served { display: flex; align-items: center; gap: 5px; white-space: nowrap }
+.served .letter + span { overflow: hidden; text-overflow: ellipsis }
+.served small { color: var(--muted-foreground); font-size: 11px }
+
+.verdict { display: flex; align-items: center; justify-content: center; gap: 8px; min-height: 84px; text-align: center }
+.verdict.success { font: italic 1.25rem var(--font-heading) }
+
+.count .change {
+  position: absolute;
+  z-index: 3;
+  inset: -6px -1px auto auto;
+  padding: 0 2px;
+  border-radius: 4px;
+  background: var(--primary);
+  color: var(--primary-foreground);
+  font-size: 9px;
+  font-weight: 700;
+  line-height: 12px;
+}
+
+@media (max-width: 700px) {
+  .move { grid-template-columns: auto minmax(0, 1fr); gap: 2px 6px; padding-block: 4px }
+  .move > :first-child { grid-column: 1 / -1 }
+}
