@@ -3,6 +3,7 @@ import ./analysis
 import ./balance_tile { BalanceTile }
 import ./board { Board }
 import ./count_tables { CountTables }
+import ./search_buttons { SearchButtons }
 import ./study
 import ./suggestion_tile { SuggestionTile }
 import ./wording { cell_text, move_text }
@@ -15,6 +16,7 @@ pub view OrdersScreen() {
           <h1>{study.title}</h1>
           <p>"{study.plan.servings.size} of {study.setup.slots().size} positions filled"</p>
         </hgroup>
+        <SearchButtons/>
       </header>
       <Caption/>
       <Board/>

@@ -77,3 +77,6 @@ button.place.vacant {
 }
 .choice small { color: var(--muted-foreground) }
 .choice b { margin-inline-start: auto; font-weight: 500; font-variant-numeric: tabular-nums }
+
+.search-buttons { --gap: 8px; outline: none }
+.search-buttons progress { width: 4rem }

@@ -1,0 +1,66 @@
+import test_tabs { css, open_tab, wait }
+import ./helpers { plan_of, with_setup }
+import ./page_helpers { open_with, orders_on, place }
+import ./plan { Plan }
+
+with test_tabs
+
+// Only Anne may smell B, so the imbalance can fall from 8 to 2, and a search runs all its rounds.
+fn never_even() -> Plan {
+  with_setup(plan_of(2, ["A", "A", "A", "A"]), setup => {
+    for panelist in 1..4 { setup.set_excluded(panelist, [1]) }
+  })
+}
+
+test "the example can be evened out completely, in one step that can be undone" {
+  set_time_limit(120s)
+  tab = open_tab("/")
+  before = orders_on(tab)
+  tab.click("Even out")
+  wait(3s)
+  expect tab.is_visible("The imbalance went from 17 to 0.")
+  expect tab.count(css(".count.is-over, .count.is-under")) == 0 and tab.is_disabled("Even out")
+  tab.click("Undo")
+  expect orders_on(tab) == before
+}
+
+test "filling keeps what was placed by hand, and says what it couldn't fill" {
+  tab = open_with(with_setup(plan_of(3, ["C..", "AB."]), it => it.set_excluded(0, [1])))
+  tab.click("Fill the gaps")
+  wait(3s)
+  expect orders_on(tab) == ["CA.", "ABC"]
+  expect tab.is_visible(
+    "Filled 2 positions. 1 stays empty, for lack of a sample that's allowed there."
+  )
+}
+
+test "a second search that finds nothing better says so" {
+  tab = open_with(never_even())
+  for report in [
+    "The imbalance went from 8 to 2.",
+    "Nothing more even was found, so the orders are as they were.",
+  ] {
+    tab.click("Even out")
+    wait(3s)
+    expect tab.is_visible(report) and orders_on(tab) == ["B", "A", "A", "A"]
+  }
+}
+
+test "a search that's canceled changes nothing" {
+  tab = open_with(never_even())
+  tab.click("Even out")
+  wait(200ms)
+  tab.click("Cancel")
+  wait(3s)
+  expect orders_on(tab) == ["A", "A", "A", "A"]
+}
+
+test "an edit during a search isn't overwritten" {
+  tab = open_with(never_even())
+  tab.click("Even out")
+  wait(200ms)
+  tab.press_in(place(3, 0, 0), "delete")
+  wait(3s)
+  expect orders_on(tab) == ["A", "A", "A", "."]
+  expect tab.is_visible("The orders were changed, so the search has stopped.")
+}
