@@ -2,14 +2,16 @@
 import ./analysis
 import ./balance_tile { BalanceTile }
 import ./board { Board }
+import ./carrying
 import ./count_tables { CountTables }
+import ./rack { CarriedSample, Rack }
 import ./search_buttons { SearchButtons }
 import ./study
 import ./suggestion_tile { SuggestionTile }
 import ./wording { cell_text, move_text }
 
 pub view OrdersScreen() {
-  <div class="workbench">
+  <div class="workbench" on.touchmove={if carrying.sample is not none { event.prevent_default() }}>
     <section class="orders" style.--places={study.setup.sessions * study.setup.positions}>
       <header class="screen-head">
         <hgroup>
@@ -18,8 +20,10 @@ pub view OrdersScreen() {
         </hgroup>
         <SearchButtons/>
       </header>
+      <Rack/>
       <Caption/>
       <Board/>
+      <CarriedSample/>
     </section>
     <aside class="analysis" aria-label="Counts">
       <SuggestionTile/>
@@ -39,7 +43,7 @@ view Caption() {
         <button class="link" on.click={analysis.show_all()}>"Show all"</button>
       }
     } else {
-      "Click a position or type a letter in it. Point at any count to see its servings."
+      "Click a position, type a letter or drag to swap. Point at a count to see its servings."
     }
   </p>
 }

@@ -2,6 +2,7 @@
 import icons { Icon }
 import widgets/menus
 import ./analysis
+import ./carrying
 import ./editing { place_id }
 import ./parts { Letter, PauseMark, hue }
 import ./setup { Slot }
@@ -20,6 +21,8 @@ pub view Place(slot: Slot) {
     class="place plain"
     class.vacant={@sample is none}
     class.dimmed={analysis.lit_slots is some(lit) and not lit.has(slot)}
+    class.barred={carrying.sample is some(carried) and study.setup.excludes(slot.panelist, carried)}
+    class.targeted={carrying.target == slot}
     style.--hue={@sample.map(hue) else 0}
     title={@name}
     aria-label="{slot_name(study.setup, slot)}: {@name}{if @is_pinned { ", pinned" } else { "" }}"
@@ -28,6 +31,7 @@ pub view Place(slot: Slot) {
     tabindex={if editing.cursor == slot { 0 } else { -1 }}
     on.focus={editing.note_focus(slot)}
     on.keydown={editing.press(slot, event)}
+    on.pointerdown={if study.plan.is_movable(slot) { carrying.begin(:board(slot), event) }}
     on.click={@is_choosing = true}
   >
     if @sample is some(sample) {

@@ -6,13 +6,14 @@
   --row-background: var(--surface);
   margin-inline: 0;
   padding-inline: 0;
-  max-height: max(26rem, 100dvh - 270px);
+  max-height: max(26rem, 100dvh - 240px);
   border: 1px solid var(--rule);
   border-radius: 12px;
   background: var(--surface);
 }
 
-.board :is(td, th) { height: auto; padding: 5px 8px; border-color: var(--rule) }
+.board :is(td, th) { height: auto; padding: 5px 7px; border-color: var(--rule) }
+.board tr > :nth-child(n + 3) { border-inline-start: 1px solid var(--rule) }
 .board th { background: var(--surface); vertical-align: bottom }
 .board th small { padding-inline-start: 6px; font-weight: 400 }
 .session-name { padding-inline-start: 6px; color: var(--foreground); font-weight: 600 }
@@ -51,7 +52,7 @@ button.place.vacant {
   color: var(--muted-foreground);
 }
 
-.place[aria-expanded="true"], .place:focus-visible { outline: 2px solid var(--primary-text); outline-offset: 0 }
+.place[aria-expanded="true"], .place.targeted, .place:focus-visible { outline: 2px solid var(--primary-text); outline-offset: 0 }
 
 /* The focus mustn't end up behind the sticky headings. */
 .place { scroll-margin: 70px 10px 10px 150px }
@@ -80,3 +81,27 @@ button.place.vacant {
 
 .search-buttons { --gap: 8px; outline: none }
 .search-buttons progress { width: 4rem }
+
+.rack { display: flex; flex-wrap: wrap; gap: 4px }
+
+.app .vial {
+  display: flex;
+  align-items: center;
+  gap: 5px;
+  padding: 4px 9px 4px 4px;
+  border: 1px solid var(--rule);
+  border-radius: 15px;
+  background: var(--surface);
+  font-size: 12px;
+  cursor: grab;
+  user-select: none;
+}
+
+.app .vial[aria-pressed="true"] { border-color: var(--primary-text); box-shadow: 0 0 0 1px var(--primary-text) }
+
+.carried { position: fixed; z-index: 20; box-shadow: 0 6px 18px #0003; pointer-events: none; translate: -14px -110% }
+
+button.place.barred {
+  background: repeating-linear-gradient(135deg, transparent 0 4px, var(--rule) 4px 6px);
+  opacity: 0.5;
+}

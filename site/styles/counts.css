@@ -2,7 +2,7 @@
 .analysis .tile { flex: 1 1 auto; min-width: min(100%, 260px) }
 
 .caption { display: flex; gap: 12px; color: var(--muted-foreground); font-size: 13px; contain: inline-size }
-.caption strong { color: var(--foreground); font-weight: 600 }
+.caption strong { overflow: hidden; text-overflow: ellipsis; white-space: nowrap; color: var(--foreground); font-weight: 600 }
 .caption button { font: inherit }
 
 .place { transition: opacity 120ms }
@@ -66,7 +66,7 @@
 .legend { display: flex; gap: 3px; padding: 0; font-size: 11px; list-style: none; text-align: center }
 .legend li { flex: 1; margin: 0; padding: 3px; border-radius: 4px }
 
-.analysis .suggestions { flex-basis: 100%; min-height: 156px; outline: none }
+.analysis .suggestions { flex-basis: 100%; min-height: 158px; outline: none }
 .suggestions ul { margin: 0; padding: 0; list-style: none }
 .suggestions li { display: flex; align-items: center; gap: 10px; margin: 0 -6px; padding: 3px 6px; border-radius: 8px; font-size: 13px }
 .suggestions li:hover { background: var(--desk) }
@@ -82,15 +82,14 @@
 
 .count .change {
   position: absolute;
-  z-index: 3;
-  inset: -6px -1px auto auto;
-  padding: 0 2px;
-  border-radius: 4px;
+  inset: 0;
+  display: grid;
+  place-items: center;
+  border-radius: inherit;
   background: var(--primary);
   color: var(--primary-foreground);
-  font-size: 9px;
-  font-weight: 700;
-  line-height: 12px;
+  font-size: 11px;
+  font-weight: 600;
 }
 
 @media (max-width: 700px) {

@@ -14,7 +14,7 @@
 
 .app p { margin-block: 0 }
 h1 { font-size: 1.75rem; font-weight: 500; overflow-wrap: anywhere }
-h2 { font-size: 1.2rem; font-weight: 600 }
+h2 { font: 600 1.2rem / 1.3 var(--font-heading) }
 
 .top-bar {
   display: flex;
@@ -58,7 +58,8 @@ h2 { font-size: 1.2rem; font-weight: 600 }
   display: grid;
   grid-template-columns: 1fr auto;
   align-items: baseline;
-  margin-bottom: 8px;
+  gap: 0 8px;
+  margin-bottom: 6px;
 }
 
 .tile > header p { grid-column: 1 / -1; color: var(--muted-foreground); font-size: 12px }

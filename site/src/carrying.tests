@@ -1,0 +1,60 @@
+import test_tabs { BrowserTab, css, wait }
+import ./helpers { plan_of, with_setup }
+import ./page_helpers { open_with, orders_on, place }
+
+with test_tabs
+
+fn carry(tab: BrowserTab, from: Str, to: Str) {
+  tab.point_at(from, 10.0, 10.0)
+  tab.pointer_down()
+  tab.point_at(from, 30.0, 12.0)
+  tab.point_at(to, 12.0, 12.0)
+}
+
+test "dragging a serving onto another swaps them, and one from the rack fills a place" {
+  tab = open_with(plan_of(4, ["AB", "C."]))
+  carry(tab, place(0, 0, 1), place(1, 0, 0))
+  tab.pointer_up()
+  carry(tab, css(".rack .vial", showing: "Neroli"), place(1, 0, 1))
+  tab.pointer_up()
+  expect orders_on(tab) == ["AC", "BD"]
+  expect tab.count(css(".carried, .place-menu, .dimmed")) == 0
+}
+
+test "a drag marks those who exclude its sample, and can't be dropped on them" {
+  tab = open_with(with_setup(plan_of(3, ["AB", "CA"]), it => it.set_excluded(1, [1])))
+  carry(tab, place(0, 0, 1), place(1, 0, 0))
+  expect tab.texts(css(".barred")) == ["C Oud", "A Rose"]
+  tab.pointer_up()
+  expect tab.is_visible("Iris is excluded for Bruno.")
+  expect orders_on(tab) == ["AB", "CA"]
+}
+
+test "a drag does nothing if it's escaped, or ends off the board or where it began" {
+  tab = open_with(plan_of(3, ["AB"]))
+  carry(tab, place(0, 0, 0), place(0, 0, 1))
+  expect tab.texts(css(".carried")) == ["A Rose"]
+  tab.press("escape")
+  tab.pointer_up()
+  for end in [css("h1"), place(0, 0, 0)] {
+    carry(tab, place(0, 0, 0), end)
+    tab.pointer_up()
+  }
+
+  expect tab.is_disabled("Undo") and tab.count(css(".carried, .place-menu")) == 0
+}
+
+test "a finger lifts a serving by resting on it" {
+  tab = open_with(plan_of(3, ["AB"]))
+  tab.finger_down(place(0, 0, 0), 10.0, 10.0)
+  wait(1s)
+  tab.finger_move(place(0, 0, 1), 10.0, 10.0)
+  tab.finger_up()
+  expect orders_on(tab) == ["BA"]
+}
+
+test "a click on a sample in the rack shows where it's served" {
+  tab = open_with(plan_of(3, ["AB", "CA"]))
+  tab.click(css(".vial", showing: "Rose"))
+  expect tab.texts(css(".place:not(.dimmed)")) == ["A Rose", "A Rose"]
+}
