@@ -2,5 +2,6 @@
 @import "./styles/frame.css";
 @import "./styles/board.css";
 @import "./styles/counts.css";
+@import "./styles/setup.css";
 
 @palette { color: #6b2d5c; gray: warm }

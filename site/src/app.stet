@@ -1,9 +1,12 @@
 // A planner for the orders in which a panel smells its samples.
 import icons { Icon }
 import widgets/shortcuts { Command }
+import widgets/tabs
 import widgets/toasts
 import widgets/tooltips
 import ./orders_screen { OrdersScreen }
+import ./screens { Screen }
+import ./setup_screen { SetupScreen }
 import ./study
 
 type Shortcut = undo | redo
@@ -27,9 +30,25 @@ view Page() {
   <div class="app" on.keydown={press(event)}>
     <header class="top-bar">
       <span class="wordmark"><Icon name={icons.flower_2}/>"Smelling Panel Orders"</span>
+      <tabs.Tabs
+        id="screens"
+        aria-label="Steps"
+        items={Screen.all}
+        selected={screens.current}
+        on.select={screens.show(value)}
+      >
+        view label(screen) { {screen.label} }
+      </tabs.Tabs>
       <div class="top-actions"><UndoButtons/></div>
     </header>
-    <main><OrdersScreen/></main>
+    <main>
+      <tabs.Panel id="screens">
+        match screens.current {
+          :setup => <SetupScreen/>
+          :orders => <OrdersScreen/>
+        }
+      </tabs.Panel>
+    </main>
     <toasts.ToastList/>
     <tooltips.Tooltips/>
   </div>

@@ -1,5 +1,4 @@
 // The grid of orders, with a row for each panelist and a column for each session.
-import fields
 import icons { Icon }
 import extra/data_table
 import widgets/menus
@@ -7,20 +6,16 @@ import ./editing
 import ./parts { all_rows }
 import ./place { Place }
 import ./wording { ordinal }
-import ./setup { PanelistId, SampleId, letter, panelist_number }
+import ./setup { Panelist, letter, panelist_number }
 import ./study
 
-data Row { id: PanelistId, name: Text, excluded: List<SampleId> }
-Row is fields.Fields
-
 pub view Board() {
-  live rows =
-    study.setup.panelists.map(it => Row { id: it.id, name: it.name, excluded: it.excluded })
   live columns = [data_table.column("name", "Panelist", sortable: false)] + List.filled_by(
     study.setup.sessions,
     session => data_table.column("{session}", "Session {session + 1}", has_data: false),
   )
-  live table = data_table.table(@rows, row => "{row.id}", @columns, all_rows)
+  live table =
+    data_table.table(study.setup.panelists, panelist => "{panelist.id}", @columns, all_rows)
 
   <data_table.Table table={@table} label="Orders" class="board pin-first" cards={false}>
     view header(index, column) {
@@ -28,15 +23,15 @@ pub view Board() {
         if index == 0 { {column.label} } else { <SessionHeading session={index - 1}/> }
       </th>
     }
-    view cell(row, field) {
+    view cell(panelist, field) {
       if field.to_int() is some(session) {
         <div class="order">
-          for slot in study.setup.order_slots(row.id, session) key slot.position {
+          for slot in study.setup.order_slots(panelist.id, session) key slot.position {
             <Place slot={slot}/>
           }
         </div>
       } else {
-        <Who row={row}/>
+        <Who panelist={panelist}/>
       }
     }
   </data_table.Table>
@@ -67,12 +62,12 @@ view SessionHeading(session: Int) {
   </div>
 }
 
-view Who(row: Row) {
+view Who(panelist: Panelist) {
   <div class="who">
-    <small>{panelist_number(row.id)}</small>
-    <span>{row.name}</span>
-    if not row.excluded.is_empty() {
-      <small class="excludes">"no {row.excluded.map(letter).join(" ")}"</small>
+    <small>{panelist_number(panelist.id)}</small>
+    <span>{panelist.name}</span>
+    if not panelist.excluded.is_empty() {
+      <small class="excludes">"no {panelist.excluded.map(letter).join(" ")}"</small>
     }
   </div>
 }

@@ -1,5 +1,4 @@
 // The three live tables.
-import fields
 import extra/data_table
 import ./analysis
 import ./balance { FairShare }
@@ -14,9 +13,6 @@ table Kind    | title: Str    | hint: Str {
   pairs       | "Pairs"       | "People who smell both"
   successions | "Successions" | "The row, and right after it the column"
 }
-
-data Row { id: SampleId, name: Text }
-Row is fields.Fields
 
 pub view CountTables() {
   <CountTable kind={:positions} share={analysis.shares.positions_overall()}/>
@@ -47,9 +43,8 @@ fn cell_at(kind: Kind, row: SampleId, field: Str) -> Cell? {
 }
 
 view CountTable(kind: Kind, share: FairShare) {
-  live rows = study.setup.samples.map(sample => Row { id: sample.id, name: sample.name })
   live columns = columns_of(kind, study.setup.positions, study.setup.sample_ids())
-  live table = data_table.table(@rows, row => "{row.id}", @columns, all_rows)
+  live table = data_table.table(study.setup.samples, row => "{row.id}", @columns, all_rows)
 
   <section class="tile counts of-{kind.name}">
     <header>

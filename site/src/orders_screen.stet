@@ -5,12 +5,32 @@ import ./board { Board }
 import ./carrying
 import ./count_tables { CountTables }
 import ./rack { CarriedSample, Rack }
+import ./screens
 import ./search_buttons { SearchButtons }
 import ./study
 import ./suggestion_tile { SuggestionTile }
 import ./wording { cell_text, move_text }
 
 pub view OrdersScreen() {
+  // A count that was lit may be gone from the tables once the setup has changed.
+  task start_unlit {
+    restart on study.setup
+
+    analysis.show_all()
+  }
+
+  if study.setup.samples.is_empty() or study.setup.panelists.is_empty() {
+    <div class="empty">
+      <h1>"Nothing to put in order yet"</h1>
+      <p>"A study needs some samples, and a panel to smell them."</p>
+      <button class="primary" on.click={screens.show(:setup)}>"Set up the study"</button>
+    </div>
+  } else {
+    <Workbench/>
+  }
+}
+
+view Workbench() {
   <div class="workbench" on.touchmove={if carrying.sample is not none { event.prevent_default() }}>
     <section class="orders" style.--places={study.setup.sessions * study.setup.positions}>
       <header class="screen-head">

@@ -1,4 +1,5 @@
 // What a study is made of: its samples, its panel, and the size of each order.
+import fields
 import json { Json }
 import unicode
 
@@ -35,6 +36,8 @@ pub data Setup {
 }
 
 pub Setup is Json
+pub Sample is fields.Fields
+pub Panelist is fields.Fields
 
 pub type NameProblem = blank | taken | full
 

@@ -35,6 +35,9 @@ h2 { font: 600 1.2rem / 1.3 var(--font-heading) }
   font: italic 1.2rem var(--font-heading);
 }
 
+.top-bar [role="tablist"] { align-self: stretch; border: 0; box-shadow: none }
+.top-bar [role="tab"] { height: auto; min-height: 44px }
+.app [role="tabpanel"] { margin: 0; padding: 0 }
 .top-actions { display: flex; gap: 2px; margin-inline-start: auto }
 
 .screen-head {
@@ -83,4 +86,5 @@ h2 { font: 600 1.2rem / 1.3 var(--font-heading) }
 @media screen and (max-width: 700px) {
   .app > main { padding-inline: 12px }
   .top-bar { gap: 0; padding: 6px 12px 0 }
+  .top-bar [role="tablist"] { flex-basis: 100%; order: 1 }
 }

@@ -1,0 +1,10 @@
+// Which of the page's screens is showing.
+
+pub table Screen | label: Str {
+  setup          | "Study"
+  orders         | "Orders"
+}
+
+pub var current = Screen.orders
+
+pub fn show(screen: Screen) { @current = screen }

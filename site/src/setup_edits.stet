@@ -1,0 +1,45 @@
+// Changes to the samples, the panel and the size of the study.
+import widgets/toasts
+import ./setup { NameProblem, Setup }
+import ./study
+
+// A change may rule out servings on a board that isn't in view, so this says when it has.
+pub fn change<E>(make_change: fn(edit Setup) fails E) fails E {
+  var setup = copy study.setup
+  make_change(edit setup)
+  before = study.plan.servings.size
+  study.change(plan => plan.set_setup(setup))
+
+  lost = before - study.plan.servings.size
+  if lost > 0 {
+    toasts.show("{lost.with_noun("serving was", "servings were")} taken out of the orders.")
+  }
+}
+
+pub fn rename(name: Str, make_change: fn(edit Setup) fails NameProblem) {
+  change(make_change) catch problem { toasts.show(problem_text(problem, name)) }
+}
+
+pub data Rejected { name: Text, problem: NameProblem }
+
+// Adds the name on each line, as one step, and returns those that couldn't be added. Commas don't
+// part names, since some have them, as in "2,6-nonadienal".
+pub fn add_each(lines: Str, add: fn(edit Setup, Str) fails NameProblem) -> List<Rejected> {
+  var rejected = List<Rejected>()
+  change(setup => {
+    for line in lines.lines() {
+      if line.is_blank() { continue }
+      add(edit setup, line) catch problem { rejected.push(Rejected { name: line.trim(), problem }) }
+    }
+  })
+
+  rejected
+}
+
+pub fn problem_text(problem: NameProblem, name: Str) -> Text {
+  match problem {
+    :blank => "A name can't be blank."
+    :taken => "“{name}” is already on the list."
+    :full => "The list is full, so there's no room for “{name}”."
+  }
+}

@@ -1,0 +1,50 @@
+// The screen where a study is set up.
+import ./rosters { PanelRoster, SampleRoster }
+import ./setup { max_pause_minutes, max_positions, max_sessions }
+import ./setup_edits { change }
+import ./study
+
+pub view SetupScreen() {
+  <div class="setup">
+    <h1>"Set up the study"</h1>
+    <section class="tile settings">
+      <label>
+        "Title"
+        <input
+          placeholder="Untitled study"
+          value={study.setup.title}
+          on.change={change(it => it.title = value.trim())}
+        />
+      </label>
+      <CountField
+        label="Sessions"
+        count={study.setup.sessions}
+        most={max_sessions}
+        on.pick={change(it => it.sessions = value)}
+      />
+      <CountField
+        label="Positions per session"
+        count={study.setup.positions}
+        most={max_positions}
+        on.pick={change(it => it.positions = value)}
+      />
+      <CountField
+        label="Minutes of pause"
+        count={study.setup.pause_minutes}
+        most={max_pause_minutes}
+        on.pick={change(it => it.pause_minutes = value)}
+      />
+    </section>
+    <SampleRoster/>
+    <PanelRoster/>
+  </div>
+}
+
+view CountField(label: Str, count: Int, most: Int, on.pick: Int) {
+  <label>
+    {label}
+    <select value={count} on.change={on.pick(value)}>
+      for choice in 1..=most { <option value="{choice}">"{choice}"</option> }
+    </select>
+  </label>
+}

@@ -1,0 +1,69 @@
+import test_tabs { BrowserTab, css, role }
+import ./helpers { plan_of }
+import ./page_helpers { open_with, orders_on }
+import ./plan { Plan }
+import ./setup { Setup }
+
+with test_tabs
+
+fn open_setup() -> BrowserTab {
+  tab = open_with(plan_of(3, ["AB CA", "BC AB"]))
+  tab.click("Study")
+  tab
+}
+
+test "a study is built from nothing, by typing and by pasting" {
+  tab = open_with(Plan(Setup {}))
+  tab.click("Set up the study")
+  tab.type("Title", "Greens")
+  tab.paste("New samples", "Galbanum\r\n\r\n2,6-nonadienal\r\n")
+  tab.click("Add samples")
+  tab.type("New panelists", "Anne")
+  tab.press("enter")
+  expect tab.texts(css("h2")) == ["2 samples", "1 panelist"]
+  tab.click("Orders")
+  expect tab.texts(css("h1, .vial")) == ["Greens", "A Galbanum", "B 2,6-nonadienal"]
+  expect orders_on(tab) == ["..."]
+}
+
+test "a name that's taken stays in the field, and the others are added" {
+  tab = open_setup()
+  tab.paste("New samples", "rose\nMusk")
+  tab.click("Add samples")
+  expect tab.is_visible("“rose” is already on the list.") and tab.is_visible("4 samples")
+  expect tab.value("New samples") == "rose"
+}
+
+test "a rename is kept, unless it's blank" {
+  tab = open_setup()
+  tab.type("Name of sample A", " ")
+  tab.press("enter")
+  expect tab.is_visible("A name can't be blank.") and tab.value("Name of sample A") == "Rose"
+  tab.type("Name of sample B", "Orris")
+  tab.type("Name of P02", "Basile")
+  tab.click("Orders")
+  expect tab.texts(css(".vial, .who")) == ["A Rose", "B Orris", "C Oud", "P01 Anne", "P02 Basile"]
+}
+
+test "a new exclusion takes that sample out of that panelist's orders, until it's undone" {
+  tab = open_setup()
+  tab.type("Excluded for Anne", "ros")
+  tab.click(role(:option, "Rose"))
+  expect tab.is_visible("2 servings were taken out of the orders.")
+  tab.click("Orders")
+  expect orders_on(tab) == [".B", "C.", "BC", "AB"]
+  tab.click("Undo")
+  expect orders_on(tab) == ["AB", "CA", "BC", "AB"]
+}
+
+test "resizing and removing keep the servings that still fit" {
+  tab = open_setup()
+  tab.type("Sessions", "1")
+  tab.type("Positions per session", "3")
+  tab.click("Remove sample Iris")
+  tab.click("Remove panelist Anne")
+  tab.click("Oud is heavy")
+  tab.click("Orders")
+  expect orders_on(tab) == [".C."]
+  expect tab.texts(css(".who, .place:has(.pause-mark)")) == ["P02 Bruno", "C Oud"]
+}
