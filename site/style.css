@@ -3,5 +3,6 @@
 @import "./styles/board.css";
 @import "./styles/counts.css";
 @import "./styles/setup.css";
+@import "./styles/paper.css";
 
 @palette { color: #6b2d5c; gray: warm }

@@ -7,6 +7,7 @@ import widgets/tooltips
 import ./orders_screen { OrdersScreen }
 import ./screens { Screen }
 import ./setup_screen { SetupScreen }
+import ./sheets_screen { SheetsScreen }
 import ./study
 
 type Shortcut = undo | redo
@@ -46,6 +47,7 @@ view Page() {
         match screens.current {
           :setup => <SetupScreen/>
           :orders => <OrdersScreen/>
+          :sheets => <SheetsScreen/>
         }
       </tabs.Panel>
     </main>

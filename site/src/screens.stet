@@ -3,6 +3,7 @@
 pub table Screen | label: Str {
   setup          | "Study"
   orders         | "Orders"
+  sheets | "Sheets"
 }
 
 pub var current = Screen.orders

@@ -18,6 +18,11 @@ pub type SessionCount = Int where 1 <= it <= max_sessions
 pub type PositionCount = Int where 1 <= it <= max_positions
 pub type Minutes = Int where 1 <= it <= max_pause_minutes
 
+pub table Language | label: Str | tag: Literal {
+  english | "English" | "en"
+  french | "Français" | "fr"
+}
+
 pub data Sample { key id: SampleId, name: Text, is_heavy: Bool = false }
 pub data Panelist { key id: PanelistId, name: Text, excluded: List<SampleId> = [] }
 
@@ -33,6 +38,8 @@ pub data Setup {
   pause_minutes: Minutes = 3,
   // A pause tells a panelist that the scent was heavy, unless every scent has one.
   pauses_after_all: Bool = false,
+  // This is for the panelists' sheets alone.
+  language: Language = :english,
 }
 
 pub Setup is Json

@@ -1,0 +1,67 @@
+.printable .screen-head select { width: auto }
+
+.paper { background: white; color: #211d1f }
+
+@media screen {
+  .printable { display: grid; grid-template-columns: minmax(0, 1fr); gap: 16px; max-width: 1120px; margin-inline: auto }
+  .sheets { display: grid; grid-template-columns: repeat(auto-fill, minmax(min(100%, 320px), 1fr)); gap: 20px }
+  .paper { padding: 24px; border-radius: 3px; box-shadow: 0 1px 2px #0002, 0 6px 16px #0001 }
+}
+
+/* A sheet is sized in ems, so that it scales up to fill its page. */
+.sheet { display: flex; flex-direction: column; gap: 1em; font-size: 12px }
+.sheet header { display: flex; align-items: start; justify-content: space-between }
+.sheet h2 { font-size: 1.6em; font-style: italic; font-weight: 400 }
+.sheet header strong { padding: 0.1em 0.5em; border: 1.5px solid; border-radius: 0.3em; font-size: 1.6em }
+.sheet ol { flex: 1; margin: 0; padding: 0; list-style: none }
+
+.sheet li {
+  display: grid;
+  grid-template-columns: 1em 8em 1fr;
+  align-items: center;
+  gap: 0.6em 0.8em;
+  margin: 0;
+  padding-block: 0.5em;
+  break-inside: avoid;
+}
+
+.sheet li em { grid-column: 2 / -1 }
+
+.blanks { display: grid; grid-template-columns: 2fr 1fr; gap: 1em; color: #6a6365 }
+.blanks span { border-bottom: 1px solid #999 }
+
+.blotter {
+  padding: 0.2em 0.6em;
+  border: 1px solid #777;
+  border-radius: 0.15em 2.5em 2.5em 0.15em / 0.15em 1em 1em 0.15em;
+  font-size: 1.6em;
+  letter-spacing: 0.08em;
+}
+
+.impressions { height: 1.9em; margin-top: 1.6em; border-block: 1px dotted #999 }
+
+.pause {
+  display: flex;
+  grid-column: 2 / -1;
+  align-items: center;
+  justify-content: center;
+  gap: 0.5em;
+  padding: 0.2em;
+  border: 1px dashed;
+  border-radius: 0.4em;
+  color: #6b2d5c;
+  font-weight: 600;
+}
+
+.edition { color: #6a6365; font-size: 0.85em }
+
+@media print {
+  :root, body { background: white }
+
+  /* A toast may name a scent, so it mustn't land on a sheet. */
+  .top-bar, .unprinted, .toasts, .floating-panel { display: none !important }
+
+  .sheet { font-size: 13pt }
+  .sheet:has(li:nth-child(6)) { font-size: 9.5pt }
+  .paper + .paper { break-before: page }
+}
