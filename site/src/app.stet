@@ -4,6 +4,7 @@ import widgets/shortcuts { Command }
 import widgets/tabs
 import widgets/toasts
 import widgets/tooltips
+import ./key_screen { KeyScreen }
 import ./orders_screen { OrdersScreen }
 import ./screens { Screen }
 import ./setup_screen { SetupScreen }
@@ -48,6 +49,7 @@ view Page() {
           :setup => <SetupScreen/>
           :orders => <OrdersScreen/>
           :sheets => <SheetsScreen/>
+          :answer_key => <KeyScreen/>
         }
       </tabs.Panel>
     </main>

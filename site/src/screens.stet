@@ -4,6 +4,7 @@ pub table Screen | label: Str {
   setup          | "Study"
   orders         | "Orders"
   sheets | "Sheets"
+  answer_key | "Key"
 }
 
 pub var current = Screen.orders

@@ -66,7 +66,7 @@
 .legend { display: flex; gap: 3px; padding: 0; font-size: 11px; list-style: none; text-align: center }
 .legend li { flex: 1; margin: 0; padding: 3px; border-radius: 4px }
 
-.analysis .suggestions { flex-basis: 100%; min-height: 158px; outline: none }
+.analysis .suggestions { flex-basis: 100%; min-height: 154px; outline: none }
 .suggestions ul { margin: 0; padding: 0; list-style: none }
 .suggestions li { display: flex; align-items: center; gap: 10px; margin: 0 -6px; padding: 3px 6px; border-radius: 8px; font-size: 13px }
 .suggestions li:hover { background: var(--desk) }

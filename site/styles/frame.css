@@ -12,7 +12,7 @@
   .app > main { max-width: 1680px; margin-inline: auto; padding: 20px 24px 48px }
 }
 
-.app p { margin-block: 0 }
+h1, h2, p { margin-block: 0 }
 h1 { font-size: 1.75rem; font-weight: 500; overflow-wrap: anywhere }
 h2 { font: 600 1.2rem / 1.3 var(--font-heading) }
 

@@ -55,6 +55,29 @@
 
 .edition { color: #6a6365; font-size: 0.85em }
 
+.key header { display: flex; flex-wrap: wrap; align-items: start; justify-content: space-between; gap: 8px }
+.key h2 { font-size: 1.4rem }
+.key h3 { margin: 20px 0 8px; font: italic 1.15rem var(--font-heading) }
+
+.key header strong {
+  padding: 3px 10px;
+  border: 2px solid;
+  border-radius: 4px;
+  color: #a3362b;
+  font-size: 12px;
+  letter-spacing: 0.08em;
+  text-transform: uppercase;
+}
+
+.blotters { display: grid; grid-template-columns: repeat(auto-fill, minmax(13rem, 1fr)); gap: 10px 20px }
+.blotters div { display: block; break-inside: avoid }
+.blotters dt { display: flex; align-items: center; gap: 6px; color: inherit }
+.blotters dd { margin-inline-start: 26px; font-weight: 600; word-spacing: 0.3em }
+
+.trays { --row-background: white }
+.trays th { background: white }
+.trays td { height: auto; padding-block: 6px }
+
 @media print {
   :root, body { background: white }
 
@@ -63,5 +86,8 @@
 
   .sheet { font-size: 13pt }
   .sheet:has(li:nth-child(6)) { font-size: 9.5pt }
+  .trays table { width: 100%; min-width: 0; table-layout: fixed }
+  .trays :is(td, th) { min-width: 0; overflow-wrap: anywhere }
+  .trays:has(th:nth-child(6)) :is(td, th) { padding-inline: 0 4px; font-size: 8pt }
   .paper + .paper { break-before: page }
 }

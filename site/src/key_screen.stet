@@ -1,0 +1,88 @@
+// The screen that prints the researcher's key.
+import browser
+import icons { Icon }
+import extra/data_table { column }
+import ./answer_key { codes_of, edition, to_csv }
+import ./parts { Letter, PauseMark, all_rows }
+import ./printing { PrintScreen }
+import ./setup { Slot, panelist_number }
+import ./study
+import ./wording { ordinal }
+
+pub view KeyScreen() {
+  <PrintScreen title="Key" summary="For you alone: which scent is behind each code.">
+    view controls() {
+      <button
+        data-tip="Every serving of every session, for a spreadsheet"
+        disabled={study.plan.servings.is_empty()}
+        on.click={Files.download(File([to_csv(study.plan)], "{study.title} key.csv"))}
+      >
+        <Icon name={icons.download}/>"Download CSV"
+      </button>
+      <button class="primary" disabled={printing.sessions.is_empty()} on.click={Window.print()}>
+        <Icon name={icons.printer}/>"Print the key"
+      </button>
+    }
+    for session in printing.sessions { <SessionKey session={session}/> }
+  </PrintScreen>
+}
+
+view SessionKey(session: Int) {
+  <article class="key paper light">
+    <header>
+      <hgroup>
+        <h2>"{study.title}: key to session {session + 1}"</h2>
+        <p>
+          "Use it only with sheets marked "
+          <b class="stamp">"Edition {edition(study.plan, session)}"</b>
+        </p>
+      </hgroup>
+      <strong>"Not for panelists"</strong>
+    </header>
+    <h3>"Blotters to label"</h3>
+    <dl class="blotters">
+      for sample in study.setup.samples {
+        codes = codes_of(study.plan, sample.id, session)
+        if codes.is_empty() { continue }
+        <div>
+          <dt><Letter sample={sample.id}/>{sample.name}</dt>
+          <dd>{codes.map(code => "{code}").join(" ")}</dd>
+        </div>
+      }
+    </dl>
+    <h3>"Trays to lay out"</h3>
+    <Trays session={session}/>
+  </article>
+}
+
+view Trays(session: Int) {
+  live columns = [column("name", "Panelist", sortable: false, cell_class: "wrap")] + List.filled_by(
+    study.setup.positions,
+    at => column("{at}", ordinal(at), cell_class: "wrap", has_data: false),
+  )
+  live table = data_table.table(study.setup.panelists, it => "{it.id}", @columns, all_rows)
+
+  <data_table.Table
+    table={@table}
+    label="Trays for session {session + 1}"
+    class="trays"
+    cards={false}
+  >
+    view cell(panelist, field) {
+      if field.to_int() is some(position) {
+        <Decoded slot={Slot { panelist: panelist.id, session, position }}/>
+      } else {
+        <b>{panelist_number(panelist.id)}</b>" {panelist.name}"
+      }
+    }
+  </data_table.Table>
+}
+
+view Decoded(slot: Slot) {
+  if study.plan.servings.get(slot) is some(serving) {
+    <b>"{serving.code}"</b>" {study.setup.sample_name(serving.sample)} "
+    if study.setup.pause_after(serving.sample) is not none { <PauseMark/> }
+  } else {
+    "–"
+  }
+}

@@ -1,0 +1,41 @@
+import test_tabs { css }
+import ./helpers { plan_of, with_setup }
+import ./page_helpers { open_with, place }
+
+with test_tabs
+
+test "the key lists the codes by sample and by tray, and is never drawn with the sheets" {
+  tab = open_with(with_setup(plan_of(3, ["AB CA", "BC .A"]), it => it.set_heavy(2, true)))
+  tab.click("Key")
+  expect tab.texts(css(".blotters div"))
+    == ["A Rose 101", "B Iris 102 105", "C Oud 106", "A Rose 104 108", "C Oud 103"]
+  expect tab.texts(css(".trays td")).join(", ")
+    == "P01 Anne, 101 Rose, 102 Iris, P02 Bruno, 105 Iris, 106 Oud, "
+      + "P01 Anne, 103 Oud, 104 Rose, P02 Bruno, –, 108 Rose"
+  expect tab.texts(css(".trays td:has(.pause-mark)")) == ["106 Oud", "103 Oud"]
+  expect tab.count(css(".sheet")) == 0
+}
+
+test "after a swap, the sheets and the key agree on the codes and on a new edition" {
+  tab = open_with(plan_of(3, ["AB CA"]))
+  tab.click("Key")
+  before = tab.texts(css(".stamp"))
+  tab.click("Orders")
+  tab.press_in(place(0, 1, 0), "a")
+  tab.click("Key")
+  after = tab.texts(css(".stamp"))
+  expect after[0] == before[0] and after[1] != before[1]
+  expect tab.texts(css(".trays td"))[4..] == ["104 Rose", "103 Oud"]
+  tab.click("Sheets")
+  expect tab.texts(css(".edition")) == after
+  expect tab.texts(css(".blotter")) == ["101", "102", "104", "103"]
+}
+
+test "the key downloads as a spreadsheet" {
+  tab = open_with(plan_of(3, ["CA"]))
+  tab.click("Key")
+  tab.click("Download CSV")
+  file = tab.downloads()[0]
+  expect file.name == "Trial key.csv"
+  expect file.text().lines()[1..] == ["101,P01,Anne,1,1,C,Oud,no", "102,P01,Anne,1,2,A,Rose,no"]
+}
