@@ -1,9 +1,11 @@
 // A planner for the orders in which a panel smells its samples.
 import icons { Icon }
+import widgets/dialog
 import widgets/shortcuts { Command }
 import widgets/tabs
 import widgets/toasts
 import widgets/tooltips
+import ./file_menu { FileMenu }
 import ./key_screen { KeyScreen }
 import ./orders_screen { OrdersScreen }
 import ./screens { Screen }
@@ -41,9 +43,12 @@ view Page() {
       >
         view label(screen) { {screen.label} }
       </tabs.Tabs>
-      <div class="top-actions"><UndoButtons/></div>
+      <div class="top-actions"><UndoButtons/><FileMenu/></div>
     </header>
     <main>
+      if study.is_unreadable {
+        <p class="alert warning unprinted" role="alert">"The study saved in this browser couldn't be read, so this is the example."</p>
+      }
       <tabs.Panel id="screens">
         match screens.current {
           :setup => <SetupScreen/>
@@ -53,6 +58,7 @@ view Page() {
         }
       </tabs.Panel>
     </main>
+    <dialog.ConfirmDialog/>
     <toasts.ToastList/>
     <tooltips.Tooltips/>
   </div>

@@ -12,6 +12,7 @@ live saved = storage.slot("study", example.plan(), on.outside_change: @history.c
 pub live plan = @saved.value
 pub live setup = @plan.setup
 pub live title = if @setup.title.is_blank() { "Untitled study" } else { @setup.title }
+pub live is_unreadable = @saved.is_unreadable
 pub live can_undo = @history.can_undo()
 pub live can_redo = @history.can_redo()
 

@@ -38,6 +38,7 @@ h2 { font: 600 1.2rem / 1.3 var(--font-heading) }
 .top-bar [role="tablist"] { align-self: stretch; border: 0; box-shadow: none }
 .top-bar [role="tab"] { height: auto; min-height: 44px }
 .app [role="tabpanel"] { margin: 0; padding: 0 }
+.app > main > .alert { margin-bottom: 16px }
 .top-actions { display: flex; gap: 2px; margin-inline-start: auto }
 
 .screen-head {
@@ -87,4 +88,10 @@ h2 { font: 600 1.2rem / 1.3 var(--font-heading) }
   .app > main { padding-inline: 12px }
   .top-bar { gap: 0; padding: 6px 12px 0 }
   .top-bar [role="tablist"] { flex-basis: 100%; order: 1 }
+  .wordmark { font-size: 1rem }
+  .top-actions { gap: 0 }
+  .top-actions > button { gap: 0; width: 32px; min-width: 0; padding-inline: 0 }
+
+  /* The words stay for screen readers. */
+  .top-actions > button > span { font-size: 0 }
 }

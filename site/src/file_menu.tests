@@ -1,0 +1,47 @@
+import json
+import test_tabs { BrowserTab, css, open_tab, role }
+import ./helpers { plan_of }
+import ./page_helpers { open_with, orders_on }
+
+with test_tabs
+
+fn choose_file(tab: BrowserTab, text: Str) {
+  tab.add_file("study.json", "application/json", text.bytes)
+  tab.type(css("input[type=file]"), "study.json")
+}
+
+test "a study that's saved to a file comes back with the same codes" {
+  tab = open_with(plan_of(3, ["CA"]))
+  tab.click("Save to file")
+  for button in ["New", "Blank study", "Replace"] { tab.click(button) }
+  expect tab.is_visible("0 samples")
+  choose_file(tab, tab.downloads()[0].text())
+  expect orders_on(tab) == ["CA"]
+  tab.click("Sheets")
+  expect tab.texts(css(".blotter")) == ["101", "102"]
+}
+
+test "her own study is replaced only if she agrees, and the example without asking" {
+  tab = open_with(plan_of(3, ["CA"]))
+  for button in ["New", "The example", "Cancel"] { tab.click(button) }
+  expect orders_on(tab) == ["CA"]
+  for button in ["New", "The example", "Replace", "New", "Blank study"] { tab.click(button) }
+  expect tab.is_visible("0 panelists")
+}
+
+test "a file that's damaged, or that has one code twice, is turned away" {
+  tab = open_with(plan_of(3, ["CA"]))
+  for text in ["hello", json.encode(plan_of(3, ["AB"])).replace("102", "101")] {
+    choose_file(tab, text)
+    expect tab.is_visible("That file isn't a valid study, so nothing was changed.")
+    expect orders_on(tab) == ["CA"] and tab.count(role(:dialog)) == 0
+    tab.click("Dismiss")
+  }
+}
+
+test "the page says so if what the browser kept can't be read" {
+  tab = open_tab("/")
+  tab.store(:local, "study", "[")
+  tab.reload()
+  expect tab.has_text(css(".alert"), "couldn't be read")
+}
