@@ -47,7 +47,9 @@ view Page() {
     </header>
     <main>
       if study.is_unreadable {
-        <p class="alert warning unprinted" role="alert">"The study saved in this browser couldn't be read, so this is the example."</p>
+        <p class="alert warning unprinted" role="alert">
+          "The study saved in this browser couldn't be read, so this is the example."
+        </p>
       }
       <tabs.Panel id="screens">
         match screens.current {

@@ -21,3 +21,19 @@ test "the board shows each order, each exclusion and each heavy scent" {
   expect tab.texts(css(".board .place:has(.pause-mark)")) == ["C Oud", "C Oud"]
   expect tab.is_visible("7 of 8 positions filled")
 }
+
+test "every screen fits a phone" {
+  tab = open_tab("/")
+  tab.resize(390, 800)
+  for screen in ["Study", "Orders", "Sheets", "Key"] {
+    tab.click(screen)
+    expect not tab.overflows_horizontally(css("html"))
+  }
+}
+
+test "clicking and typing at random never breaks the page" {
+  set_time_limit(120s)
+  tab = open_with(plan_of(4, ["AB C.", "CA .."]))
+  tab.click(each("Study", "Orders"))
+  tab.run_random_steps(60)
+}

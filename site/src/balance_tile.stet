@@ -10,7 +10,7 @@ pub view BalanceTile() {
     <header>
       <h2>"Imbalance"</h2>
       <strong class="imbalance" class.success={@imbalance == 0}>"{@imbalance}"</strong>
-      <p>"At 0, like counts differ by one at most."</p>
+      <p>"Lower is better, and 0 is fully even."</p>
     </header>
     <dl>
       for measure in Measure.all {

@@ -11,7 +11,7 @@ import ./wording { cell_text, ordinal, share_text, signed }
 table Kind    | title: Str    | hint: Str {
   positions   | "Positions"   | "Times served 1st, 2nd and so on"
   pairs       | "Pairs"       | "People who smell both"
-  successions | "Successions" | "The row, and right after it the column"
+  successions | "Successions" | "Row first, and the column right after"
 }
 
 pub view CountTables() {

@@ -105,3 +105,13 @@ button.place.barred {
   background: repeating-linear-gradient(135deg, transparent 0 4px, var(--rule) 4px 6px);
   opacity: 0.5;
 }
+
+/* On a phone, the board has just the letters, and the rack says what they stand for. */
+@media screen and (max-width: 700px) {
+  .board { max-height: none }
+  .board :is(td, th) { padding-inline: 5px }
+  .order { grid-auto-columns: minmax(32px, 1fr) }
+  button.place { justify-content: center; padding: 0 }
+  .place .name { display: none }
+  .place .pause-mark { position: absolute; inset: auto 0 1px auto; font-size: 8px }
+}

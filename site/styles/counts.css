@@ -58,6 +58,7 @@
 .imbalance { font: 2.4rem / 1 var(--font-heading); font-variant-numeric: lining-nums }
 .balance dl { display: grid; grid-template-columns: 1fr; gap: 10px }
 .balance dl div { display: grid; grid-template-columns: 5.5rem 1fr minmax(2rem, auto); align-items: center; gap: 6px }
+.balance :is(dt, dd) { margin: 0 }
 .balance .figure { display: flex; align-items: center; justify-content: end; gap: 2px; font-variant-numeric: tabular-nums }
 
 .gauge { height: 6px; border-radius: 3px; background: var(--rule) }

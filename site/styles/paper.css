@@ -76,7 +76,7 @@
 
 .trays { --row-background: white }
 .trays th { background: white }
-.trays td { height: auto; padding-block: 6px }
+.trays td { min-width: 0; height: auto; padding-block: 6px }
 
 @media print {
   :root, body { background: white }
@@ -87,7 +87,7 @@
   .sheet { font-size: 13pt }
   .sheet:has(li:nth-child(6)) { font-size: 9.5pt }
   .trays table { width: 100%; min-width: 0; table-layout: fixed }
-  .trays :is(td, th) { min-width: 0; overflow-wrap: anywhere }
+  .trays :is(td, th) { overflow-wrap: anywhere }
   .trays:has(th:nth-child(6)) :is(td, th) { padding-inline: 0 4px; font-size: 8pt }
   .paper + .paper { break-before: page }
 }

@@ -17,6 +17,7 @@
 .roster .multi-select { min-width: min(17rem, 45vw) }
 
 .named { display: flex; align-items: center; gap: 8px }
+.named small { flex: none }
 .named input { width: 100%; min-width: 6rem }
 
 /* The lists read as text until they're pointed at. */
