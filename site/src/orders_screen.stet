@@ -31,8 +31,12 @@ pub view OrdersScreen() {
 }
 
 view Workbench() {
-  <div class="workbench" on.touchmove={if carrying.sample is not none { event.prevent_default() }}>
-    <section class="orders" style.--places={study.setup.sessions * study.setup.positions}>
+  <div
+    class="workbench"
+    style.--samples={study.setup.samples.size}
+    on.touchmove={if carrying.sample is not none { event.prevent_default() }}
+  >
+    <section class="orders">
       <header class="screen-head">
         <hgroup>
           <h1>{study.title}</h1>
@@ -43,13 +47,13 @@ view Workbench() {
       <Rack/>
       <Caption/>
       <Board/>
-      <CarriedSample/>
     </section>
     <aside class="analysis" aria-label="Counts">
       <SuggestionTile/>
       <BalanceTile/>
       <CountTables/>
     </aside>
+    <CarriedSample/>
   </div>
 }
 

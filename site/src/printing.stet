@@ -5,15 +5,21 @@ import ./study
 // None stands for all of them.
 var chosen: Int? = none
 
-live only_session = if @chosen is some(session) and session < study.setup.sessions { some(session) } else { none }
+live only_session = if @chosen is some(session) and session < study.setup.sessions {
+  some(session)
+} else {
+  none
+}
 
-pub live sessions = List.filled_by(study.setup.sessions, session => Int(session))
+pub live sessions = List
+  .filled_by(study.setup.sessions, session => Int(session))
   .filter(session => @only_session is none or @only_session == session)
   .filter(session => study.plan.servings.any((slot, _) => slot.session == session))
 
 // Only `children` is printed.
 pub view PrintScreen(title: Str, summary: Str, controls: view(), children: view()) {
-  live gaps = study.plan.empty_slots().count(slot => @only_session is none or @only_session == slot.session)
+  live gaps =
+    study.plan.empty_slots().count(slot => @only_session is none or @only_session == slot.session)
 
   <div class="printable">
     <header class="screen-head unprinted">
@@ -30,7 +36,9 @@ pub view PrintScreen(title: Str, summary: Str, controls: view(), children: view(
       </div>
     } else {
       if @gaps > 0 {
-        <p class="alert warning unprinted">"{@gaps.with_noun("position is", "positions are")} still empty."</p>
+        <p class="alert warning unprinted">
+          "{@gaps.with_noun("position is", "positions are")} still empty."
+        </p>
       }
       children()
     }
@@ -40,6 +48,8 @@ pub view PrintScreen(title: Str, summary: Str, controls: view(), children: view(
 view SessionPicker() {
   <select aria-label="Sessions to print" value={@only_session} on.change={@chosen = value}>
     <option value="">"All sessions"</option>
-    for session in 0..study.setup.sessions { <option value="{session}">"Session {session + 1}"</option> }
+    for session in 0..study.setup.sessions {
+      <option value="{session}">"Session {session + 1}"</option>
+    }
   </select>
 }

@@ -3,8 +3,8 @@
 pub table Screen | label: Str {
   setup          | "Study"
   orders         | "Orders"
-  sheets | "Sheets"
-  answer_key | "Key"
+  sheets         | "Sheets"
+  answer_key     | "Key"
 }
 
 pub var current = Screen.orders

@@ -19,8 +19,8 @@ pub type PositionCount = Int where 1 <= it <= max_positions
 pub type Minutes = Int where 1 <= it <= max_pause_minutes
 
 pub table Language | label: Str | tag: Literal {
-  english | "English" | "en"
-  french | "Français" | "fr"
+  english          | "English"  | "en"
+  french           | "Français" | "fr"
 }
 
 pub data Sample { key id: SampleId, name: Text, is_heavy: Bool = false }

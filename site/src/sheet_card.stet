@@ -3,19 +3,19 @@ import icons { Icon }
 import ./setup { Language, panelist_number }
 import ./sheets { Line, Sheet }
 
-table Phrase   | english: Str | french: Str {
-  title        | "Smelling sheet" | "Fiche d’olfaction"
-  name         | "Name" | "Nom"
+table Phrase   | english: Str                            | french: Str {
+  title        | "Smelling sheet"                        | "Fiche d’olfaction"
+  name         | "Name"                                  | "Nom"
   instructions | "Smell the blotters in this order. Check each code first, and don’t go back." | "Sentez les mouillettes dans cet ordre. Vérifiez chaque code et ne revenez pas en arrière."
-  pause        | "Pause for" | "Pause de"
+  pause        | "Pause for"                             | "Pause de"
   rest         | "Nothing to smell: rest for this turn." | "Rien à sentir : passez ce tour."
-  edition      | "Edition" | "Édition"
+  edition      | "Edition"                               | "Édition"
 }
 
 fn Phrase.said_in(self, language: Language) -> Text {
   match language {
-    :english => self.english
-    :french => self.french
+    :english => @english
+    :french => @french
   }
 }
 
@@ -46,7 +46,9 @@ view SheetLine(number: Int, line: Line, language: Language) {
       <em>{Phrase.rest.said_in(language)}</em>
     }
     if line.pause is some(minutes) {
-      <span class="pause"><Icon name={icons.hourglass}/>"{Phrase.pause.said_in(language)} {minutes} min"</span>
+      <span class="pause">
+        <Icon name={icons.hourglass}/>"{Phrase.pause.said_in(language)} {minutes} min"
+      </span>
     }
   </li>
 }

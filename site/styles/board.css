@@ -1,6 +1,10 @@
-/* The counts sit beside the orders if there's room, and otherwise under them. */
-.workbench { display: flex; flex-wrap: wrap; align-items: start; gap: 20px }
-.orders { display: grid; flex: 100 1 calc(140px + var(--places) * 88px); grid-template-columns: minmax(0, 1fr); gap: 12px; min-width: 0 }
+.workbench, .orders { display: grid; grid-template-columns: minmax(0, 1fr); align-items: start; gap: 12px 20px }
+
+/* The orders stay in view beside the counts, which are at least as wide as their widest table. */
+@media screen and (min-width: 1080px) {
+  .workbench { grid-template-columns: minmax(0, 1fr) clamp(532px, 60px + var(--samples) * 25px, 50%) }
+  .orders { position: sticky; top: 12px }
+}
 
 .board {
   --row-background: var(--surface);
@@ -18,7 +22,7 @@
 .board th small { padding-inline-start: 6px; font-weight: 400 }
 .session-name { padding-inline-start: 6px; color: var(--foreground); font-weight: 600 }
 
-.order { display: grid; grid-auto-flow: column; grid-auto-columns: minmax(80px, 1fr); gap: 3px }
+.order { display: grid; grid-auto-flow: column; grid-auto-columns: minmax(32px, 1fr); gap: 3px }
 
 .who { display: flex; align-items: baseline; gap: 6px; max-width: 14rem }
 .who > :is(span, .excludes) { overflow: hidden; text-overflow: ellipsis }
@@ -42,11 +46,15 @@ button.place {
 button.place:hover { background: light-dark(oklch(0.92 0.05 var(--hue)), oklch(0.38 0.05 var(--hue))) }
 .place .name { flex: 1; overflow: hidden; text-overflow: ellipsis; white-space: nowrap }
 
-/* A long name is cut short, and doesn't widen its column. */
-.order .place { contain: inline-size }
+/* A narrow place has just its letter, and the rack says what that stands for. */
+.order .place { container-type: inline-size; justify-content: center }
+
+@container (max-width: 62px) {
+  .place .name { display: none }
+  .place .pause-mark { position: absolute; inset: auto 0 1px auto; font-size: 8px }
+}
 
 button.place.vacant {
-  justify-content: center;
   border: 1px dashed var(--input);
   background: none;
   color: var(--muted-foreground);
@@ -106,12 +114,7 @@ button.place.barred {
   opacity: 0.5;
 }
 
-/* On a phone, the board has just the letters, and the rack says what they stand for. */
 @media screen and (max-width: 700px) {
   .board { max-height: none }
   .board :is(td, th) { padding-inline: 5px }
-  .order { grid-auto-columns: minmax(32px, 1fr) }
-  button.place { justify-content: center; padding: 0 }
-  .place .name { display: none }
-  .place .pause-mark { position: absolute; inset: auto 0 1px auto; font-size: 8px }
 }

@@ -1,4 +1,4 @@
-.analysis { display: flex; flex: 1 1 532px; flex-wrap: wrap; gap: 12px; min-width: 0 }
+.analysis { display: flex; flex-wrap: wrap; gap: 12px; min-width: 0 }
 .analysis .tile { flex: 1 1 auto; min-width: min(100%, 260px) }
 
 .caption { display: flex; gap: 12px; color: var(--muted-foreground); font-size: 13px; contain: inline-size }

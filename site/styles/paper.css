@@ -86,6 +86,7 @@
 
   .sheet { font-size: 13pt }
   .sheet:has(li:nth-child(6)) { font-size: 9.5pt }
+  .trays { margin-inline: 0; padding-inline: 0 }
   .trays table { width: 100%; min-width: 0; table-layout: fixed }
   .trays :is(td, th) { overflow-wrap: anywhere }
   .trays:has(th:nth-child(6)) :is(td, th) { padding-inline: 0 4px; font-size: 8pt }
