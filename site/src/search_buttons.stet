@@ -2,37 +2,47 @@
 import icons { Icon }
 import widgets/toasts
 import ./analysis
+import ./plan { Plan }
+import ./screens
 import ./search { Goal, Search, rounds }
 import ./study
 
-pub view SearchButtons() {
-  var rounds_done = 0
-  var best_imbalance = 0
-  live gaps = study.plan.empty_slots().size
+var rounds_done = 0
+var best_imbalance = 0
 
-  action arrange(goal: Goal) {
-    skip if running
+live gaps = study.plan.empty_slots().size
 
-    (start, imbalance_before) = (copy study.plan, analysis.balance.imbalance())
-    var running = Search(start, goal, Random.below(1_000_000_000))
-    while not running.is_done() {
-      (@rounds_done, @best_imbalance) = (running.rounds_done, running.best_imbalance)
-      _ = await Window.next_frame()
-      if study.plan != start {
-        toasts.show("The orders were changed, so the search has stopped.")
-        return
-      }
+action arrange(goal: Goal) {
+  skip if running
 
-      running.run_round()
+  (start, imbalance_before) = (copy study.plan, analysis.balance.imbalance())
+  var running = Search(start, goal, Random.below(1_000_000_000))
+  while not running.is_done() {
+    (@rounds_done, @best_imbalance) = (running.rounds_done, running.best_imbalance)
+    _ = await Window.next_frame()
+    if reason_to_stop(start) is some(reason) {
+      toasts.show("{reason}, so the search has stopped.")
+      return
     }
 
-    study.replace_plan(running.finish())
-    toasts.show(match goal {
-      :fill => fill_report(study.plan.servings.size - start.servings.size, @gaps)
-      :even_out => even_out_report(imbalance_before, analysis.balance.imbalance())
-    })
+    running.run_round()
   }
 
+  study.replace_plan(running.finish())
+  toasts.show(match goal {
+    :fill => fill_report(study.plan.servings.size - start.servings.size, @gaps)
+    :even_out => even_out_report(imbalance_before, analysis.balance.imbalance())
+  })
+}
+
+// A search mustn't overwrite an edit, or change the orders while they're being printed.
+fn reason_to_stop(start: Plan) -> Text? {
+  if study.plan != start { return "The orders were changed" }
+  if screens.current != :orders { return "You left the orders" }
+  none
+}
+
+pub view SearchButtons() {
   <div class="row search-buttons" tabindex="-1">
     if arrange.running {
       <span class="muted">"Best so far: {@best_imbalance}"</span>
@@ -41,6 +51,7 @@ pub view SearchButtons() {
     }
     <button
       class.primary={@gaps > 0}
+      data-tip="Chooses samples for the empty positions, and leaves the rest"
       disabled={@gaps == 0 or arrange.running}
       on.click={arrange(:fill)}
     >
@@ -48,6 +59,7 @@ pub view SearchButtons() {
     </button>
     <button
       class.primary={@gaps == 0}
+      data-tip="May change any serving that isn't pinned"
       disabled={analysis.balance.imbalance() == 0 or arrange.running}
       on.click={arrange(:even_out)}
     >

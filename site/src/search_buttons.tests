@@ -64,3 +64,12 @@ test "an edit during a search isn't overwritten" {
   expect orders_on(tab) == ["A", "A", "A", "."]
   expect tab.is_visible("The orders were changed, so the search has stopped.")
 }
+
+test "a search doesn't change the sheets while they're on the screen" {
+  tab = open_with(never_even())
+  tab.click("Even out")
+  tab.click("Sheets")
+  wait(3s)
+  expect tab.texts(css(".blotter")) == ["101", "102", "103", "104"]
+  expect tab.is_visible("You left the orders, so the search has stopped.")
+}
