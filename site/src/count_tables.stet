@@ -49,7 +49,7 @@ view CountTable(kind: Kind, share: FairShare) {
   <section class="tile counts of-{kind.name}">
     <header>
       <h2>{kind.title}</h2>
-      <span class="aim">"aim for {share_text(share)}"</span>
+      <span class="share">"even at {share_text(share)}"</span>
       <p>{kind.hint}</p>
     </header>
     <data_table.Table table={@table} label={kind.title} class="heat" cards={false}>

@@ -15,7 +15,7 @@ test "the tables show counts that were worked out by hand" {
   expect cells(tab, "positions") == "415" + "044" + "112"
   expect cells(tab, "pairs") == "·32" + "3·2" + "22·"
   expect cells(tab, "successions") == "·31" + "0·0" + "10·"
-  expect tab.texts(css(".aim")) == ["aim for 1–2", "aim for 2–3", "aim for 0–1"]
+  expect tab.texts(css(".share")) == ["even at 1–2", "even at 2–3", "even at 0–1"]
   expect tab.texts(css(".balance .figure")) == ["2", "7", "0", "3", "1"]
   expect tab.texts(css(".imbalance")) == ["13"]
 }

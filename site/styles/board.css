@@ -18,6 +18,7 @@
 
 .board :is(td, th) { height: auto; padding: 5px 7px; border-color: var(--rule) }
 .board tr > :nth-child(n + 3) { border-inline-start: 1px solid var(--rule) }
+.board th:first-child { width: 1% }
 .board th { background: var(--surface); vertical-align: bottom }
 .board th small { padding-inline-start: 6px; font-weight: 400 }
 .session-name { padding-inline-start: 6px; color: var(--foreground); font-weight: 600 }

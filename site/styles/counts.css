@@ -8,7 +8,7 @@
 .place { transition: opacity 120ms }
 .place.dimmed { opacity: 0.22 }
 
-.aim { color: var(--muted-foreground); font-size: 12px }
+.share { color: var(--muted-foreground); font-size: 12px }
 
 .heat { margin: 0; padding: 0 }
 .heat :is(td, th), .heat tr > :is(:first-child, :last-child) {
@@ -54,7 +54,7 @@
 }
 .tile .is-fair { background: light-dark(#eef2e6, #2a2f27); color: light-dark(#4c5a43, #b9c7ae) }
 
-.balance { display: flex; flex-direction: column; justify-content: space-between; gap: 8px }
+.balance { display: flex; flex-direction: column; justify-content: space-between; gap: 8px; max-height: 420px }
 .imbalance { font: 2.4rem / 1 var(--font-heading); font-variant-numeric: lining-nums }
 .balance dl { display: grid; grid-template-columns: 1fr; gap: 10px }
 .balance dl div { display: grid; grid-template-columns: 5.5rem 1fr minmax(2rem, auto); align-items: center; gap: 6px }
