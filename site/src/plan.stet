@@ -115,6 +115,11 @@ pub fn Plan.put(edit self, slot: Slot, sample: SampleId, wanted_code: Code) {
 
   claim if old @is_pinned(slot) { fails }
 
+  // Nothing is refused but what the rules forbid.
+  claim if @setup.allows(slot, sample) and (old @find_in_order(slot, sample)) is none {
+    succeeds or old @is_pinned(slot)
+  }
+
   if @is_pinned(slot) { fail Refusal.pinned }
   if @sample_at(slot) == sample { return }
   @check_arrival(slot, sample, slot)

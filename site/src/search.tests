@@ -52,4 +52,17 @@ test "evening out keeps the pins and the gaps, and never makes things worse" (se
   expect before.servings.all((slot, it) => not it.is_pinned or after.servings.get(slot) == it)
   expect after.empty_slots() == before.empty_slots()
   expect after == before or imbalance_of(after) < imbalance_of(before)
+  expect weigh(after.setup, count(after)).repeats <= weigh(before.setup, count(before)).repeats
+}
+
+test "the largest study can be filled" {
+  set_time_limit(120s)
+  empty = with_setup(plan_of(1, ["........"]), setup => {
+    setup.sessions = 6
+    for number in 1..26 { setup.add_sample("Sample {number}") }
+    for number in 1..60 { setup.add_panelist("Panelist {number}") }
+  })
+
+  plan = searched_briefly(empty, :fill)
+  expect Set.of(plan.servings.map((_, serving) => serving.code)).size == 2880
 }

@@ -91,6 +91,10 @@ pub fn Setup.pause_after(self, id: SampleId) -> Minutes? {
 }
 
 pub fn Setup.excludes(self, id: PanelistId, sample: SampleId) -> Bool {
+  claim result == any panelist in @panelists {
+    panelist.id == id and any it in panelist.excluded { it == sample }
+  }
+
   @panelists.any(panelist => panelist.id == id and panelist.excluded.has(sample))
 }
 
