@@ -18,6 +18,9 @@ test "the tables show counts that were worked out by hand" {
   expect tab.texts(css(".share")) == ["even at 1–2", "even at 2–3", "even at 0–1"]
   expect tab.texts(css(".balance .figure")) == ["2", "7", "0", "3", "1"]
   expect tab.texts(css(".imbalance")) == ["13"]
+  expect (tab.attribute(css(".balance dl div:nth-child(2) .gauge span"), "style") else "").contains(
+    "41%"
+  )
 }
 
 test "counts are marked if they're over or under their share" {

@@ -13,6 +13,7 @@ test "the key lists the codes by sample and by tray, and is never drawn with the
     == "P01 Anne, 101 Rose, 102 Iris, P02 Bruno, 105 Iris, 106 Oud, "
       + "P01 Anne, 103 Oud, 104 Rose, P02 Bruno, –, 108 Rose"
   expect tab.texts(css(".trays td:has(.pause-mark)")) == ["106 Oud", "103 Oud"]
+  expect tab.texts(css(".key h2")) == ["Trial: key to session 1", "Trial: key to session 2"]
   expect tab.count(css(".sheet")) == 0
 }
 

@@ -67,3 +67,12 @@ test "resizing and removing keep the servings that still fit" {
   expect orders_on(tab) == [".C."]
   expect tab.texts(css(".who, .place:has(.pause-mark)")) == ["P02 Bruno", "C Oud"]
 }
+
+test "a scent that's marked heavy gets the chosen pause on the sheets" {
+  tab = open_setup()
+  tab.click("Oud is heavy")
+  tab.type("Minutes of pause", "10")
+  tab.click("Sheets")
+  expect tab.texts(css(".sheet li:has(.pause)"))
+    == ["2 106 Pause for 10 min", "1 103 Pause for 10 min"]
+}

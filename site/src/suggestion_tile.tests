@@ -38,3 +38,8 @@ test "a sample that's short is suggested only for someone who may smell it" {
   expect orders_on(tab) == ["A", "B", "A", "A"]
   expect tab.has_text(css(".verdict"), "No single swap was found")
 }
+
+test "a suggestion names its session when there are several" {
+  tab = open_with(with_setup(plan_of(2, ["A .", ". A"]), it => it.set_excluded(0, [1])))
+  expect tab.texts(css(".suggestions li")) == ["A Bruno S2 · 1st B Iris instead −2 Replace"]
+}
