@@ -63,11 +63,36 @@ pub fn count(plan: Plan) -> Counts {
   }
 
   Counts {
-    positions: tally_servings(plan, :position),
-    servings: tally_servings(plan, :panelist),
+    positions: tally_positions(plan),
+    servings: tally_panelists(plan),
     pairs: tally_pairs(plan),
-    successions: tally_servings(plan, :next_sample),
+    successions: tally_successions(plan),
   }
+}
+
+// Each table is proved by itself, since the search for all four at once is near the prover's limit.
+fn tally_positions(plan: Plan) -> Tally {
+  claim every sample: Int, position: Int {
+    result.at(sample, position) == times_at(plan, sample, position)
+  }
+
+  tally_servings(plan, :position)
+}
+
+fn tally_panelists(plan: Plan) -> Tally {
+  claim every sample: Int, panelist: Int {
+    result.at(sample, panelist) == times_served(plan, sample, panelist)
+  }
+
+  tally_servings(plan, :panelist)
+}
+
+fn tally_successions(plan: Plan) -> Tally {
+  claim every first: Int, second: Int {
+    result.at(first, second) == times_followed(plan, first, second)
+  }
+
+  tally_servings(plan, :next_sample)
 }
 
 // What a table's columns stand for.

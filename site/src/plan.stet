@@ -56,9 +56,17 @@ pub fn Move.slots(self) -> List<Slot> {
 // allow(slow-guard): There are only a few dozen ids to check.
 pub fn Plan.new(setup: Setup) -> Plan { Plan { setup, servings: Map() } }
 
-pub fn Plan.sample_at(self, slot: Slot) -> SampleId? { @servings.get(slot)?.sample }
+pub fn Plan.sample_at(self, slot: Slot) -> SampleId? {
+  claim if @servings.has(slot) { result == @servings[slot].sample } else { result is none }
 
-pub fn Plan.is_pinned(self, slot: Slot) -> Bool { @servings.get(slot)?.is_pinned else false }
+  @servings.get(slot)?.sample
+}
+
+pub fn Plan.is_pinned(self, slot: Slot) -> Bool {
+  claim result == (@servings.get(slot) is some(serving) and serving.is_pinned)
+
+  @servings.get(slot)?.is_pinned else false
+}
 
 pub fn Plan.is_movable(self, slot: Slot) -> Bool { @servings.has(slot) and not @is_pinned(slot) }
 
@@ -115,6 +123,21 @@ pub fn Plan.put(edit self, slot: Slot, sample: SampleId, wanted_code: Code) {
 
   claim if old @is_pinned(slot) { fails }
 
+  // A blotter may be labeled already. So the sample that's there keeps its code, and another never
+  // gets that code, or any other that was in use.
+  claim if old @sample_at(slot) == sample { identical(self, old self) }
+  claim if succeeds and old @sample_at(slot) != sample {
+    every _, before in old @servings { @servings[slot].code != before.code }
+  }
+
+  // Codes are random, as the caller drew them, and so say nothing about the sample.
+  claim if succeeds and old @sample_at(slot) != sample {
+    @servings[slot].code == wanted_code
+      or any _, before in old @servings { before.code == wanted_code }
+  }
+
+  claim if succeeds { not @is_pinned(slot) }
+
   // Nothing is refused but what the rules forbid.
   claim if @setup.allows(slot, sample) and (old @find_in_order(slot, sample)) is none {
     succeeds or old @is_pinned(slot)
@@ -124,6 +147,16 @@ pub fn Plan.put(edit self, slot: Slot, sample: SampleId, wanted_code: Code) {
   if @sample_at(slot) == sample { return }
   @check_arrival(slot, sample, slot)
   @servings[slot] = Serving { sample, code: @free_code(wanted_code) }
+}
+
+// Whether the rules let whatever is in `from` go to `to`, once both slots have been emptied.
+spec fn may_carry(plan: Plan, from: Slot, to: Slot) -> Bool {
+  going = plan.servings.get(from) else return true
+  not going.is_pinned
+    and plan.setup.allows(to, going.sample)
+    and every slot, other in plan.servings {
+      slot == from or slot == to or other.sample != going.sample or not slot.shares_order(to)
+    }
 }
 
 // A code goes with its serving, so a blotter that has been labeled is still right after a swap.
@@ -139,6 +172,9 @@ pub fn Plan.swap(edit self, from: Slot, to: Slot) {
 
   claim if old @is_pinned(from) or old @is_pinned(to) { fails }
 
+  // Nothing is refused but what the rules forbid.
+  claim if may_carry(old self, from, to) and may_carry(old self, to, from) { succeeds }
+
   if @is_pinned(from) or @is_pinned(to) { fail Refusal.pinned }
   (going, coming) = (copy @servings.get(from), copy @servings.get(to))
   if going is some(serving) { @check_arrival(to, serving.sample, from) }
@@ -148,7 +184,41 @@ pub fn Plan.swap(edit self, from: Slot, to: Slot) {
   if coming is some(serving) { @servings[from] = serving } else { @servings.swap_remove(from) }
 }
 
+// Whether every serving that was pinned is still in its slot, with its code and its pin.
+pub spec fn keeps_pins(before: Plan, after: Plan) -> Bool {
+  every slot, serving in before.servings {
+    not serving.is_pinned or after.servings.get(slot) == serving
+  }
+}
+
+// Whether every blotter that was labeled for `before` is still right, if its code is still in use.
+pub spec fn keeps_labels(before: Plan, after: Plan) -> Bool {
+  every _, labeled in before.servings {
+    every _, serving in after.servings {
+      serving.code != labeled.code or serving.sample == labeled.sample
+    }
+  }
+}
+
+// The sample that a slot is to have after a move.
+pub spec fn sample_after(plan: Plan, move: Move, slot: Slot) -> SampleId? {
+  match move {
+    :put(to, sample) if slot == to => sample
+    :swap(from, to) if slot == to => plan.sample_at(from)
+    :swap(from, to) if slot == from => plan.sample_at(to)
+    else => plan.sample_at(slot)
+  }
+}
+
 pub fn Plan.make(edit self, move: Move, wanted_code: Code) {
+  claim @setup == old @setup
+  claim if fails { identical(self, old self) }
+  claim if succeeds {
+    every slot: Slot { @sample_at(slot) == sample_after(old self, move, slot) }
+  }
+
+  claim keeps_pins(old self, self) and keeps_labels(old self, self)
+
   match move {
     :put(slot, sample) => @put(slot, sample, wanted_code)
     :swap(from, to) => @swap(from, to)
@@ -157,6 +227,9 @@ pub fn Plan.make(edit self, move: Move, wanted_code: Code) {
 
 // The move that brings a sample to a slot. If the order has it already, the two trade places.
 pub fn Plan.move_to(self, slot: Slot, sample: SampleId) -> Move {
+  claim sample_after(self, result, slot) == sample
+  claim every touched in result.slots() { touched.shares_order(slot) }
+
   if @find_in_order(slot, sample) is some(found) { :swap(found, slot) } else { :put(slot, sample) }
 }
 
@@ -168,11 +241,20 @@ pub fn Plan.clear(edit self, slots: [Slot]) {
       == if slots.has(slot) and not serving.is_pinned { none } else { some(serving) }
   }
 
+  claim every slot, _ in @servings { (old @servings).has(slot) }
+
   chosen = Set.of(slots)
   @servings.retain((slot, serving) => serving.is_pinned or not chosen.has(slot))
 }
 
+// An empty slot can't be pinned.
 pub fn Plan.set_pinned(edit self, slot: Slot, is_pinned: Bool) {
+  claim @setup == old @setup
+  claim @servings.get(slot) == (old @servings).get(slot).map(it => Serving { ..it, is_pinned })
+  claim every other: Slot {
+    other == slot or @servings.get(other) == (old @servings).get(other)
+  }
+
   if edit @servings.get(slot) is some(serving) { serving.is_pinned = is_pinned }
 }
 
@@ -183,6 +265,8 @@ pub fn Plan.set_setup(edit self, setup: Setup) {
   claim every slot, serving in old @servings {
     @servings.get(slot) == if setup.allows(slot, serving.sample) { some(serving) } else { none }
   }
+
+  claim every slot, _ in @servings { (old @servings).has(slot) }
 
   @servings.retain((slot, serving) => setup.allows(slot, serving.sample))
   @setup = setup

@@ -24,6 +24,14 @@ test "bringing in a sample that the order already has swaps it, with its code" {
   expect plan.servings[slot_at(0, 0, 2)].code == 101
 }
 
+test "a sample that replaces another doesn't get its code, even if that's the one drawn" {
+  var plan = plan_of(3, ["AB"])
+  plan.put(slot_at(0, 0, 0), 2, 101)
+  expect plan.servings[slot_at(0, 0, 0)].code == 103
+  plan.put(slot_at(0, 0, 0), 2, 500)
+  expect plan.servings[slot_at(0, 0, 0)].code == 103
+}
+
 test "a pinned serving stays, until its sample is excluded" {
   var plan = plan_of(3, ["AB"])
   plan.set_pinned(slot_at(0, 0, 0), true)

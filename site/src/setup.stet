@@ -67,6 +67,8 @@ pub fn panelist_number(panelist: PanelistId) -> Text { "P{(panelist + 1).zero_pa
 
 // An order is what one panelist smells in one session.
 pub fn Slot.shares_order(self, other: Slot) -> Bool {
+  claim result == (self == Slot { ..other, position: @position })
+
   @panelist == other.panelist and @session == other.session
 }
 
@@ -106,6 +108,11 @@ pub fn Setup.has_slot(self, slot: Slot) -> Bool {
 
 // Whether the slot and the sample are both in the study, and its panelist may smell that sample.
 pub fn Setup.allows(self, slot: Slot, id: SampleId) -> Bool {
+  spec is_on_board = 0 <= slot.session < @sessions and 0 <= slot.position < @positions
+  spec is_on_panel = any panelist in @panelists { panelist.id == slot.panelist }
+  spec is_listed = any sample in @samples { sample.id == id }
+  claim result == (is_on_board and is_on_panel and is_listed and not @excludes(slot.panelist, id))
+
   @has_slot(slot) and @samples.any(sample => sample.id == id) and not @excludes(slot.panelist, id)
 }
 
