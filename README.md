@@ -46,7 +46,8 @@ find the lowest figure there is.
 - **Whose sheet is it?** Sheets have a number such as P03, and neither the panelist's name nor the
   study's title, since either might name a scent. The key says who has which number.
 - **How are codes made?** They're random three-digit numbers, and count up from 1000 once all 900 are
-  taken. A code that's no longer in use may be drawn again.
+  taken. No one change, even Even out, passes a code from one sample to another. But a code that's
+  no longer in use may be drawn again by a later change.
 
 ## The rules, and how they're checked
 

@@ -98,12 +98,18 @@ fn Plan.check_arrival(self, slot: Slot, sample: SampleId, leaving: Slot) {
   }
 }
 
-// Returns `wanted` if it's free, and otherwise the next code that is.
-fn Plan.free_code(self, wanted: Code) -> Code {
-  claim every _, serving in @servings { serving.code != result }
+pub fn Plan.codes(self) -> Set<Int> {
+  claim every _, serving in @servings { result.has(serving.code) }
 
-  if not @servings.any((_, serving) => serving.code == wanted) { return wanted }
-  taken = Set.of(@servings.map((_, serving) => Int(serving.code)))
+  Set.of(@servings.map((_, serving) => Int(serving.code)))
+}
+
+// Returns `wanted` if it's free, and otherwise the next code that is.
+pub fn free_code(taken: Set<Int>, wanted: Code) -> Code {
+  claim not taken.has(result)
+  claim taken.has(wanted) or result == wanted
+
+  if not taken.has(wanted) { return wanted }
   for code in wanted..=last_short_code {
     if not taken.has(code) { return code }
   }
@@ -146,7 +152,9 @@ pub fn Plan.put(edit self, slot: Slot, sample: SampleId, wanted_code: Code) {
   if @is_pinned(slot) { fail Refusal.pinned }
   if @sample_at(slot) == sample { return }
   @check_arrival(slot, sample, slot)
-  @servings[slot] = Serving { sample, code: @free_code(wanted_code) }
+  is_taken = @servings.any((_, serving) => serving.code == wanted_code)
+  code = if is_taken { free_code(@codes(), wanted_code) } else { wanted_code }
+  @servings[slot] = Serving { sample, code }
 }
 
 // Whether the rules let whatever is in `from` go to `to`, once both slots have been emptied.

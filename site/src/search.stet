@@ -1,7 +1,7 @@
 // Looks for an even arrangement of many slots at once, by simulated annealing: it takes random
 // steps, and grows less and less willing to take one that makes things worse.
 import random { Rng }
-import ./plan { Code, Plan, Serving, first_code, last_short_code }
+import ./plan { Code, Plan, first_code, free_code, keeps_labels, keeps_pins, last_short_code }
 import ./setup { SampleId, Slot }
 import ./sketch { Score, Sketch, Step }
 
@@ -15,7 +15,8 @@ const last_heat = 0.08
 pub type Goal = fill | even_out
 
 pub type Search {
-  start: Plan,
+  pub readonly start: Plan,
+  pub readonly goal: Goal,
   sketch: Sketch,
   places: List<Int>,
   rng: Rng,
@@ -32,6 +33,8 @@ fn is_open(plan: Plan, goal: Goal, slot: Slot) -> Bool {
 }
 
 pub fn Search.new(plan: Plan, goal: Goal, seed: Int) -> Search {
+  claim identical(result.start, plan) and result.goal == goal
+
   var sketch = Sketch(plan), rng = random.new(seed)
   places = sketch.places_where(slot => is_open(plan, goal, slot))
   if goal == :fill {
@@ -40,7 +43,7 @@ pub fn Search.new(plan: Plan, goal: Goal, seed: Int) -> Search {
 
   filled = places.filter(at => sketch.served[at] is not none)
   (best, best_imbalance) = (copy sketch.served, sketch.score().imbalance)
-  Search { start: plan, sketch, places: filled, rng, best, best_imbalance }
+  Search { start: plan, goal, sketch, places: filled, rng, best, best_imbalance }
 }
 
 // The slot stays empty if its order already has every sample that the panelist may smell.
@@ -57,6 +60,8 @@ pub fn Search.is_done(self) -> Bool {
 }
 
 pub fn Search.run_round(edit self) {
+  claim identical(@start, old @start) and @goal == old @goal
+
   heat = first_heat + (last_heat - first_heat) * F64(@rounds_done) / F64(rounds)
   var now = @sketch.score()
   for _ in 0..min(100 * @places.size, 20_000) {
@@ -82,33 +87,73 @@ fn Search.try_step(edit self, now: Score, heat: F64) -> Score {
   now
 }
 
-// The plan with the best arrangement so far. As far as they go, the codes that a sample had stay
-// with that sample.
+// The plan with the best arrangement so far. These claims hold whatever the sketch has come up
+// with.
 pub fn Search.finish(edit self) -> Plan {
-  var plan = copy @start
-  changed =
-    @sketch.places_where(_ => true).filter(at => @best[at] != plan.sample_at(@sketch.slots[at]))
-  slots = changed.map(at => @sketch.slots[at])
-  var spare = slots.filter_map(slot => copy plan.servings.get(slot))
-  plan.clear(slots)
+  claim identical(@start, old @start) and @goal == old @goal
+  claim result.setup == @start.setup
+  claim keeps_pins(@start, result) and keeps_labels(@start, result)
+  claim if @goal == :fill {
+    every slot, serving in @start.servings { result.servings.get(slot) == serving }
+  }
 
-  var uncoded = List<(Slot, SampleId)>()
-  for at in changed {
-    sample = @best[at] else continue
-    if spare.find_where(serving => serving.sample == sample) is some(found) {
-      serve(edit plan, @sketch.slots[at], sample, spare.swap_remove(found).code)
-    } else {
-      uncoded.push((@sketch.slots[at], sample))
+  claim if @goal == :even_out {
+    every slot, _ in result.servings { @start.servings.has(slot) }
+  }
+
+  var changes = Map<Slot, SampleId?>()
+  for at, slot in @sketch.slots {
+    invariant every changed, _ in changes { is_open(@start, @goal, changed) }
+
+    if is_open(@start, @goal, slot) and @best[at] != @start.sample_at(slot) {
+      changes[slot] = @best[at]
     }
   }
 
-  for (slot, sample) in uncoded {
-    serve(edit plan, slot, sample, @rng.between(first_code, last_short_code))
+  rearranged(@start, changes, edit @rng)
+}
+
+// As far as they go, the codes that a sample had stay with that sample. Any that are left over
+// aren't drawn for another, since their blotters may be labeled already.
+fn rearranged(start: Plan, changes: Map<Slot, SampleId?>, edit rng: Rng) -> Plan {
+  claim result.setup == start.setup
+  claim every slot: Slot {
+    changes.has(slot) or result.servings.get(slot) == start.servings.get(slot)
+  }
+
+  claim keeps_labels(start, result)
+
+  var plan = copy start
+  plan.clear(changes.keys())
+  var spare = start.servings.filter((slot, _) => not plan.servings.has(slot)).values()
+  var taken = start.codes()
+  for slot, wanted in changes {
+    invariant plan.setup == start.setup and keeps_labels(start, plan)
+    invariant every other: Slot {
+      changes.has(other) or plan.servings.get(other) == start.servings.get(other)
+    }
+
+    invariant every _, serving in start.servings { taken.has(serving.code) }
+    invariant every _, serving in plan.servings { taken.has(serving.code) }
+    invariant spare.all_distinct(blotter => blotter.code)
+    invariant every blotter in spare {
+      taken.has(blotter.code)
+        and (every _, it in plan.servings { it.code != blotter.code })
+        and (every _, it in start.servings {
+          it.code != blotter.code or it.sample == blotter.sample
+        })
+    }
+
+    sample = wanted else continue
+    code = if spare.find_where(blotter => blotter.sample == sample) is some(found) {
+      spare.swap_remove(found).code
+    } else {
+      free_code(taken, rng.between(first_code, last_short_code))
+    }
+
+    taken.add(code)
+    plan.put(slot, sample, code) catch _ { panic("the search broke one of the plan's rules") }
   }
 
   plan
-}
-
-fn serve(edit plan: Plan, slot: Slot, sample: SampleId, code: Code) {
-  plan.put(slot, sample, code) catch _ { panic("the search broke one of the plan's rules") }
 }

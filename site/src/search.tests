@@ -15,6 +15,10 @@ fn searched_briefly(plan: Plan, goal: Goal) -> Plan {
   search.finish()
 }
 
+fn codes_in(plan: Plan, sample: SampleId) -> List<Code> {
+  plan.servings.values().filter(it => it.sample == sample).map(it => it.code)
+}
+
 fn imbalance_of(plan: Plan) -> Int { weigh(plan.setup, count(plan)).imbalance() }
 
 test "it finds the perfect design for seven people who each smell three of seven samples" {
@@ -65,4 +69,34 @@ test "the largest study can be filled" {
 
   plan = searched_briefly(empty, :fill)
   expect Set.of(plan.servings.map((_, serving) => serving.code)).size == 2880
+}
+
+// Everyone starts with A, and most of the short codes are taken, so a careless draw would hit one.
+test "evening out never gives a sample a code that another had" {
+  set_time_limit(120s)
+  var before = with_setup(plan_of(8, [". . . . . ."]), setup => {
+    for number in 1..60 { setup.add_panelist("Panelist {number}") }
+  })
+
+  for slot in before.setup.slots() { before.put(slot, 0, 100) }
+  after = searched_briefly(before, :even_out)
+  old_codes = Set.of(before.servings.map((_, serving) => serving.code))
+  replacements = after.servings.values().filter(serving => serving.sample != 0)
+  expect replacements.size > 300
+  expect replacements.count(serving => old_codes.has(serving.code)) == 0
+}
+
+test "a search ends with the orders that it scored, and needs no more new blotters than it must" (
+  seed: u16,
+) {
+  set_time_limit(120s)
+  before = random_plan(seed)
+  var search = Search(before, each(Goal.fill, Goal.even_out), seed)
+  if not search.is_done() { search.run_round() }
+  after = search.finish()
+  expect imbalance_of(after) == search.best_imbalance
+  for sample in before.setup.sample_ids() {
+    (had, has) = (codes_in(before, sample), codes_in(after, sample))
+    expect has.count(code => had.has(code)) == min(had.size, has.size)
+  }
 }
