@@ -1,7 +1,7 @@
 import json
 import test_tabs { BrowserTab, css, open_tab, role }
 import ./helpers { plan_of }
-import ./page_helpers { open_with, orders_on }
+import ./page_helpers { open_with, orders_on, place }
 
 with test_tabs
 
@@ -37,6 +37,20 @@ test "a file that's damaged, or that has one code twice, is turned away" {
     expect orders_on(tab) == ["CA"] and tab.count(role(:dialog)) == 0
     tab.click("Dismiss")
   }
+}
+
+test "a study with two samples of one name is neither opened from a file nor from the browser" {
+  unclear = json.encode(plan_of(3, ["AB"])).replace("Iris", "rose")
+  tab = open_with(plan_of(3, ["CA"]))
+  choose_file(tab, unclear)
+  expect tab.is_visible("That file isn't a valid study, so nothing was changed.")
+  expect orders_on(tab) == ["CA"]
+
+  tab.store(:local, "study", unclear)
+  tab.reload()
+  expect tab.has_text(css(".alert"), "couldn't be read")
+  tab.press_in(place(0, 0, 0), "delete")
+  expect tab.stored(:local, "study.unread") == unclear
 }
 
 test "the page says so if what the browser kept can't be read" {

@@ -13,6 +13,8 @@ pub data Serving { sample: SampleId, code: Code, is_pinned: Bool = false }
 
 pub type Plan { pub readonly setup: Setup, pub readonly servings: Map<Slot, Serving> }
   where setup.has_rising_ids()
+  // No name is blank or used twice, and only the study's own samples are excluded.
+  claim @setup.is_sound()
   // Every serving is of one of the study's samples, in one of its slots.
   claim every slot, serving in @servings { @setup.allows(slot, serving.sample) }
   // Nobody is served a sample that they exclude.
@@ -54,7 +56,11 @@ pub fn Move.slots(self) -> List<Slot> {
 }
 
 // allow(slow-guard): There are only a few dozen ids to check.
-pub fn Plan.new(setup: Setup) -> Plan { Plan { setup, servings: Map() } }
+pub fn Plan.new(setup: Setup) -> Plan {
+  require setup.is_sound()
+
+  Plan { setup, servings: Map() }
+}
 
 pub fn Plan.sample_at(self, slot: Slot) -> SampleId? {
   claim if @servings.has(slot) { result == @servings[slot].sample } else { result is none }
@@ -269,6 +275,7 @@ pub fn Plan.set_pinned(edit self, slot: Slot, is_pinned: Bool) {
 // Takes out just the servings that the new setup rules out. An exclusion outranks a pin.
 // allow(slow-guard): There are only a few dozen ids to check.
 pub fn Plan.set_setup(edit self, setup: Setup) {
+  require setup.is_sound()
   claim @setup == setup
   claim every slot, serving in old @servings {
     @servings.get(slot) == if setup.allows(slot, serving.sample) { some(serving) } else { none }

@@ -77,7 +77,37 @@ test "a saved plan that breaks a rule isn't read" {
     (`"position":1`, `"position":2`),
     (`"excluded":[]`, `"excluded":[1]`),
     (`"id":2`, `"id":1`),
+    (`"position":1`, `"position":0`),
   ] {
     expect json.try_decode<Plan>(text.replace(good, bad)) is none
   }
+}
+
+test "a saved plan isn't read if a name is blank or used twice, or an exclusion isn't of its samples" {
+  plan = with_setup(plan_of(3, ["AB", "BA"]), it => it.rename_sample(0, "Néroli"))
+  text = json.encode(plan)
+  for (good, other, is_read) in [
+    ("Oud", "Neroli", true),
+    ("Oud", "Néroli", false),
+    ("Oud", " NÉROLI ", false),
+    ("Oud", "Ne\u{301}roli", false),
+    ("Oud", "", false),
+    ("Oud", " \u{a0}", false),
+    ("Bruno", "Oud", true),
+    ("Bruno", "anne", false),
+    ("Bruno", " ", false),
+    (`"excluded":[]`, `"excluded":[2]`, true),
+    (`"excluded":[]`, `"excluded":[2,3]`, false),
+  ] {
+    expect (json.try_decode<Plan>(text.replace(good, other)) is not none) == is_read
+  }
+}
+
+test "a study that the first version saved is still read" {
+  text = `{"setup":{"title":"Trial","samples":[{"id":0,"name":"Rose","is_heavy":false},`
+    + `{"id":2,"name":"Oud","is_heavy":true}],"panelists":[{"id":1,"name":"Anne","excluded":[0]}],`
+    + `"sessions":1,"positions":2,"pause_minutes":5,"pauses_after_all":false,"language":"french"},`
+    + `"servings":[[{"panelist":1,"session":0,"position":1},{"sample":2,"code":417,"is_pinned":true}]]}`
+  plan = json.decode<Plan>(text)
+  expect rows_of(plan) == [".C"] and json.encode(plan) == text
 }

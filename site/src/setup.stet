@@ -49,6 +49,10 @@ pub Panelist is fields.Fields
 pub type NameProblem = blank | taken | full
 
 fn are_rising(ids: [Int]) -> Bool {
+  claim result == every later in 0..ids.size {
+    every earlier in 0..later { ids[earlier] < ids[later] }
+  }
+
   for at in 1..ids.size {
     if ids[at - 1] >= ids[at] { return false }
   }
@@ -60,6 +64,56 @@ fn are_rising(ids: [Int]) -> Bool {
 pub fn Setup.has_rising_ids(self) -> Bool {
   are_rising(@samples.map(it => Int(it.id))) and are_rising(@panelists.map(it => Int(it.id)))
 }
+
+fn is_blank(name: Str) -> Bool { unicode.trim(name).is_empty() }
+
+// Whether none is blank, and no two differ only in case or in the spaces around them.
+fn are_clear(names: [Text]) -> Bool {
+  claim result
+    == ((every name in names { not is_blank(name) })
+      and names.all_distinct(name => unicode.name_key(name)))
+
+  keys = names.map(name => unicode.name_key(name))
+  for later in 1..keys.size {
+    if keys[..later].has(keys[later]) { return false }
+  }
+
+  not names.any(name => is_blank(name))
+}
+
+// Without clear names, the key wouldn't say what to serve. And an exclusion of a letter that's free
+// would pass to the next sample that's added.
+pub fn Setup.is_sound(self) -> Bool {
+  are_clear(@samples.map(it => it.name))
+    and are_clear(@panelists.map(it => it.name))
+    and @panelists.all(panelist => panelist.excluded.all(id => @has_sample(id)))
+}
+
+// What a saved study's setup has to be, if it's to be read. Each edit below claims to keep this.
+spec fn is_readable(setup: Setup) -> Bool {
+  (samples, panelists) = (setup.samples, setup.panelists)
+  samples_rise = every later in 0..samples.size {
+    every earlier in 0..later { samples[earlier].id < samples[later].id }
+  }
+
+  panelists_rise = every later in 0..panelists.size {
+    every earlier in 0..later { panelists[earlier].id < panelists[later].id }
+  }
+
+  samples_rise
+    and panelists_rise
+    and samples.all(it => not is_blank(it.name))
+    and panelists.all(it => not is_blank(it.name))
+    and samples.all_distinct(it => unicode.name_key(it.name))
+    and panelists.all_distinct(it => unicode.name_key(it.name))
+    and panelists.all(it => it.excluded.all(id => samples.any(sample => sample.id == id)))
+}
+
+pub proof fn reading_checks_the_setup(setup: Setup) {
+  claim (setup.has_rising_ids() and setup.is_sound()) == is_readable(setup)
+}
+
+pub fn Setup.has_sample(self, id: SampleId) -> Bool { @samples.any(sample => sample.id == id) }
 
 pub fn letter(sample: SampleId) -> Text { "{Char(u8(65 + sample))}" }
 
@@ -131,8 +185,13 @@ pub fn Setup.slots(self) -> List<Slot> {
 }
 
 fn checked_name(typed: Str, others: [Text]) -> Text {
+  claim if succeeds { not is_blank(result) }
+  claim if succeeds {
+    every other in others { unicode.name_key(other) != unicode.name_key(result) }
+  }
+
   name = unicode.trim(typed)
-  if name.is_empty() { fail NameProblem.blank }
+  if is_blank(name) { fail NameProblem.blank }
   if others.any(other => unicode.name_key(other) == unicode.name_key(name)) {
     fail NameProblem.taken
   }
@@ -142,6 +201,9 @@ fn checked_name(typed: Str, others: [Text]) -> Text {
 
 // Ids rise along their list, so the first that's free is also the place to insert it.
 fn first_free(ids: [Int]) -> Int {
+  claim 0 <= result <= ids.size and ids.get(result) != result
+  claim every at in 0..result { ids[at] == at }
+
   for at, id in ids {
     if id != at { return at }
   }
@@ -150,12 +212,16 @@ fn first_free(ids: [Int]) -> Int {
 }
 
 pub fn Setup.add_sample(edit self, typed: Str) {
+  claim if is_readable(old self) { is_readable(self) }
+
   name = checked_name(typed, @samples.map(sample => sample.name))
   id = SampleId.of(first_free(@samples.map(sample => Int(sample.id)))) else fail NameProblem.full
   @samples.insert(id, Sample { id, name })
 }
 
 pub fn Setup.add_panelist(edit self, typed: Str) {
+  claim if is_readable(old self) { is_readable(self) }
+
   name = checked_name(typed, @panelists.map(panelist => panelist.name))
   id = PanelistId.of(first_free(@panelists.map(panelist => Int(panelist.id))))
     else fail NameProblem.full
@@ -163,33 +229,57 @@ pub fn Setup.add_panelist(edit self, typed: Str) {
 }
 
 pub fn Setup.rename_sample(edit self, id: SampleId, typed: Str) {
+  claim if is_readable(old self) { is_readable(self) }
+
   name = checked_name(typed, @samples.filter(other => other.id != id).map(other => other.name))
   if edit @samples.first_where(other => other.id == id) is some(sample) { sample.name = name }
 }
 
 pub fn Setup.rename_panelist(edit self, id: PanelistId, typed: Str) {
+  claim if is_readable(old self) { is_readable(self) }
+
   name = checked_name(typed, @panelists.filter(other => other.id != id).map(other => other.name))
   if edit @panelists.first_where(other => other.id == id) is some(panelist) { panelist.name = name }
 }
 
 pub fn Setup.set_heavy(edit self, id: SampleId, is_heavy: Bool) {
+  claim if is_readable(old self) { is_readable(self) }
+
   if edit @samples.first_where(other => other.id == id) is some(sample) {
     sample.is_heavy = is_heavy
   }
 }
 
 pub fn Setup.set_excluded(edit self, id: PanelistId, excluded: [SampleId]) {
+  claim if is_readable(old self) { is_readable(self) }
+  claim every panelist: PanelistId, sample: SampleId {
+    panelist == id or @excludes(panelist, sample) == old @excludes(panelist, sample)
+  }
+
+  claim if is_readable(old self) and @panelists.any(it => it.id == id) {
+    every sample in @samples { @excludes(id, sample.id) == excluded.has(sample.id) }
+  }
+
+  listed = excluded.filter(sample => @has_sample(sample))
   if edit @panelists.first_where(other => other.id == id) is some(panelist) {
-    panelist.excluded = excluded.sorted()
+    panelist.excluded = listed.sorted()
   }
 }
 
 // Its exclusions go too, or the next sample to get this letter would inherit them.
 pub fn Setup.remove_sample(edit self, id: SampleId) {
+  claim if is_readable(old self) { is_readable(self) }
+  claim every panelist: PanelistId, sample: SampleId {
+    @excludes(panelist, sample) == (sample != id and old @excludes(panelist, sample))
+  }
+
   @samples.retain(sample => sample.id != id)
-  for edit panelist in @panelists { panelist.excluded.retain(excluded => excluded != id) }
+  @panelists =
+    @panelists.map(it => Panelist { ..it, excluded: it.excluded.filter(other => other != id) })
 }
 
 pub fn Setup.remove_panelist(edit self, id: PanelistId) {
+  claim if is_readable(old self) { is_readable(self) }
+
   @panelists.retain(panelist => panelist.id != id)
 }
