@@ -1,5 +1,6 @@
 // How far a plan's counts are from even.
-import ./counts { Counts }
+import ./counts { Counts, count, panelists_add_up, times_in_all }
+import ./plan { Plan }
 import ./setup { Panelist, SampleId, Setup }
 
 pub table Measure | label: Str    | meaning: Str {
@@ -62,7 +63,7 @@ pub fn unevenness(counts: [Int]) -> Int {
   }
 
   // And if none are, they're always called even.
-  tested claim result == 0 or any one in counts {
+  claim result == 0 or any one in counts {
     any other in counts { one > other + 1 }
   }
 
@@ -101,7 +102,15 @@ pub fn total_of(setup: Setup, counts: Counts, sample: SampleId) -> Int {
   setup.panelists.sum(panelist => counts.servings.at(sample, panelist.id))
 }
 
+pub proof fn totals_are_exact(plan: Plan, sample: SampleId) {
+  claim total_of(plan.setup, count(plan), sample) == times_in_all(plan, sample)
+
+  panelists_add_up(plan, sample)
+}
+
 pub fn weigh(setup: Setup, counts: Counts) -> Balance {
+  claim every measure: Measure { 0 <= result.of(measure) <= result.imbalance() }
+
   by_position = List.filled_by(setup.positions, at => position_counts(setup, counts, at))
   Balance {
     totals: unevenness(total_counts(setup, counts)),

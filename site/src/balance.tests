@@ -1,6 +1,7 @@
 import ./counts { count }
-import ./helpers { plan_of, with_setup }
+import ./helpers { plan_of, random_plan, rows_of, with_setup }
 import ./plan { Plan }
+import ./setup { letter }
 
 fn figures(plan: Plan) -> List<Int> {
   Measure.all.map(measure => weigh(plan.setup, count(plan)).of(measure))
@@ -30,4 +31,52 @@ test "a repeat costs nothing if the panelist may smell nothing else" {
   plan = plan_of(2, ["A A"])
   expect figures(plan)[4] == 1
   expect figures(with_setup(plan, it => it.set_excluded(0, [1])))[4] == 0
+}
+
+// README.md's rule, one step at a time.
+fn plain_cost(group: [Int]) -> Int {
+  if group.is_empty() { return 0 }
+  var cost = 0
+  mean = group.sum() / group.size
+  for number in group {
+    for step in 1..=max(mean - number, number - mean - 1) { cost += step }
+  }
+
+  cost
+}
+
+// Works from the board's letters, and shares nothing with the code that counts and weighs.
+fn plain_figures(plan: Plan) -> List<Int> {
+  (rows, letters) = (rows_of(plan), plan.setup.samples.map(it => letter(it.id)))
+  orders = rows.flat_map(row => row.split(' ').list().map(order => "{order}"))
+  var pairs = List<Int>(), successions = List<Int>(), positions = 0, repeats = 0
+  for one in letters {
+    for other in letters {
+      if one < other {
+        pairs.push(rows.count(row => row.contains(one) and row.contains(other)))
+      }
+
+      if one != other {
+        successions.push(orders.count(order => order.contains(one + other)))
+      }
+    }
+  }
+
+  for at in 0..plan.setup.positions {
+    positions += plain_cost(letters.map(it => orders.count(order => order[at] == it[0])))
+  }
+
+  for row, panelist in plan.setup.panelists {
+    allowed = letters.filter(it => not panelist.excluded.map(letter).has(it))
+    repeats += plain_cost(allowed.map(it => rows[row].bytes.count(byte => byte == it[0])))
+  }
+
+  totals = plain_cost(letters.map(it => orders.count(order => order.contains(it))))
+  [totals, positions, plain_cost(pairs), plain_cost(successions), repeats]
+}
+
+test "the figures, and their sum, are what the board's letters give" (seed: u16) {
+  plan = random_plan(seed)
+  expect figures(plan) == plain_figures(plan)
+  expect weigh(plan.setup, count(plan)).imbalance() == plain_figures(plan).sum()
 }

@@ -1,6 +1,6 @@
 // The cells of the live tables: what each counts, how it stands, and the servings behind it.
 import ./balance { FairShare, fair_share }
-import ./counts { Counts }
+import ./counts { Counts, count, panelists_smelling, times_at, times_followed, times_in_all }
 import ./plan { Plan }
 import ./setup { SampleId, Setup, Slot }
 
@@ -17,6 +17,22 @@ pub fn Cell.count(self, setup: Setup, counts: Counts) -> Int {
     :pair(one, other) => counts.pairs.at(one, other)
     :succession(first, second) => counts.successions.at(first, second)
   }
+}
+
+// What a cell stands for, in the brief's words.
+pub spec fn exact_count(plan: Plan, cell: Cell) -> Int {
+  match cell {
+    :total(sample) => times_in_all(plan, sample)
+    :position(sample, position) => times_at(plan, sample, position)
+    :pair(one, other) => panelists_smelling(plan, one, other)
+    :succession(first, second) => times_followed(plan, first, second)
+  }
+}
+
+pub proof fn cells_are_exact(plan: Plan, cell: Cell) {
+  claim cell.count(plan.setup, count(plan)) == exact_count(plan, cell)
+
+  if cell is :total(sample) { balance.totals_are_exact(plan, sample) }
 }
 
 pub data Shares {

@@ -1,15 +1,20 @@
 // The numbers in the live tables. Each is defined once as a `spec fn`, in the brief's words, and
 // the code that counts a whole table at once is proved to agree with it.
-import ./plan { Plan }
-import ./setup { PanelistId, SampleId, Slot }
+import ./plan { Plan, Serving }
+import ./setup { Panelist, PanelistId, SampleId, Slot }
+
+// How many times a sample is served.
+pub spec fn times_in_all(plan: Plan, sample: Int) -> Int {
+  plan.servings.count((_, serving) => serving.sample == sample)
+}
 
 // How many times a sample is served at this position of an order.
-spec fn times_at(plan: Plan, sample: Int, position: Int) -> Int {
+pub spec fn times_at(plan: Plan, sample: Int, position: Int) -> Int {
   plan.servings.count((slot, serving) => serving.sample == sample and slot.position == position)
 }
 
 // How many times a sample is served to this panelist.
-spec fn times_served(plan: Plan, sample: Int, panelist: Int) -> Int {
+pub spec fn times_served(plan: Plan, sample: Int, panelist: Int) -> Int {
   plan.servings.count((slot, serving) => serving.sample == sample and slot.panelist == panelist)
 }
 
@@ -18,13 +23,13 @@ spec fn smells(plan: Plan, panelist: Int, sample: Int) -> Bool {
 }
 
 // How many panelists smell both samples, in whichever of their sessions.
-spec fn panelists_smelling(plan: Plan, one: Int, other: Int) -> Int {
+pub spec fn panelists_smelling(plan: Plan, one: Int, other: Int) -> Int {
   plan.setup.panelists.count(it => smells(plan, it.id, one) and smells(plan, it.id, other))
 }
 
 // How many times `second` is at the position just after `first`, for the same panelist and in the
 // same session.
-spec fn times_followed(plan: Plan, first: Int, second: Int) -> Int {
+pub spec fn times_followed(plan: Plan, first: Int, second: Int) -> Int {
   plan.servings.count((slot, serving) => {
     serving.sample == first and plan.servings.any((later, next) => {
       next.sample == second
@@ -33,6 +38,34 @@ spec fn times_followed(plan: Plan, first: Int, second: Int) -> Int {
         and later.position == slot.position + 1
     })
   })
+}
+
+// Every serving belongs to just one of the panel, so their counts add up to the sample's total.
+pub proof fn panelists_add_up(plan: Plan, sample: Int) {
+  claim plan.setup.panelists.sum(it => times_served(plan, sample, it.id))
+    == times_in_all(plan, sample)
+
+  each_counts_once(plan.servings.entry_list(), plan.setup.panelists, sample)
+}
+
+proof fn each_counts_once(entries: [MapEntry<Slot, Serving>], panel: [Panelist], sample: Int) {
+  require panel.all_distinct(it => it.id)
+  require every entry in entries { panel.any(it => it.id == entry.key.panelist) }
+  claim panel.sum(
+    it => entries.count(entry => entry.value.sample == sample and entry.key.panelist == it.id)
+  ) == entries.count(entry => entry.value.sample == sample)
+
+  last = entries.last() else return
+  rest = entries[..entries.size - 1]
+  each_counts_once(rest, panel, sample)
+  if panel.find_where(it => it.id == last.key.panelist) is some(at) {
+    sum_differs_at(
+      panel,
+      at,
+      it => entries.count(entry => entry.value.sample == sample and entry.key.panelist == it.id),
+      it => rest.count(entry => entry.value.sample == sample and entry.key.panelist == it.id),
+    )
+  }
 }
 
 // A table of counts.
