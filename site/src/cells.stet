@@ -1,8 +1,12 @@
 // The cells of the live tables: what each counts, how it stands, and the servings behind it.
 import ./balance { FairShare, fair_share }
-import ./counts { Counts, count, panelists_smelling, times_at, times_followed, times_in_all }
+import ./counts {
+  Counts, count, is_followed, panelists_smelling, smells, times_at, times_followed, times_in_all,
+}
 import ./plan { Plan }
 import ./setup { SampleId, Setup, Slot }
+
+part proofs/cells
 
 pub type Cell =
   | total(sample: SampleId)

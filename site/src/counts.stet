@@ -18,7 +18,7 @@ pub spec fn times_served(plan: Plan, sample: Int, panelist: Int) -> Int {
   plan.servings.count((slot, serving) => serving.sample == sample and slot.panelist == panelist)
 }
 
-spec fn smells(plan: Plan, panelist: Int, sample: Int) -> Bool {
+pub spec fn smells(plan: Plan, panelist: Int, sample: Int) -> Bool {
   plan.servings.any((slot, serving) => slot.panelist == panelist and serving.sample == sample)
 }
 
@@ -27,17 +27,26 @@ pub spec fn panelists_smelling(plan: Plan, one: Int, other: Int) -> Int {
   plan.setup.panelists.count(it => smells(plan, it.id, one) and smells(plan, it.id, other))
 }
 
-// How many times `second` is at the position just after `first`, for the same panelist and in the
-// same session.
-pub spec fn times_followed(plan: Plan, first: Int, second: Int) -> Int {
-  plan.servings.count((slot, serving) => {
-    serving.sample == first and plan.servings.any((later, next) => {
-      next.sample == second
-        and later.panelist == slot.panelist
-        and later.session == slot.session
-        and later.position == slot.position + 1
-    })
+// Whether `second` is at the position just after this slot, for the same panelist and in the same
+// session.
+pub spec fn is_followed(plan: Plan, slot: Slot, second: Int) -> Bool {
+  claim if plan.servings.has(slot) {
+    result == (plan.sample_at(slot.next()) is some(it) and it == second)
+  }
+
+  plan.servings.any((later, next) => {
+    next.sample == second
+      and later.panelist == slot.panelist
+      and later.session == slot.session
+      and later.position == slot.position + 1
   })
+}
+
+// How many times `second` comes right after `first`.
+pub spec fn times_followed(plan: Plan, first: Int, second: Int) -> Int {
+  plan.servings.count(
+    (slot, serving) => serving.sample == first and is_followed(plan, slot, second)
+  )
 }
 
 // Every serving belongs to just one of the panel, so their counts add up to the sample's total.

@@ -2,8 +2,9 @@
 // real plan and counted in full before it's offered.
 import random
 import ./balance { Balance, weigh }
+import ./cells { Cell, codes_dont_count, exact_count }
 import ./counts { Counts, count }
-import ./plan { Move, Plan, first_code }
+import ./plan { Code, Move, Plan, first_code, sample_after }
 import ./setup { SampleId, Slot }
 import ./sketch { Sketch, Step }
 
@@ -27,10 +28,27 @@ spec fn serves_excluded(plan: Plan, move: Move) -> Bool {
   }
 }
 
+spec fn touches_pin(plan: Plan, move: Move) -> Bool {
+  match move {
+    :put(slot, _) => plan.is_pinned(slot)
+    :swap(from, to) => plan.is_pinned(from) or plan.is_pinned(to)
+  }
+}
+
+// Whether the plan accepts the move, and then has just the counts and the balance that were
+// promised.
+spec fn keeps_promise(plan: Plan, it: Suggestion) -> Bool {
+  after = moved(plan, it.move, first_code) else return false
+  identical(it.counts, count(after)) and it.balance == weigh(after.setup, it.counts)
+}
+
 // The best few moves, of which no two touch the same slot. `now` is the plan's balance.
 pub fn suggest(plan: Plan, now: Balance) -> List<Suggestion> {
   claim every it in result { not serves_excluded(plan, it.move) }
+  claim every it in result { not touches_pin(plan, it.move) }
+  claim every it in result { keeps_promise(plan, it) }
   claim every it in result { it.balance.imbalance() < now.imbalance() }
+  claim every it in result { it.balance.repeats <= now.repeats }
 
   var found = List<Suggestion>(), touched = List<Slot>()
   for move in promising_moves(plan) {
@@ -38,6 +56,7 @@ pub fn suggest(plan: Plan, now: Balance) -> List<Suggestion> {
     if move.slots().any(slot => touched.has(slot)) { continue }
     suggestion = rehearse(plan, move) else continue
     if suggestion.balance.imbalance() >= now.imbalance() { continue }
+    if suggestion.balance.repeats > now.repeats { continue }
     found.push(suggestion)
     touched.append(move.slots())
   }
@@ -47,11 +66,37 @@ pub fn suggest(plan: Plan, now: Balance) -> List<Suggestion> {
 
 fn rehearse(plan: Plan, move: Move) -> Suggestion? {
   claim if result is some(it) { not serves_excluded(plan, it.move) }
+  claim if result is some(it) { not touches_pin(plan, it.move) and keeps_promise(plan, it) }
 
-  var after = copy plan
-  after.make(move, first_code) catch _ { return none }
+  after = try moved(plan, move, first_code)
   counts = count(after)
   Suggestion { move, counts, balance: weigh(after.setup, counts) }
+}
+
+// The plan with the move made, unless that's refused.
+fn moved(plan: Plan, move: Move, wanted_code: Code) -> Plan? {
+  claim if result is some(after) {
+    after.setup == plan.setup
+      and every slot: Slot { after.sample_at(slot) == sample_after(plan, move, slot) }
+  }
+
+  var after = copy plan
+  after.make(move, wanted_code) catch _ { return none }
+  after
+}
+
+// A rehearsal uses one code, and the page draws another when the move is made.
+pub proof fn any_code_will_do(plan: Plan, move: Move, drawn: Code, cell: Cell) {
+  claim (moved(plan, move, drawn) is none) == (moved(plan, move, first_code) is none)
+  claim if moved(plan, move, drawn) is some(made)
+      and moved(plan, move, first_code) is some(rehearsed) {
+    exact_count(made, cell) == exact_count(rehearsed, cell)
+  }
+
+  made = moved(plan, move, drawn) else return
+  rehearsed = moved(plan, move, first_code) else return
+  codes_dont_count(made, rehearsed, cell)
+  codes_dont_count(rehearsed, made, cell)
 }
 
 // The moves that lower the imbalance without adding a repeat, best first. A swap wins a tie with a
@@ -90,13 +135,34 @@ fn steps_to_try(sketch: Sketch, places: [Int]) -> List<Step> {
 // A sample that could go in a slot, and by how much that would change the imbalance.
 pub data Choice { key sample: SampleId, change: Int, adds_repeat: Bool, is_swap: Bool }
 
+spec fn is_open_to(plan: Plan, slot: Slot, sample: SampleId) -> Bool {
+  plan.setup.allows(slot, sample)
+    and plan.sample_at(slot) != sample
+    and not touches_pin(plan, plan.move_to(slot, sample))
+}
+
 // What else could go in one slot, best first.
 pub fn choices(plan: Plan, slot: Slot) -> List<Choice> {
   claim every choice in result { not plan.setup.excludes(slot.panelist, choice.sample) }
 
+  claim every choice in result { is_open_to(plan, slot, choice.sample) }
+  claim every it in plan.setup.samples {
+    if is_open_to(plan, slot, it.id) {
+      any choice in result { choice.sample == it.id }
+    }
+  }
+
   var sketch = Sketch(plan), found = List<Choice>()
   now = sketch.score()
-  for sample in plan.setup.sample_ids() {
+  ids = plan.setup.sample_ids()
+  for done, sample in ids {
+    invariant every choice in found { is_open_to(plan, slot, choice.sample) }
+    invariant every id in ids[..done] {
+      if is_open_to(plan, slot, id) {
+        any choice in found { choice.sample == id }
+      }
+    }
+
     if not plan.setup.allows(slot, sample) or plan.sample_at(slot) == sample { continue }
     move = plan.move_to(slot, sample)
     if move.slots().any(it => plan.is_pinned(it)) { continue }

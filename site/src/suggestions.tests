@@ -42,3 +42,31 @@ test "a gap's choices put the missing sample first, and leave out what's exclude
   expect found.map(it => (Int(it.sample), it.change, it.adds_repeat, it.is_swap))
     == [(3, 0, false, false), (0, 2, true, false), (1, 3, true, false), (2, 0, false, true)]
 }
+
+test "a pinned serving isn't suggested, even if moving it would help most" {
+  var plan = plan_of(2, ["A", "A"])
+  plan.set_pinned(slot_at(0, 0, 0), true)
+  expect moves_for(plan) == [:put(slot_at(1, 0, 0), 1)]
+  expect choices(plan, slot_at(0, 0, 0)).is_empty()
+}
+
+test "each choice says what a full count would, and the plan accepts it" (seed: u16) {
+  set_time_limit(120s)
+  plan = random_plan(seed)
+  now = balance_of(plan)
+  slot = plan.setup.slots().get(seed % max(plan.setup.slots().size, 1)) else return
+  for choice in choices(plan, slot) {
+    var after = copy plan
+    after.make(plan.move_to(slot, choice.sample), 500)
+    expect choice.change == balance_of(after).imbalance() - now.imbalance()
+    expect choice.adds_repeat == (balance_of(after).repeats > now.repeats)
+  }
+}
+
+test "a study that's too large to try every move still gets suggestions" {
+  set_time_limit(120s)
+  plan = plan_of(8, ["ABCD ABCD ABCD ABCD ABCD ABCD"; 8])
+  expect moves_for(plan).size == 3
+  expect Set.of(moves_for(plan).flat_map(move => move.slots())).size
+    == moves_for(plan).sum(move => move.slots().size)
+}
