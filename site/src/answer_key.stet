@@ -2,7 +2,8 @@
 import csv
 import sha256
 import ./plan { Code, Plan }
-import ./setup { SampleId, letter, panelist_number }
+import ./setup { SampleId, Slot, letter, panelist_number }
+import ./sheets { sheet_for }
 
 // The codes to write on one sample's blotters for a session, lowest first.
 pub fn codes_of(plan: Plan, sample: SampleId, session: Int) -> List<Code> {
@@ -10,9 +11,24 @@ pub fn codes_of(plan: Plan, sample: SampleId, session: Int) -> List<Code> {
     result.has(serving.code) == (serving.sample == sample and slot.session == session)
   }
 
+  // It has no code that isn't a serving's, and none twice.
+  claim every code in result {
+    any _, serving in plan.servings { serving.code == code }
+  }
+
+  claim every at in 1..result.size { result[at - 1] < result[at] }
+
   entries = plan.servings.entry_list()
   wanted = entries.filter(it => it.value.sample == sample and it.key.session == session)
   wanted.map(it => it.value.code).sorted()
+}
+
+// Looking up a code from a panelist's sheet gives the sample that was planned there, and no other.
+pub proof fn key_decodes_sheets(plan: Plan, slot: Slot, sample: SampleId) {
+  require 0 <= slot.position < plan.setup.positions
+  claim if sheet_for(plan, slot.panelist, slot.session).lines[slot.position].code is some(code) {
+    codes_of(plan, sample, slot.session).has(code) == (plan.sample_at(slot) == sample)
+  }
 }
 
 // A fingerprint of one session, which is printed on both its sheets and its key. If the two don't

@@ -1,4 +1,4 @@
-import ./helpers { plan_of, slot_at, with_setup }
+import ./helpers { plan_of, random_plan, slot_at, with_setup }
 
 test "a sample's codes are listed for one session" {
   plan = plan_of(3, ["AB CA", "BA AB"])
@@ -25,4 +25,27 @@ test "the spreadsheet has a row for each serving" {
 
   expect to_csv(plan).lines()[1..]
     == [`101,P01,Anne,1,1,B,"Iris, aged",no`, "104,P01,Anne,2,2,C,Oud,yes"]
+}
+
+test "the spreadsheet says where each code is served, and what it is" (seed: u16) {
+  plan = random_plan(seed)
+  var expected = List<Text>()
+  for slot, serving in plan.servings {
+    for panelist in plan.setup.panelists.filter(it => it.id == slot.panelist) {
+      for sample in plan.setup.samples.filter(it => it.id == serving.sample) {
+        who = "P0{panelist.id + 1},{panelist.name}"
+        what =
+          "{Char("ABCDEFG"[sample.id])},{sample.name},{if sample.is_heavy { "yes" } else { "no" }}"
+        expected.push("{serving.code},{who},{slot.session + 1},{slot.position + 1},{what}")
+      }
+    }
+  }
+
+  expect to_csv(plan).starts_with("\u{feff}code,panelist,name,session,position,letter,sample,heavy")
+  expect to_csv(plan).lines()[1..].map(line => "{line}").sorted() == expected.sorted()
+}
+
+test "a name that looks like a formula isn't one in the spreadsheet" {
+  plan = with_setup(plan_of(1, ["A"]), it => it.rename_sample(0, "=1+1"))
+  expect to_csv(plan).lines()[1] == `"101","P01","Anne","1","1","A","'=1+1","no"`
 }

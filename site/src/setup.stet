@@ -143,6 +143,9 @@ pub fn Setup.is_heavy(self, id: SampleId) -> Bool {
 }
 
 pub fn Setup.pause_after(self, id: SampleId) -> Minutes? {
+  spec is_due = @pauses_after_all or any sample in @samples { sample.id == id and sample.is_heavy }
+  claim result == if is_due { some(@pause_minutes) } else { none }
+
   if @pauses_after_all or @is_heavy(id) { @pause_minutes } else { none }
 }
 

@@ -32,6 +32,15 @@ pub fn sheet_for(plan: Plan, panelist: PanelistId, session: Int) -> Sheet {
     }
   }
 
+  // Every serving has one if that was asked for. Otherwise a light scent has none, and a gap never
+  // does.
+  claim every position, line in result.lines {
+    line.pause == match plan.sample_at(Slot { panelist, session, position }) {
+      some(sample) => plan.setup.pause_after(sample)
+      none => none
+    }
+  }
+
   lines = plan.setup.order_slots(panelist, session).map(slot => line_for(plan, slot))
   Sheet { panelist, session, lines }
 }
@@ -54,6 +63,19 @@ pub proof fn sheets_are_blind(one: Plan, other: Plan, panelist: PanelistId, sess
 
 // A session's sheets, for those panelists who have something to smell.
 pub fn session_sheets(plan: Plan, session: Int) -> List<Sheet> {
+  claim every sheet in result { sheet == sheet_for(plan, sheet.panelist, session) }
+
+  // Everyone with a serving gets a sheet, nobody else does, and nobody gets two.
+  claim every slot, _ in plan.servings {
+    slot.session != session or any sheet in result { sheet.panelist == slot.panelist }
+  }
+
+  claim every sheet in result {
+    any slot, _ in plan.servings { slot.panelist == sheet.panelist and slot.session == session }
+  }
+
+  claim result.all_distinct(sheet => sheet.panelist)
+
   all = plan.setup.panelists.map(panelist => sheet_for(plan, panelist.id, session))
   all.filter(sheet => sheet.lines.any(line => line.code is not none))
 }
