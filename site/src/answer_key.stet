@@ -1,9 +1,9 @@
 // What the researcher keeps: which sample is behind each code.
 import csv
 import sha256
-import ./plan { Code, Plan }
-import ./setup { SampleId, Slot, letter, panelist_number }
-import ./sheets { sheet_for }
+import ./plan { Code, Plan, Serving }
+import ./setup { Panelist, Sample, SampleId, Setup, Slot, letter, panelist_number }
+import ./sheets { Edition, Sheet, editions, session_sheets, sheet_for, sheets_are_blind }
 
 // The codes to write on one sample's blotters for a session, lowest first.
 pub fn codes_of(plan: Plan, sample: SampleId, session: Int) -> List<Code> {
@@ -33,15 +33,47 @@ pub proof fn key_decodes_sheets(plan: Plan, slot: Slot, sample: SampleId) {
 
 // A fingerprint of one session, which is printed on both its sheets and its key. If the two don't
 // match, the plan was changed between the printings.
-pub fn edition(plan: Plan, session: Int) -> Text {
+pub fn edition(plan: Plan, session: Int) -> Edition {
+  fingerprint(session_sheets(plan, session), plan.servings)
+}
+
+// This sees which letter is behind each code, but is given no names.
+fn fingerprint(sheets: [Sheet], servings: Map<Slot, Serving>) -> Edition {
   var described = ""
-  for slot in plan.setup.slots().filter(it => it.session == session) {
-    serving = plan.servings.get(slot) else continue
-    pause = plan.setup.pause_after(serving.sample).map(minutes => "{minutes}") else ""
-    described += "{slot.panelist} {slot.position} {serving.sample} {serving.code} {pause};"
+  for sheet in sheets {
+    for position, line in sheet.lines {
+      slot = Slot { panelist: sheet.panelist, session: sheet.session, position }
+      serving = servings.get(slot) else continue
+      pause = line.pause.map(minutes => "{minutes}") else ""
+      described += "{sheet.panelist} {position} {serving.sample} {serving.code} {pause};"
+    }
   }
 
-  (Int(sha256.sha256(described).be32(0) else panic("a hash has 32 bytes")) % 1_000_000).zero_pad(6)
+  Int(sha256.sha256(described).be32(0) else panic("a hash has 32 bytes")) % editions
+}
+
+// Changing the title, or the name of any sample or panelist, changes nothing that a panelist is
+// handed: not who gets a sheet, what's on it, or its edition.
+pub proof fn names_are_never_printed(one: Plan, other: Plan, session: Int) {
+  require identical(one.servings, other.servings)
+  require identical(unnamed(one.setup), unnamed(other.setup))
+  claim session_sheets(one, session) == session_sheets(other, session)
+  claim edition(one, session) == edition(other, session)
+
+  prove every it in one.setup.panelists {
+    sheet_for(one, it.id, session) == sheet_for(other, it.id, session)
+  } by {
+    sheets_are_blind(one, other, it.id, session)
+  }
+}
+
+spec fn unnamed(setup: Setup) -> Setup {
+  Setup {
+    ..setup,
+    title: "",
+    samples: setup.samples.map(it => Sample { ..it, name: "" }),
+    panelists: setup.panelists.map(it => Panelist { ..it, name: "" }),
+  }
 }
 
 pub fn to_csv(plan: Plan) -> Text {

@@ -49,3 +49,9 @@ test "a name that looks like a formula isn't one in the spreadsheet" {
   plan = with_setup(plan_of(1, ["A"]), it => it.rename_sample(0, "=1+1"))
   expect to_csv(plan).lines()[1] == `"101","P01","Anne","1","1","A","'=1+1","no"`
 }
+
+// Paper that has been printed has to go on matching its key after the page is updated.
+test "an edition is worked out as it was in the first version" {
+  plan = with_setup(plan_of(3, ["AB CA", ".. ..", "C. .B"]), it => it.set_heavy(2, true))
+  expect [edition(plan, 0), edition(plan, 1)] == [149459, 390093]
+}

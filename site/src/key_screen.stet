@@ -6,6 +6,7 @@ import ./answer_key { codes_of, edition, to_csv }
 import ./parts { Letter, PauseMark, all_rows }
 import ./printing { PrintScreen }
 import ./setup { Slot, panelist_number }
+import ./sheets { edition_text }
 import ./study
 import ./wording { ordinal }
 
@@ -34,7 +35,7 @@ view SessionKey(session: Int) {
         <h2>"{study.title}: key to session {session + 1}"</h2>
         <p>
           "Use it only with sheets marked "
-          <b class="stamp">"Edition {edition(study.plan, session)}"</b>
+          <b class="stamp">"Edition {edition_text(edition(study.plan, session))}"</b>
         </p>
       </hgroup>
       <strong>"Not for panelists"</strong>

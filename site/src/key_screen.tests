@@ -1,5 +1,5 @@
 import test_tabs { css }
-import ./helpers { plan_of, with_setup }
+import ./helpers { plan_of, random_plan, rows_of, with_setup }
 import ./page_helpers { open_with, place }
 
 with test_tabs
@@ -30,6 +30,27 @@ test "after a swap, the sheets and the key agree on the codes and on a new editi
   tab.click("Sheets")
   expect tab.texts(css(".edition")) == after
   expect tab.texts(css(".blotter")) == ["101", "102", "104", "103"]
+}
+
+test "looking up each sheet's codes in the key gives back the orders" {
+  plan = random_plan(each(0, 1, 2, 3))
+  tab = open_with(plan)
+  tab.click("Key")
+  entries = tab.texts(css(".blotters div")).map(entry => entry.words().list().map(it => "{it}"))
+  tab.click("Sheets")
+  decoded = tab.texts(css(".sheet li")).map(line => {
+    code = line.words().list()[1]
+    letters = entries.filter(entry => entry.has(code)).map(entry => entry[0])
+    if code == "Nothing" { "." } else { letters.join("") }
+  })
+
+  var planned = List<Text>()
+  for session in 0..plan.setup.sessions {
+    for row in rows_of(plan) { planned.push(row.split(' ').list()[session]) }
+  }
+
+  expect decoded.join("") == planned.filter(order => order.replace(".", "") != "").join("")
+  expect decoded.count(letter => letter != ".") == plan.servings.size > 0
 }
 
 test "the key downloads as a spreadsheet" {

@@ -1,7 +1,8 @@
-// Draws one panelist's sheet. This file must never import the study, which has the scents' names.
+// Draws one panelist's sheet.
 import icons { Icon }
 import ./setup { Language, panelist_number }
-import ./sheets { Line, Sheet }
+import ./sheets { Edition, Line, Sheet, edition_text }
+import ./study
 
 table Phrase   | english: Str                            | french: Str {
   title        | "Smelling sheet"                        | "Fiche d’olfaction"
@@ -19,7 +20,13 @@ fn Phrase.said_in(self, language: Language) -> Text {
   }
 }
 
-pub view SheetCard(sheet: Sheet, edition: Str, language: Language) {
+// None of its parameters can hold text.
+pub view SheetCard(sheet: Sheet, edition: Edition, language: Language) {
+  // The study has the scents' names. Nothing that this draws or calls may read it, or the storage
+  // that it's kept in.
+  claim never uses study.plan
+  claim never uses Storage
+
   <article class="sheet paper light" lang={language.tag}>
     <header>
       <div><h2>{Phrase.title.said_in(language)}</h2><p>"Session {sheet.session + 1}"</p></div>
@@ -32,7 +39,7 @@ pub view SheetCard(sheet: Sheet, edition: Str, language: Language) {
         <SheetLine number={position + 1} line={line} language={language}/>
       }
     </ol>
-    <small class="edition">"{Phrase.edition.said_in(language)} {edition}"</small>
+    <small class="edition">"{Phrase.edition.said_in(language)} {edition_text(edition)}"</small>
   </article>
 }
 

@@ -9,6 +9,13 @@ pub data Line { code: Code?, pause: Minutes? }
 
 pub data Sheet { panelist: PanelistId, session: Int, lines: List<Line> }
 
+pub const editions = 1_000_000
+
+// The number that ties a session's sheets to its key.
+pub type Edition = Int where 0 <= it < editions
+
+pub fn edition_text(edition: Edition) -> Text { edition.zero_pad(6) }
+
 fn line_for(plan: Plan, slot: Slot) -> Line {
   serving = plan.servings.get(slot) else return Line { code: none, pause: none }
   Line { code: serving.code, pause: plan.setup.pause_after(serving.sample) }

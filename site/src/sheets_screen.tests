@@ -1,6 +1,8 @@
+import json
 import test_tabs { BrowserTab, css }
 import ./helpers { plan_of, with_setup }
 import ./page_helpers { open_with, place }
+import ./plan { Plan }
 
 with test_tabs
 
@@ -53,6 +55,33 @@ test "no scent's name is printed, even from a title, a panelist's name or a toas
   for name in ["Rose", "Iris", "Oud"] {
     expect not printed.contains(name) and not tab.title().contains(name)
   }
+}
+
+fn printed_for(tab: BrowserTab, plan: Plan) -> Text {
+  tab.store(:local, "study", json.encode(plan))
+  tab.set_printing(true)
+  "{tab.title()} {tab.screen()}"
+}
+
+test "what's printed is the same whatever the scents, the panel and the study are called" {
+  plan = with_setup(plan_of(3, ["AB CA", "BC .B"]), setup => {
+    setup.set_heavy(2, true)
+    setup.language = each(Language.english, Language.french)
+  })
+
+  renamed = with_setup(plan, setup => {
+    setup.title = "Woods"
+    for id, name in ["Santal", "Gaïac", "Bois de rose"] { setup.rename_sample(id, name) }
+    for id, name in ["Zoé", "Yves"] { setup.rename_panelist(id, name) }
+  })
+
+  tab = open_sheets()
+  before = printed_for(tab, plan)
+  expect before.contains("108") and printed_for(tab, renamed) == before
+
+  tab.set_printing(false)
+  tab.click("Key")
+  expect tab.screen().contains("Gaïac")
 }
 
 test "an empty plan has nothing to print" {
