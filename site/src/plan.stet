@@ -57,7 +57,7 @@ pub fn Move.slots(self) -> List<Slot> {
 
 // allow(slow-guard): There are only a few dozen ids to check.
 pub fn Plan.new(setup: Setup) -> Plan {
-  require setup.is_sound()
+  require setup.has_rising_ids() and setup.is_sound()
 
   Plan { setup, servings: Map() }
 }
@@ -275,7 +275,7 @@ pub fn Plan.set_pinned(edit self, slot: Slot, is_pinned: Bool) {
 // Takes out just the servings that the new setup rules out. An exclusion outranks a pin.
 // allow(slow-guard): There are only a few dozen ids to check.
 pub fn Plan.set_setup(edit self, setup: Setup) {
-  require setup.is_sound()
+  require setup.has_rising_ids() and setup.is_sound()
   claim @setup == setup
   claim every slot, serving in old @servings {
     @servings.get(slot) == if setup.allows(slot, serving.sample) { some(serving) } else { none }

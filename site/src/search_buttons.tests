@@ -73,3 +73,35 @@ test "a search doesn't change the sheets while they're on the screen" {
   expect tab.texts(css(".blotter")) == ["101", "102", "103", "104"]
   expect tab.is_visible("You left the orders, so the search has stopped.")
 }
+
+test "a pinned session's key is the same after clearing, filling and evening out" {
+  set_time_limit(120s)
+  tab = open_with(plan_of(4, ["AB AB", "AB AB", "AB AB"]))
+  tab.click("Key")
+  (trays, stamps) = (tab.texts(css(".trays")), tab.texts(css(".stamp")))
+  for button in ["Orders", "Session 1", "Pin the whole session", "Even out"] { tab.click(button) }
+  wait(3s)
+  for session in ["Session 1", "Session 2"] {
+    tab.click(session)
+    tab.click("Clear all that isn't pinned")
+  }
+
+  tab.click("Fill the gaps")
+  wait(3s)
+  tab.click("Key")
+  expect tab.texts(css(".trays"))[0] == trays[0] and tab.texts(css(".stamp"))[0] == stamps[0]
+  expect tab.texts(css(".trays"))[1] != trays[1] and tab.texts(css(".stamp"))[1] != stamps[1]
+}
+
+// Codes that counted up would tell a panelist in what order the board was filled.
+test "codes are scattered three-digit numbers, whether they're typed or filled in" {
+  tab = open_with(plan_of(6, ["......", "......"]))
+  tab.focus(place(0, 0, 0))
+  for key in ["a", "b", "c", "d", "e", "f"] { tab.press(key) }
+  tab.click("Fill the gaps")
+  wait(3s)
+  tab.click("Sheets")
+  codes = tab.texts(css(".blotter")).filter_map(text => text.to_int())
+  expect codes.size == 12 and codes.all(code => 100 <= code <= 999)
+  for sheet in [codes[..6].sorted(), codes[6..].sorted()] { expect sheet[5] - sheet[0] > 100 }
+}
