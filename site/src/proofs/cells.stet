@@ -20,25 +20,12 @@ pub proof fn codes_dont_count(a: Plan, b: Plan, cell: Cell) {
     :pair(one, other) => {
       prove every it in a.setup.panelists {
         if smells(a, it.id, one) { smells(b, it.id, one) }
-      } by {
-        smells_too(a, b, it.id, one)
       }
 
       prove every it in a.setup.panelists {
         if smells(a, it.id, other) { smells(b, it.id, other) }
-      } by {
-        smells_too(a, b, it.id, other)
       }
     }
-  }
-}
-
-proof fn smells_too(a: Plan, b: Plan, panelist: Int, sample: Int) {
-  require every slot: Slot { a.sample_at(slot) == b.sample_at(slot) }
-  claim if smells(a, panelist, sample) { smells(b, panelist, sample) }
-
-  prove every slot, it in a.servings {
-    a.sample_at(slot) == it.sample and b.servings.has(slot) and b.servings[slot].sample == it.sample
   }
 }
 
@@ -52,11 +39,7 @@ proof fn no_more(a: Plan, b: Plan, f: fn(Slot, SampleId) -> Bool) {
   keys = others.map(it => it.key)
   prove own.all_distinct(it => it.key)
   prove every it in own { keys.has(it.key) } by {
-    prove a.sample_at(it.key) == it.value.sample
     prove b.servings.has(it.key)
-    prove any other in b.servings.entry_list() {
-      other.key == it.key and other.value.sample == it.value.sample
-    }
 
     prove any other in others { other.key == it.key }
   }
