@@ -83,7 +83,7 @@ test "a saved plan that breaks a rule isn't read" {
   }
 }
 
-test "a saved plan isn't read if a name is blank or used twice, or an exclusion isn't of its samples" {
+test "a saved plan isn't read if it has a blank name, a name twice or a stray exclusion" {
   plan = with_setup(plan_of(3, ["AB", "BA"]), it => it.rename_sample(0, "Néroli"))
   text = json.encode(plan)
   for (good, other, is_read) in [
@@ -107,7 +107,8 @@ test "a study that the first version saved is still read" {
   text = `{"setup":{"title":"Trial","samples":[{"id":0,"name":"Rose","is_heavy":false},`
     + `{"id":2,"name":"Oud","is_heavy":true}],"panelists":[{"id":1,"name":"Anne","excluded":[0]}],`
     + `"sessions":1,"positions":2,"pause_minutes":5,"pauses_after_all":false,"language":"french"},`
-    + `"servings":[[{"panelist":1,"session":0,"position":1},{"sample":2,"code":417,"is_pinned":true}]]}`
+    + `"servings":[[{"panelist":1,"session":0,"position":1},`
+    + `{"sample":2,"code":417,"is_pinned":true}]]}`
   plan = json.decode<Plan>(text)
   expect rows_of(plan) == [".C"] and json.encode(plan) == text
 }

@@ -151,8 +151,19 @@ fn rearranged(start: Plan, changes: Map<Slot, SampleId?>, edit rng: Rng) -> Plan
       free_code(taken, rng.between(first_code, last_short_code))
     }
 
+    // The code is free, so `put` takes it as it is, and no other sample has had it.
+    prove every _, it in plan.servings { it.code != code }
+    prove every _, it in start.servings { it.code != code or it.sample == sample }
+    prove every blotter in spare { blotter.code != code }
+    spec before = plan
+
     taken.add(code)
     plan.put(slot, sample, code) catch _ { panic("the search broke one of the plan's rules") }
+
+    // So that's the only code that can be new.
+    prove every at, it in plan.servings {
+      before.servings.get(at) == it or (it.code == code and it.sample == sample)
+    }
   }
 
   plan
