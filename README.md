@@ -42,6 +42,11 @@ find the lowest figure there is.
   raise the Repeats figure.
 - **What if a sample is excluded after it's been placed?** Those servings are taken out, even pinned
   ones, and the page says how many.
+- **Does pinning a session freeze it?** It pins the servings. An empty position can't be pinned, so
+  Fill the gaps will still fill it.
+- **Which saved studies are read?** Only those that keep the rules below. So a file that was edited
+  to have a blank name, one name twice in a list, or an exclusion of a sample that it doesn't have is
+  turned away. If the browser holds such a study, the page says so and shows the example.
 - **Doesn't a pause give a heavy scent away?** It may, so the sheets can have one after every serving.
 - **Whose sheet is it?** Sheets have a number such as P03, and neither the panelist's name nor the
   study's title, since either might name a scent. The key says who has which number.
@@ -51,43 +56,74 @@ find the lowest figure there is.
 
 ## The rules, and how they're checked
 
-**Proved,** for every plan:
+**Proved,** for every plan, of the calls that return:
 
 - No two servings share a code, nobody is served a sample that they exclude, and nobody smells a
-  sample twice in one session. A saved study is checked for these as it's read. (plan.stet)
-- A swap moves two servings with their codes, and no others. Placing, swapping and clearing leave
-  pinned servings alone. A change to the setup keeps every serving that it still allows. (plan.stet)
-- The counts of positions, pairs and successions are exact. A succession is counted only between
-  neighboring positions of one panelist in one session. (counts.stet)
-- Neither a suggested move nor a position's list of choices brings anyone a sample that they
-  exclude. (suggestions.stet)
-- A group of counts scores 0 only if no two of them are more than one apart. (balance.stet)
-- A sheet has its panelist's codes in order, with a pause after every heavy scent. Plans with the
-  same codes and pauses have the same sheets, whatever their samples are called. (sheets.stet)
-- The key lists each serving's code under its own sample and session, and under no other.
-  (answer_key.stet)
+  sample twice in one session. (plan.stet)
+- No name is blank, no two samples or two panelists have one name, and only the study's own samples
+  are excluded. Adding, renaming, removing and excluding all keep this. What counts as blank, or as
+  the same name, is only tested. (setup.stet)
+- Placing or swapping is refused only if it would break a rule or move a pin. A swap moves two
+  servings with their codes, and no others. A sample that replaces another gets a code that wasn't
+  in use. Pinning changes only the pin, and clearing leaves pinned servings alone. A change to the
+  setup keeps just the servings that it still allows. (plan.stet)
+- Fill the gaps leaves every serving alone, and Even out leaves pinned servings and gaps alone.
+  Neither gives a sample a code that another had when it began. (search.stet)
+- The number worked out for each cell of the tables is exact: totals, positions, pairs and
+  successions. A succession is counted only between neighboring positions of one panelist in one
+  session. (counts.stet, cells.stet)
+- A suggested move is one that the plan accepts. It brings nobody a sample that they exclude, and
+  moves no pin. Its counts and figures are those of the plan with that move made. A position's
+  choices are just the other samples that are allowed there and would move no pin. (suggestions.stet)
+- A group of counts scores 0 just when no two of them are more than one apart. (balance.stet)
+- Everyone with a serving in a session gets exactly one sheet for it, and nobody else does. A sheet
+  has its panelist's codes in order. It has a pause after each heavy scent, or after each serving if
+  that was asked for, and nowhere else. (sheets.stet)
+- Changing the title or any name changes no sheet and no edition number. Apart from its edition, a
+  sheet depends only on its codes and pauses. The edition does depend on which letter is behind
+  each code, since it has to change when the key does. (sheets.stet, answer_key.stet)
+- The key lists each serving's code once, under its own sample and session, and lists no other
+  codes. So a code on a sheet leads to the sample that was planned there. (answer_key.stet)
 
-**Checked on every call:** a suggestion is offered only if counting the whole plan again, with the
-move made, gives a lower imbalance.
+The proofs stop at these functions' answers. None says that a screen passes them the right plan, or
+draws what they return.
+
+**Checked by the compiler:** the view that draws a sheet is given no text, and can't read the open
+study or the browser's storage, even through another view. That doesn't cover the screen around it.
+
+**Checked on every call:**
+
+- A saved study is read only if it keeps the first two rules above. The second is also checked
+  whenever a plan gets a new setup.
+- A suggestion is offered only if counting the whole plan again, with the move made, gives a lower
+  imbalance and no higher Repeats.
+- Each serving that a search chooses is placed as one by hand would be. If the plan refused it, the
+  search would stop with an error and change nothing.
 
 **Only tested:**
 
-- Everything that's drawn or printed, including that no scent's name appears on a printed sheet.
-  Page tests read back the board, the tables, the suggestions, the sheets and the key.
-- Each sample's total, adding up the imbalance, the tables' colors, and that counts within one of
-  each other always score 0.
-- That an allowed swap is never refused, and that the first suggestion is the best single move.
-  Past about 140 unpinned servings, only a sample of the moves is tried.
-- That Fill the gaps leaves servings alone, and that Even out keeps pins and never makes things worse.
-- The key's trays, the CSV, the edition number, saving, files, undo, and working in two tabs.
+- Everything that's drawn or printed. Page tests read back the board, the tables, the suggestions,
+  the sheets and the key, and check that the printed sheets' text is the same once everything has
+  been renamed.
+- The imbalance's figures and their sum, against a plain model, and the tables' colors and the
+  servings that a count lights.
+- That a suggestion is found when there is one, that the first is the best single move, and the
+  figures beside a position's choices. Past about 140 unpinned servings, only a sample of the moves
+  is tried.
+- That Fill the gaps fills all that it can, and that Even out empties no position, reuses the codes
+  that it can, and never raises the imbalance or Repeats.
+- That codes are random, and that an edition changes when its session does. Two different sessions
+  have one chance in a million of sharing an edition.
+- Which sessions are printed, the key's trays, the CSV, saving, files, undo, and working in two tabs.
 
 That each sheet prints on one A4 page was checked by hand, and isn't tested.
 
 ## The code
 
 It's all in site/src. The rules have no vars or views: setup, plan, counts, balance, cells,
-suggestions, sheets and answer_key. The fast, unproved sketch and search only propose moves, which
-the plan then has to accept. The open study is in study.stet, and app.stet draws the four screens.
+suggestions, sheets and answer_key. The fast, unproved sketch and the search's rounds only propose
+moves, which the plan then has to accept. The open study is in study.stet, and app.stet draws the
+four screens.
 
 Every table is an extra/data_table, and the menus, tabs, dialog, toasts, tooltips, shortcuts,
 exclusion picker, file button, icons and undo are Stet's too. One part that might fit was left.
