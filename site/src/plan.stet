@@ -155,6 +155,8 @@ pub fn Plan.put(edit self, slot: Slot, sample: SampleId, wanted_code: Code) {
     succeeds or old @is_pinned(slot)
   }
 
+  claim if old @sample_at(slot) == sample { succeeds or old @is_pinned(slot) }
+
   if @is_pinned(slot) { fail Refusal.pinned }
   if @sample_at(slot) == sample { return }
   @check_arrival(slot, sample, slot)
