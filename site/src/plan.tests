@@ -32,6 +32,13 @@ test "a sample that replaces another doesn't get its code, even if that's the on
   expect plan.servings[slot_at(0, 0, 0)].code == 103
 }
 
+test "the code of a serving that was cleared doesn't go to another sample" {
+  var plan = plan_of(3, ["AB"])
+  plan.clear([slot_at(0, 0, 0)])
+  plan.put(slot_at(0, 0, 0), 2, 101)
+  expect plan.servings[slot_at(0, 0, 0)].code == 103
+}
+
 test "a pinned serving stays, until its sample is excluded" {
   var plan = plan_of(3, ["AB"])
   plan.set_pinned(slot_at(0, 0, 0), true)
