@@ -1,3 +1,4 @@
+import random
 import ./balance { weigh }
 import ./counts { count }
 import ./helpers { plan_of, random_plan, rows_of, with_setup }
@@ -98,5 +99,45 @@ test "a search ends with the orders that it scored, and needs no more new blotte
   for sample in before.setup.sample_ids() {
     (had, has) = (codes_in(before, sample), codes_in(after, sample))
     expect has.count(code => had.has(code)) == min(had.size, has.size)
+  }
+}
+
+type Change = put | swap | clear | exclude | shrink | remove_sample | add_sample | fill | even_out
+
+// Hand-drawn codes come from a narrow range, so that one which has been used soon comes up again.
+fn changed(plan: Plan, change: Change, edit rng: Rng) -> Plan {
+  var next = copy plan
+  (slots, ids) = (plan.setup.slots(), plan.setup.sample_ids())
+  slot = rng.choice(slots) else return next
+  sample = rng.choice(ids) else return next
+  match change {
+    :put => next.put(slot, sample, rng.between(100, 130)) catch _ {}
+    :swap => next.swap(slot, rng.choice(slots) else slot) catch _ {}
+    :clear => next.clear(slots.filter(it => it.shares_order(slot)))
+    :exclude => next = with_setup(plan, it => it.set_excluded(slot.panelist, [sample]))
+    :shrink => next = with_setup(plan, it => it.positions = slot.position + 1)
+    :remove_sample => next = with_setup(plan, it => it.remove_sample(sample))
+    :add_sample => next = with_setup(
+      plan,
+      it => it.add_sample("No. {rng.below(1_000_000_000)}"),
+    ) catch :full {
+      plan
+    }
+    :fill => next = searched_briefly(plan, :fill)
+    :even_out => next = searched_briefly(plan, :even_out)
+  }
+
+  next
+}
+
+test "through any run of changes, a code stands for one scent" (seed: u16, changes: List<Change>) {
+  set_time_limit(120s)
+  var plan = random_plan(seed), rng = random.new(seed), labels = Map<Int, Text>()
+  for change in [Change.swap] + changes {
+    plan = changed(plan, change, edit rng)
+    for _, serving in plan.servings {
+      name = plan.setup.sample_name(serving.sample)
+      expect labels.get_or_insert(serving.code, name) == name
+    }
   }
 }

@@ -1,0 +1,38 @@
+import test_tabs { BrowserTab, css, wait }
+import ./helpers { plan_of }
+import ./page_helpers { open_with }
+
+with test_tabs
+
+// Each serving's code and sample, as the key gives them.
+fn labels_on(tab: BrowserTab) -> List<(Text, Text)> {
+  tab.click("Key")
+  cells = tab.texts(css(".trays td + td")).filter(cell => cell != "–")
+  tab.click("Orders")
+  cells.map(cell => (cell.first_bytes(3), "{cell[4..]}"))
+}
+
+fn fill(tab: BrowserTab) {
+  tab.click("Fill the gaps")
+  wait(3s)
+}
+
+test "a code that the key has shown never stands for another scent, however it left the board" {
+  set_time_limit(120s)
+  tab = open_with(plan_of(8, ["........"; 8]))
+  fill(tab)
+  labeled = labels_on(tab)
+  for button in each<List<Text>>(
+    ["Undo"],
+    ["Undo", "Redo", "Undo"],
+    ["Session 1", "Clear all that isn't pinned"],
+  ) {
+    tab.click(button)
+  }
+
+  tab.reload()
+  fill(tab)
+  later = labels_on(tab)
+  expect labeled.size == 64 and later.size == 64
+  expect later.filter(((code, name)) => labeled.any(it => it.0 == code and it.1 != name)) == []
+}
