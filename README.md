@@ -51,8 +51,8 @@ find the lowest figure there is.
 - **Whose sheet is it?** Sheets have a number such as P03, and neither the panelist's name nor the
   study's title, since either might name a scent. The key says who has which number.
 - **How are codes made?** They're random three-digit numbers, and count up from 1000 once all 900 are
-  taken. No one change, even Even out, passes a code from one sample to another. But a code that's
-  no longer in use may be drawn again by a later change.
+  taken. A code that leaves the board may be on paper already, so it's retired: the study never
+  draws it again, even after Undo. An older file doesn't know the codes drawn since it was saved.
 
 ## The rules, and how they're checked
 
@@ -67,8 +67,11 @@ find the lowest figure there is.
   servings with their codes, and no others. A sample that replaces another gets a code that wasn't
   in use. Pinning changes only the pin, and clearing leaves pinned servings alone. A change to the
   setup keeps just the servings that it still allows. (plan.stet)
+- No run of edits, fills and evenings out gives a sample a code that another has had. Undo and Redo
+  forget no code that has been used. That they're handed a version of the same study is only tested.
+  (plan.stet)
 - Fill the gaps leaves every serving alone, and Even out leaves pinned servings and gaps alone.
-  Neither gives a sample a code that another had when it began. (search.stet)
+  (search.stet)
 - The number worked out for each cell of the tables is exact: totals, positions, pairs and
   successions. A succession is counted only between neighboring positions of one panelist in one
   session. (counts.stet, cells.stet)

@@ -1,7 +1,10 @@
-// Who smells what, in which order and under which code. Only this file can change a plan, and
-// everything in it has to keep the claims on `Plan`.
+// Who smells what, in which order and under which code. Only this file and its part can change a
+// plan, and everything in them has to keep the claims on `Plan`.
 import json { Json }
+import random { Rng }
 import ./setup { SampleId, Setup, Slot }
+
+part rearranging
 
 // Codes have three digits, as is usual in sensory work, until those have all been taken.
 pub const first_code = 100
@@ -11,8 +14,12 @@ pub type Code = Int where it >= first_code
 
 pub data Serving { sample: SampleId, code: Code, is_pinned: Bool = false }
 
-pub type Plan { pub readonly setup: Setup, pub readonly servings: Map<Slot, Serving> }
-  where setup.has_rising_ids()
+pub type Plan {
+  pub readonly setup: Setup,
+  pub readonly servings: Map<Slot, Serving>,
+  // The codes of servings that are gone. They may be on paper, so they're never drawn again.
+  pub readonly retired: Set<Int> = Set(),
+} where setup.has_rising_ids()
   // No name is blank or used twice, and only the study's own samples are excluded.
   claim @setup.is_sound()
   // Every serving is of one of the study's samples, in one of its slots.
@@ -37,6 +44,9 @@ pub type Plan { pub readonly setup: Setup, pub readonly servings: Map<Slot, Serv
       slot == other_slot or serving.sample != other.sample or not slot.shares_order(other_slot)
     }
   }
+  claim every _, serving in @servings { not @retired.has(serving.code) }
+  // So a code stands for one sample for good, as `labels_last` shows.
+  claim every pub method except [go_back_to] { keeps_codes(old self, self) }
 
 pub Plan is Json
 
@@ -104,14 +114,38 @@ fn Plan.check_arrival(self, slot: Slot, sample: SampleId, leaving: Slot) {
   }
 }
 
-pub fn Plan.codes(self) -> Set<Int> {
-  claim every _, serving in @servings { result.has(serving.code) }
+spec fn is_served(plan: Plan, code: Int) -> Bool {
+  any _, serving in plan.servings { serving.code == code }
+}
+
+// Whether the code is a serving's, or ever was.
+spec fn is_used(plan: Plan, code: Int) -> Bool { is_served(plan, code) or plan.retired.has(code) }
+
+fn Plan.served_codes(self) -> Set<Int> {
+  claim every code: Int { result.has(code) == is_served(self, code) }
 
   Set.of(@servings.map((_, serving) => Int(serving.code)))
 }
 
+fn Plan.used_codes(self) -> Set<Int> {
+  claim every code: Int { result.has(code) == is_used(self, code) }
+
+  @served_codes().union(@retired)
+}
+
+// Retires those of the codes that no serving has.
+fn Plan.retire(edit self, codes: Set<Int>) {
+  claim identical(@setup, old @setup) and identical(@servings, old @servings)
+  claim every code: Int {
+    @retired.has(code)
+      == ((old @retired).has(code) or (codes.has(code) and not is_served(self, code)))
+  }
+
+  @retired.add_all(codes.difference(@served_codes()))
+}
+
 // Returns `wanted` if it's free, and otherwise the next code that is.
-pub fn free_code(taken: Set<Int>, wanted: Code) -> Code {
+fn free_code(taken: Set<Int>, wanted: Code) -> Code {
   claim not taken.has(result)
   claim taken.has(wanted) or result == wanted
 
@@ -144,11 +178,13 @@ pub fn Plan.put(edit self, slot: Slot, sample: SampleId, wanted_code: Code) {
 
   // Codes are random, as the caller drew them, and so say nothing about the sample.
   claim if succeeds and old @sample_at(slot) != sample {
-    @servings[slot].code == wanted_code
-      or any _, before in old @servings { before.code == wanted_code }
+    @servings[slot].code == wanted_code or is_used(old self, wanted_code)
   }
 
   claim if succeeds { not @is_pinned(slot) }
+  claim every code in @retired {
+    (old @retired).has(code) or (old @servings).get(slot) is some(it) and it.code == code
+  }
 
   // Nothing is refused but what the rules forbid.
   claim if @setup.allows(slot, sample) and (old @find_in_order(slot, sample)) is none {
@@ -160,8 +196,9 @@ pub fn Plan.put(edit self, slot: Slot, sample: SampleId, wanted_code: Code) {
   if @is_pinned(slot) { fail Refusal.pinned }
   if @sample_at(slot) == sample { return }
   @check_arrival(slot, sample, slot)
-  is_taken = @servings.any((_, serving) => serving.code == wanted_code)
-  code = if is_taken { free_code(@codes(), wanted_code) } else { wanted_code }
+  is_taken = @retired.has(wanted_code) or @servings.any((_, it) => it.code == wanted_code)
+  code = if is_taken { free_code(@used_codes(), wanted_code) } else { wanted_code }
+  if @servings.get(slot) is some(replaced) { @retired.add(replaced.code) }
   @servings[slot] = Serving { sample, code }
 }
 
@@ -208,12 +245,37 @@ pub spec fn keeps_pins(before: Plan, after: Plan) -> Bool {
 }
 
 // Whether every blotter that was labeled for `before` is still right, if its code is still in use.
-pub spec fn keeps_labels(before: Plan, after: Plan) -> Bool {
+spec fn keeps_labels(before: Plan, after: Plan) -> Bool {
   every _, labeled in before.servings {
     every _, serving in after.servings {
       serving.code != labeled.code or serving.sample == labeled.sample
     }
   }
+}
+
+spec fn keeps_retired(before: Plan, after: Plan) -> Bool {
+  every code in before.retired { after.retired.has(code) }
+}
+
+spec fn forgets_no_code(before: Plan, after: Plan) -> Bool {
+  (every _, serving in before.servings { is_used(after, serving.code) })
+    and every code in before.retired { is_used(after, code) }
+}
+
+pub spec fn keeps_codes(before: Plan, after: Plan) -> Bool {
+  keeps_labels(before, after) and keeps_retired(before, after) and forgets_no_code(before, after)
+}
+
+// Whether a blotter that has this code and this sample can't be taken for any other.
+spec fn is_safe_label(plan: Plan, code: Int, sample: SampleId) -> Bool {
+  is_used(plan, code) and every _, it in plan.servings { it.code != code or it.sample == sample }
+}
+
+// Each serving's label is safe, and one that's safe before a change is safe after it.
+pub proof fn labels_last(before: Plan, after: Plan, code: Int, sample: SampleId) {
+  require keeps_codes(before, after)
+  claim every _, it in before.servings { is_safe_label(before, it.code, it.sample) }
+  claim if is_safe_label(before, code, sample) { is_safe_label(after, code, sample) }
 }
 
 // The sample that a slot is to have after a move.
@@ -233,7 +295,7 @@ pub fn Plan.make(edit self, move: Move, wanted_code: Code) {
     every slot: Slot { @sample_at(slot) == sample_after(old self, move, slot) }
   }
 
-  claim keeps_pins(old self, self) and keeps_labels(old self, self)
+  claim keeps_pins(old self, self)
 
   match move {
     :put(slot, sample) => @put(slot, sample, wanted_code)
@@ -259,8 +321,9 @@ pub fn Plan.clear(edit self, slots: [Slot]) {
 
   claim every slot, _ in @servings { (old @servings).has(slot) }
 
-  chosen = Set.of(slots)
+  (chosen, codes) = (Set.of(slots), @served_codes())
   @servings.retain((slot, serving) => serving.is_pinned or not chosen.has(slot))
+  @retire(codes)
 }
 
 // An empty slot can't be pinned.
@@ -285,6 +348,19 @@ pub fn Plan.set_setup(edit self, setup: Setup) {
 
   claim every slot, _ in @servings { (old @servings).has(slot) }
 
+  codes = @served_codes()
   @servings.retain((slot, serving) => setup.allows(slot, serving.sample))
   @setup = setup
+  @retire(codes)
+}
+
+// For Undo and Redo. The other version's servings come back with their codes, and every other code
+// that either has used is retired.
+pub fn Plan.go_back_to(edit self, version: Plan) {
+  claim @setup == version.setup and identical(@servings, version.servings)
+  claim forgets_no_code(old self, self) and keeps_retired(version, self)
+
+  codes = @used_codes()
+  self = version
+  @retire(codes)
 }

@@ -39,6 +39,15 @@ test "the code of a serving that was cleared doesn't go to another sample" {
   expect plan.servings[slot_at(0, 0, 0)].code == 103
 }
 
+test "going back brings a serving's code back, and retires the one that replaced it" {
+  before = plan_of(3, ["AB"])
+  var plan = copy before
+  plan.put(slot_at(0, 0, 0), 2, 500)
+  expect plan.retired.keys() == [101]
+  plan.go_back_to(before)
+  expect plan.servings == before.servings and plan.retired.keys() == [500]
+}
+
 test "a pinned serving stays, until its sample is excluded" {
   var plan = plan_of(3, ["AB"])
   plan.set_pinned(slot_at(0, 0, 0), true)
@@ -84,6 +93,7 @@ test "a saved plan that breaks a rule isn't read" {
     (`"position":1`, `"position":2`),
     (`"excluded":[]`, `"excluded":[1]`),
     (`"id":2`, `"id":1`),
+    (`"retired":[]`, `"retired":[101]`),
     (`"position":1`, `"position":0`),
   ] {
     expect json.try_decode<Plan>(text.replace(good, bad)) is none
@@ -117,5 +127,6 @@ test "a study that the first version saved is still read" {
     + `"servings":[[{"panelist":1,"session":0,"position":1},`
     + `{"sample":2,"code":417,"is_pinned":true}]]}`
   plan = json.decode<Plan>(text)
-  expect rows_of(plan) == [".C"] and json.encode(plan) == text
+  expect rows_of(plan) == [".C"]
+  expect json.encode(plan) == text.replace(`]]}`, `]],"retired":[]}`)
 }

@@ -1,7 +1,7 @@
 // Looks for an even arrangement of many slots at once, by simulated annealing: it takes random
 // steps, and grows less and less willing to take one that makes things worse.
 import random { Rng }
-import ./plan { Code, Plan, first_code, free_code, keeps_labels, keeps_pins, last_short_code }
+import ./plan { Plan, keeps_codes, keeps_pins }
 import ./setup { SampleId, Slot }
 import ./sketch { Score, Sketch, Step }
 
@@ -92,7 +92,7 @@ fn Search.try_step(edit self, now: Score, heat: F64) -> Score {
 pub fn Search.finish(edit self) -> Plan {
   claim identical(@start, old @start) and @goal == old @goal
   claim result.setup == @start.setup
-  claim keeps_pins(@start, result) and keeps_labels(@start, result)
+  claim keeps_pins(@start, result) and keeps_codes(@start, result)
   claim if @goal == :fill {
     every slot, serving in @start.servings { result.servings.get(slot) == serving }
   }
@@ -110,61 +110,7 @@ pub fn Search.finish(edit self) -> Plan {
     }
   }
 
-  rearranged(@start, changes, edit @rng)
-}
-
-// As far as they go, the codes that a sample had stay with that sample. Any that are left over
-// aren't drawn for another, since their blotters may be labeled already.
-fn rearranged(start: Plan, changes: Map<Slot, SampleId?>, edit rng: Rng) -> Plan {
-  claim result.setup == start.setup
-  claim every slot: Slot {
-    changes.has(slot) or result.servings.get(slot) == start.servings.get(slot)
-  }
-
-  claim keeps_labels(start, result)
-
-  var plan = copy start
-  plan.clear(changes.keys())
-  var spare = start.servings.filter((slot, _) => not plan.servings.has(slot)).values()
-  var taken = start.codes()
-  for slot, wanted in changes {
-    invariant plan.setup == start.setup and keeps_labels(start, plan)
-    invariant every other: Slot {
-      changes.has(other) or plan.servings.get(other) == start.servings.get(other)
-    }
-
-    invariant every _, serving in start.servings { taken.has(serving.code) }
-    invariant every _, serving in plan.servings { taken.has(serving.code) }
-    invariant spare.all_distinct(blotter => blotter.code)
-    invariant every blotter in spare {
-      taken.has(blotter.code)
-        and (every _, it in plan.servings { it.code != blotter.code })
-        and (every _, it in start.servings {
-          it.code != blotter.code or it.sample == blotter.sample
-        })
-    }
-
-    sample = wanted else continue
-    code = if spare.find_where(blotter => blotter.sample == sample) is some(found) {
-      spare.swap_remove(found).code
-    } else {
-      free_code(taken, rng.between(first_code, last_short_code))
-    }
-
-    // The code is free, so `put` takes it as it is, and no other sample has had it.
-    prove every _, it in plan.servings { it.code != code }
-    prove every _, it in start.servings { it.code != code or it.sample == sample }
-    prove every blotter in spare { blotter.code != code }
-    spec before = plan
-
-    taken.add(code)
-    plan.put(slot, sample, code) catch _ { panic("the search broke one of the plan's rules") }
-
-    // So that's the only code that can be new.
-    prove every at, it in plan.servings {
-      before.servings.get(at) == it or (it.code == code and it.sample == sample)
-    }
-  }
-
+  var plan = copy @start
+  plan.rearrange(changes, edit @rng)
   plan
 }

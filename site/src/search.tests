@@ -2,6 +2,7 @@ import random
 import ./balance { weigh }
 import ./counts { count }
 import ./helpers { plan_of, random_plan, rows_of, with_setup }
+import ./plan { Code }
 
 fn searched(plan: Plan, goal: Goal) -> Plan {
   var search = Search(plan, goal, 1)

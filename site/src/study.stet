@@ -30,11 +30,17 @@ pub fn change<E>(make_change: fn(edit Plan) fails E) fails E {
 }
 
 pub fn undo_step() {
-  var current = copy @plan
-  if @history.undo(edit current) { @saved.set(current) }
+  var version = copy @plan
+  if @history.undo(edit version) { go_back_to(version) }
 }
 
 pub fn redo_step() {
-  var current = copy @plan
-  if @history.redo(edit current) { @saved.set(current) }
+  var version = copy @plan
+  if @history.redo(edit version) { go_back_to(version) }
+}
+
+fn go_back_to(version: Plan) {
+  var next = copy @plan
+  next.go_back_to(version)
+  @saved.set(next)
 }
