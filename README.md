@@ -50,8 +50,8 @@ find the lowest figure there is.
 - **Doesn't a pause give a heavy scent away?** It may, so the sheets can have one after every serving.
 - **Whose sheet is it?** Sheets have a number such as P03, and neither the panelist's name nor the
   study's title, since either might name a scent. The key says who has which number.
-- **How are codes made?** They're random three-digit numbers, and count up from 1000 once all 900 are
-  taken. A code that leaves the board may be on paper already, so it's retired: the study never
+- **How are codes made?** They're random three-digit numbers, and get another digit once all 900 have
+  been used. A code that leaves the board may be on paper already, so it's retired: the study never
   draws it again, even after Undo. An older file doesn't know the codes drawn since it was saved.
 
 ## The rules, and how they're checked

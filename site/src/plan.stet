@@ -144,7 +144,8 @@ fn Plan.retire(edit self, codes: Set<Int>) {
   @retired.add_all(codes.difference(@served_codes()))
 }
 
-// Returns `wanted` if it's free, and otherwise the next code that is.
+// Returns `wanted` if it's free, and otherwise the next short code that is. When there's none, it
+// adds a digit to `wanted`, so that longer codes are scattered too.
 fn free_code(taken: Set<Int>, wanted: Code) -> Code {
   claim not taken.has(result)
   claim taken.has(wanted) or result == wanted
@@ -154,7 +155,11 @@ fn free_code(taken: Set<Int>, wanted: Code) -> Code {
     if not taken.has(code) { return code }
   }
 
-  var code = first_code
+  for code in first_code..=last_short_code {
+    if not taken.has(code) { return code }
+  }
+
+  var code = 10 * wanted
   while taken.has(code) { code += 1 }
   code
 }

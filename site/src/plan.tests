@@ -75,7 +75,16 @@ test "codes get a fourth digit only when all 900 shorter ones are taken" {
   for slot in plan.setup.slots() { plan.put(slot, slot.position, 998) }
   codes = plan.servings.map((_, serving) => Int(serving.code))
   expect codes[..3] == [998, 999, 100]
-  expect codes.sorted() == List.filled_by(912, at => 100 + at)
+  expect codes[..900].sorted() == List.filled_by(900, at => 100 + at)
+  expect codes[900..] == List.filled_by(12, at => 9980 + at)
+}
+
+test "longer codes follow what was drawn, so they don't count up along a sheet" {
+  var plan = plan_of(3, ["..."])
+  for turn in 0..900 { plan.put(slot_at(0, 0, 0), turn % 2, 100 + turn) }
+  plan.clear(plan.setup.slots())
+  for position, drawn in [734, 218, 734] { plan.put(slot_at(0, 0, position), position, drawn) }
+  expect plan.servings.map((_, serving) => Int(serving.code)) == [7340, 2180, 7341]
 }
 
 test "a saved plan reads back" (seed: u16) {
