@@ -1,6 +1,6 @@
 import test_tabs { css, open_tab }
 import ./helpers { plan_of, with_setup }
-import ./page_helpers { open_with, orders_on }
+import ./page_helpers { open_with, orders_on, place }
 
 with test_tabs
 
@@ -36,4 +36,15 @@ test "clicking and typing at random never breaks the page" {
   tab = open_with(plan_of(4, ["AB C.", "CA .."]))
   tab.click(each("Study", "Orders"))
   tab.run_random_steps(60)
+}
+
+// A browser that's killed can lose a minute of what's saved in any area but :unsent.
+test "whatever is done, nothing is saved where a crash would lose it" {
+  set_time_limit(120s)
+  tab = open_tab("/")
+  tab.press_in(place(0, 0, 0), "delete")
+  tab.click(each("Study", "Sheets"))
+  tab.run_random_steps(15)
+  expect tab.stored_keys(:local) + tab.stored_keys(:session) == []
+  expect tab.stored_keys(:unsent).has("study")
 }
