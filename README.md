@@ -7,7 +7,7 @@ panel, and a separate key for the researcher. There's no server, so a study stay
 It's written in Stet, whose pages are experimental. This one has been tried only in Chromium.
 
     stet run --watch    # serves the page, and prints its address
-    stet test           # runs the tests, many of which need Chromium
+    stet test --scripts # runs the tests, many of which need Chromium
     stet prove          # proves the claims
     stet release        # writes the site to site/dist
 
@@ -118,6 +118,7 @@ study or the browser's storage, even through another view. That doesn't cover th
 - That codes are random, and that an edition changes when its session does. Two different sessions
   have one chance in a million of sharing an edition.
 - Which sessions are printed, the key's trays, the CSV, saving, files, undo, and working in two tabs.
+  A script kills Chromium after an edit, and checks that the edit is still there.
 
 That each sheet prints on one A4 page was checked by hand, and isn't tested.
 

@@ -46,16 +46,16 @@ test "a study with two samples of one name is neither opened from a file nor fro
   expect tab.is_visible("That file isn't a valid study, so nothing was changed.")
   expect orders_on(tab) == ["CA"]
 
-  tab.store(:local, "study", unclear)
+  tab.store(:unsent, "study", unclear)
   tab.reload()
   expect tab.has_text(css(".alert"), "couldn't be read")
   tab.press_in(place(0, 0, 0), "delete")
-  expect tab.stored(:local, "study.unread") == unclear
+  expect tab.stored(:unsent, "study.unread") == unclear
 }
 
 test "the page says so if what the browser kept can't be read" {
   tab = open_tab("/")
-  tab.store(:local, "study", "[")
+  tab.store(:unsent, "study", "[")
   tab.reload()
   expect tab.has_text(css(".alert"), "couldn't be read")
 }

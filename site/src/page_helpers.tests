@@ -5,7 +5,7 @@ import ./plan { Plan }
 pub fn open_with(plan: Plan) -> BrowserTab {
   tab = open_blank_tab()
   tab.visit("/")
-  tab.store(:local, "study", json.encode(plan))
+  tab.store(:unsent, "study", json.encode(plan))
   tab
 }
 

@@ -58,7 +58,7 @@ test "no scent's name is printed, even from a title, a panelist's name or a toas
 }
 
 fn printed_for(tab: BrowserTab, plan: Plan) -> Text {
-  tab.store(:local, "study", json.encode(plan))
+  tab.store(:unsent, "study", json.encode(plan))
   tab.set_printing(true)
   "{tab.title()} {tab.screen()}"
 }

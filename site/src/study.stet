@@ -1,4 +1,5 @@
 // The open study, which is saved in the browser, and the steps that can be undone.
+import json
 import storage
 import extra/undo
 import ./example
@@ -6,13 +7,30 @@ import ./plan { Plan }
 
 var history = undo.History<Plan>.new(max_steps: 200)
 
+// Earlier versions kept the study in :local. That one is open until the first change is saved.
+var earlier_text = if Storage.get(:unsent, "study") is none {
+  Storage.get(:local, "study")
+} else {
+  none
+}
+
+live earlier = if @earlier_text is some(text) { json.try_decode<Plan>(text) } else { none }
+
 // Undoing past another tab's change would erase it.
-live saved = storage.slot("study", example.plan(), on.outside_change: @history.clear())
+live saved = storage.slot(
+  "study",
+  @earlier else example.plan(),
+  area: :unsent,
+  on.outside_change: @history.clear(),
+)
 
 pub live plan = @saved.value
 pub live setup = @plan.setup
 pub live title = if @setup.title.is_blank() { "Untitled study" } else { @setup.title }
-pub live is_unreadable = @saved.is_unreadable
+
+pub live is_unreadable =
+  @saved.is_unreadable or (@saved.found is none and @earlier_text is not none and @earlier is none)
+
 pub live can_undo = @history.can_undo()
 pub live can_redo = @history.can_redo()
 

@@ -1,6 +1,7 @@
-import test_tabs { BrowserTab, css, wait }
+import json
+import test_tabs { BrowserTab, css, open_tab, wait }
 import ./helpers { plan_of }
-import ./page_helpers { open_with }
+import ./page_helpers { open_with, orders_on, place }
 
 with test_tabs
 
@@ -35,4 +36,26 @@ test "a code that the key has shown never stands for another scent, however it l
   later = labels_on(tab)
   expect labeled.size == 64 and later.size == 64
   expect later.filter(((code, name)) => labeled.any(it => it.0 == code and it.1 != name)) == []
+}
+
+fn open_after_update(earlier_text: Str) -> BrowserTab {
+  tab = open_tab("/")
+  tab.store(:local, "study", earlier_text)
+  tab.reload()
+  tab
+}
+
+test "a study that an earlier version kept is opened, and changes to it last" {
+  tab = open_after_update(json.encode(plan_of(3, ["AB"])))
+  expect orders_on(tab) == ["AB"] and tab.count(css(".alert")) == 0
+  tab.press_in(place(0, 0, 0), "c")
+  tab.reload()
+  expect orders_on(tab) == ["CB"]
+}
+
+test "if what an earlier version kept can't be read, the page says so and leaves it there" {
+  tab = open_after_update("[")
+  expect tab.has_text(css(".alert"), "couldn't be read")
+  tab.press_in(place(0, 0, 0), "delete")
+  expect tab.count(css(".alert")) == 0 and tab.stored(:local, "study") == "["
 }
