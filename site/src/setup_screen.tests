@@ -76,3 +76,17 @@ test "a scent that's marked heavy gets the chosen pause on the sheets" {
   expect tab.texts(css(".sheet li:has(.pause)"))
     == ["2 106 Pause for 10 min", "1 103 Pause for 10 min"]
 }
+
+test "a title that's still being typed outlasts a reload" {
+  tab = open_setup()
+  tab.type("Title", "Greens")
+  tab.reload()
+  expect tab.texts(css("h1")) == ["Greens"]
+}
+
+test "names that haven't been added yet are still there after a look at the orders" {
+  tab = open_setup()
+  tab.paste("New samples", "Musk\nAmber")
+  for screen in ["Orders", "Study"] { tab.click(screen) }
+  expect tab.value("New samples") == "Musk\nAmber"
+}
