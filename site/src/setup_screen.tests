@@ -1,4 +1,4 @@
-import test_tabs { BrowserTab, css, role }
+import test_tabs { BrowserTab, css, open_tab, role }
 import ./helpers { plan_of }
 import ./page_helpers { open_with, orders_on }
 import ./plan { Plan }
@@ -89,4 +89,28 @@ test "names that haven't been added yet are still there after a look at the orde
   tab.paste("New samples", "Musk\nAmber")
   for screen in ["Orders", "Study"] { tab.click(screen) }
   expect tab.value("New samples") == "Musk\nAmber"
+}
+
+type Exit = another_screen | reload | new_tab
+
+test "no field loses what was typed in it, however the screen is left" {
+  set_time_limit(120s)
+  var tab = open_setup()
+  exit = each(Exit.another_screen, Exit.reload, Exit.new_tab)
+
+  // The exclusions' fields are left out, since what's typed there is only a search.
+  for field in ["Title", "Name of sample A", "Name of P01", "New samples", "New panelists"] {
+    tab.type(field, "Santal")
+    match exit {
+      :another_screen => tab.click("Orders")
+      :reload => tab.reload()
+      :new_tab => {
+        tab.close()
+        tab = open_tab("/")
+      }
+    }
+
+    tab.click("Study")
+    expect tab.value(field) == "Santal"
+  }
 }
