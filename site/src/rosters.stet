@@ -1,5 +1,6 @@
 // The lists of samples and of panelists.
 import icons { Icon }
+import storage
 import text_search
 import extra/data_table { actions_column, column }
 import widgets/combobox { MultiSelect, Option }
@@ -121,17 +122,17 @@ view RemoveButton(what: Str, ...button) {
 type Roster = samples | panelists
 
 view AddForm(roster: Roster) {
-  var typed = ""
+  live typed = storage.slot("new {roster.name}", "", area: :unsent)
   var rejected = List<Rejected>()
 
   // Names that were turned down stay in the field, to be corrected.
   fn add() {
     @rejected = match roster {
-      :samples => add_each(@typed, (setup, name) => setup.add_sample(name))
-      :panelists => add_each(@typed, (setup, name) => setup.add_panelist(name))
+      :samples => add_each(@typed.value, (setup, name) => setup.add_sample(name))
+      :panelists => add_each(@typed.value, (setup, name) => setup.add_panelist(name))
     }
 
-    @typed = @rejected.map(it => it.name).join("\n")
+    @typed.set(@rejected.map(it => it.name).join("\n"))
   }
 
   <form class="add-form" on.submit={add()}>
@@ -139,11 +140,14 @@ view AddForm(roster: Roster) {
       rows="1"
       aria-label="New {roster.name}"
       placeholder="Type a name, or paste one per line"
-      value={edit @typed}
-      on.input={@rejected = []}
+      value={@typed.value}
+      on.input={
+        @typed.set(value)
+        @rejected = []
+      }
       on.keydown.enter.prevent={add()}
     ></textarea>
-    <button aria-label="Add {roster.name}" disabled={@typed.is_blank()}>"Add"</button>
+    <button aria-label="Add {roster.name}" disabled={@typed.value.is_blank()}>"Add"</button>
     if @rejected.first() is some(first) {
       <p class="danger" role="alert">{problem_text(first.problem, first.name)}</p>
     }

@@ -1,10 +1,19 @@
 // The screen where a study is set up.
+import browser
 import ./rosters { PanelRoster, SampleRoster }
 import ./setup { max_pause_minutes, max_positions, max_sessions }
 import ./setup_edits { change }
 import ./study
 
 pub view SetupScreen() {
+  // A title or a name is saved when the focus leaves its field, which a reload wouldn't make it do.
+  task save_what_is_typed {
+    loop {
+      await Window.wait_for(["beforeunload", "pagehide"])
+      if document.active_element is some(field) { field.blur() }
+    }
+  }
+
   <div class="setup">
     <h1>"Set up the study"</h1>
     <section class="tile settings">
