@@ -1,4 +1,4 @@
-import test_tabs { BrowserTab, css }
+import test_tabs { BrowserTab, css, role }
 import ./helpers { plan_of, with_setup }
 import ./page_helpers { open_with, place }
 
@@ -64,4 +64,10 @@ test "a click keeps a count's servings lit, until all are shown again" {
   expect lit(tab) == "CC"
   tab.click("Show all")
   expect lit(tab) == "ABACABBABCA"
+}
+
+test "the Tab key reaches a count, which lights its servings" {
+  tab = open_uneven()
+  tab.press_in(role(:region, "Positions"), "tab")
+  expect tab.texts(css(".caption")) == ["Rose is in 1st position 4 times."] and lit(tab) == "AAAA"
 }
