@@ -48,3 +48,12 @@ test "whatever is done, nothing is saved where a crash would lose it" {
   expect tab.stored_keys(:local) + tab.stored_keys(:session) == []
   expect tab.stored_keys(:unsent).has("study")
 }
+
+test "on every screen, the keyboard can reach whatever has a tooltip" {
+  tab = open_tab("/")
+  for screen in ["Study", "Orders", "Sheets", "Key"] {
+    tab.click(screen)
+    expect tab.count(css("[data-tip]")) > 0
+    expect tab.texts(css("[data-tip]:not(button:not([tabindex]), [tabindex='0'])")) == []
+  }
+}

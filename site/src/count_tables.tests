@@ -71,3 +71,34 @@ test "the Tab key reaches a count, which lights its servings" {
   tab.press_in(role(:region, "Positions"), "tab")
   expect tab.texts(css(".caption")) == ["Rose is in 1st position 4 times."] and lit(tab) == "AAAA"
 }
+
+fn shown(tab: BrowserTab) -> Text { "{tab.texts(css(".caption"))[0]} {lit(tab)}" }
+
+test "the arrows reach every count, and show and keep what the pointer does" {
+  set_time_limit(120s)
+  tab = open_with(with_setup(plan_of(4, ["AC AD", "AC .C", "AC DA"]), it => it.remove_sample(1)))
+  title = each("Positions", "Pairs", "Successions")
+  var pointed = List<Text>(), reached = List<Text>()
+  for row in 1..=3 {
+    for column in 2..=4 {
+      tab.hover(css(".of-{title.lower_ascii()} tr:nth-child({row}) td:nth-child({column}) .count"))
+      pointed.push(shown(tab))
+    }
+  }
+
+  tab.hover(css("h1"))
+  tab.press_in(role(:region, title), "tab")
+  for _ in 1..=3 {
+    for key in ["right", "right", "home"] {
+      reached.push(shown(tab))
+      tab.press(key)
+    }
+
+    tab.press("down")
+  }
+
+  expect reached == pointed and Set.of(reached).size >= 7
+  for key in ["enter", "tab"] { tab.press(key) }
+  tab.focus("Save to file")
+  expect shown(tab).replace(" Show all", "") == pointed[6]
+}
