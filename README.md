@@ -19,7 +19,8 @@ The page opens on an example. Choose **New** to start your own, and **Save to fi
    be 26 samples, 60 panelists, and 6 sessions of 8 positions.
 2. **Orders.** Click a position to see what fits best there, or type samples' letters, or drag one
    serving onto another to swap them. The arrows move, Delete clears, and Ctrl+Z undoes. Point at a
-   count to see the servings behind it, or at a suggested swap to see what it would change.
+   count to see the servings behind it, or at a suggested swap to see what it would change. Tab
+   reaches those too, and the arrows move within a table.
    **Fill the gaps** chooses for the empty positions. **Even out** may change any serving that isn't
    pinned, so pin a session from its heading once it's been served.
 3. **Sheets.** Print a page for each panelist and session, in English or French.

@@ -15,7 +15,7 @@ pub view BalanceTile() {
     <dl>
       for measure in Measure.all {
         uneven = analysis.balance.of(measure)
-        <div data-tip={measure.meaning}>
+        <div tabindex="0" data-tip={measure.meaning}>
           <dt>{measure.label}</dt>
           // The bar fills ever more slowly, so that any number fits.
           <dd class="gauge"><span style.width="{100 * uneven / (uneven + 10)}%"></span></dd>

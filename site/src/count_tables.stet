@@ -1,10 +1,11 @@
 // The three live tables.
 import extra/data_table
+import extra/data_table/cells as grid
 import ./analysis
 import ./balance { FairShare }
 import ./cells { Cell }
 import ./parts { Letter, all_rows }
-import ./setup { SampleId, letter }
+import ./setup { SampleId, letter, max_samples }
 import ./study
 import ./wording { cell_text, ordinal, share_text, signed }
 
@@ -46,6 +47,22 @@ view CountTable(kind: Kind, share: FairShare) {
   live columns = columns_of(kind, study.setup.positions, study.setup.sample_ids())
   live table = data_table.table(study.setup.samples, row => "{row.id}", @columns, all_rows)
 
+  // A table is one stop for the Tab key, and the arrows move among its counts.
+  var last_focused = grid.Cell { line: 0, column: 0 }
+  live corner = grid.Cell { line: study.setup.samples.size - 1, column: @columns.size - 2 }
+  live cursor = grid.Cell {
+    line: min(@last_focused.line, @corner.line),
+    column: min(@last_focused.column, @corner.column),
+  }
+
+  fn press(event: KeyEvent) {
+    if event.alt { return }
+    move = grid.move_for(event.key, event.ctrl or event.meta, false) else return
+    next = @cursor.after(move, @corner, max_samples)
+    Window.focus_match(".of-{kind.name} .count", next.line * (@corner.column + 1) + next.column)
+    event.prevent_default()
+  }
+
   <section class="tile counts of-{kind.name}">
     <header>
       <h2>{kind.title}</h2>
@@ -68,28 +85,39 @@ view CountTable(kind: Kind, share: FairShare) {
             <Letter sample={row.id}/>
             if kind == :positions { <span>{row.name}</span> }
           </span>
-        } else if cell_at(kind, row.id, field) is some(counted) {
-          <Count cell={counted}/>
         } else {
-          <span class="count itself">"·"</span>
+          here = grid.Cell {
+            line: study.setup.sample_ids().find(row.id) else return,
+            column: @columns[1..].find_where(column => column.field == field) else return,
+          }
+          tabindex = if here == @cursor { 0 } else { -1 }
+          <div on.focusin={@last_focused = here} on.keydown={press(event)}>
+            if cell_at(kind, row.id, field) is some(counted) {
+              <Count cell={counted} tabindex={tabindex}/>
+            } else {
+              <span class="count itself" tabindex={tabindex}>"·"</span>
+            }
+          </div>
         }
       }
     </data_table.Table>
   </section>
 }
 
-view Count(cell: Cell) {
+view Count(cell: Cell, tabindex: Int) {
   live count = cell.count(study.setup, analysis.counts)
   live standing = analysis.shares.of(cell).standing(@count)
   live change = analysis.preview.map(it => cell.count(study.setup, it.counts) - @count) else 0
 
   <button
     class="count plain is-{@standing.name}"
-    tabindex="-1"
+    tabindex={tabindex}
     aria-label={cell_text(study.setup, cell, @count)}
     aria-pressed={analysis.kept_cell == cell}
     on.pointerenter={analysis.point_at(cell)}
     on.pointerleave={analysis.point_at(none)}
+    on.focus={analysis.point_at(cell)}
+    on.blur={analysis.point_at(none)}
     on.click={analysis.toggle_kept(cell)}
   >
     "{@count}"

@@ -1,3 +1,4 @@
+import json
 import test_tabs { BrowserTab, css, role }
 import ./helpers { plan_of, with_setup }
 import ./page_helpers { open_with, place }
@@ -101,4 +102,16 @@ test "the arrows reach every count, and show and keep what the pointer does" {
   for key in ["enter", "tab"] { tab.press(key) }
   tab.focus("Save to file")
   expect shown(tab).replace(" Show all", "") == pointed[6]
+}
+
+test "a table keeps its stop for the Tab key when it shrinks, or goes and comes back" {
+  tab = open_uneven()
+  tab.focus("Oud is served 2 times.")
+  smaller = plan_of(2, ["A"])
+  tab.store(:unsent, "study", json.encode(smaller))
+  tab.press_in(role(:region, "Positions"), "tab")
+  expect tab.is_focused("Iris is served 0 times.")
+  tab.store(:unsent, "study", json.encode(with_setup(smaller, it => it.samples = [])))
+  tab.store(:unsent, "study", json.encode(smaller))
+  expect tab.count(css(".count[tabindex='0']")) == 3
 }
