@@ -58,3 +58,17 @@ test "a click on a sample in the rack shows where it's served" {
   tab.click(css(".vial", showing: "Rose"))
   expect tab.texts(css(".place:not(.dimmed)")) == ["A Rose", "A Rose"]
 }
+
+fn swap_by_keys(tab: BrowserTab, from: Str, to: Str) {
+  tab.press_in(from, "enter")
+  tab.press_in("Swap with another position", "enter")
+  tab.press_in(to, "enter")
+}
+
+test "the keyboard can swap two panelists' servings, with their codes" {
+  tab = open_with(plan_of(4, ["AB", "CD"]))
+  swap_by_keys(tab, place(0, 0, 1), place(1, 0, 0))
+  expect orders_on(tab) == ["AC", "BD"]
+  tab.click("Sheets")
+  expect tab.texts(css(".blotter")) == ["101", "103", "102", "104"]
+}
