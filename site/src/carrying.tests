@@ -1,5 +1,5 @@
 import test_tabs { BrowserTab, css, wait }
-import ./helpers { plan_of, with_setup }
+import ./helpers { plan_of, slot_at, with_setup }
 import ./page_helpers { open_with, orders_on, place }
 
 with test_tabs
@@ -71,4 +71,30 @@ test "the keyboard can swap two panelists' servings, with their codes" {
   expect orders_on(tab) == ["AC", "BD"]
   tab.click("Sheets")
   expect tab.texts(css(".blotter")) == ["101", "103", "102", "104"]
+}
+
+fn saved_by(tab: BrowserTab) -> Text { tab.stored(:unsent, "study") else "" }
+
+// The targets are in the same order, another session and another panelist's orders. Among them are
+// a gap, a pin, an exclusion and a sample that's there already.
+test "wherever a serving is taken, the keyboard does just what a drag does" {
+  set_time_limit(120s)
+  var plan = with_setup(plan_of(4, ["AB C.", "CD BA", "BC DC"]), it => it.set_excluded(2, [0]))
+  plan.set_pinned(slot_at(1, 0, 1), true)
+  tab = open_with(plan)
+  start = saved_by(tab)
+  var outcomes = Set<Text>()
+  for slot in plan.setup.slots()[..9] {
+    (from, to) = (place(0, 0, 0), place(slot.panelist, slot.session, slot.position))
+    carry(tab, from, to)
+    tab.pointer_up()
+    dragged = saved_by(tab)
+    tab.store(:unsent, "study", start)
+    swap_by_keys(tab, from, to)
+    expect saved_by(tab) == dragged
+    outcomes.add(dragged)
+    tab.store(:unsent, "study", start)
+  }
+
+  expect outcomes.size == 6
 }
