@@ -18,7 +18,7 @@ The page opens on an example. Choose **New** to start your own, and **Save to fi
 1. **Study.** List the samples and the panel, mark the heavy scents, and note exclusions. There can
    be 26 samples, 60 panelists, and 6 sessions of 8 positions.
 2. **Orders.** Click a position to see what fits best there, or type samples' letters, or drag one
-   serving onto another to swap them. The arrows move, Delete clears, and Ctrl+Z undoes. Point at a
+   serving onto another to swap them, as a position's menu also can. The arrows move, Delete clears, and Ctrl+Z undoes. Point at a
    count to see the servings behind it, or at a suggested swap to see what it would change. Tab
    reaches those too, and the arrows move within a table.
    **Fill the gaps** chooses for the empty positions. **Even out** may change any serving that isn't

@@ -1,6 +1,7 @@
 // Changes that are made by hand on the board, and the cursor that the keyboard moves over it.
 import widgets/toasts
 import ./plan { Move, first_code, last_short_code }
+import ./screens
 import ./setup { Slot, letter }
 import ./study
 import ./wording { refusal_text }
@@ -12,6 +13,29 @@ pub live cursor: Slot? = if @last_focused is some(slot) and study.setup.has_slot
   slot
 } else {
   copy study.setup.slots().first()
+}
+
+// The serving that's waiting for another position to be chosen, to swap with it.
+pub var held: Slot? = none
+
+pub fn hold(slot: Slot) { @held = slot }
+
+pub fn swap_held_with(slot: Slot) {
+  if @held.take() is some(from) { attempt(:swap(from, slot)) }
+}
+
+// After any other change, the slot might not have the serving that was chosen.
+task let_go_on_change {
+  restart on study.plan, screens.current
+
+  @held = none
+}
+
+task let_go_on_escape {
+  run while @held is not none
+
+  await Window.wait_for_key("Escape")
+  @held = none
 }
 
 pub fn note_focus(slot: Slot) { @last_focused = slot }

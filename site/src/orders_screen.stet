@@ -4,12 +4,13 @@ import ./balance_tile { BalanceTile }
 import ./board { Board }
 import ./carrying
 import ./count_tables { CountTables }
+import ./editing
 import ./rack { CarriedSample, Rack }
 import ./screens
 import ./search_buttons { SearchButtons }
 import ./study
 import ./suggestion_tile { SuggestionTile }
-import ./wording { cell_text, move_text }
+import ./wording { cell_text, move_text, serving_name }
 
 pub view OrdersScreen() {
   // A count that was lit may be gone from the tables once the setup has changed.
@@ -59,7 +60,9 @@ view Workbench() {
 
 view Caption() {
   <p class="caption">
-    if analysis.preview is some(suggestion) {
+    if editing.held is some(slot) {
+      <strong>"Choose a position to swap with {serving_name(study.plan, slot)}. Escape cancels."</strong>
+    } else if analysis.preview is some(suggestion) {
       <strong>{move_text(study.plan, suggestion.move)}</strong>
     } else if analysis.lit_cell is some(cell) {
       <strong>{cell_text(study.setup, cell, cell.count(study.setup, analysis.counts))}</strong>

@@ -22,7 +22,7 @@ pub view Place(slot: Slot) {
     class.vacant={@sample is none}
     class.dimmed={analysis.lit_slots is some(lit) and not lit.has(slot)}
     class.barred={carrying.sample is some(carried) and study.setup.excludes(slot.panelist, carried)}
-    class.targeted={carrying.target == slot}
+    class.targeted={carrying.target == slot or editing.held == slot}
     style.--hue={@sample.map(hue) else 0}
     title={@name}
     aria-label="{slot_name(study.setup, slot)}: {@name}{if @is_pinned { ", pinned" } else { "" }}"
@@ -32,7 +32,7 @@ pub view Place(slot: Slot) {
     on.focus={editing.note_focus(slot)}
     on.keydown={editing.press(slot, event)}
     on.pointerdown={if study.plan.is_movable(slot) { carrying.begin(:board(slot), event) }}
-    on.click={@is_choosing = true}
+    on.click={if editing.held is none { @is_choosing = true } else { editing.swap_held_with(slot) }}
   >
     if @sample is some(sample) {
       <Letter sample={sample}/>
@@ -64,6 +64,9 @@ view PlaceMenu(slot: Slot, on.close) {
       </menus.MenuItem>
     } else if study.plan.servings.has(slot) {
       <hr/>
+      <menus.MenuItem on.click={editing.hold(slot)}>
+        <Icon name={icons.arrow_left_right}/>"Swap with another position"
+      </menus.MenuItem>
       <menus.MenuItem on.click={editing.set_pinned([slot], true)}>
         <Icon name={icons.pin}/>"Pin in place"
       </menus.MenuItem>

@@ -48,7 +48,7 @@ pub fn cell_text(setup: Setup, cell: Cell, count: Int) -> Text {
   }
 }
 
-fn serving_name(plan: Plan, slot: Slot) -> Text {
+pub fn serving_name(plan: Plan, slot: Slot) -> Text {
   name = plan.sample_at(slot).map(id => plan.setup.sample_name(id)) else "nothing"
   "{name} ({slot_name(plan.setup, slot)})"
 }
