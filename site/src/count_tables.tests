@@ -115,3 +115,11 @@ test "a table keeps its stop for the Tab key when it shrinks, or goes and comes 
   tab.store(:unsent, "study", json.encode(smaller))
   expect tab.count(css(".count[tabindex='0']")) == 3
 }
+
+test "Repeats says what it counts, which isn't the order of the sessions" {
+  tab = open_with(plan_of(4, ["AB AB CD CD"]))
+  repeats = css(".balance dl div:last-child")
+  expect tab.texts(repeats) == ["Repeats 0"]
+  expect tab.attribute(repeats, "data-tip")
+    == "Each person gets all the samples they may smell equally often."
+}
