@@ -8,7 +8,7 @@ pub table Measure | label: Str    | meaning: Str {
   positions       | "Positions"   | "Every sample comes first, second and so on equally often."
   pairs           | "Pairs"       | "Every two samples are smelled by equally many people."
   successions     | "Successions" | "Every sample follows every other equally often."
-  repeats         | "Repeats"     | "Nobody gets a sample again before they've had their others."
+  repeats         | "Repeats"     | "Each person gets all the samples they may smell equally often."
 }
 
 // The unevenness of each measure. Zero is as even as whole numbers can be.
