@@ -64,6 +64,8 @@ find the lowest figure there is.
 - No name is blank, no two samples or two panelists have one name, and only the study's own samples
   are excluded. Adding, renaming, removing and excluding all keep this. What counts as blank, or as
   the same name, is only tested. (setup.stet)
+- An exclusion or a heavy mark changes only when it's set, or when its sample or panelist is removed.
+  That adding, renaming and removing do what they're asked is only tested. (setup.stet)
 - Placing or swapping is refused only if it would break a rule or move a pin. A swap moves two
   servings with their codes, and no others. A sample that replaces another gets a code that wasn't
   in use. Pinning changes only the pin, and clearing leaves pinned servings alone. A change to the

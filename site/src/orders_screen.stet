@@ -61,7 +61,9 @@ view Workbench() {
 view Caption() {
   <p class="caption">
     if editing.held is some(slot) {
-      <strong>"Choose a position to swap with {serving_name(study.plan, slot)}. Escape cancels."</strong>
+      <strong>
+        "Choose a position to swap with {serving_name(study.plan, slot)}. Escape cancels."
+      </strong>
     } else if analysis.preview is some(suggestion) {
       <strong>{move_text(study.plan, suggestion.move)}</strong>
     } else if analysis.lit_cell is some(cell) {

@@ -302,6 +302,23 @@ pub fn Plan.make(edit self, move: Move, wanted_code: Code) {
 
   claim keeps_pins(old self, self)
 
+  // The page makes every move through here, so what `put` and `swap` promise has to hold here too.
+  claim match move {
+    :put(slot, sample) => if @setup.allows(slot, sample)
+        and (old @find_in_order(slot, sample)) is none {
+      succeeds or old @is_pinned(slot)
+    }
+    :swap(from, to) => if may_carry(old self, from, to) and may_carry(old self, to, from) {
+      succeeds
+        and @servings.get(to) == (old @servings).get(from)
+        and @servings.get(from) == (old @servings).get(to)
+    }
+  }
+
+  claim every other: Slot {
+    move.slots().has(other) or @servings.get(other) == (old @servings).get(other)
+  }
+
   match move {
     :put(slot, sample) => @put(slot, sample, wanted_code)
     :swap(from, to) => @swap(from, to)

@@ -214,8 +214,20 @@ fn first_free(ids: [Int]) -> Int {
   ids.size
 }
 
+// The plan's rules go by what the setup says now, so they'd never notice a note that an edit lost.
+spec fn keeps_exclusions(before: Setup, after: Setup) -> Bool {
+  every panelist: PanelistId, sample: SampleId {
+    after.excludes(panelist, sample) == before.excludes(panelist, sample)
+  }
+}
+
+spec fn keeps_heavy(before: Setup, after: Setup) -> Bool {
+  every sample: SampleId { after.is_heavy(sample) == before.is_heavy(sample) }
+}
+
 pub fn Setup.add_sample(edit self, typed: Str) {
   claim if is_readable(old self) { is_readable(self) }
+  claim keeps_exclusions(old self, self) and keeps_heavy(old self, self)
 
   name = checked_name(typed, @samples.map(sample => sample.name))
   id = SampleId.of(first_free(@samples.map(sample => Int(sample.id)))) else fail NameProblem.full
@@ -224,6 +236,7 @@ pub fn Setup.add_sample(edit self, typed: Str) {
 
 pub fn Setup.add_panelist(edit self, typed: Str) {
   claim if is_readable(old self) { is_readable(self) }
+  claim keeps_exclusions(old self, self) and keeps_heavy(old self, self)
 
   name = checked_name(typed, @panelists.map(panelist => panelist.name))
   id = PanelistId.of(first_free(@panelists.map(panelist => Int(panelist.id))))
@@ -233,6 +246,7 @@ pub fn Setup.add_panelist(edit self, typed: Str) {
 
 pub fn Setup.rename_sample(edit self, id: SampleId, typed: Str) {
   claim if is_readable(old self) { is_readable(self) }
+  claim keeps_exclusions(old self, self) and keeps_heavy(old self, self)
 
   name = checked_name(typed, @samples.filter(other => other.id != id).map(other => other.name))
   if edit @samples.first_where(other => other.id == id) is some(sample) { sample.name = name }
@@ -240,6 +254,7 @@ pub fn Setup.rename_sample(edit self, id: SampleId, typed: Str) {
 
 pub fn Setup.rename_panelist(edit self, id: PanelistId, typed: Str) {
   claim if is_readable(old self) { is_readable(self) }
+  claim keeps_exclusions(old self, self) and keeps_heavy(old self, self)
 
   name = checked_name(typed, @panelists.filter(other => other.id != id).map(other => other.name))
   if edit @panelists.first_where(other => other.id == id) is some(panelist) { panelist.name = name }
@@ -247,6 +262,9 @@ pub fn Setup.rename_panelist(edit self, id: PanelistId, typed: Str) {
 
 pub fn Setup.set_heavy(edit self, id: SampleId, is_heavy: Bool) {
   claim if is_readable(old self) { is_readable(self) }
+  claim keeps_exclusions(old self, self)
+  claim every other: SampleId { other == id or @is_heavy(other) == old @is_heavy(other) }
+  claim if is_readable(old self) and @has_sample(id) { @is_heavy(id) == is_heavy }
 
   if edit @samples.first_where(other => other.id == id) is some(sample) {
     sample.is_heavy = is_heavy
@@ -255,6 +273,7 @@ pub fn Setup.set_heavy(edit self, id: SampleId, is_heavy: Bool) {
 
 pub fn Setup.set_excluded(edit self, id: PanelistId, excluded: [SampleId]) {
   claim if is_readable(old self) { is_readable(self) }
+  claim keeps_heavy(old self, self)
   claim every panelist: PanelistId, sample: SampleId {
     panelist == id or @excludes(panelist, sample) == old @excludes(panelist, sample)
   }
@@ -272,6 +291,7 @@ pub fn Setup.set_excluded(edit self, id: PanelistId, excluded: [SampleId]) {
 // Its exclusions go too, or the next sample to get this letter would inherit them.
 pub fn Setup.remove_sample(edit self, id: SampleId) {
   claim if is_readable(old self) { is_readable(self) }
+  claim every other: SampleId { @is_heavy(other) == (other != id and old @is_heavy(other)) }
   claim every panelist: PanelistId, sample: SampleId {
     @excludes(panelist, sample) == (sample != id and old @excludes(panelist, sample))
   }
@@ -283,6 +303,10 @@ pub fn Setup.remove_sample(edit self, id: SampleId) {
 
 pub fn Setup.remove_panelist(edit self, id: PanelistId) {
   claim if is_readable(old self) { is_readable(self) }
+  claim keeps_heavy(old self, self)
+  claim every panelist: PanelistId, sample: SampleId {
+    @excludes(panelist, sample) == (panelist != id and old @excludes(panelist, sample))
+  }
 
   @panelists.retain(panelist => panelist.id != id)
 }
