@@ -37,6 +37,7 @@
 }
 
 .heat button.count:is(:hover, [aria-pressed="true"]) { outline: 2px solid var(--foreground); outline-offset: -2px }
+.heat .count:focus-visible { outline: 2px solid var(--primary-text); outline-offset: -2px }
 .count.itself { color: var(--muted-foreground) }
 
 /* A line below or above the number tells these apart without color. */
