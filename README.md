@@ -6,10 +6,29 @@ panel, and a separate key for the researcher. There's no server, so a study stay
 
 It's written in Stet, whose pages are experimental. This one has been tried only in Chromium.
 
-    stet run --watch    # serves the page, and prints its address
-    stet test --scripts # runs the tests, many of which need Chromium
-    stet prove          # proves the claims
-    stet release        # writes the site to site/dist
+    stet run --watch     # serves the page, and prints its address
+    stet test --scripts  # runs the tests, many of which need Chromium
+    stet prove           # proves the claims
+    stet release         # writes the site to site/dist
+
+## Questions for the owner
+
+1. **Should a session that's been served be locked?** Pinning it isn't enough. Fill the gaps still
+   fills its empty positions, such as an absent panelist's, so the tables count scents that nobody
+   smelled and the edition no longer matches the paper. And excluding a scent afterward, or removing
+   a panelist, takes servings that were smelled out of the key and the counts. A "served" mark could
+   freeze the session, but it would have to keep servings that break an exclusion. Until that's
+   decided, download the key as each session is served.
+2. **Are four-digit codes acceptable after much redrafting?** Every code that's drawn is used up,
+   printed or not. A study of 72 servings can be filled 12 times before it needs them, and one of
+   450 twice. The alternative is a step that marks codes as printed, and retires only those.
+3. **May the edition depend on the letters?** Someone who has all of a session's sheets and this
+   source can try orders until one gives their edition. With one sheet of three servings, that gives
+   the letters, though no names. A secret number in each study would stop it, but change the editions
+   on paper that's been printed.
+4. **Should names that only look alike be refused?** "Rose de mai" can be added again with a double or
+   a no-break space, and a sample can be renamed to a zero-width space. Then only its letter tells
+   it apart on the key. A stricter rule would turn away saved studies that have such names.
 
 ## Using it
 
@@ -18,9 +37,9 @@ The page opens on an example. Choose **New** to start your own, and **Save to fi
 1. **Study.** List the samples and the panel, mark the heavy scents, and note exclusions. There can
    be 26 samples, 60 panelists, and 6 sessions of 8 positions.
 2. **Orders.** Click a position to see what fits best there, or type samples' letters, or drag one
-   serving onto another to swap them, as a position's menu also can. The arrows move, Delete clears, and Ctrl+Z undoes. Point at a
-   count to see the servings behind it, or at a suggested swap to see what it would change. Tab
-   reaches those too, and the arrows move within a table.
+   serving onto another to swap them, which its menu can do too. The arrows move, Delete clears, and
+   Ctrl+Z undoes. Point at a count to see the servings behind it, or at a suggested swap to see what
+   it would change. Tab reaches those too, and the arrows move within a table.
    **Fill the gaps** chooses for the empty positions. **Even out** may change any serving that isn't
    pinned, so pin a session from its heading once it's been served.
 3. **Sheets.** Print a page for each panelist and session, in English or French.
@@ -40,7 +59,7 @@ find the lowest figure there is.
 - **Is each session balanced by itself?** No, the tables add all sessions together. A pair counts
   once for each person who smells both samples, even in different sessions.
 - **May a person smell a sample twice?** Yes, but not in one session. Suggestions and Even out never
-  raise the Repeats figure.
+  raise the Repeats figure. That figure doesn't look at which session a repeat comes in.
 - **What if a sample is excluded after it's been placed?** Those servings are taken out, even pinned
   ones, and the page says how many.
 - **Does pinning a session freeze it?** It pins the servings. An empty position can't be pinned, so
@@ -70,9 +89,9 @@ find the lowest figure there is.
   servings with their codes, and no others. A sample that replaces another gets a code that wasn't
   in use. Pinning changes only the pin, and clearing leaves pinned servings alone. A change to the
   setup keeps just the servings that it still allows. (plan.stet)
-- No run of edits, fills and evenings out gives a sample a code that another has had. Undo and Redo
-  forget no code that has been used. That they're handed a version of the same study is only tested.
-  (plan.stet)
+- No run of edits and searches gives a sample a code that another has had. A sample is known by its
+  letter here, so it keeps its codes if it's renamed. Undo and Redo forget no code that has been
+  used, but that they bring one back with its own sample is only tested. (plan.stet)
 - Fill the gaps leaves every serving alone, and Even out leaves pinned servings and gaps alone.
   (search.stet)
 - The number worked out for each cell of the tables is exact: totals, positions, pairs and
@@ -122,17 +141,20 @@ study or the browser's storage, even through another view. That doesn't cover th
   have one chance in a million of sharing an edition.
 - Which sessions are printed, the key's trays, the CSV, saving, files, undo, and working in two tabs.
   A script kills Chromium after an edit, and checks that the edit is still there.
+- That what's typed on the Study screen outlasts a reload, and that the keyboard can swap servings and
+  reach each count and tooltip.
 
 That each sheet prints on one A4 page was checked by hand, and isn't tested.
 
 ## The code
 
-It's all in site/src. The rules have no vars or views: setup, plan, counts, balance, cells,
-suggestions, sheets and answer_key. The fast, unproved sketch and the search's rounds only propose
-moves, which the plan then has to accept. The open study is in study.stet, and app.stet draws the
-four screens.
+It's all in site/src. The rules have no vars or views: setup, plan and its part rearranging,
+counts, balance, cells, suggestions, sheets and answer_key. The fast, unproved sketch and the search's
+rounds only propose moves, which the plan then has to accept. The open study is in study.stet, and
+app.stet draws the four screens.
 
 Every table is an extra/data_table, and the menus, tabs, dialog, toasts, tooltips, shortcuts,
-exclusion picker, file button, icons and undo are Stet's too. One part that might fit was left.
+exclusion picker, file button, icons and undo are Stet's too. Two parts that might fit were left.
 The lists of extra/sortable insert a row and shift the rest, while here two servings trade places in
-a table of fixed slots, so the board uses only its `dragging` helper.
+a table of fixed slots, so the board uses only its `dragging` helper. And data_table's grid is for
+selecting and editing cells, while a count is a button, so the tables use only its rules for the keys.
