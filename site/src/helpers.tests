@@ -51,6 +51,14 @@ pub fn with_setup<E>(plan: Plan, change: fn(edit Setup) fails E) -> Plan fails E
   changed
 }
 
+// Three people smell Rose de mai, Iris and Oud. Session 1's edition is 112092.
+pub fn oud_trial() -> Plan {
+  with_setup(plan_of(3, ["AB CA", "BC AB", "CA BC"]), setup => {
+    setup.title = "Oud trial"
+    setup.rename_sample(0, "Rose de mai") catch _ { panic("a bad name") }
+  })
+}
+
 // A small untidy plan, with gaps, pins, exclusions, heavy samples and ids that skip a number.
 pub fn random_plan(seed: Int) -> Plan {
   var rng = random.new(seed)

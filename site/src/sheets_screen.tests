@@ -1,6 +1,6 @@
 import json
 import test_tabs { BrowserTab, css }
-import ./helpers { plan_of, with_setup }
+import ./helpers { oud_trial, plan_of, with_setup }
 import ./page_helpers { open_with, place }
 import ./plan { Plan }
 
@@ -55,6 +55,16 @@ test "no scent's name is printed, even from a title, a panelist's name or a toas
   for name in ["Rose", "Iris", "Oud"] {
     expect not printed.contains(name) and not tab.title().contains(name)
   }
+}
+
+test "the sheets are printed, and not the question that's open over them" {
+  tab = open_with(oud_trial())
+  for button in ["Sheets", "New", "Blank study"] { tab.click(button) }
+  expect tab.is_visible("Replace “Oud trial”?")
+  tab.set_printing(true)
+  printed = tab.screen()
+  expect not printed.contains("Replace") and not printed.contains("Oud")
+  expect tab.texts(css(".sheet header strong")) == ["P01", "P02", "P03", "P01", "P02", "P03"]
 }
 
 fn printed_for(tab: BrowserTab, plan: Plan) -> Text {
