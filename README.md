@@ -129,7 +129,8 @@ study or the browser's storage, even through another view. That doesn't cover th
 
 - Everything that's drawn or printed. Page tests read back the board, the tables, the suggestions,
   the sheets and the key, and check that the printed sheets' text is the same once everything has
-  been renamed.
+  been renamed. A script prints the sheets and the key to PDF, and checks that no dialog, menu or
+  other element changes the pages.
 - The imbalance's figures and their sum, against a plain model, and the tables' colors and the
   servings that a count lights.
 - That a suggestion is found when there is one, that the first is the best single move, and the

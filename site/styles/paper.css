@@ -81,8 +81,11 @@
 @media print {
   :root, body { background: white }
 
-  /* A toast may name a scent, so it mustn't land on a sheet. */
   .top-bar, .unprinted, .toasts, .floating-panel { display: none !important }
+
+  /* Anything else might name a scent, so the sheets and the key are printed alone. */
+  body:has(.paper) :not(.paper, .paper *, :has(.paper)) { display: none !important }
+  :has(.paper), .paper * { outline: none !important }
 
   .sheet { font-size: 13pt }
   .sheet:has(li:nth-child(6)) { font-size: 9.5pt }
