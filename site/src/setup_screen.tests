@@ -1,5 +1,5 @@
 import test_tabs { BrowserTab, css, open_tab, role }
-import ./helpers { plan_of }
+import ./helpers { oud_trial, plan_of }
 import ./page_helpers { open_with, orders_on }
 import ./plan { Plan }
 import ./setup { Setup }
@@ -32,6 +32,24 @@ test "a name that's taken stays in the field, and the others are added" {
   tab.click("Add samples")
   expect tab.is_visible("“rose” is already on the list.") and tab.is_visible("4 samples")
   expect tab.value("New samples") == "rose"
+}
+
+test "a name that only looks like another is taken, and one that can't be seen is blank" {
+  tab = open_with(oud_trial())
+  tab.click("Study")
+  for name in ["Rose  de mai", "Rose\u{a0}de mai"] {
+    tab.type("New samples", name)
+    tab.click("Add samples")
+    expect tab.has_text(css(".add-form [role=alert]"), "is already on the list.")
+    expect tab.is_visible("3 samples")
+  }
+
+  tab.type("Name of sample B", "\u{200b}")
+  tab.press("enter")
+  expect tab.is_visible("A name can't be blank.") and tab.value("Name of sample B") == "Iris"
+  tab.type("New samples", "Rose demai")
+  tab.click("Add samples")
+  expect tab.is_visible("4 samples")
 }
 
 test "a rename is kept, unless it's blank" {
