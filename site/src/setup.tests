@@ -1,3 +1,5 @@
+import random { Rng }
+
 test "a sample keeps its letter when another is removed, and a new one takes the free letter" {
   var setup = Setup {}
   for name in ["Rose", "Iris", "Oud"] { setup.add_sample(name) }
@@ -45,4 +47,65 @@ test "a new sample doesn't inherit the exclusions of the one whose letter it tak
   setup.remove_sample(0)
   setup.add_sample("Rose")
   expect not setup.excludes(0, 0)
+}
+
+const spaces = [" ", "\t", "\u{a0}", "\u{2003}", "\u{2009}", "\u{202f}", "\u{3000}"]
+const unseen = ["\u{ad}", "\u{200b}", "\u{200c}", "\u{200d}", "\u{200e}", "\u{2060}", "\u{feff}"]
+
+fn some_of(kinds: [Str], least: Int, edit rng: Rng) -> Text {
+  List.filled_by(rng.between(least, 2), _ => "{kinds[rng.below(kinds.size)]}").join("")
+}
+
+// One of the many ways to type a name that all look the same.
+fn disguised(name: Str, edit rng: Rng) -> Text {
+  var typed = some_of(spaces, 0, edit rng) + some_of(unseen, 0, edit rng)
+  for char in name.chars {
+    typed += if char == ' ' {
+      some_of(spaces, 1, edit rng) + some_of(unseen, 0, edit rng) + some_of(spaces, 0, edit rng)
+    } else {
+      "{char}" + some_of(unseen, 0, edit rng)
+    }
+  }
+
+  typed + some_of(spaces, 0, edit rng) + some_of(unseen, 0, edit rng)
+}
+
+type Entry = add_sample | rename_sample | add_panelist | rename_panelist
+
+fn problem_with(take setup: Setup, entry: Entry, typed: Str) -> NameProblem? {
+  {
+    match entry {
+      :add_sample => setup.add_sample(typed)
+      :rename_sample => setup.rename_sample(1, typed)
+      :add_panelist => setup.add_panelist(typed)
+      :rename_panelist => setup.rename_panelist(1, typed)
+    }
+  } catch problem {
+    return problem
+  }
+
+  none
+}
+
+test "however it's typed, a name is refused just if it reads as nothing or as another" (
+  seed: u16,
+  entry: Entry,
+) {
+  var rng = random.new(seed), setup = Setup {}
+  for name in [disguised("Thé de mai", edit rng), "Iris"] {
+    setup.add_sample(name)
+    setup.add_panelist(name)
+  }
+
+  for (name, problem) in [
+    ("", some(NameProblem.blank)),
+    (" ", :blank),
+    ("Thé de mai", :taken),
+    ("THE\u{301} DE MAI", :taken),
+    ("Thé demai", none),
+    ("Thé de ma i", none),
+    ("The de mai", none),
+  ] {
+    expect problem_with(setup, entry, disguised(name, edit rng)) == problem
+  }
 }
