@@ -26,9 +26,6 @@ It's written in Stet, whose pages are experimental. This one has been tried only
    source can try orders until one gives their edition. With one sheet of three servings, that gives
    the letters, though no names. A secret number in each study would stop it, but change the editions
    on paper that's been printed.
-4. **Should names that only look alike be refused?** "Rose de mai" can be added again with a double or
-   a no-break space, and a sample can be renamed to a zero-width space. Then only its letter tells
-   it apart on the key. A stricter rule would turn away saved studies that have such names.
 
 ## Using it
 
@@ -67,6 +64,9 @@ find the lowest figure there is.
 - **Which saved studies are read?** Only those that keep the rules below. So a file that was edited
   to have a blank name, one name twice in a list, or an exclusion of a sample that it doesn't have is
   turned away. If the browser holds such a study, the page says so and shows the example.
+- **When are two names the same?** When they differ only in case, in how an accent was typed, in the
+  kind or number of spaces at one place, or in invisible characters. A name is kept as it was typed.
+  The last two count only as a name is typed, so a saved study that has such names still opens.
 - **Doesn't a pause give a heavy scent away?** It may, so the sheets can have one after every serving.
 - **Whose sheet is it?** Sheets have a number such as P03, and neither the panelist's name nor the
   study's title, since either might name a scent. The key says who has which number.

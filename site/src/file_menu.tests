@@ -1,6 +1,6 @@
 import json
 import test_tabs { BrowserTab, css, open_tab, role }
-import ./helpers { plan_of }
+import ./helpers { oud_trial, plan_of }
 import ./page_helpers { open_with, orders_on, place }
 
 with test_tabs
@@ -51,6 +51,18 @@ test "a study with two samples of one name is neither opened from a file nor fro
   expect tab.has_text(css(".alert"), "couldn't be read")
   tab.press_in(place(0, 0, 0), "delete")
   expect tab.stored(:unsent, "study.unread") == unclear
+}
+
+test "a saved study whose names only look alike or blank still opens, and can be edited" {
+  tab = open_tab("/")
+  text = json.encode(oud_trial()).replace(`"Oud"`, `"Rose  de mai"`).replace("Anne", "\u{200b}")
+  choose_file(tab, text)
+  for control in ["Study", "Iris is heavy"] { tab.click(control) }
+  tab.type("New samples", "Musk")
+  tab.click("Add samples")
+  tab.reload()
+  expect tab.texts(css(".vial")) == ["A Rose de mai", "B Iris", "C Rose de mai", "D Musk"]
+  expect tab.texts(css(".vial:has(.pause-mark)")) == ["B Iris"]
 }
 
 test "the page says so if what the browser kept can't be read" {

@@ -187,18 +187,33 @@ pub fn Setup.slots(self) -> List<Slot> {
   slots
 }
 
+// Leaves out what's invisible, and puts one space between the words.
+fn squeezed(text: Str) -> Text {
+  var visible = ""
+  for char in text.chars {
+    if not unicode.is_default_ignorable(char) { visible.push_char(char) }
+  }
+
+  unicode.words(visible).join(" ")
+}
+
+// Only a name that's typed is judged by this, since older studies may have two that read alike. The
+// key is taken again because squeezing can bring an accent next to its letter.
+fn reading(name: Str) -> Text { unicode.name_key(squeezed(unicode.name_key(name))) }
+
 fn checked_name(typed: Str, others: [Text]) -> Text {
-  claim if succeeds { not is_blank(result) }
+  claim if succeeds { not is_blank(result) and not reading(result).is_empty() }
   claim if succeeds {
     every other in others { unicode.name_key(other) != unicode.name_key(result) }
   }
 
-  name = unicode.trim(typed)
-  if is_blank(name) { fail NameProblem.blank }
-  if others.any(other => unicode.name_key(other) == unicode.name_key(name)) {
-    fail NameProblem.taken
+  claim if succeeds {
+    every other in others { reading(other) != reading(result) }
   }
 
+  name = unicode.trim(typed)
+  if is_blank(name) or reading(name).is_empty() { fail NameProblem.blank }
+  if others.any(other => reading(other) == reading(name)) { fail NameProblem.taken }
   name
 }
 
