@@ -11,22 +11,6 @@ It's written in Stet, whose pages are experimental. This one has been tried only
     stet prove           # proves the claims
     stet release         # writes the site to site/dist
 
-## Questions for the owner
-
-1. **Should a session that's been served be locked?** Pinning it isn't enough. Fill the gaps still
-   fills its empty positions, such as an absent panelist's, so the tables count scents that nobody
-   smelled and the edition no longer matches the paper. And excluding a scent afterward, or removing
-   a panelist, takes servings that were smelled out of the key and the counts. A "served" mark could
-   freeze the session, but it would have to keep servings that break an exclusion. Until that's
-   decided, download the key as each session is served.
-2. **Are four-digit codes acceptable after much redrafting?** Every code that's drawn is used up,
-   printed or not. A study of 72 servings can be filled 12 times before it needs them, and one of
-   450 twice. The alternative is a step that marks codes as printed, and retires only those.
-3. **May the edition depend on the letters?** Someone who has all of a session's sheets and this
-   source can try orders until one gives their edition. With one sheet of three servings, that gives
-   the letters, though no names. A secret number in each study would stop it, but change the editions
-   on paper that's been printed.
-
 ## Using it
 
 The page opens on an example. Choose **New** to start your own, and **Save to file** to keep several.
@@ -38,7 +22,7 @@ The page opens on an example. Choose **New** to start your own, and **Save to fi
    Ctrl+Z undoes. Point at a count to see the servings behind it, or at a suggested swap to see what
    it would change. Tab reaches those too, and the arrows move within a table.
    **Fill the gaps** chooses for the empty positions. **Even out** may change any serving that isn't
-   pinned, so pin a session from its heading once it's been served.
+   pinned, so mark a session as served once it has been.
 3. **Sheets.** Print a page for each panelist and session, in English or French.
 4. **Key.** Print the codes to write on each sample's blotters and the tray to lay out for each
    panelist, or download them as CSV. A session's sheets and key carry the same edition number. If
@@ -49,6 +33,31 @@ equal, a count costs nothing at the group's mean, rounded down, or at one more. 
 away costs more: 1, 3, 6 and so on. Exclusions can put 0 out of reach, and the search isn't sure to
 find the lowest figure there is.
 
+## Served sessions
+
+A session's heading offers **Mark as served** once it has a serving. From then on, no edit or search
+changes its servings, codes, pauses or edition.
+
+- Nothing in it can be placed, swapped, cleared, pinned or unpinned. Suggestions and searches leave
+  it alone, and its gaps aren't reported as empty. Its servings still count.
+- A new exclusion leaves its servings in place. That sample is never suggested or newly placed for
+  that person.
+- Its samples and panelists can't be removed, nor can the session, and the number of positions can't
+  change. The message names the first served session that's in the way.
+- It keeps the pauses that it had, whatever happens to the heavy marks and the pause settings.
+- Click one of a panelist's positions there to mark them **absent**, or to unmark them. Every count,
+  figure and suggestion then treats that order as empty. Its sheet and the edition stay as they were.
+  The board and the key flag it, and so does the CSV's last column.
+- **Reopen** drops its absences, gives it today's pauses, and takes out the servings that are now
+  excluded. If some would go, it asks first.
+
+Marking, reopening and each absence are one step to undo, and are saved with the study.
+
+## A study that can't be read
+
+If the browser holds a study that can't be read, the page says so and shows the example. It offers
+that exact text as a download, through any edits and reloads, until it's discarded.
+
 ## Where the brief is silent
 
 - **Does a pause break a succession?** Here it doesn't, but an empty position does. The sheet tells
@@ -58,12 +67,12 @@ find the lowest figure there is.
 - **May a person smell a sample twice?** Yes, but not in one session. Suggestions and Even out never
   raise the Repeats figure. That figure doesn't look at which session a repeat comes in.
 - **What if a sample is excluded after it's been placed?** Those servings are taken out, even pinned
-  ones, and the page says how many.
+  ones, and the page says how many. Those in a served session stay.
 - **Does pinning a session freeze it?** It pins the servings. An empty position can't be pinned, so
-  Fill the gaps will still fill it.
+  Fill the gaps will still fill it. To freeze it, mark it as served.
 - **Which saved studies are read?** Only those that keep the rules below. So a file that was edited
   to have a blank name, one name twice in a list, or an exclusion of a sample that it doesn't have is
-  turned away. If the browser holds such a study, the page says so and shows the example.
+  turned away.
 - **When are two names the same?** When they differ only in case, in how an accent was typed, in the
   kind or number of spaces at one place, or in invisible characters. A name is kept as it was typed.
   The last two count only as a name is typed, so a saved study that has such names still opens.
