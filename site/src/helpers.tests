@@ -44,7 +44,7 @@ pub fn rows_of(plan: Plan) -> List<Text> {
   })
 }
 
-pub fn with_setup<E>(plan: Plan, change: fn(edit Setup) fails E) -> Plan fails E {
+pub fn with_setup<E>(plan: Plan, change: fn(edit Setup) fails E) -> Plan fails E | Refusal {
   var changed = plan, setup = copy plan.setup
   change(edit setup)
   changed.set_setup(setup)
@@ -59,7 +59,13 @@ pub fn oud_trial() -> Plan {
   })
 }
 
-// A small untidy plan, with gaps, pins, exclusions, heavy samples and ids that skip a number.
+pub fn with_served(take plan: Plan, session: Int) -> Plan {
+  plan.mark_served(session)
+  plan
+}
+
+// A small untidy plan, with gaps, pins, exclusions, heavy samples and ids that skip a number. Half
+// of them may have served sessions, and a setup that has changed since.
 pub fn random_plan(seed: Int) -> Plan {
   var rng = random.new(seed)
   var setup = Setup { sessions: rng.between(1, 3), positions: rng.between(1, 4) }
@@ -79,5 +85,12 @@ pub fn random_plan(seed: Int) -> Plan {
     plan.set_pinned(slot, rng.chance(0.1))
   }
 
-  plan
+  if rng.chance(0.5) { return plan }
+  for session in 0..setup.sessions {
+    if rng.chance(0.5) { plan.mark_served(session) }
+  }
+
+  with_setup(plan, it => {
+    it.set_excluded(rng.below(3), it.sample_ids().filter(_ => rng.chance(0.4)))
+  })
 }

@@ -1,10 +1,11 @@
-// Who smells what, in which order and under which code. Only this file and its part can change a
+// Who smells what, in which order and under which code. Only this file and its parts can change a
 // plan, and everything in them has to keep the claims on `Plan`.
 import json { Json }
 import random { Rng }
 import ./setup { SampleId, Setup, Slot }
 
 part rearranging
+part served_sessions
 
 // Codes have three digits, as is usual in sensory work, until those have all been taken.
 pub const first_code = 100
@@ -19,16 +20,20 @@ pub type Plan {
   pub readonly servings: Map<Slot, Serving>,
   // The codes of servings that are gone. They may be on paper, so they're never drawn again.
   pub readonly retired: Set<Int> = Set(),
+  // The sessions that are marked as served.
+  pub readonly served: Map<Int, Served> = Map(),
 } where setup.has_rising_ids()
   // No name is blank or used twice, and only the study's own samples are excluded.
   claim @setup.is_sound()
   // Every serving is of one of the study's samples, in one of its slots.
-  claim every slot, serving in @servings { @setup.allows(slot, serving.sample) }
-  // Nobody is served a sample that they exclude.
+  claim every slot, serving in @servings {
+    @setup.has_slot(slot) and @setup.has_sample(serving.sample)
+  }
+  // A sample that someone excludes is in their orders only where it has been served already.
   // allow(slow-guard): This and the next two are tested only as a plan is read, and it has at
   // most 2,880 slots.
   claim every slot, serving in @servings {
-    every panelist in @setup.panelists {
+    @served.has(slot.session) or every panelist in @setup.panelists {
       panelist.id != slot.panelist or not panelist.excluded.has(serving.sample)
     }
   }
@@ -47,6 +52,12 @@ pub type Plan {
   claim every _, serving in @servings { not @retired.has(serving.code) }
   // So a code stands for one sample for good, as `labels_last` shows.
   claim every pub method except [go_back_to] { keeps_codes(old self, self) }
+  // allow(slow-guard): There are at most six sessions.
+  claim every session, _ in @served {
+    any slot, _ in @servings { slot.session == session }
+  }
+  // A served session stays as it was smelled, until it's reopened or its mark is undone.
+  claim every pub method except [go_back_to, reopen] { keeps_served(old self, self) }
 
 pub Plan is Json
 
@@ -56,6 +67,7 @@ pub type Refusal =
   | excluded(slot: Slot, sample: SampleId)
   | repeated(slot: Slot, sample: SampleId)
   | pinned
+  | served(session: Int)
   | missing
 
 pub fn Move.slots(self) -> List<Slot> {
@@ -84,10 +96,13 @@ pub fn Plan.is_pinned(self, slot: Slot) -> Bool {
   @servings.get(slot)?.is_pinned else false
 }
 
-pub fn Plan.is_movable(self, slot: Slot) -> Bool { @servings.has(slot) and not @is_pinned(slot) }
+pub fn Plan.is_movable(self, slot: Slot) -> Bool {
+  @servings.has(slot) and not @is_pinned(slot) and not @is_locked(slot)
+}
 
+// A served session's gaps are left out, since they're there to stay.
 pub fn Plan.empty_slots(self) -> List<Slot> {
-  @setup.slots().filter(slot => not @servings.has(slot))
+  @setup.slots().filter(slot => not @servings.has(slot) and not @is_locked(slot))
 }
 
 // Finds the sample in the order that `slot` is part of.
@@ -136,6 +151,7 @@ fn Plan.used_codes(self) -> Set<Int> {
 // Retires those of the codes that no serving has.
 fn Plan.retire(edit self, codes: Set<Int>) {
   claim identical(@setup, old @setup) and identical(@servings, old @servings)
+  claim identical(@served, old @served)
   claim every code: Int {
     @retired.has(code)
       == ((old @retired).has(code) or (codes.has(code) and not is_served(self, code)))
@@ -172,7 +188,7 @@ pub fn Plan.put(edit self, slot: Slot, sample: SampleId, wanted_code: Code) {
     other == slot or @servings.get(other) == (old @servings).get(other)
   }
 
-  claim if old @is_pinned(slot) { fails }
+  claim if old @is_pinned(slot) or @is_locked(slot) { fails }
 
   // A blotter may be labeled already. So the sample that's there keeps its code, and another never
   // gets that code, or any other that was in use.
@@ -193,11 +209,12 @@ pub fn Plan.put(edit self, slot: Slot, sample: SampleId, wanted_code: Code) {
 
   // Nothing is refused but what the rules forbid.
   claim if @setup.allows(slot, sample) and (old @find_in_order(slot, sample)) is none {
-    succeeds or old @is_pinned(slot)
+    succeeds or old @is_pinned(slot) or @is_locked(slot)
   }
 
-  claim if old @sample_at(slot) == sample { succeeds or old @is_pinned(slot) }
+  claim if old @sample_at(slot) == sample { succeeds or old @is_pinned(slot) or @is_locked(slot) }
 
+  if @is_locked(slot) { fail Refusal.served(slot.session) }
   if @is_pinned(slot) { fail Refusal.pinned }
   if @sample_at(slot) == sample { return }
   @check_arrival(slot, sample, slot)
@@ -209,6 +226,7 @@ pub fn Plan.put(edit self, slot: Slot, sample: SampleId, wanted_code: Code) {
 
 // Whether the rules let whatever is in `from` go to `to`, once both slots have been emptied.
 spec fn may_carry(plan: Plan, from: Slot, to: Slot) -> Bool {
+  if plan.is_locked(from) { return false }
   going = plan.servings.get(from) else return true
   not going.is_pinned
     and plan.setup.allows(to, going.sample)
@@ -229,10 +247,13 @@ pub fn Plan.swap(edit self, from: Slot, to: Slot) {
   }
 
   claim if old @is_pinned(from) or old @is_pinned(to) { fails }
+  claim if @is_locked(from) or @is_locked(to) { fails }
 
   // Nothing is refused but what the rules forbid.
   claim if may_carry(old self, from, to) and may_carry(old self, to, from) { succeeds }
 
+  if @is_locked(from) { fail Refusal.served(from.session) }
+  if @is_locked(to) { fail Refusal.served(to.session) }
   if @is_pinned(from) or @is_pinned(to) { fail Refusal.pinned }
   (going, coming) = (copy @servings.get(from), copy @servings.get(to))
   if going is some(serving) { @check_arrival(to, serving.sample, from) }
@@ -306,7 +327,7 @@ pub fn Plan.make(edit self, move: Move, wanted_code: Code) {
   claim match move {
     :put(slot, sample) => if @setup.allows(slot, sample)
         and (old @find_in_order(slot, sample)) is none {
-      succeeds or old @is_pinned(slot)
+      succeeds or old @is_pinned(slot) or @is_locked(slot)
     }
     :swap(from, to) => if may_carry(old self, from, to) and may_carry(old self, to, from) {
       succeeds
@@ -333,45 +354,64 @@ pub fn Plan.move_to(self, slot: Slot, sample: SampleId) -> Move {
   if @find_in_order(slot, sample) is some(found) { :swap(found, slot) } else { :put(slot, sample) }
 }
 
-// Empties those of the slots that aren't pinned.
+// Empties those of the slots that aren't pinned or served.
 pub fn Plan.clear(edit self, slots: [Slot]) {
   claim @setup == old @setup
   claim every slot, serving in old @servings {
     @servings.get(slot)
-      == if slots.has(slot) and not serving.is_pinned { none } else { some(serving) }
+      == if slots.has(slot) and not serving.is_pinned and not @is_locked(slot) {
+        none
+      } else {
+        some(serving)
+      }
   }
 
   claim every slot, _ in @servings { (old @servings).has(slot) }
 
-  (chosen, codes) = (Set.of(slots), @served_codes())
+  (chosen, codes) = (Set.of(slots.filter(slot => not @is_locked(slot))), @served_codes())
   @servings.retain((slot, serving) => serving.is_pinned or not chosen.has(slot))
   @retire(codes)
 }
 
-// An empty slot can't be pinned.
+// An empty slot can't be pinned, and a served session's pins stay as they are.
 pub fn Plan.set_pinned(edit self, slot: Slot, is_pinned: Bool) {
   claim @setup == old @setup
-  claim @servings.get(slot) == (old @servings).get(slot).map(it => Serving { ..it, is_pinned })
+  claim if not @is_locked(slot) {
+    @servings.get(slot) == (old @servings).get(slot).map(it => Serving { ..it, is_pinned })
+  }
+
   claim every other: Slot {
     other == slot or @servings.get(other) == (old @servings).get(other)
   }
 
+  if @is_locked(slot) { return }
   if edit @servings.get(slot) is some(serving) { serving.is_pinned = is_pinned }
 }
 
-// Takes out just the servings that the new setup rules out. An exclusion outranks a pin.
+// Takes out just the servings that the new setup rules out. An exclusion outranks a pin, but not
+// a served session.
 // allow(slow-guard): There are only a few dozen ids to check.
 pub fn Plan.set_setup(edit self, setup: Setup) {
   require setup.has_rising_ids() and setup.is_sound()
-  claim @setup == setup
-  claim every slot, serving in old @servings {
-    @servings.get(slot) == if setup.allows(slot, serving.sample) { some(serving) } else { none }
+  claim fails == any session, _ in old @served { old @is_disturbed_by(setup, session) }
+  claim if fails { identical(self, old self) } else { @setup == setup }
+  claim if succeeds {
+    every slot, serving in old @servings {
+      @servings.get(slot)
+        == if @is_locked(slot) or setup.allows(slot, serving.sample) { some(serving) } else { none }
+    }
   }
 
   claim every slot, _ in @servings { (old @servings).has(slot) }
 
-  codes = @served_codes()
-  @servings.retain((slot, serving) => setup.allows(slot, serving.sample))
+  for session in 0..@setup.sessions {
+    if @served.has(session) and @is_disturbed_by(setup, session) { fail Refusal.served(session) }
+  }
+
+  (served, codes) = (copy @served, @served_codes())
+  @servings.retain(
+    (slot, serving) => served.has(slot.session) or setup.allows(slot, serving.sample)
+  )
   @setup = setup
   @retire(codes)
 }
@@ -380,6 +420,7 @@ pub fn Plan.set_setup(edit self, setup: Setup) {
 // that either has used is retired.
 pub fn Plan.go_back_to(edit self, version: Plan) {
   claim @setup == version.setup and identical(@servings, version.servings)
+  claim identical(@served, version.served)
   claim forgets_no_code(old self, self) and keeps_retired(version, self)
 
   codes = @used_codes()

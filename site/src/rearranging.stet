@@ -10,11 +10,14 @@ pub fn Plan.rearrange(edit self, changes: Map<Slot, SampleId?>, edit rng: Rng) {
   }
 
   start = copy self
-  @servings.retain((slot, serving) => serving.is_pinned or not changes.has(slot))
+  @servings.retain(
+    (slot, serving) => serving.is_pinned or start.is_locked(slot) or not changes.has(slot)
+  )
   var spare = start.servings.filter((slot, _) => not @servings.has(slot)).values()
   var taken = start.used_codes()
   for slot, wanted in changes {
     invariant @setup == start.setup and keeps_labels(start, self) and keeps_retired(start, self)
+    invariant identical(@served, start.served) and keeps_served(start, self)
     invariant every other: Slot {
       changes.has(other) or @servings.get(other) == start.servings.get(other)
     }

@@ -1,7 +1,7 @@
 // Looks for an even arrangement of many slots at once, by simulated annealing: it takes random
 // steps, and grows less and less willing to take one that makes things worse.
 import random { Rng }
-import ./plan { Plan, keeps_codes, keeps_pins }
+import ./plan { Plan, keeps_codes, keeps_pins, keeps_served }
 import ./setup { SampleId, Slot }
 import ./sketch { Score, Sketch, Step }
 
@@ -12,6 +12,7 @@ const first_heat = 0.9
 const last_heat = 0.08
 
 // `fill` chooses samples for the empty slots alone, and `even_out` for the unpinned servings alone.
+// Neither touches a served session.
 pub type Goal = fill | even_out
 
 pub type Search {
@@ -27,7 +28,7 @@ pub type Search {
 
 fn is_open(plan: Plan, goal: Goal, slot: Slot) -> Bool {
   match goal {
-    :fill => not plan.servings.has(slot)
+    :fill => not plan.servings.has(slot) and not plan.is_locked(slot)
     :even_out => plan.is_movable(slot)
   }
 }
@@ -93,6 +94,7 @@ pub fn Search.finish(edit self) -> Plan {
   claim identical(@start, old @start) and @goal == old @goal
   claim result.setup == @start.setup
   claim keeps_pins(@start, result) and keeps_codes(@start, result)
+  claim keeps_served(@start, result)
   claim if @goal == :fill {
     every slot, serving in @start.servings { result.servings.get(slot) == serving }
   }

@@ -103,7 +103,18 @@ test "a search ends with the orders that it scored, and needs no more new blotte
   }
 }
 
-type Change = put | swap | clear | exclude | shrink | remove_sample | add_sample | fill | even_out
+type Change =
+  | put
+  | swap
+  | clear
+  | exclude
+  | shrink
+  | remove_sample
+  | add_sample
+  | fill
+  | even_out
+  | mark_served
+  | reopen
 
 // Hand-drawn codes come from a narrow range, so that one which has been used soon comes up again.
 fn changed(plan: Plan, change: Change, edit rng: Rng) -> Plan {
@@ -116,14 +127,20 @@ fn changed(plan: Plan, change: Change, edit rng: Rng) -> Plan {
     :swap => next.swap(slot, rng.choice(slots) else slot) catch _ {}
     :clear => next.clear(slots.filter(it => it.shares_order(slot)))
     :exclude => next = with_setup(plan, it => it.set_excluded(slot.panelist, [sample]))
-    :shrink => next = with_setup(plan, it => it.positions = slot.position + 1)
-    :remove_sample => next = with_setup(plan, it => it.remove_sample(sample))
+    :shrink => next = with_setup(plan, it => it.positions = slot.position + 1) catch :served(_) {
+      plan
+    }
+    :remove_sample => next = with_setup(plan, it => it.remove_sample(sample)) catch :served(_) {
+      plan
+    }
     :add_sample => next = with_setup(
       plan,
       it => it.add_sample("No. {rng.below(1_000_000_000)}"),
     ) catch :full {
       plan
     }
+    :mark_served => next.mark_served(slot.session)
+    :reopen => next.reopen(slot.session)
     :fill => next = searched_briefly(plan, :fill)
     :even_out => next = searched_briefly(plan, :even_out)
   }

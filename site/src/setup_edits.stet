@@ -2,13 +2,17 @@
 import widgets/toasts
 import ./setup { NameProblem, Setup }
 import ./study
+import ./wording { refusal_text }
 
 // A change may rule out servings on a board that isn't in view, so this says when it has.
 pub fn change<E>(make_change: fn(edit Setup) fails E) fails E {
   var setup = copy study.setup
   make_change(edit setup)
   before = study.plan.servings.size
-  study.change(plan => plan.set_setup(setup))
+  study.change(plan => plan.set_setup(setup)) catch refusal {
+    toasts.show(refusal_text(study.setup, refusal))
+    return
+  }
 
   lost = before - study.plan.servings.size
   if lost > 0 {

@@ -5,7 +5,7 @@ import ./plan { Move, Plan }
 import ./setup { SampleId, Slot, max_samples }
 
 // Counts that ought to be equal, with the running sums that give their unevenness. Only `in_use`
-// of them belong to the group, and the rest stay at zero.
+// of them belong to the group, and the rest are left out of the sums.
 type Group { counts: List<Int>, in_use: Int, total: Int = 0, squares: Int = 0 }
 
 fn Group.new(room: Size, in_use: Int) -> Group { Group { counts: List.filled(room, 0), in_use } }
@@ -14,6 +14,12 @@ fn Group.bump(edit self, at: Int, step: Int) {
   @squares += step * (2 * @counts[at] + step)
   @counts[at] += step
   @total += step
+}
+
+// The count mustn't be bumped after this.
+fn Group.leave_out(edit self, at: Int) {
+  @squares -= @counts[at] * @counts[at]
+  @total -= @counts[at]
 }
 
 // This is the sum in balance.unevenness, multiplied out.
@@ -61,6 +67,15 @@ pub fn Sketch.new(plan: Plan) -> Sketch {
   }
 
   for at, slot in slots { sketch.set(at, plan.sample_at(slot)) }
+
+  // A served session may have a sample that was excluded later, which Repeats doesn't look at.
+  for row, panelist in setup.panelists {
+    for id in samples.filter(it => panelist.excluded.has(it)) {
+      sketch.by_panelist[row].leave_out(id)
+    }
+  }
+
+  sketch.repeats = sketch.by_panelist.sum(own => own.unevenness())
   sketch
 }
 

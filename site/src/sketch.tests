@@ -15,8 +15,12 @@ test "a sketch permits what the plan does, and scores it as a full count would" 
   for (one, other, is_swap) in tries {
     at = Int(one) % size
     step: Step = if is_swap { :swap(at, Int(other) % size) } else { :set(at, Int(other) % 8) }
+    move = sketch.move_for(step) else panic("it has a sample")
+
+    // A sketch is only given steps among the places that are open.
+    if move.slots().any(slot => plan.is_locked(slot)) { continue }
     before = sketch.slots.map(slot => plan.sample_at(slot))
-    plan.make(sketch.move_for(step) else panic("it has a sample"), 500) catch _ {}
+    plan.make(move, 500) catch _ {}
     after = sketch.slots.map(slot => plan.sample_at(slot))
     expect sketch.permits(step) == (after != before)
 

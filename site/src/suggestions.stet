@@ -35,6 +35,13 @@ spec fn touches_pin(plan: Plan, move: Move) -> Bool {
   }
 }
 
+spec fn touches_served(plan: Plan, move: Move) -> Bool {
+  match move {
+    :put(slot, _) => plan.is_locked(slot)
+    :swap(from, to) => plan.is_locked(from) or plan.is_locked(to)
+  }
+}
+
 // Whether the plan accepts the move, and then has just the counts and the balance that were
 // promised.
 spec fn keeps_promise(plan: Plan, it: Suggestion) -> Bool {
@@ -46,6 +53,7 @@ spec fn keeps_promise(plan: Plan, it: Suggestion) -> Bool {
 pub fn suggest(plan: Plan, now: Balance) -> List<Suggestion> {
   claim every it in result { not serves_excluded(plan, it.move) }
   claim every it in result { not touches_pin(plan, it.move) }
+  claim every it in result { not touches_served(plan, it.move) }
   claim every it in result { keeps_promise(plan, it) }
   claim every it in result { it.balance.imbalance() < now.imbalance() }
   claim every it in result { it.balance.repeats <= now.repeats }
@@ -67,6 +75,7 @@ pub fn suggest(plan: Plan, now: Balance) -> List<Suggestion> {
 fn rehearse(plan: Plan, move: Move) -> Suggestion? {
   claim if result is some(it) { not serves_excluded(plan, it.move) }
   claim if result is some(it) { not touches_pin(plan, it.move) and keeps_promise(plan, it) }
+  claim if result is some(it) { not touches_served(plan, it.move) }
 
   after = try moved(plan, move, first_code)
   counts = count(after)
@@ -137,6 +146,7 @@ pub data Choice { key sample: SampleId, change: Int, adds_repeat: Bool, is_swap:
 
 spec fn is_open_to(plan: Plan, slot: Slot, sample: SampleId) -> Bool {
   plan.setup.allows(slot, sample)
+    and not plan.is_locked(slot)
     and plan.sample_at(slot) != sample
     and not touches_pin(plan, plan.move_to(slot, sample))
 }
@@ -152,6 +162,7 @@ pub fn choices(plan: Plan, slot: Slot) -> List<Choice> {
     }
   }
 
+  if plan.is_locked(slot) { return [] }
   var sketch = Sketch(plan), found = List<Choice>()
   now = sketch.score()
   ids = plan.setup.sample_ids()

@@ -26,6 +26,8 @@ pub fn refusal_text(setup: Setup, refusal: Refusal) -> Text {
       "{setup.sample_name(sample)} is excluded for {setup.panelist_name(slot.panelist)}."
     :repeated(slot, sample) => "{setup.panelist_name(slot.panelist)} already smells {setup.sample_name(sample)} in that session."
     :pinned => "That would move a pinned serving. Unpin it first."
+    :served(session) =>
+      "Session {session + 1} has been served. To make that change, reopen it first."
     :missing => "That sample or position is no longer in the study."
   }
 }

@@ -1,0 +1,79 @@
+// Sessions that have been served, which are kept as they were smelled.
+part of plan
+
+pub data Served {}
+
+// Whether the slot is in a served session.
+pub fn Plan.is_locked(self, slot: Slot) -> Bool { @served.has(slot.session) }
+
+pub fn Plan.has_serving_in(self, session: Int) -> Bool {
+  @servings.any((slot, _) => slot.session == session)
+}
+
+// Whether a session has just the servings that it had, with their codes and pins.
+pub spec fn keeps_session(before: Plan, after: Plan, session: Int) -> Bool {
+  after.setup.positions == before.setup.positions and every slot: Slot {
+    slot.session != session or after.servings.get(slot) == before.servings.get(slot)
+  }
+}
+
+pub spec fn keeps_served(before: Plan, after: Plan) -> Bool {
+  every session, _ in before.served {
+    after.served.has(session) and keeps_session(before, after, session)
+  }
+}
+
+// A session with no serving can't be marked.
+pub fn Plan.mark_served(edit self, session: Int) {
+  claim identical(self, Plan { ..old self, served: @served })
+  claim @served.has(session) == @has_serving_in(session)
+  claim every other: Int {
+    other == session or @served.get(other) == (old @served).get(other)
+  }
+
+  if @served.has(session) or not @has_serving_in(session) { return }
+  @served[session] = Served {}
+}
+
+// How many of a session's servings are of a sample that their panelist has since excluded.
+pub fn Plan.excluded_in(self, session: Int) -> Int {
+  @servings.count(
+    (slot, it) => slot.session == session and @setup.excludes(slot.panelist, it.sample)
+  )
+}
+
+pub fn Plan.reopen(edit self, session: Int) {
+  claim @setup == old @setup and not @served.has(session)
+  claim every other: Int {
+    other == session or @served.get(other) == (old @served).get(other)
+  }
+
+  // It takes out the session's excluded servings, and no others.
+  claim every slot, serving in old @servings {
+    @servings.get(slot)
+      == if slot.session == session and @setup.excludes(slot.panelist, serving.sample) {
+        none
+      } else {
+        some(serving)
+      }
+  }
+
+  claim every slot, _ in @servings { (old @servings).has(slot) }
+  claim @servings.size == (old @servings).size - old @excluded_in(session)
+
+  (setup, codes) = (copy @setup, @served_codes())
+  @servings.retain(
+    (slot, it) => not (slot.session == session and setup.excludes(slot.panelist, it.sample))
+  )
+  @served.swap_remove(session)
+  @retire(codes)
+}
+
+// Whether a session would lose a serving's place or sample, or its sheets would change in length.
+fn Plan.is_disturbed_by(self, setup: Setup, session: Int) -> Bool {
+  setup.positions != @setup.positions
+    or @servings.any(
+      (slot, it) => slot.session == session
+        and not (setup.has_slot(slot) and setup.has_sample(it.sample))
+    )
+}
