@@ -55,7 +55,7 @@ fn fingerprint(sheets: [Sheet], servings: Map<Slot, Serving>) -> Edition {
 // Changing the title, or the name of any sample or panelist, changes nothing that a panelist is
 // handed: not who gets a sheet, what's on it, or its edition.
 pub proof fn names_are_never_printed(one: Plan, other: Plan, session: Int) {
-  require identical(one.servings, other.servings)
+  require identical(one.servings, other.servings) and identical(one.served, other.served)
   require identical(unnamed(one.setup), unnamed(other.setup))
   claim session_sheets(one, session) == session_sheets(other, session)
   claim edition(one, session) == edition(other, session)

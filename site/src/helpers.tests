@@ -92,5 +92,6 @@ pub fn random_plan(seed: Int) -> Plan {
 
   with_setup(plan, it => {
     it.set_excluded(rng.below(3), it.sample_ids().filter(_ => rng.chance(0.4)))
+    it.set_heavy(rng.below(7), rng.chance(0.5))
   })
 }

@@ -82,7 +82,7 @@ view Trays(session: Int) {
 view Decoded(slot: Slot) {
   if study.plan.servings.get(slot) is some(serving) {
     <b>"{serving.code}"</b>" {study.setup.sample_name(serving.sample)} "
-    if study.setup.pause_after(serving.sample) is not none { <PauseMark/> }
+    if study.plan.pause_after(slot.session, serving.sample) is not none { <PauseMark/> }
   } else {
     "–"
   }

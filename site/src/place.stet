@@ -37,7 +37,7 @@ pub view Place(slot: Slot) {
     if @sample is some(sample) {
       <Letter sample={sample}/>
       <span class="name">{@name}</span>
-      if study.setup.is_heavy(sample) { <PauseMark/> }
+      if study.plan.is_heavy_in(slot.session, sample) { <PauseMark/> }
       if @is_pinned { <span class="pin"><Icon name={icons.pin}/></span> }
     } else {
       "+"

@@ -2,7 +2,7 @@
 // plan, and everything in them has to keep the claims on `Plan`.
 import json { Json }
 import random { Rng }
-import ./setup { SampleId, Setup, Slot }
+import ./setup { Minutes, SampleId, Setup, Slot }
 
 part rearranging
 part served_sessions

@@ -1,8 +1,10 @@
 import random
+import ./answer_key { edition }
 import ./balance { weigh }
 import ./counts { count }
 import ./helpers { plan_of, random_plan, rows_of, with_setup }
 import ./plan { Code }
+import ./sheets { session_sheets }
 
 fn searched(plan: Plan, goal: Goal) -> Plan {
   var search = Search(plan, goal, 1)
@@ -115,6 +117,10 @@ type Change =
   | even_out
   | mark_served
   | reopen
+  | pin
+  | change_pauses
+  | add_panelist
+  | remove_panelist
 
 // Hand-drawn codes come from a narrow range, so that one which has been used soon comes up again.
 fn changed(plan: Plan, change: Change, edit rng: Rng) -> Plan {
@@ -141,6 +147,23 @@ fn changed(plan: Plan, change: Change, edit rng: Rng) -> Plan {
     }
     :mark_served => next.mark_served(slot.session)
     :reopen => next.reopen(slot.session)
+    :pin => next.set_pinned(slot, rng.chance(0.5))
+    :change_pauses => next = with_setup(plan, setup => {
+      setup.set_heavy(sample, rng.chance(0.5))
+      (setup.pause_minutes, setup.pauses_after_all) = (rng.between(1, 30), rng.chance(0.3))
+    })
+    :add_panelist => next = with_setup(
+      plan,
+      it => it.add_panelist("No. {rng.below(1_000_000_000)}"),
+    ) catch :full {
+      plan
+    }
+    :remove_panelist => next = with_setup(
+      plan,
+      it => it.remove_panelist(slot.panelist),
+    ) catch :served(_) {
+      plan
+    }
     :fill => next = searched_briefly(plan, :fill)
     :even_out => next = searched_briefly(plan, :even_out)
   }
@@ -157,5 +180,23 @@ test "through any run of changes, a code stands for one scent" (seed: u16, chang
       name = plan.setup.sample_name(serving.sample)
       expect labels.get_or_insert(serving.code, name) == name
     }
+  }
+}
+
+test "through any run of changes, a session's sheets and edition last as long as it's served" (
+  seed: u16,
+  changes: List<Change>,
+) {
+  set_time_limit(120s)
+  var plan = random_plan(seed), rng = random.new(seed)
+  for change in [Change.mark_served] + changes {
+    next = changed(plan, change, edit rng)
+    for session, _ in next.served {
+      expect session_sheets(next, session) == session_sheets(plan, session)
+      expect edition(next, session) == edition(plan, session)
+    }
+
+    expect change == :reopen or plan.served.all((session, _) => next.served.has(session))
+    plan = next
   }
 }

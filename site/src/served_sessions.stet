@@ -1,7 +1,8 @@
 // Sessions that have been served, which are kept as they were smelled.
 part of plan
 
-pub data Served {}
+// The heavy marks and the pause settings are those that the study had when the session was marked.
+pub data Served { heavy: List<SampleId>, pause_minutes: Minutes, pauses_after_all: Bool }
 
 // Whether the slot is in a served session.
 pub fn Plan.is_locked(self, slot: Slot) -> Bool { @served.has(slot.session) }
@@ -10,9 +11,24 @@ pub fn Plan.has_serving_in(self, session: Int) -> Bool {
   @servings.any((slot, _) => slot.session == session)
 }
 
-// Whether a session has just the servings that it had, with their codes and pins.
+pub fn Plan.is_heavy_in(self, session: Int, sample: SampleId) -> Bool {
+  if @served.get(session) is some(then) { then.heavy.has(sample) } else { @setup.is_heavy(sample) }
+}
+
+pub fn Plan.pause_after(self, session: Int, sample: SampleId) -> Minutes? {
+  claim @served.has(session) or result == @setup.pause_after(sample)
+
+  then = @served.get(session) else return @setup.pause_after(sample)
+  if then.pauses_after_all or then.heavy.has(sample) { then.pause_minutes } else { none }
+}
+
+// Whether a session has just the servings that it had, with their codes, pins and pauses.
 pub spec fn keeps_session(before: Plan, after: Plan, session: Int) -> Bool {
-  after.setup.positions == before.setup.positions and every slot: Slot {
+  keeps_pauses = every id: SampleId {
+    after.pause_after(session, id) == before.pause_after(session, id)
+  }
+
+  keeps_pauses and after.setup.positions == before.setup.positions and every slot: Slot {
     slot.session != session or after.servings.get(slot) == before.servings.get(slot)
   }
 }
@@ -27,12 +43,17 @@ pub spec fn keeps_served(before: Plan, after: Plan) -> Bool {
 pub fn Plan.mark_served(edit self, session: Int) {
   claim identical(self, Plan { ..old self, served: @served })
   claim @served.has(session) == @has_serving_in(session)
+  claim keeps_session(old self, self, session)
   claim every other: Int {
     other == session or @served.get(other) == (old @served).get(other)
   }
 
   if @served.has(session) or not @has_serving_in(session) { return }
-  @served[session] = Served {}
+  @served[session] = Served {
+    heavy: @setup.sample_ids().filter(id => @setup.is_heavy(id)),
+    pause_minutes: @setup.pause_minutes,
+    pauses_after_all: @setup.pauses_after_all,
+  }
 }
 
 // How many of a session's servings are of a sample that their panelist has since excluded.

@@ -18,7 +18,7 @@ pub fn edition_text(edition: Edition) -> Text { edition.zero_pad(6) }
 
 fn line_for(plan: Plan, slot: Slot) -> Line {
   serving = plan.servings.get(slot) else return Line { code: none, pause: none }
-  Line { code: serving.code, pause: plan.setup.pause_after(serving.sample) }
+  Line { code: serving.code, pause: plan.pause_after(slot.session, serving.sample) }
 }
 
 pub fn sheet_for(plan: Plan, panelist: PanelistId, session: Int) -> Sheet {
@@ -30,8 +30,8 @@ pub fn sheet_for(plan: Plan, panelist: PanelistId, session: Int) -> Sheet {
     line.code == plan.servings.get(Slot { panelist, session, position })?.code
   }
 
-  // A heavy scent is never served without its pause.
-  claim every position, line in result.lines {
+  // A heavy scent is never served without its pause. A served session keeps those that it had.
+  claim plan.served.has(session) or every position, line in result.lines {
     every sample in plan.setup.samples {
       if sample.is_heavy and plan.sample_at(Slot { panelist, session, position }) == sample.id {
         line.pause == plan.setup.pause_minutes
@@ -43,7 +43,7 @@ pub fn sheet_for(plan: Plan, panelist: PanelistId, session: Int) -> Sheet {
   // does.
   claim every position, line in result.lines {
     line.pause == match plan.sample_at(Slot { panelist, session, position }) {
-      some(sample) => plan.setup.pause_after(sample)
+      some(sample) => plan.pause_after(session, sample)
       none => none
     }
   }
@@ -62,7 +62,7 @@ pub proof fn sheets_are_blind(one: Plan, other: Plan, panelist: PanelistId, sess
 
   require every slot, serving in one.servings {
     other.sample_at(slot) is some(sample)
-      and one.setup.pause_after(serving.sample) == other.setup.pause_after(sample)
+      and one.pause_after(slot.session, serving.sample) == other.pause_after(slot.session, sample)
   }
 
   claim sheet_for(one, panelist, session) == sheet_for(other, panelist, session)
