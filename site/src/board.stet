@@ -1,11 +1,8 @@
 // The grid of orders, with a row for each panelist and a column for each session.
-import icons { Icon }
 import extra/data_table
-import widgets/menus
-import ./editing
 import ./parts { all_rows }
 import ./place { Place }
-import ./wording { ordinal }
+import ./session_heading { SessionHeading }
 import ./setup { Panelist, letter, panelist_number }
 import ./study
 
@@ -35,31 +32,6 @@ pub view Board() {
       }
     }
   </data_table.Table>
-}
-
-view SessionHeading(session: Int) {
-  live slots = study.setup.slots().filter(slot => slot.session == session)
-
-  fn clear() {
-    chosen = copy @slots
-    study.change(plan => plan.clear(chosen))
-  }
-
-  <menus.Menu class="session-name ghost small">
-    view label() { "Session {session + 1}" <Icon name={icons.chevron_down}/> }
-    <menus.MenuItem on.click={editing.set_pinned(@slots, true)}>
-      <Icon name={icons.pin}/>"Pin the whole session"
-    </menus.MenuItem>
-    <menus.MenuItem on.click={editing.set_pinned(@slots, false)}>
-      <Icon name={icons.pin_off}/>"Unpin the whole session"
-    </menus.MenuItem>
-    <menus.MenuItem on.click={clear()}>
-      <Icon name={icons.eraser}/>"Clear all that isn't pinned"
-    </menus.MenuItem>
-  </menus.Menu>
-  <div class="order">
-    for position in 0..study.setup.positions { <small>{ordinal(position)}</small> }
-  </div>
 }
 
 view Who(panelist: Panelist) {

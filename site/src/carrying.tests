@@ -1,15 +1,8 @@
 import test_tabs { BrowserTab, css, wait }
 import ./helpers { plan_of, slot_at, with_setup }
-import ./page_helpers { open_with, orders_on, place }
+import ./page_helpers { carry, open_with, orders_on, place }
 
 with test_tabs
-
-fn carry(tab: BrowserTab, from: Str, to: Str) {
-  tab.point_at(from, 10.0, 10.0)
-  tab.pointer_down()
-  tab.point_at(from, 30.0, 12.0)
-  tab.point_at(to, 12.0, 12.0)
-}
 
 test "dragging a serving onto another swaps them, and one from the rack fills a place" {
   tab = open_with(plan_of(4, ["AB", "C."]))

@@ -54,7 +54,12 @@ pub fn attempt(move: Move) -> ignorable Bool {
 }
 
 pub fn clear(slot: Slot) {
-  if study.plan.is_pinned(slot) { toasts.show(refusal_text(study.setup, :pinned)) }
+  if study.plan.is_locked(slot) {
+    toasts.show(refusal_text(study.setup, :served(slot.session)))
+  } else if study.plan.is_pinned(slot) {
+    toasts.show(refusal_text(study.setup, :pinned))
+  }
+
   study.change(plan => plan.clear([slot]))
 }
 

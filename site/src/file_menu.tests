@@ -1,14 +1,9 @@
 import json
-import test_tabs { BrowserTab, css, open_tab, role }
+import test_tabs { css, open_tab, role }
 import ./helpers { oud_trial, plan_of }
-import ./page_helpers { open_with, orders_on, place }
+import ./page_helpers { choose_file, open_with, orders_on, place }
 
 with test_tabs
-
-fn choose_file(tab: BrowserTab, text: Str) {
-  tab.add_file("study.json", "application/json", text.bytes)
-  tab.type(css("input[type=file]"), "study.json")
-}
 
 test "a study that's saved to a file comes back with the same codes" {
   tab = open_with(plan_of(3, ["CA"]))

@@ -3,7 +3,7 @@ import browser
 import icons { Icon }
 import extra/data_table { column }
 import ./answer_key { codes_of, edition, to_csv }
-import ./parts { Letter, PauseMark, all_rows }
+import ./parts { Letter, PauseMark, ServedBadge, all_rows }
 import ./printing { PrintScreen }
 import ./setup { Slot, panelist_number }
 import ./sheets { edition_text }
@@ -38,6 +38,7 @@ view SessionKey(session: Int) {
           <b class="stamp">"Edition {edition_text(edition(study.plan, session))}"</b>
         </p>
       </hgroup>
+      if study.plan.served.has(session) { <ServedBadge/> }
       <strong>"Not for panelists"</strong>
     </header>
     <h3>"Blotters to label"</h3>

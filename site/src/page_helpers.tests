@@ -12,7 +12,7 @@ pub fn open_with(plan: Plan) -> BrowserTab {
 // Each order on the board, in reading order, with a dot for an empty position.
 pub fn orders_on(tab: BrowserTab) -> List<Text> {
   places =
-    tab.texts(css(".board .place")).map(text => if text == "+" { "." } else { text.first_bytes(1) })
+    tab.texts(css(".board .place")).map(text => if text == "+" or text == "–" { "." } else { text.first_bytes(1) })
   positions = places.size / tab.count(css(".board td .order"))
   List.filled_by(
     places.size / positions,
@@ -22,4 +22,16 @@ pub fn orders_on(tab: BrowserTab) -> List<Text> {
 
 pub fn place(panelist: Int, session: Int, position: Int) -> Text {
   css("#place-{panelist}-{session}-{position}")
+}
+
+pub fn choose_file(tab: BrowserTab, text: Str) {
+  tab.add_file("study.json", "application/json", text.bytes)
+  tab.type(css("input[type=file]"), "study.json")
+}
+
+pub fn carry(tab: BrowserTab, from: Str, to: Str) {
+  tab.point_at(from, 10.0, 10.0)
+  tab.pointer_down()
+  tab.point_at(from, 30.0, 12.0)
+  tab.point_at(to, 12.0, 12.0)
 }

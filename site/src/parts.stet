@@ -20,3 +20,7 @@ pub view PauseMark() {
     <Icon name={icons.hourglass}/>
   </span>
 }
+
+pub view ServedBadge() {
+  <span class="badge served-badge"><Icon name={icons.lock}/>"served"</span>
+}

@@ -15,17 +15,20 @@ pub view Place(slot: Slot) {
   live sample = study.plan.sample_at(slot)
   live name = @sample.map(id => study.setup.sample_name(id)) else "empty"
   live is_pinned = study.plan.is_pinned(slot)
+  live is_locked = study.plan.is_locked(slot)
+  live notes = (if @is_pinned { ", pinned" } else { "" }) + (if @is_locked { ", served" } else { "" })
 
   <button
     id={place_id(slot)}
     class="place plain"
     class.vacant={@sample is none}
+    class.locked={@is_locked}
     class.dimmed={analysis.lit_slots is some(lit) and not lit.has(slot)}
-    class.barred={carrying.sample is some(carried) and study.setup.excludes(slot.panelist, carried)}
+    class.barred={carrying.sample is some(carried) and (@is_locked or study.setup.excludes(slot.panelist, carried))}
     class.targeted={carrying.target == slot or editing.held == slot}
     style.--hue={@sample.map(hue) else 0}
     title={@name}
-    aria-label="{slot_name(study.setup, slot)}: {@name}{if @is_pinned { ", pinned" } else { "" }}"
+    aria-label="{slot_name(study.setup, slot)}: {@name}{@notes}"
     aria-haspopup="menu"
     aria-expanded={@is_choosing}
     tabindex={if editing.cursor == slot { 0 } else { -1 }}
@@ -39,6 +42,8 @@ pub view Place(slot: Slot) {
       <span class="name">{@name}</span>
       if study.plan.is_heavy_in(slot.session, sample) { <PauseMark/> }
       if @is_pinned { <span class="pin"><Icon name={icons.pin}/></span> }
+    } else if @is_locked {
+      "–"
     } else {
       "+"
     }
@@ -58,7 +63,9 @@ view PlaceMenu(slot: Slot, on.close) {
   >
     if not @offered.is_empty() { <p><span>"Best fit first"</span><span>"Imbalance"</span></p> }
     for choice in @offered { <ChoiceItem slot={slot} choice={choice}/> }
-    if study.plan.is_pinned(slot) {
+    if study.plan.is_locked(slot) {
+      <p>"Session {slot.session + 1} has been served."</p>
+    } else if study.plan.is_pinned(slot) {
       <menus.MenuItem on.click={editing.set_pinned([slot], false)}>
         <Icon name={icons.pin_off}/>"Unpin"
       </menus.MenuItem>

@@ -14,7 +14,7 @@ live only_session = if @chosen is some(session) and session < study.setup.sessio
 pub live sessions = List
   .filled_by(study.setup.sessions, session => Int(session))
   .filter(session => @only_session is none or @only_session == session)
-  .filter(session => study.plan.servings.any((slot, _) => slot.session == session))
+  .filter(session => study.plan.has_serving_in(session))
 
 // Only `children` is printed.
 pub view PrintScreen(title: Str, summary: Str, controls: view(), children: view()) {

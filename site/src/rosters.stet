@@ -64,7 +64,7 @@ pub view PanelRoster() {
   <section class="tile roster">
     <header>
       <h2>{study.setup.panelists.size.with_noun("panelist", "panelists")}</h2>
-      <p>"An excluded sample is never served or suggested to that person."</p>
+      <p>"An excluded sample is never suggested or newly placed for that person."</p>
     </header>
     <data_table.Table table={@table} label="Panel" empty="No panelists yet.">
       view cell(panelist, field) { <PanelistCell panelist={panelist} field={field}/> }

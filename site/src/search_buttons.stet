@@ -59,7 +59,7 @@ pub view SearchButtons() {
     </button>
     <button
       class.primary={@gaps == 0}
-      data-tip="May change any serving that isn't pinned"
+      data-tip="May change any serving that isn't pinned or in a served session"
       disabled={analysis.balance.imbalance() == 0 or arrange.running}
       on.click={arrange(:even_out)}
     >

@@ -31,7 +31,7 @@ pub view SuggestionTile() {
     } else {
       <p class="verdict">
         "No single swap was found that helps. “Even out” tries many at once, though exclusions, "
-        "pins or the study's size may put 0 out of reach."
+        "pins, served sessions or the study's size may put 0 out of reach."
       </p>
     }
   </section>

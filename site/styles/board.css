@@ -61,6 +61,9 @@ button.place.vacant {
   color: var(--muted-foreground);
 }
 
+button.place.locked { border-radius: 2px; filter: saturate(0.55) }
+button.place.locked.vacant { border-color: transparent }
+
 .place[aria-expanded="true"], .place.targeted, .place:focus-visible { outline: 2px solid var(--primary-text); outline-offset: 0 }
 
 /* The focus mustn't end up behind the sticky headings. */
