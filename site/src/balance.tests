@@ -47,7 +47,8 @@ fn plain_cost(group: [Int]) -> Int {
 
 // Works from the board's letters, and shares nothing with the code that counts and weighs.
 fn plain_figures(plan: Plan) -> List<Int> {
-  (rows, letters) = (rows_of(plan), plan.setup.samples.map(it => letter(it.id)))
+  (rows, letters) =
+    (rows_of(plan, shows_absent: false), plan.setup.samples.map(it => letter(it.id)))
   orders = rows.flat_map(row => row.split(' ').list().map(order => "{order}"))
   var pairs = List<Int>(), successions = List<Int>(), positions = 0, repeats = 0
   for one in letters {

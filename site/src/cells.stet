@@ -92,7 +92,7 @@ pub fn Cell.slots(self, plan: Plan) -> List<Slot> {
 }
 
 fn slots_of(plan: Plan, sample: SampleId) -> List<Slot> {
-  plan.servings.filter((_, serving) => serving.sample == sample).keys()
+  plan.servings.filter((slot, serving) => serving.sample == sample and plan.is_counted(slot)).keys()
 }
 
 fn sharing_a_panelist(slots: [Slot], others: [Slot]) -> List<Slot> {

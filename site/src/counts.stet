@@ -1,25 +1,38 @@
 // The numbers in the live tables. Each is defined once as a `spec fn`, in the brief's words, and
-// the code that counts a whole table at once is proved to agree with it.
+// the code that counts a whole table at once is proved to agree with it. None counts the
+// servings of someone who was absent.
 import ./plan { Plan, Serving }
 import ./setup { Panelist, PanelistId, SampleId, Slot }
 
 // How many times a sample is served.
 pub spec fn times_in_all(plan: Plan, sample: Int) -> Int {
-  plan.servings.count((_, serving) => serving.sample == sample)
+  plan.servings.count((slot, serving) => plan.is_counted(slot) and serving.sample == sample)
 }
 
 // How many times a sample is served at this position of an order.
 pub spec fn times_at(plan: Plan, sample: Int, position: Int) -> Int {
-  plan.servings.count((slot, serving) => serving.sample == sample and slot.position == position)
+  plan.servings.count(
+    (slot, serving) => plan.is_counted(slot)
+      and serving.sample == sample
+      and slot.position == position
+  )
 }
 
 // How many times a sample is served to this panelist.
 pub spec fn times_served(plan: Plan, sample: Int, panelist: Int) -> Int {
-  plan.servings.count((slot, serving) => serving.sample == sample and slot.panelist == panelist)
+  plan.servings.count(
+    (slot, serving) => plan.is_counted(slot)
+      and serving.sample == sample
+      and slot.panelist == panelist
+  )
 }
 
 pub spec fn smells(plan: Plan, panelist: Int, sample: Int) -> Bool {
-  plan.servings.any((slot, serving) => slot.panelist == panelist and serving.sample == sample)
+  plan.servings.any(
+    (slot, serving) => plan.is_counted(slot)
+      and slot.panelist == panelist
+      and serving.sample == sample
+  )
 }
 
 // How many panelists smell both samples, in whichever of their sessions.
@@ -45,7 +58,9 @@ pub spec fn is_followed(plan: Plan, slot: Slot, second: Int) -> Bool {
 // How many times `second` comes right after `first`.
 pub spec fn times_followed(plan: Plan, first: Int, second: Int) -> Int {
   plan.servings.count(
-    (slot, serving) => serving.sample == first and is_followed(plan, slot, second)
+    (slot, serving) => plan.is_counted(slot)
+      and serving.sample == first
+      and is_followed(plan, slot, second)
   )
 }
 
@@ -54,7 +69,8 @@ pub proof fn panelists_add_up(plan: Plan, sample: Int) {
   claim plan.setup.panelists.sum(it => times_served(plan, sample, it.id))
     == times_in_all(plan, sample)
 
-  each_counts_once(plan.servings.entry_list(), plan.setup.panelists, sample)
+  counted = plan.servings.entry_list().filter(entry => plan.is_counted(entry.key))
+  each_counts_once(counted, plan.setup.panelists, sample)
 }
 
 proof fn each_counts_once(entries: [MapEntry<Slot, Serving>], panel: [Panelist], sample: Int) {
@@ -141,6 +157,7 @@ fn tally_successions(plan: Plan) -> Tally {
 type Heading = position | panelist | next_sample
 
 fn column_of(plan: Plan, slot: Slot, heading: Heading) -> Int? {
+  if not plan.is_counted(slot) { return none }
   match heading {
     :position => slot.position
     :panelist => Int(slot.panelist)
@@ -173,7 +190,8 @@ fn tally_servings(plan: Plan, heading: Heading) -> Tally {
 fn smelled_by(plan: Plan, panelist: PanelistId) -> Set<Int> {
   claim every sample: Int { result.has(sample) == smells(plan, panelist, sample) }
 
-  own = plan.servings.entry_list().filter(entry => entry.key.panelist == panelist)
+  own = plan.servings.entry_list()
+    .filter(entry => entry.key.panelist == panelist and plan.is_counted(entry.key))
   Set.of(own.map(entry => Int(entry.value.sample)))
 }
 

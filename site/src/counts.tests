@@ -1,4 +1,4 @@
-import ./helpers { plan_of }
+import ./helpers { plan_of, with_served }
 
 // Writes a table as a word of digits for each of the samples A, B and C.
 fn digits(tally: Tally, columns: Int) -> List<Text> {
@@ -23,4 +23,14 @@ test "a succession doesn't cross to the next session, the next panelist or over 
   for plan in [plan_of(3, [".A B."]), plan_of(3, [".A", "B."]), plan_of(3, ["A.B"])] {
     expect digits(count(plan).successions, 3) == ["000", "000", "000"]
   }
+}
+
+test "an absent panelist's order isn't counted, though their other sessions are" {
+  var plan = with_served(plan_of(3, ["AB CA", "BC BA"]), 0)
+  plan.set_absent(1, 0, true)
+  counts = count(plan)
+  expect digits(counts.positions, 2) == ["12", "11", "10"]
+  expect digits(counts.servings, 2) == ["21", "11", "10"]
+  expect digits(counts.pairs, 3) == ["221", "221", "111"]
+  expect digits(counts.successions, 3) == ["010", "100", "100"]
 }

@@ -33,9 +33,13 @@ pub fn plan_of(samples: Int, rows: [Str]) -> Plan {
 }
 
 // The opposite of `plan_of`.
-pub fn rows_of(plan: Plan) -> List<Text> {
+pub fn rows_of(plan: Plan, shows_absent: Bool = true) -> List<Text> {
   plan.setup.panelists.map(panelist => {
     orders = List.filled_by(plan.setup.sessions, session => {
+      if not shows_absent and plan.served.get(session) is some(it) and it.absent.has(panelist.id) {
+        return ".".repeat(plan.setup.positions)
+      }
+
       slots = plan.setup.order_slots(panelist.id, session)
       slots.map(slot => plan.sample_at(slot).map(letter) else ".").join("")
     })
@@ -65,7 +69,7 @@ pub fn with_served(take plan: Plan, session: Int) -> Plan {
 }
 
 // A small untidy plan, with gaps, pins, exclusions, heavy samples and ids that skip a number. Half
-// of them may have served sessions, and a setup that has changed since.
+// of them may have served sessions, absences, and a setup that has changed since.
 pub fn random_plan(seed: Int) -> Plan {
   var rng = random.new(seed)
   var setup = Setup { sessions: rng.between(1, 3), positions: rng.between(1, 4) }
@@ -88,6 +92,10 @@ pub fn random_plan(seed: Int) -> Plan {
   if rng.chance(0.5) { return plan }
   for session in 0..setup.sessions {
     if rng.chance(0.5) { plan.mark_served(session) }
+  }
+
+  for panelist in setup.panelists {
+    for session in 0..setup.sessions { plan.set_absent(panelist.id, session, rng.chance(0.3)) }
   }
 
   with_setup(plan, it => {

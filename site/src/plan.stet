@@ -2,7 +2,7 @@
 // plan, and everything in them has to keep the claims on `Plan`.
 import json { Json }
 import random { Rng }
-import ./setup { Minutes, SampleId, Setup, Slot }
+import ./setup { Minutes, PanelistId, SampleId, Setup, Slot }
 
 part rearranging
 part served_sessions
@@ -56,8 +56,16 @@ pub type Plan {
   claim every session, _ in @served {
     any slot, _ in @servings { slot.session == session }
   }
+  // So nobody who's added later can inherit an absence.
+  // allow(slow-guard): As above, of 60 panelists each.
+  claim every session, record in @served {
+    every panelist in record.absent {
+      any slot, _ in @servings { slot.panelist == panelist and slot.session == session }
+    }
+  }
   // A served session stays as it was smelled, until it's reopened or its mark is undone.
   claim every pub method except [go_back_to, reopen] { keeps_served(old self, self) }
+  claim every pub method except [go_back_to, reopen, set_absent] { keeps_absences(old self, self) }
 
 pub Plan is Json
 

@@ -117,6 +117,7 @@ type Change =
   | even_out
   | mark_served
   | reopen
+  | absence
   | pin
   | change_pauses
   | add_panelist
@@ -147,6 +148,7 @@ fn changed(plan: Plan, change: Change, edit rng: Rng) -> Plan {
     }
     :mark_served => next.mark_served(slot.session)
     :reopen => next.reopen(slot.session)
+    :absence => next.set_absent(slot.panelist, slot.session, rng.chance(0.7))
     :pin => next.set_pinned(slot, rng.chance(0.5))
     :change_pauses => next = with_setup(plan, setup => {
       setup.set_heavy(sample, rng.chance(0.5))

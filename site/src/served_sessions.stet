@@ -2,7 +2,12 @@
 part of plan
 
 // The heavy marks and the pause settings are those that the study had when the session was marked.
-pub data Served { heavy: List<SampleId>, pause_minutes: Minutes, pauses_after_all: Bool }
+pub data Served {
+  heavy: List<SampleId>,
+  pause_minutes: Minutes,
+  pauses_after_all: Bool,
+  absent: List<PanelistId> = [],
+}
 
 // Whether the slot is in a served session.
 pub fn Plan.is_locked(self, slot: Slot) -> Bool { @served.has(slot.session) }
@@ -10,6 +15,17 @@ pub fn Plan.is_locked(self, slot: Slot) -> Bool { @served.has(slot.session) }
 pub fn Plan.has_serving_in(self, session: Int) -> Bool {
   @servings.any((slot, _) => slot.session == session)
 }
+
+pub fn Plan.has_order(self, panelist: PanelistId, session: Int) -> Bool {
+  @servings.any((slot, _) => slot.panelist == panelist and slot.session == session)
+}
+
+pub fn Plan.is_absent(self, panelist: PanelistId, session: Int) -> Bool {
+  @served.get(session) is some(record) and record.absent.has(panelist)
+}
+
+// Whether what's in this slot goes into the tables, as it does unless its panelist was absent.
+pub fn Plan.is_counted(self, slot: Slot) -> Bool { not @is_absent(slot.panelist, slot.session) }
 
 pub fn Plan.is_heavy_in(self, session: Int, sample: SampleId) -> Bool {
   if @served.get(session) is some(then) { then.heavy.has(sample) } else { @setup.is_heavy(sample) }
@@ -39,6 +55,12 @@ pub spec fn keeps_served(before: Plan, after: Plan) -> Bool {
   }
 }
 
+pub spec fn keeps_absences(before: Plan, after: Plan) -> Bool {
+  every panelist: PanelistId, session: Int {
+    after.is_absent(panelist, session) == before.is_absent(panelist, session)
+  }
+}
+
 // A session with no serving can't be marked.
 pub fn Plan.mark_served(edit self, session: Int) {
   claim identical(self, Plan { ..old self, served: @served })
@@ -53,6 +75,26 @@ pub fn Plan.mark_served(edit self, session: Int) {
     heavy: @setup.sample_ids().filter(id => @setup.is_heavy(id)),
     pause_minutes: @setup.pause_minutes,
     pauses_after_all: @setup.pauses_after_all,
+  }
+}
+
+// Only someone who has a serving in a served session can be absent from it.
+pub fn Plan.set_absent(edit self, panelist: PanelistId, session: Int, is_absent: Bool) {
+  claim identical(self, Plan { ..old self, served: @served })
+  claim every other: Int { @served.has(other) == (old @served).has(other) }
+  claim @is_absent(panelist, session)
+    == (is_absent and @served.has(session) and @has_order(panelist, session))
+  claim every who: PanelistId, other: Int {
+    (who == panelist and other == session) or @is_absent(who, other) == old @is_absent(who, other)
+  }
+
+  if not @has_order(panelist, session) or @is_absent(panelist, session) == is_absent { return }
+  if edit @served.get(session) is some(record) {
+    if is_absent {
+      record.absent.push(panelist)
+    } else {
+      record.absent.retain(it => it != panelist)
+    }
   }
 }
 

@@ -56,3 +56,17 @@ test "a saved plan isn't read if it marks an empty session, or has an excluded s
     expect (json.try_decode<Plan>(moved) is not none) == is_read
   }
 }
+
+test "only someone with a serving in a served session can be absent, until it's reopened" {
+  var plan = with_served(plan_of(2, ["A B", ". A"]), 0)
+  for slot in plan.setup.slots() { plan.set_absent(slot.panelist, slot.session, true) }
+  expect plan.setup.slots().filter(slot => not plan.is_counted(slot)) == [slot_at(0, 0, 0)]
+
+  text = json.encode(plan)
+  expect json.try_decode<Plan>(text) == plan
+  expect json.try_decode<Plan>(text.replace(`"absent":[0]`, `"absent":[1]`)) is none
+
+  plan.reopen(0)
+  plan.mark_served(0)
+  expect not plan.is_absent(0, 0)
+}

@@ -66,7 +66,9 @@ pub fn Sketch.new(plan: Plan) -> Sketch {
     by_panelist: allowed.map(own => Group(max_samples, own.size)),
   }
 
-  for at, slot in slots { sketch.set(at, plan.sample_at(slot)) }
+  for at, slot in slots {
+    if plan.is_counted(slot) { sketch.set(at, plan.sample_at(slot)) }
+  }
 
   // A served session may have a sample that was excluded later, which Repeats doesn't look at.
   for row, panelist in setup.panelists {

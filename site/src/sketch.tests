@@ -2,6 +2,10 @@ import ./balance { weigh }
 import ./counts { count }
 import ./helpers { random_plan }
 
+fn smelled(plan: Plan) -> List<SampleId?> {
+  plan.setup.slots().map(slot => if plan.is_counted(slot) { plan.sample_at(slot) } else { none })
+}
+
 test "a sketch permits what the plan does, and scores it as a full count would" (
   seed: u16,
   tries: List<(u8, u8, Bool)>,
@@ -19,9 +23,9 @@ test "a sketch permits what the plan does, and scores it as a full count would" 
 
     // A sketch is only given steps among the places that are open.
     if move.slots().any(slot => plan.is_locked(slot)) { continue }
-    before = sketch.slots.map(slot => plan.sample_at(slot))
+    before = smelled(plan)
     plan.make(move, 500) catch _ {}
-    after = sketch.slots.map(slot => plan.sample_at(slot))
+    after = smelled(plan)
     expect sketch.permits(step) == (after != before)
 
     if sketch.permits(step) { sketch.make(step) }

@@ -86,6 +86,7 @@ fn rehearse(plan: Plan, move: Move) -> Suggestion? {
 fn moved(plan: Plan, move: Move, wanted_code: Code) -> Plan? {
   claim if result is some(after) {
     after.setup == plan.setup
+      and identical(after.served, plan.served)
       and every slot: Slot { after.sample_at(slot) == sample_after(plan, move, slot) }
   }
 

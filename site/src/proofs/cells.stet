@@ -3,16 +3,20 @@ part of cells
 // Used both ways round, this says that plans with the same samples in the same slots count the
 // same.
 pub proof fn codes_dont_count(a: Plan, b: Plan, cell: Cell) {
-  require identical(a.setup.panelists, b.setup.panelists)
+  require identical(a.setup.panelists, b.setup.panelists) and identical(a.served, b.served)
   require every slot: Slot { a.sample_at(slot) == b.sample_at(slot) }
   claim exact_count(a, cell) <= exact_count(b, cell)
 
   match cell {
-    :total(sample) => no_more(a, b, (slot, it) => it == sample)
+    :total(sample) => no_more(a, b, (slot, it) => a.is_counted(slot) and it == sample)
     :position(sample, position) =>
-      no_more(a, b, (slot, it) => it == sample and slot.position == position)
+      no_more(a, b, (slot, it) => a.is_counted(slot) and it == sample and slot.position == position)
     :succession(first, second) => {
-      no_more(a, b, (slot, it) => it == first and is_followed(a, slot, second))
+      no_more(
+        a,
+        b,
+        (slot, it) => a.is_counted(slot) and it == first and is_followed(a, slot, second),
+      )
       prove every slot, _ in b.servings {
         a.servings.has(slot) and is_followed(a, slot, second) == is_followed(b, slot, second)
       }
