@@ -76,9 +76,15 @@ spec fn unnamed(setup: Setup) -> Setup {
   }
 }
 
+fn yes_or_no(is_so: Bool) -> Text {
+  if is_so { "yes" } else { "no" }
+}
+
 pub fn to_csv(plan: Plan) -> Text {
   var writer = csv.Writer.for_people(',')
-  writer.write_row(["code", "panelist", "name", "session", "position", "letter", "sample", "heavy"])
+  writer.write_row([
+    "code", "panelist", "name", "session", "position", "letter", "sample", "heavy", "absent",
+  ])
   for slot in plan.setup.slots() {
     serving = plan.servings.get(slot) else continue
     writer.write_row([
@@ -89,7 +95,8 @@ pub fn to_csv(plan: Plan) -> Text {
       "{slot.position + 1}",
       letter(serving.sample),
       plan.setup.sample_name(serving.sample),
-      if plan.setup.is_heavy(serving.sample) { "yes" } else { "no" },
+      yes_or_no(plan.setup.is_heavy(serving.sample)),
+      yes_or_no(plan.is_absent(slot.panelist, slot.session)),
     ])
   }
 

@@ -24,7 +24,7 @@ test "the spreadsheet has a row for each serving" {
   })
 
   expect to_csv(plan).lines()[1..]
-    == [`101,P01,Anne,1,1,B,"Iris, aged",no`, "104,P01,Anne,2,2,C,Oud,yes"]
+    == [`101,P01,Anne,1,1,B,"Iris, aged",no,no`, "104,P01,Anne,2,2,C,Oud,yes,no"]
 }
 
 test "the spreadsheet says where each code is served, and what it is" (seed: u16) {
@@ -36,18 +36,21 @@ test "the spreadsheet says where each code is served, and what it is" (seed: u16
         who = "P0{panelist.id + 1},{panelist.name}"
         what =
           "{Char("ABCDEFG"[sample.id])},{sample.name},{if sample.is_heavy { "yes" } else { "no" }}"
-        expected.push("{serving.code},{who},{slot.session + 1},{slot.position + 1},{what}")
+        is_absent = plan.served.any((at, it) => at == slot.session and it.absent.has(panelist.id))
+        where_served = "{who},{slot.session + 1},{slot.position + 1}"
+        expected.push("{serving.code},{where_served},{what},{if is_absent { "yes" } else { "no" }}")
       }
     }
   }
 
-  expect to_csv(plan).starts_with("\u{feff}code,panelist,name,session,position,letter,sample,heavy")
+  expect to_csv(plan)
+    .starts_with("\u{feff}code,panelist,name,session,position,letter,sample,heavy,absent\r\n")
   expect to_csv(plan).lines()[1..].map(line => "{line}").sorted() == expected.sorted()
 }
 
 test "a name that looks like a formula isn't one in the spreadsheet" {
   plan = with_setup(plan_of(1, ["A"]), it => it.rename_sample(0, "=1+1"))
-  expect to_csv(plan).lines()[1] == `"101","P01","Anne","1","1","A","'=1+1","no"`
+  expect to_csv(plan).lines()[1] == `"101","P01","Anne","1","1","A","'=1+1","no","no"`
 }
 
 // Paper that has been printed has to go on matching its key after the page is updated.

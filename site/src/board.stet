@@ -1,6 +1,6 @@
 // The grid of orders, with a row for each panelist and a column for each session.
 import extra/data_table
-import ./parts { all_rows }
+import ./parts { AbsentBadge, all_rows }
 import ./place { Place }
 import ./session_heading { SessionHeading }
 import ./setup { Panelist, letter, panelist_number }
@@ -27,6 +27,7 @@ pub view Board() {
             <Place slot={slot}/>
           }
         </div>
+        if study.plan.is_absent(panelist.id, session) { <AbsentBadge/> }
       } else {
         <Who panelist={panelist}/>
       }

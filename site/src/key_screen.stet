@@ -3,7 +3,7 @@ import browser
 import icons { Icon }
 import extra/data_table { column }
 import ./answer_key { codes_of, edition, to_csv }
-import ./parts { Letter, PauseMark, ServedBadge, all_rows }
+import ./parts { AbsentBadge, Letter, PauseMark, ServedBadge, all_rows }
 import ./printing { PrintScreen }
 import ./setup { Slot, panelist_number }
 import ./sheets { edition_text }
@@ -29,6 +29,10 @@ pub view KeyScreen() {
 }
 
 view SessionKey(session: Int) {
+  live unsmelled = Set.of(
+    study.plan.servings.filter((slot, _) => not study.plan.is_counted(slot)).map((_, it) => it.code)
+  )
+
   <article class="key paper light">
     <header>
       <hgroup>
@@ -48,7 +52,13 @@ view SessionKey(session: Int) {
         if codes.is_empty() { continue }
         <div>
           <dt><Letter sample={sample.id}/>{sample.name}</dt>
-          <dd>{codes.map(code => "{code}").join(" ")}</dd>
+          <dd>
+            {
+              codes
+                .map(code => if @unsmelled.has(code) { "{code}\u{202f}(absent)" } else { "{code}" })
+                .join(" ")
+            }
+          </dd>
         </div>
       }
     </dl>
@@ -74,7 +84,8 @@ view Trays(session: Int) {
       if field.to_int() is some(position) {
         <Decoded slot={Slot { panelist: panelist.id, session, position }}/>
       } else {
-        <b>{panelist_number(panelist.id)}</b>" {panelist.name}"
+        <b>{panelist_number(panelist.id)}</b>" {panelist.name} "
+        if study.plan.is_absent(panelist.id, session) { <AbsentBadge/> }
       }
     }
   </data_table.Table>

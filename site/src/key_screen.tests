@@ -59,5 +59,6 @@ test "the key downloads as a spreadsheet" {
   tab.click("Download CSV")
   file = tab.downloads()[0]
   expect file.name == "Trial key.csv"
-  expect file.text().lines()[1..] == ["101,P01,Anne,1,1,C,Oud,no", "102,P01,Anne,1,2,A,Rose,no"]
+  expect file.text().lines()[1..]
+    == ["101,P01,Anne,1,1,C,Oud,no,no", "102,P01,Anne,1,2,A,Rose,no,no"]
 }

@@ -32,6 +32,8 @@ pub view OrdersScreen() {
 }
 
 view Workbench() {
+  live uncounted = study.plan.servings.count((slot, _) => not study.plan.is_counted(slot))
+
   <div
     class="workbench"
     style.--samples={study.setup.samples.size}
@@ -41,7 +43,10 @@ view Workbench() {
       <header class="screen-head">
         <hgroup>
           <h1>{study.title}</h1>
-          <p>"{study.plan.servings.size} of {study.setup.slots().size} positions filled"</p>
+          <p>
+            "{study.plan.servings.size - @uncounted} of {study.setup.slots().size} positions filled"
+            if @uncounted > 0 { ", not counting {@uncounted} marked absent" }
+          </p>
         </hgroup>
         <SearchButtons/>
       </header>

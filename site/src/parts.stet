@@ -24,3 +24,5 @@ pub view PauseMark() {
 pub view ServedBadge() {
   <span class="badge served-badge"><Icon name={icons.lock}/>"served"</span>
 }
+
+pub view AbsentBadge() { <span class="badge warning absent-badge">"absent"</span> }

@@ -16,13 +16,15 @@ pub view Place(slot: Slot) {
   live name = @sample.map(id => study.setup.sample_name(id)) else "empty"
   live is_pinned = study.plan.is_pinned(slot)
   live is_locked = study.plan.is_locked(slot)
-  live notes = (if @is_pinned { ", pinned" } else { "" }) + (if @is_locked { ", served" } else { "" })
+  live is_absent = not study.plan.is_counted(slot)
+  live notes = [(@is_pinned, ", pinned"), (@is_locked, ", served"), (@is_absent, ", absent")].filter(it => it.0).map(it => it.1).join("")
 
   <button
     id={place_id(slot)}
     class="place plain"
     class.vacant={@sample is none}
     class.locked={@is_locked}
+    class.absent={@is_absent}
     class.dimmed={analysis.lit_slots is some(lit) and not lit.has(slot)}
     class.barred={carrying.sample is some(carried) and (@is_locked or study.setup.excludes(slot.panelist, carried))}
     class.targeted={carrying.target == slot or editing.held == slot}
@@ -65,6 +67,7 @@ view PlaceMenu(slot: Slot, on.close) {
     for choice in @offered { <ChoiceItem slot={slot} choice={choice}/> }
     if study.plan.is_locked(slot) {
       <p>"Session {slot.session + 1} has been served."</p>
+      if study.plan.has_order(slot.panelist, slot.session) { <AbsenceItem slot={slot}/> }
     } else if study.plan.is_pinned(slot) {
       <menus.MenuItem on.click={editing.set_pinned([slot], false)}>
         <Icon name={icons.pin_off}/>"Unpin"
@@ -85,6 +88,24 @@ view PlaceMenu(slot: Slot, on.close) {
     }
     if not @excluded.is_empty() { <p>"Excluded: {@excluded.map(it => it.name).join(", ")}"</p> }
   </menus.ContextMenu>
+}
+
+view AbsenceItem(slot: Slot) {
+  live is_absent = study.plan.is_absent(slot.panelist, slot.session)
+  live name = study.setup.panelist_name(slot.panelist)
+
+  fn toggle() {
+    is_absent_now = not @is_absent
+    study.change(plan => plan.set_absent(slot.panelist, slot.session, is_absent_now))
+  }
+
+  <menus.MenuItem on.click={toggle()}>
+    if @is_absent {
+      <Icon name={icons.user_check}/>"Unmark {@name} as absent"
+    } else {
+      <Icon name={icons.user_x}/>"Mark {@name} as absent"
+    }
+  </menus.MenuItem>
 }
 
 view ChoiceItem(slot: Slot, choice: Choice) {

@@ -35,17 +35,18 @@ action reopen(session: Int) {
 pub view SessionHeading(session: Int) {
   live is_served = study.plan.served.has(session)
 
+  if @is_served { <ServedBadge/> }
   <menus.Menu class="session-name ghost small">
     view label() { "Session {session + 1}" <Icon name={icons.chevron_down}/> }
     if @is_served {
       <menus.MenuItem on.click={reopen(session)}>
         <Icon name={icons.lock_open}/>"Reopen"
       </menus.MenuItem>
+      <p class="menu-hint">"To mark someone as absent, click one of their servings."</p>
     } else {
       <OpenSessionItems session={session}/>
     }
   </menus.Menu>
-  if @is_served { <ServedBadge/> }
   <div class="order">
     for position in 0..study.setup.positions { <small>{ordinal(position)}</small> }
   </div>

@@ -186,3 +186,75 @@ test "if another tab excludes more while the question is open, nothing is reopen
   expect one.is_visible("The study was changed meanwhile, so nothing was reopened.")
   expect_session_one_as_smelled(one)
 }
+
+fn choose_for_bruno(tab: BrowserTab, item: Str) {
+  tab.click(place(1, 0, 0))
+  tab.click("{item} Bruno as absent")
+}
+
+test "an absent panelist's order is in no count, until they're unmarked" {
+  set_time_limit(120s)
+  tab = open_served()
+  expect tab.is_visible("Oud comes right after Iris 2 times.")
+  choose_for_bruno(tab, "Mark")
+  tab.reload()
+  expect totals_on(tab) == ["4", "3", "3"]
+  for count in [
+    "Oud comes right after Iris 1 time.",
+    "3 people smell both Rose de mai and Iris.",
+    "2 people smell both Rose de mai and Oud.",
+    "2 people smell both Iris and Oud.",
+    "10 of 12 positions filled, not counting 2 marked absent",
+  ] {
+    expect tab.is_visible(count)
+  }
+
+  expect tab.texts(css("td:has(.absent-badge)")) == ["B Iris C Oud absent"]
+  expect tab.name_of(place(1, 0, 0)) == "Bruno, session 1, 1st: Iris, served, absent"
+  choose_for_bruno(tab, "Unmark")
+  expect totals_on(tab) == ["4", "4", "4"] and tab.count(css(".absent-badge")) == 0
+  tab.click("Undo")
+  expect totals_on(tab) == ["4", "3", "3"]
+  choose(tab, 1, "Reopen")
+  expect totals_on(tab) == ["4", "4", "4"] and tab.count(css(".absent-badge")) == 0
+}
+
+test "an absence is flagged in the key and the spreadsheet, and changes no sheet" {
+  set_time_limit(120s)
+  tab = open_served()
+  tab.click("Sheets")
+  sheets = tab.texts(css(".sheet"))
+  tab.click("Orders")
+  choose_for_bruno(tab, "Mark")
+  expect_session_one_as_smelled(tab)
+  tab.click("Sheets")
+  expect tab.texts(css(".sheet")) == sheets and sheets.size == 6
+
+  tab.click("Key")
+  expect tab.texts(css(".trays tr:has(.absent-badge) td"))
+    == ["P02 Bruno absent", "105 Iris", "106 Oud"]
+  expect tab.texts(css(".blotters dd"))
+    == ["101 110", "102 105 (absent)", "106 (absent) 109", "104 107", "108 111", "103 112"]
+  tab.click("Download CSV")
+  csv = tab.downloads()[0].text()
+  rows = csv.lines()
+  expect rows.filter(row => row.ends_with(",yes")).map(row => row.first_bytes(3)) == ["105", "106"]
+  expect rows.count(row => row.ends_with(",no")) == 10
+}
+
+test "a position in a served session offers only an absence, and only to someone with a serving" {
+  tab = open_with(with_served(plan_of(3, ["A. BC", ".. CA"]), 0))
+  for (target, items) in [
+    (place(0, 0, 0), "Mark Anne as absent"),
+    (place(0, 0, 1), "Mark Anne as absent"),
+    (place(1, 0, 0), ""),
+  ] {
+    tab.click(target)
+    expect tab.is_visible("Session 1 has been served.")
+      and tab.texts(role(:menuitem)).join(", ") == items
+    tab.press("escape")
+  }
+
+  tab.click(place(0, 1, 0))
+  expect tab.is_visible("Clear") and not tab.is_visible("Mark Anne as absent")
+}

@@ -23,6 +23,8 @@
 .board th small { padding-inline-start: 6px; font-weight: 400 }
 .session-name { padding-inline-start: 6px; color: var(--foreground); font-weight: 600 }
 
+.menu-hint { max-width: 14rem; padding: 4px 8px; color: var(--muted-foreground); font-size: 12px; font-weight: 400; white-space: normal }
+
 .order { display: grid; grid-auto-flow: column; grid-auto-columns: minmax(32px, 1fr); gap: 3px }
 
 .who { display: flex; align-items: baseline; gap: 6px; max-width: 14rem }
@@ -61,13 +63,17 @@ button.place.vacant {
   color: var(--muted-foreground);
 }
 
-button.place.locked { border-radius: 2px; filter: saturate(0.55) }
+button.place.locked { background: var(--desk) }
 button.place.locked.vacant { border-color: transparent }
+.place.absent .letter { background: var(--rule); color: var(--muted-foreground) }
+.place.absent .name { color: var(--muted-foreground); text-decoration: line-through }
+.board .served-badge { display: flex; width: fit-content }
+.board .absent-badge { margin-top: 3px }
 
 .place[aria-expanded="true"], .place.targeted, .place:focus-visible { outline: 2px solid var(--primary-text); outline-offset: 0 }
 
 /* The focus mustn't end up behind the sticky headings. */
-.place { scroll-margin: 70px 10px 10px 150px }
+.place { scroll-margin: 90px 10px 10px 150px }
 
 .place .pin {
   position: absolute;
