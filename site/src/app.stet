@@ -12,6 +12,7 @@ import ./screens { Screen }
 import ./setup_screen { SetupScreen }
 import ./sheets_screen { SheetsScreen }
 import ./study
+import ./unread { UnreadStudies }
 
 type Shortcut = undo | redo
 
@@ -46,11 +47,7 @@ view Page() {
       <div class="top-actions"><UndoButtons/><FileMenu/></div>
     </header>
     <main>
-      if study.is_unreadable {
-        <p class="alert warning unprinted" role="alert">
-          "The study saved in this browser couldn't be read, so this is the example."
-        </p>
-      }
+      <UnreadStudies/>
       <tabs.Panel id="screens">
         match screens.current {
           :setup => <SetupScreen/>

@@ -8,18 +8,16 @@ import ./plan { Plan }
 var history = undo.History<Plan>.new(max_steps: 200)
 
 // Earlier versions kept the study in :local. That one is open until the first change is saved.
-var earlier_text = if Storage.get(:unsent, "study") is none {
-  Storage.get(:local, "study")
-} else {
-  none
-}
+var earlier_text = Storage.get(:local, "study")
+var opens_earlier = Storage.get(:unsent, "study") is none
 
 live earlier = if @earlier_text is some(text) { json.try_decode<Plan>(text) } else { none }
+pub live is_earlier_unreadable = @earlier_text is not none and @earlier is none
 
 // Undoing past another tab's change would erase it.
 live saved = storage.slot(
   "study",
-  @earlier else example.plan(),
+  if @opens_earlier and @earlier is some(kept) { kept } else { example.plan() },
   area: :unsent,
   on.outside_change: @history.clear(),
 )
@@ -28,8 +26,7 @@ pub live plan = @saved.value
 pub live setup = @plan.setup
 pub live title = if @setup.title.is_blank() { "Untitled study" } else { @setup.title }
 
-pub live is_unreadable =
-  @saved.is_unreadable or (@saved.found is none and @earlier_text is not none and @earlier is none)
+pub live is_unreadable = @saved.is_unreadable or (@saved.found is none and @is_earlier_unreadable)
 
 pub live can_undo = @history.can_undo()
 pub live can_redo = @history.can_redo()
@@ -46,6 +43,9 @@ pub fn change<E>(make_change: fn(edit Plan) fails E) fails E {
   make_change(edit next)
   replace_plan(next)
 }
+
+// The slot would skip a save that doesn't change the plan. This is false if there's no room.
+pub fn save_over_unreadable() -> Bool { Storage.set(:unsent, "study", json.encode(@plan)) }
 
 pub fn undo_step() {
   var version = copy @plan

@@ -55,7 +55,8 @@ test "a study that an earlier version kept is opened, and changes to it last" {
 
 test "if what an earlier version kept can't be read, the page says so and leaves it there" {
   tab = open_after_update("[")
-  expect tab.has_text(css(".alert"), "couldn't be read")
+  expect tab.has_text(css(".alert"), "couldn't be read, so this is the example")
   tab.press_in(place(0, 0, 0), "delete")
-  expect tab.count(css(".alert")) == 0 and tab.stored(:local, "study") == "["
+  expect not tab.has_text(css(".alert"), "this is the example")
+    and tab.stored(:local, "study") == "["
 }

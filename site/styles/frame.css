@@ -39,6 +39,9 @@ h2 { font: 600 1.2rem / 1.3 var(--font-heading) }
 .top-bar [role="tab"] { height: auto; min-height: 44px }
 .app [role="tabpanel"] { margin: 0; padding: 0 }
 .app > main > .alert { margin-bottom: 16px }
+.alert.unread { display: flex; flex-wrap: wrap; align-items: center; gap: 8px 16px }
+.unread p { flex: 1 1 20rem }
+.unread .row { --gap: 4px }
 .top-actions { display: flex; gap: 2px; margin-inline-start: auto }
 
 .screen-head {

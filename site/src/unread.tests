@@ -1,0 +1,110 @@
+import json
+import test_tabs { BrowserTab, TabStorageArea, css, open_tab, wait }
+import ./helpers { plan_of }
+import ./page_helpers { place }
+
+with test_tabs
+
+fn open_holding(area: TabStorageArea, name: Str, text: Str) -> BrowserTab {
+  tab = open_tab("/")
+  tab.store(area, name, text, is_heard: false)
+  tab.reload()
+  tab
+}
+
+// The text of each download that's on offer.
+fn offered(tab: BrowserTab) -> List<Text> {
+  tab.texts(css(".unread button", showing: "Download")).map(button => {
+    tab.click(button)
+    tab.downloads().last()?.text() else panic("nothing was downloaded")
+  })
+}
+
+fn discard_on(tab: BrowserTab, name: Str, answer: Str = "Discard") {
+  tab.click("Discard {name}")
+  tab.click(css("dialog button", text: answer))
+}
+
+test "an unreadable study is offered through edits and reloads, until it's discarded" {
+  set_time_limit(120s)
+  tab = open_holding(:unsent, "study", "[broken")
+  expect tab.texts(css("h1")) == ["Spring raw materials"] and offered(tab) == ["[broken"]
+  tab.click("Even out")
+  wait(3s)
+  expect tab.is_visible("The imbalance went from 17 to 0.") and offered(tab) == ["[broken"]
+  tab.reload()
+  discard_on(tab, "unreadable study", answer: "Cancel")
+  expect offered(tab) == ["[broken"]
+  discard_on(tab, "unreadable study")
+  expect tab.count(css(".alert")) == 0
+  tab.reload()
+  expect tab.count(css(".alert")) == 0 and tab.texts(css(".imbalance")) == ["0"]
+}
+
+test "wherever any version left it, the exact text is offered, and discarding leaves no copy" {
+  set_time_limit(120s)
+  text = "\u{feff} \{\"Néroli\":\r\n"
+  tab = open_holding(
+    each(TabStorageArea.unsent, TabStorageArea.local),
+    each("study", "study.unread"),
+    text,
+  )
+  if each(false, true) {
+    tab.press_in(place(0, 0, 0), "delete")
+    tab.reload()
+  }
+
+  tab.click("Download unreadable study")
+  expect tab.downloads()[0].body == text.bytes
+  discard_on(tab, "unreadable study")
+  expect tab.count(css(".alert")) == 0
+  tab.reload()
+  expect tab.count(css(".alert")) == 0
+  expect tab.stored_keys(:local) == [] and tab.stored_keys(:unsent).all(name => name == "study")
+}
+
+test "a second unreadable study doesn't displace the first, and each is discarded by itself" {
+  set_time_limit(120s)
+  tab = open_holding(:unsent, "study", "[one")
+  tab.press_in(place(0, 0, 0), "delete")
+  tab.store(:unsent, "study", "[two")
+  expect offered(tab) == ["[one", "[two"]
+  tab.press_in(place(0, 0, 1), "delete")
+  tab.reload()
+  expect offered(tab) == ["[one", "[two"]
+  discard_on(tab, "unreadable study 1")
+  expect offered(tab) == ["[two"]
+}
+
+test "discarding in one tab ends the offer in another, and brings no older study back" {
+  set_time_limit(120s)
+  one = open_holding(:local, "study", json.encode(plan_of(3, ["AB"])))
+  one.store(:unsent, "study", "[broken")
+  one.reload()
+  other = open_tab("/")
+  expect offered(other) == ["[broken"]
+  discard_on(one, "unreadable study")
+  expect other.count(css(".alert")) == 0
+  one.reload()
+  expect one.texts(css("h1")) == ["Spring raw materials"]
+}
+
+test "while the browser's storage is full, the text is still offered, and can be discarded" {
+  tab = open_holding(:unsent, "study", "[broken")
+  tab.set_storage_full(true)
+  tab.press_in(place(0, 0, 0), "delete")
+  tab.reload()
+  expect offered(tab) == ["[broken"]
+  discard_on(tab, "unreadable study")
+  tab.reload()
+  expect offered(tab) == []
+}
+
+test "the offer isn't printed, and fits a phone" {
+  tab = open_holding(:unsent, "study", "[broken")
+  tab.resize(390, 800)
+  tab.click("Sheets")
+  expect tab.is_visible("Download unreadable study") and not tab.overflows_horizontally(css("html"))
+  tab.set_printing(true)
+  expect not tab.is_visible("Download unreadable study")
+}
