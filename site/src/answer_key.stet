@@ -1,8 +1,8 @@
 // What the researcher keeps: which sample is behind each code.
 import csv
 import sha256
-import ./plan { Code, Plan, Serving }
-import ./setup { Panelist, Sample, SampleId, Setup, Slot, letter, panelist_number }
+import ./plan { Code, Plan, keeps_session }
+import ./setup { Panelist, PanelistId, Sample, SampleId, Setup, Slot, letter, panelist_number }
 import ./sheets { Edition, Sheet, editions, session_sheets, sheet_for, sheets_are_blind }
 
 // The codes to write on one sample's blotters for a session, lowest first.
@@ -34,18 +34,22 @@ pub proof fn key_decodes_sheets(plan: Plan, slot: Slot, sample: SampleId) {
 // A fingerprint of one session, which is printed on both its sheets and its key. If the two don't
 // match, the plan was changed between the printings.
 pub fn edition(plan: Plan, session: Int) -> Edition {
-  fingerprint(session_sheets(plan, session), plan.servings)
+  sheets = session_sheets(plan, session)
+  fingerprint(sheets, sheets.map(sheet => samples_behind(plan, sheet)))
+}
+
+fn samples_behind(plan: Plan, sheet: Sheet) -> List<SampleId?> {
+  plan.setup.order_slots(sheet.panelist, sheet.session).map(slot => plan.sample_at(slot))
 }
 
 // This sees which letter is behind each code, but is given no names.
-fn fingerprint(sheets: [Sheet], servings: Map<Slot, Serving>) -> Edition {
+fn fingerprint(sheets: [Sheet], samples: [List<SampleId?>]) -> Edition {
   var described = ""
-  for sheet in sheets {
+  for at, sheet in sheets {
     for position, line in sheet.lines {
-      slot = Slot { panelist: sheet.panelist, session: sheet.session, position }
-      serving = servings.get(slot) else continue
+      (some(sample), some(code)) = (samples[at][position], line.code) else continue
       pause = line.pause.map(minutes => "{minutes}") else ""
-      described += "{sheet.panelist} {position} {serving.sample} {serving.code} {pause};"
+      described += "{sheet.panelist} {position} {sample} {code} {pause};"
     }
   }
 
@@ -65,6 +69,33 @@ pub proof fn names_are_never_printed(one: Plan, other: Plan, session: Int) {
   } by {
     sheets_are_blind(one, other, it.id, session)
   }
+}
+
+// Every change keeps a served session, so its sheets and its edition last, whoever joins or leaves.
+pub proof fn kept_sessions_print_the_same(before: Plan, after: Plan, session: Int) {
+  require keeps_session(before, after, session)
+  claim session_sheets(after, session) == session_sheets(before, session)
+  claim edition(after, session) == edition(before, session)
+
+  prove every id: PanelistId {
+    sheet_for(after, id, session) == sheet_for(before, id, session)
+  }
+
+  same_members_sorted(
+    session_sheets(after, session),
+    session_sheets(before, session),
+    (a, b) => a.panelist < b.panelist,
+  )
+
+  sheets = session_sheets(before, session)
+  prove every sheet in sheets {
+    identical(samples_behind(after, sheet), samples_behind(before, sheet))
+  }
+
+  prove identical(
+    sheets.map(it => samples_behind(after, it)),
+    sheets.map(it => samples_behind(before, it)),
+  )
 }
 
 spec fn unnamed(setup: Setup) -> Setup {

@@ -69,26 +69,35 @@ pub proof fn panelists_add_up(plan: Plan, sample: Int) {
   claim plan.setup.panelists.sum(it => times_served(plan, sample, it.id))
     == times_in_all(plan, sample)
 
-  counted = plan.servings.entry_list().filter(entry => plan.is_counted(entry.key))
-  each_counts_once(counted, plan.setup.panelists, sample)
+  each_counts_once(
+    plan.servings.entry_list(),
+    plan.setup.panelists,
+    (slot, serving) => plan.is_counted(slot) and serving.sample == sample,
+  )
 }
 
-proof fn each_counts_once(entries: [MapEntry<Slot, Serving>], panel: [Panelist], sample: Int) {
+proof fn each_counts_once(
+  entries: [MapEntry<Slot, Serving>],
+  panel: [Panelist],
+  is_wanted: fn(Slot, Serving) -> Bool,
+) {
   require panel.all_distinct(it => it.id)
   require every entry in entries { panel.any(it => it.id == entry.key.panelist) }
   claim panel.sum(
-    it => entries.count(entry => entry.value.sample == sample and entry.key.panelist == it.id)
-  ) == entries.count(entry => entry.value.sample == sample)
+    it => entries.count(entry => is_wanted(entry.key, entry.value) and entry.key.panelist == it.id)
+  ) == entries.count(entry => is_wanted(entry.key, entry.value))
 
   last = entries.last() else return
   rest = entries[..entries.size - 1]
-  each_counts_once(rest, panel, sample)
+  each_counts_once(rest, panel, is_wanted)
   if panel.find_where(it => it.id == last.key.panelist) is some(at) {
     sum_differs_at(
       panel,
       at,
-      it => entries.count(entry => entry.value.sample == sample and entry.key.panelist == it.id),
-      it => rest.count(entry => entry.value.sample == sample and entry.key.panelist == it.id),
+      it => entries.count(
+        entry => is_wanted(entry.key, entry.value) and entry.key.panelist == it.id
+      ),
+      it => rest.count(entry => is_wanted(entry.key, entry.value) and entry.key.panelist == it.id),
     )
   }
 }

@@ -11,8 +11,8 @@ pub fn open_with(plan: Plan) -> BrowserTab {
 
 // Each order on the board, in reading order, with a dot for an empty position.
 pub fn orders_on(tab: BrowserTab) -> List<Text> {
-  places =
-    tab.texts(css(".board .place")).map(text => if text == "+" or text == "–" { "." } else { text.first_bytes(1) })
+  places = tab.texts(css(".board .place"))
+    .map(text => if text == "+" or text == "–" { "." } else { text.first_bytes(1) })
   positions = places.size / tab.count(css(".board td .order"))
   List.filled_by(
     places.size / positions,

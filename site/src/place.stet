@@ -17,7 +17,10 @@ pub view Place(slot: Slot) {
   live is_pinned = study.plan.is_pinned(slot)
   live is_locked = study.plan.is_locked(slot)
   live is_absent = not study.plan.is_counted(slot)
-  live notes = [(@is_pinned, ", pinned"), (@is_locked, ", served"), (@is_absent, ", absent")].filter(it => it.0).map(it => it.1).join("")
+  live notes = [(@is_pinned, ", pinned"), (@is_locked, ", served"), (@is_absent, ", absent")]
+    .filter(it => it.0)
+    .map(it => it.1)
+    .join("")
 
   <button
     id={place_id(slot)}
@@ -26,7 +29,10 @@ pub view Place(slot: Slot) {
     class.locked={@is_locked}
     class.absent={@is_absent}
     class.dimmed={analysis.lit_slots is some(lit) and not lit.has(slot)}
-    class.barred={carrying.sample is some(carried) and (@is_locked or study.setup.excludes(slot.panelist, carried))}
+    class.barred={
+      carrying.sample is some(carried)
+        and (@is_locked or study.setup.excludes(slot.panelist, carried))
+    }
     class.targeted={carrying.target == slot or editing.held == slot}
     style.--hue={@sample.map(hue) else 0}
     title={@name}

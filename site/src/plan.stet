@@ -401,7 +401,6 @@ pub fn Plan.set_pinned(edit self, slot: Slot, is_pinned: Bool) {
 // allow(slow-guard): There are only a few dozen ids to check.
 pub fn Plan.set_setup(edit self, setup: Setup) {
   require setup.has_rising_ids() and setup.is_sound()
-  claim fails == any session, _ in old @served { old @is_disturbed_by(setup, session) }
   claim if fails { identical(self, old self) } else { @setup == setup }
   claim if succeeds {
     every slot, serving in old @servings {
@@ -411,6 +410,16 @@ pub fn Plan.set_setup(edit self, setup: Setup) {
   }
 
   claim every slot, _ in @servings { (old @servings).has(slot) }
+
+  // It's refused just if a served session would lose something, or get more or fewer positions.
+  claim succeeds == every slot, serving in old @servings {
+    if @is_locked(slot) {
+      setup.positions == old @setup.positions
+        and slot.session < setup.sessions
+        and setup.panelists.any(it => it.id == slot.panelist)
+        and setup.samples.any(it => it.id == serving.sample)
+    }
+  }
 
   for session in 0..@setup.sessions {
     if @served.has(session) and @is_disturbed_by(setup, session) { fail Refusal.served(session) }

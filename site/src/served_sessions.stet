@@ -125,11 +125,24 @@ pub fn Plan.reopen(edit self, session: Int) {
   claim @servings.size == (old @servings).size - old @excluded_in(session)
 
   (setup, codes) = (copy @setup, @served_codes())
+  proof counts_split(
+    @servings.entry_list(),
+    it => it.key.session == session and setup.excludes(it.key.panelist, it.value.sample),
+  )
   @servings.retain(
     (slot, it) => not (slot.session == session and setup.excludes(slot.panelist, it.sample))
   )
   @served.swap_remove(session)
   @retire(codes)
+}
+
+proof fn counts_split(
+  entries: [MapEntry<Slot, Serving>],
+  goes: fn(MapEntry<Slot, Serving>) -> Bool,
+) {
+  claim entries.filter(it => not goes(it)).size == entries.size - entries.count(goes)
+
+  if not entries.is_empty() { counts_split(entries[..entries.size - 1], goes) }
 }
 
 // Whether a session would lose a serving's place or sample, or its sheets would change in length.

@@ -82,6 +82,7 @@ pub fn session_sheets(plan: Plan, session: Int) -> List<Sheet> {
   }
 
   claim result.all_distinct(sheet => sheet.panelist)
+  claim result.strictly_sorted((a, b) => a.panelist < b.panelist)
 
   all = plan.setup.panelists.map(panelist => sheet_for(plan, panelist.id, session))
   all.filter(sheet => sheet.lines.any(line => line.code is not none))
