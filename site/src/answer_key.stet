@@ -91,11 +91,6 @@ pub proof fn kept_sessions_print_the_same(before: Plan, after: Plan, session: In
   prove every sheet in sheets {
     identical(samples_behind(after, sheet), samples_behind(before, sheet))
   }
-
-  prove identical(
-    sheets.map(it => samples_behind(after, it)),
-    sheets.map(it => samples_behind(before, it)),
-  )
 }
 
 spec fn unnamed(setup: Setup) -> Setup {
