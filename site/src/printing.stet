@@ -22,7 +22,7 @@ pub view PrintScreen(title: Str, summary: Str, controls: view(), children: view(
     study.plan.empty_slots().count(slot => @only_session is none or @only_session == slot.session)
 
   <div class="printable">
-    <header class="screen-head unprinted">
+    <header class="screen-head">
       <hgroup><h1>{title}</h1><p>{summary}</p></hgroup>
       <div class="row">
         if study.setup.sessions > 1 { <SessionPicker/> }
@@ -30,13 +30,13 @@ pub view PrintScreen(title: Str, summary: Str, controls: view(), children: view(
       </div>
     </header>
     if @sessions.is_empty() {
-      <div class="empty unprinted">
+      <div class="empty">
         <p>"There's nothing to print until some positions are filled."</p>
         <button on.click={screens.show(:orders)}>"Go to the orders"</button>
       </div>
     } else {
       if @gaps > 0 {
-        <p class="alert warning unprinted">
+        <p class="alert warning">
           "{@gaps.with_noun("position is", "positions are")} still empty."
         </p>
       }

@@ -27,7 +27,7 @@ pub view SheetsScreen() {
         <Icon name={icons.printer}/>"Print {@sheet_count.with_noun("sheet", "sheets")}"
       </button>
     }
-    <label class="unprinted">
+    <label>
       <input
         type="checkbox"
         role="switch"

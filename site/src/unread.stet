@@ -64,7 +64,7 @@ pub view UnreadStudies() {
   }
 
   if @texts.is_empty() { return }
-  <div class="alert warning unread unprinted" role="alert">
+  <div class="alert warning unread" role="alert">
     <p>
       if study.is_unreadable {
         "The study saved in this browser couldn't be read, so this is the example."

@@ -82,11 +82,15 @@
 @media print {
   :root, body { background: white }
 
-  .top-bar, .unprinted, .toasts, .floating-panel { display: none !important }
+  .floating-panel { display: none !important }
 
   /* Anything else might name a scent, so the sheets and the key are printed alone. */
-  body:has(.paper) :not(.paper, .paper *, :has(.paper)) { display: none !important }
-  :has(.paper), .paper * { outline: none !important }
+  body > :not(.app),
+  .app > :not(main),
+  .app > main > :not([role="tabpanel"]),
+  .printable > :not(.sheets, .paper) { display: none !important }
+
+  [role="tabpanel"], .paper * { outline: none !important }
 
   .sheet { font-size: 13pt }
   .sheet:has(li:nth-child(6)) { font-size: 9.5pt }
