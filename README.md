@@ -30,8 +30,8 @@ The page opens on an example. Choose **New** to start your own, and **Save to fi
 
 The *imbalance* adds up how far the counts are from even. In each group of counts that ought to be
 equal, a count costs nothing at the group's mean, rounded down, or at one more. Each step further
-away costs more: 1, 3, 6 and so on. Exclusions can put 0 out of reach, and the search isn't sure to
-find the lowest figure there is.
+away costs more: 1, 3, 6 and so on. Exclusions and served sessions can put 0 out of reach, and the
+search isn't sure to find the lowest figure there is.
 
 ## Served sessions
 
@@ -41,13 +41,15 @@ changes its servings, codes, pauses or edition.
 - Nothing in it can be placed, swapped, cleared, pinned or unpinned. Suggestions and searches leave
   it alone, and its gaps aren't reported as empty. Its servings still count.
 - A new exclusion leaves its servings in place. That sample is never suggested or newly placed for
-  that person.
+  that person. It stays in the tables, but Repeats looks only at what they may still smell.
 - Its samples and panelists can't be removed, nor can the session, and the number of positions can't
   change. The message names the first served session that's in the way.
-- It keeps the pauses that it had, whatever happens to the heavy marks and the pause settings.
+- It keeps the pauses that it had, whatever happens to the heavy marks and the pause settings. The
+  board and the key show those pauses, while the CSV's `heavy` column has each sample's mark today.
 - Click one of a panelist's positions there to mark them **absent**, or to unmark them. Every count,
   figure and suggestion then treats that order as empty. Its sheet and the edition stay as they were.
-  The board and the key flag it, and so does the CSV's last column.
+  The board and the key flag it, and so does the CSV's last column. The number of positions filled
+  leaves it out too, and says so.
 - **Reopen** drops its absences, gives it today's pauses, and takes out the servings that are now
   excluded. If some would go, it asks first.
 
@@ -56,7 +58,8 @@ Marking, reopening and each absence are one step to undo, and are saved with the
 ## A study that can't be read
 
 If the browser holds a study that can't be read, the page says so and shows the example. It offers
-that exact text as a download, through any edits and reloads, until it's discarded.
+that exact text as a download, through any edits and reloads, until it's discarded, which asks first
+and can't be undone. If there have been several, each is offered.
 
 ## Where the brief is silent
 
@@ -87,32 +90,45 @@ that exact text as a download, through any edits and reloads, until it's discard
 
 **Proved,** for every plan, of the calls that return:
 
-- No two servings share a code, nobody is served a sample that they exclude, and nobody smells a
-  sample twice in one session. (plan.stet)
+- No two servings share a code, and nobody smells a sample twice in one session. A sample that someone
+  excludes is in their orders only in a served session. Only a session with a serving is marked as
+  served, and only someone with a serving in it is absent. (plan.stet)
 - No name is blank, no two samples or two panelists have one name, and only the study's own samples
   are excluded. Adding, renaming, removing and excluding all keep this. What counts as blank, or as
   the same name, is only tested. (setup.stet)
+- Marking a session as served changes none of its servings, codes, pins or pauses, and nor does any
+  later edit or search, until it's reopened. So its sheets and its edition stay the same. An absence
+  changes only when it's set, or when a session is reopened. Undo and Redo bring back another version's
+  servings and marks whole, and New and Open replace the study, so those are outside this rule.
+  (plan.stet, served_sessions.stet, search.stet, answer_key.stet)
+- Reopening takes out just the session's excluded servings, as many as were counted for the question,
+  and leaves the other sessions' marks alone. A change to the setup is refused just if a served
+  session would go, lose a sample or a panelist that it has served, or change in length.
+  (served_sessions.stet, plan.stet)
 - An exclusion or a heavy mark changes only when it's set, or when its sample or panelist is removed.
   That adding, renaming and removing do what they're asked is only tested. (setup.stet)
-- Placing or swapping is refused only if it would break a rule or move a pin. A swap moves two
-  servings with their codes, and no others. A sample that replaces another gets a code that wasn't
-  in use. Pinning changes only the pin, and clearing leaves pinned servings alone. A change to the
-  setup keeps just the servings that it still allows. (plan.stet)
+- Placing or swapping is refused only if it would break a rule, move a pin or touch a served session.
+  A swap moves two servings with their codes, and no others. A sample that replaces another gets a
+  code that wasn't in use. Pinning changes only the pin, and clearing leaves pinned servings alone. A
+  change to the setup keeps just the servings that it still allows, and those that were served.
+  (plan.stet)
 - No run of edits and searches gives a sample a code that another has had. A sample is known by its
   letter here, so it keeps its codes if it's renamed. Undo and Redo forget no code that has been
   used, but that they bring one back with its own sample is only tested. (plan.stet)
 - Fill the gaps leaves every serving alone, and Even out leaves pinned servings and gaps alone.
   (search.stet)
-- The number worked out for each cell of the tables is exact: totals, positions, pairs and
-  successions. A succession is counted only between neighboring positions of one panelist in one
-  session. (counts.stet, cells.stet)
+- The number worked out for each cell of the tables is exact for those who weren't absent: totals,
+  positions, pairs and successions. A succession is counted only between neighboring positions of one
+  panelist in one session. (counts.stet, cells.stet)
 - A suggested move is one that the plan accepts. It brings nobody a sample that they exclude, and
-  moves no pin. Its counts and figures are those of the plan with that move made. A position's
-  choices are just the other samples that are allowed there and would move no pin. (suggestions.stet)
+  moves no pin and nothing in a served session. Its counts and figures are those of the plan with that
+  move made. A position's choices are just the other samples that are allowed there and would move no
+  pin, and in a served session there are none. (suggestions.stet)
 - A group of counts scores 0 just when no two of them are more than one apart. (balance.stet)
 - Everyone with a serving in a session gets exactly one sheet for it, and nobody else does. A sheet
   has its panelist's codes in order. It has a pause after each heavy scent, or after each serving if
-  that was asked for, and nowhere else. (sheets.stet)
+  that was asked for, and nowhere else. A served session goes by the marks and settings that it had
+  when it was marked. (sheets.stet)
 - Changing the title or any name changes no sheet and no edition number. Apart from its edition, a
   sheet depends only on its codes and pauses. The edition does depend on which letter is behind
   each code, since it has to change when the key does. (sheets.stet, answer_key.stet)
@@ -151,6 +167,8 @@ study or the browser's storage, even through another view. That doesn't cover th
   have one chance in a million of sharing an edition.
 - Which sessions are printed, the key's trays, the CSV, saving, files, undo, and working in two tabs.
   A script kills Chromium after an edit, and checks that the edit is still there.
+- Which session a refusal names, that reopening asks first, that a served session's gaps aren't
+  reported, and the download of an unreadable study.
 - That what's typed on the Study screen outlasts a reload, and that the keyboard can swap servings and
   reach each count and tooltip.
 
@@ -158,10 +176,10 @@ That each sheet prints on one A4 page was checked by hand, and isn't tested.
 
 ## The code
 
-It's all in site/src. The rules have no vars or views: setup, plan and its part rearranging,
-counts, balance, cells, suggestions, sheets and answer_key. The fast, unproved sketch and the search's
-rounds only propose moves, which the plan then has to accept. The open study is in study.stet, and
-app.stet draws the four screens.
+It's all in site/src. The rules have no vars or views: setup, plan and its parts rearranging and
+served_sessions, counts, balance, cells, suggestions, sheets and answer_key. The fast, unproved sketch
+and the search's rounds only propose moves, which the plan then has to accept. The open study is in
+study.stet, those that can't be read are in unread.stet, and app.stet draws the four screens.
 
 Every table is an extra/data_table, and the menus, tabs, dialog, toasts, tooltips, shortcuts,
 exclusion picker, file button, icons and undo are Stet's too. Two parts that might fit were left.
