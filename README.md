@@ -33,6 +33,42 @@ equal, a count costs nothing at the group's mean, rounded down, or at one more. 
 away costs more: 1, 3, 6 and so on. Exclusions and served sessions can put 0 out of reach, and the
 search isn't sure to find the lowest figure there is.
 
+## Each session as its own day
+
+**Balance each session** is a switch on the Study screen. It's on in a blank study, and off in the
+example and in studies saved before it existed. Switching changes no serving or edition. While it's
+on, the imbalance has a sixth figure, *Sessions*, and suggestions, a position's choices and both
+searches go by the new sum. In each session, the samples' totals are one group of counts, and their
+counts at each position are one group each. Sessions is the cost of all those groups. It includes
+served sessions, without their absent panelists, and it's 0 in a study of one session.
+
+Whether or not that's on, **Tables show** has the three tables count all sessions, or any one. Each
+table says which. For one session, a pair counts the people who smell both in that session, and the
+colors, the "even at" ranges, the servings that a count lights and the changes that a suggestion
+previews all follow that session alone. The imbalance and the suggestions stay those of the whole
+study. The choice isn't saved or undone. The tables show all sessions again if that session goes, and
+after New or Open.
+
+## Who is away
+
+Click one of a panelist's positions to mark them **away** from that session, or from every session
+that isn't served, or to unmark them there. Nobody ever has a serving in a session that they're away
+from.
+
+- Marking takes out their servings there, even pinned ones, says how many, and retires those codes.
+  Unmarking leaves empty positions.
+- Nothing can be typed, chosen, swapped or dragged into that order, and trying says who is away from
+  which session. Suggestions and searches leave it alone. Its positions aren't reported as empty, or
+  counted in the M of "N of M positions filled".
+- They get no sheet for it. The board flags the order, and that session's key lists who is away. The
+  CSV has no row for it.
+- The marks stay when a session is marked as served or reopened, and can't be changed while it's served.
+- Removing a panelist or a session drops its marks, and a new one starts with none.
+- A saved study is turned away if it gives someone a serving where they're away, or if a mark names a
+  panelist or a session that it lacks.
+
+The switch, and each marking or unmarking, are one step to undo, and are saved with the study.
+
 ## Served sessions
 
 A session's heading offers **Mark as served** once it has a serving. From then on, no edit or search
@@ -65,8 +101,12 @@ and can't be undone. If there have been several, each is offered.
 
 - **Does a pause break a succession?** Here it doesn't, but an empty position does. The sheet tells
   the panelist to rest for that turn.
-- **Is each session balanced by itself?** No, the tables add all sessions together. A pair counts
-  once for each person who smells both samples, even in different sessions.
+- **Does a pair have to be smelled in one session?** Not in the imbalance, or in the tables for all
+  sessions. There it counts once for each person who smells both samples, even on different days.
+- **What does a suggestion light while the tables show one session?** All the servings that it would
+  move, in whichever session. Only the changes in the tables are that session's.
+- **Can someone who was away from a served session be removed?** Yes, unless they have a serving in
+  a served session. Their marks go with them, so that session's key stops listing them.
 - **May a person smell a sample twice?** Yes, but not in one session. Suggestions and Even out never
   raise the Repeats figure. That figure doesn't look at which session a repeat comes in.
 - **What if a sample is excluded after it's been placed?** Those servings are taken out, even pinned
