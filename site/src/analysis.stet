@@ -22,7 +22,7 @@ pub live lit_cell = if @pointed_cell is none { @kept_cell } else { @pointed_cell
 pub live lit_slots = if @preview is some(suggestion) {
   some(Set.of(suggestion.move.slots()))
 } else {
-  @lit_cell.map(cell => Set.of(cell.slots(study.plan)))
+  @lit_cell.map(cell => Set.of(cell.slots(study.plan, none)))
 }
 
 pub fn consider(move: Move?) { @considered = move }

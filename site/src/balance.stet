@@ -1,5 +1,5 @@
 // How far a plan's counts are from even.
-import ./counts { Counts, count, panelists_add_up, times_in_all }
+import ./counts { Counts, Scope, count, panelists_add_up, times_in_all }
 import ./plan { Plan }
 import ./setup { Panelist, SampleId, Setup }
 
@@ -102,10 +102,10 @@ pub fn total_of(setup: Setup, counts: Counts, sample: SampleId) -> Int {
   setup.panelists.sum(panelist => counts.servings.at(sample, panelist.id))
 }
 
-pub proof fn totals_are_exact(plan: Plan, sample: SampleId) {
-  claim total_of(plan.setup, count(plan), sample) == times_in_all(plan, sample)
+pub proof fn totals_are_exact(plan: Plan, scope: Scope, sample: SampleId) {
+  claim total_of(plan.setup, count(plan, scope: scope), sample) == times_in_all(plan, scope, sample)
 
-  panelists_add_up(plan, sample)
+  panelists_add_up(plan, scope, sample)
 }
 
 pub fn weigh(setup: Setup, counts: Counts) -> Balance {

@@ -1,7 +1,8 @@
 // The cells of the live tables: what each counts, how it stands, and the servings behind it.
 import ./balance { FairShare, fair_share }
 import ./counts {
-  Counts, count, is_followed, panelists_smelling, smells, times_at, times_followed, times_in_all,
+  Counts, Scope, count, is_followed, is_in_scope, panelists_smelling, smells, times_at,
+  times_followed, times_in_all,
 }
 import ./plan { Plan }
 import ./setup { SampleId, Setup, Slot }
@@ -24,19 +25,19 @@ pub fn Cell.count(self, setup: Setup, counts: Counts) -> Int {
 }
 
 // What a cell stands for, in the brief's words.
-pub spec fn exact_count(plan: Plan, cell: Cell) -> Int {
+pub spec fn exact_count(plan: Plan, scope: Scope, cell: Cell) -> Int {
   match cell {
-    :total(sample) => times_in_all(plan, sample)
-    :position(sample, position) => times_at(plan, sample, position)
-    :pair(one, other) => panelists_smelling(plan, one, other)
-    :succession(first, second) => times_followed(plan, first, second)
+    :total(sample) => times_in_all(plan, scope, sample)
+    :position(sample, position) => times_at(plan, scope, sample, position)
+    :pair(one, other) => panelists_smelling(plan, scope, one, other)
+    :succession(first, second) => times_followed(plan, scope, first, second)
   }
 }
 
-pub proof fn cells_are_exact(plan: Plan, cell: Cell) {
-  claim cell.count(plan.setup, count(plan)) == exact_count(plan, cell)
+pub proof fn cells_are_exact(plan: Plan, scope: Scope, cell: Cell) {
+  claim cell.count(plan.setup, count(plan, scope: scope)) == exact_count(plan, scope, cell)
 
-  if cell is :total(sample) { balance.totals_are_exact(plan, sample) }
+  if cell is :total(sample) { balance.totals_are_exact(plan, scope, sample) }
 }
 
 pub data Shares {
@@ -76,23 +77,26 @@ pub fn Shares.positions_overall(self) -> FairShare {
 }
 
 // The slots whose servings make up this cell's count.
-pub fn Cell.slots(self, plan: Plan) -> List<Slot> {
+pub fn Cell.slots(self, plan: Plan, scope: Scope) -> List<Slot> {
   match self {
-    :total(sample) => slots_of(plan, sample)
-    :position(sample, position) => slots_of(plan, sample).filter(slot => slot.position == position)
+    :total(sample) => slots_of(plan, scope, sample)
+    :position(sample, position) =>
+      slots_of(plan, scope, sample).filter(slot => slot.position == position)
     :pair(one, other) => {
-      (ones, others) = (slots_of(plan, one), slots_of(plan, other))
+      (ones, others) = (slots_of(plan, scope, one), slots_of(plan, scope, other))
       sharing_a_panelist(ones, others) + sharing_a_panelist(others, ones)
     }
     :succession(first, second) => {
-      starts = slots_of(plan, first).filter(slot => plan.sample_at(slot.next()) == second)
+      starts = slots_of(plan, scope, first).filter(slot => plan.sample_at(slot.next()) == second)
       starts + starts.map(slot => slot.next())
     }
   }
 }
 
-fn slots_of(plan: Plan, sample: SampleId) -> List<Slot> {
-  plan.servings.filter((slot, serving) => serving.sample == sample and plan.is_counted(slot)).keys()
+fn slots_of(plan: Plan, scope: Scope, sample: SampleId) -> List<Slot> {
+  plan.servings
+    .filter((slot, serving) => serving.sample == sample and is_in_scope(plan, scope, slot))
+    .keys()
 }
 
 fn sharing_a_panelist(slots: [Slot], others: [Slot]) -> List<Slot> {

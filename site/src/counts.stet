@@ -4,40 +4,51 @@
 import ./plan { Plan, Serving }
 import ./setup { Panelist, PanelistId, SampleId, Slot }
 
+// The one session that's counted, or none for all of them.
+pub type Scope = Int?
+
+pub fn is_in_scope(plan: Plan, scope: Scope, slot: Slot) -> Bool {
+  (scope is none or scope == slot.session) and plan.is_counted(slot)
+}
+
 // How many times a sample is served.
-pub spec fn times_in_all(plan: Plan, sample: Int) -> Int {
-  plan.servings.count((slot, serving) => plan.is_counted(slot) and serving.sample == sample)
+pub spec fn times_in_all(plan: Plan, scope: Scope, sample: Int) -> Int {
+  plan.servings.count(
+    (slot, serving) => is_in_scope(plan, scope, slot) and serving.sample == sample
+  )
 }
 
 // How many times a sample is served at this position of an order.
-pub spec fn times_at(plan: Plan, sample: Int, position: Int) -> Int {
+pub spec fn times_at(plan: Plan, scope: Scope, sample: Int, position: Int) -> Int {
   plan.servings.count(
-    (slot, serving) => plan.is_counted(slot)
+    (slot, serving) => is_in_scope(plan, scope, slot)
       and serving.sample == sample
       and slot.position == position
   )
 }
 
 // How many times a sample is served to this panelist.
-pub spec fn times_served(plan: Plan, sample: Int, panelist: Int) -> Int {
+pub spec fn times_served(plan: Plan, scope: Scope, sample: Int, panelist: Int) -> Int {
   plan.servings.count(
-    (slot, serving) => plan.is_counted(slot)
+    (slot, serving) => is_in_scope(plan, scope, slot)
       and serving.sample == sample
       and slot.panelist == panelist
   )
 }
 
-pub spec fn smells(plan: Plan, panelist: Int, sample: Int) -> Bool {
+pub spec fn smells(plan: Plan, scope: Scope, panelist: Int, sample: Int) -> Bool {
   plan.servings.any(
-    (slot, serving) => plan.is_counted(slot)
+    (slot, serving) => is_in_scope(plan, scope, slot)
       and slot.panelist == panelist
       and serving.sample == sample
   )
 }
 
-// How many panelists smell both samples, in whichever of their sessions.
-pub spec fn panelists_smelling(plan: Plan, one: Int, other: Int) -> Int {
-  plan.setup.panelists.count(it => smells(plan, it.id, one) and smells(plan, it.id, other))
+// How many panelists smell both samples, in whichever of their sessions are counted.
+pub spec fn panelists_smelling(plan: Plan, scope: Scope, one: Int, other: Int) -> Int {
+  plan.setup.panelists.count(
+    it => smells(plan, scope, it.id, one) and smells(plan, scope, it.id, other)
+  )
 }
 
 // Whether `second` is at the position just after this slot, for the same panelist and in the same
@@ -56,23 +67,23 @@ pub spec fn is_followed(plan: Plan, slot: Slot, second: Int) -> Bool {
 }
 
 // How many times `second` comes right after `first`.
-pub spec fn times_followed(plan: Plan, first: Int, second: Int) -> Int {
+pub spec fn times_followed(plan: Plan, scope: Scope, first: Int, second: Int) -> Int {
   plan.servings.count(
-    (slot, serving) => plan.is_counted(slot)
+    (slot, serving) => is_in_scope(plan, scope, slot)
       and serving.sample == first
       and is_followed(plan, slot, second)
   )
 }
 
 // Every serving belongs to just one of the panel, so their counts add up to the sample's total.
-pub proof fn panelists_add_up(plan: Plan, sample: Int) {
-  claim plan.setup.panelists.sum(it => times_served(plan, sample, it.id))
-    == times_in_all(plan, sample)
+pub proof fn panelists_add_up(plan: Plan, scope: Scope, sample: Int) {
+  claim plan.setup.panelists.sum(it => times_served(plan, scope, sample, it.id))
+    == times_in_all(plan, scope, sample)
 
   each_counts_once(
     plan.servings.entry_list(),
     plan.setup.panelists,
-    (slot, serving) => plan.is_counted(slot) and serving.sample == sample,
+    (slot, serving) => is_in_scope(plan, scope, slot) and serving.sample == sample,
   )
 }
 
@@ -112,61 +123,61 @@ fn Tally.add(edit self, row: Int, column: Int) { @cells[(row, column)] = @at(row
 // Every table has a row for each sample. The columns of `servings` are panelists.
 pub data Counts { positions: Tally, servings: Tally, pairs: Tally, successions: Tally }
 
-pub fn count(plan: Plan) -> Counts {
+pub fn count(plan: Plan, scope: Scope = none) -> Counts {
   claim every sample: Int, position: Int {
-    result.positions.at(sample, position) == times_at(plan, sample, position)
+    result.positions.at(sample, position) == times_at(plan, scope, sample, position)
   }
 
   claim every sample: Int, panelist: Int {
-    result.servings.at(sample, panelist) == times_served(plan, sample, panelist)
+    result.servings.at(sample, panelist) == times_served(plan, scope, sample, panelist)
   }
 
   claim every one: Int, other: Int {
-    result.pairs.at(one, other) == panelists_smelling(plan, one, other)
+    result.pairs.at(one, other) == panelists_smelling(plan, scope, one, other)
   }
 
   claim every first: Int, second: Int {
-    result.successions.at(first, second) == times_followed(plan, first, second)
+    result.successions.at(first, second) == times_followed(plan, scope, first, second)
   }
 
   Counts {
-    positions: tally_positions(plan),
-    servings: tally_panelists(plan),
-    pairs: tally_pairs(plan),
-    successions: tally_successions(plan),
+    positions: tally_positions(plan, scope),
+    servings: tally_panelists(plan, scope),
+    pairs: tally_pairs(plan, scope),
+    successions: tally_successions(plan, scope),
   }
 }
 
 // Each table is proved by itself, since the search for all four at once is near the prover's limit.
-fn tally_positions(plan: Plan) -> Tally {
+fn tally_positions(plan: Plan, scope: Scope) -> Tally {
   claim every sample: Int, position: Int {
-    result.at(sample, position) == times_at(plan, sample, position)
+    result.at(sample, position) == times_at(plan, scope, sample, position)
   }
 
-  tally_servings(plan, :position)
+  tally_servings(plan, scope, :position)
 }
 
-fn tally_panelists(plan: Plan) -> Tally {
+fn tally_panelists(plan: Plan, scope: Scope) -> Tally {
   claim every sample: Int, panelist: Int {
-    result.at(sample, panelist) == times_served(plan, sample, panelist)
+    result.at(sample, panelist) == times_served(plan, scope, sample, panelist)
   }
 
-  tally_servings(plan, :panelist)
+  tally_servings(plan, scope, :panelist)
 }
 
-fn tally_successions(plan: Plan) -> Tally {
+fn tally_successions(plan: Plan, scope: Scope) -> Tally {
   claim every first: Int, second: Int {
-    result.at(first, second) == times_followed(plan, first, second)
+    result.at(first, second) == times_followed(plan, scope, first, second)
   }
 
-  tally_servings(plan, :next_sample)
+  tally_servings(plan, scope, :next_sample)
 }
 
 // What a table's columns stand for.
 type Heading = position | panelist | next_sample
 
-fn column_of(plan: Plan, slot: Slot, heading: Heading) -> Int? {
-  if not plan.is_counted(slot) { return none }
+fn column_of(plan: Plan, scope: Scope, slot: Slot, heading: Heading) -> Int? {
+  if not is_in_scope(plan, scope, slot) { return none }
   match heading {
     :position => slot.position
     :panelist => Int(slot.panelist)
@@ -174,10 +185,10 @@ fn column_of(plan: Plan, slot: Slot, heading: Heading) -> Int? {
   }
 }
 
-fn tally_servings(plan: Plan, heading: Heading) -> Tally {
+fn tally_servings(plan: Plan, scope: Scope, heading: Heading) -> Tally {
   claim every row: Int, column: Int {
     result.at(row, column) == plan.servings.count((slot, serving) => {
-      serving.sample == row and column_of(plan, slot, heading) == column
+      serving.sample == row and column_of(plan, scope, slot, heading) == column
     })
   }
 
@@ -186,21 +197,23 @@ fn tally_servings(plan: Plan, heading: Heading) -> Tally {
   for done, entry in entries {
     invariant every row: Int, column: Int {
       tally.at(row, column) == entries[..done].count(it => {
-        it.value.sample == row and column_of(plan, it.key, heading) == column
+        it.value.sample == row and column_of(plan, scope, it.key, heading) == column
       })
     }
 
-    if column_of(plan, entry.key, heading) is some(column) { tally.add(entry.value.sample, column) }
+    if column_of(plan, scope, entry.key, heading) is some(column) {
+      tally.add(entry.value.sample, column)
+    }
   }
 
   tally
 }
 
-fn smelled_by(plan: Plan, panelist: PanelistId) -> Set<Int> {
-  claim every sample: Int { result.has(sample) == smells(plan, panelist, sample) }
+fn smelled_by(plan: Plan, scope: Scope, panelist: PanelistId) -> Set<Int> {
+  claim every sample: Int { result.has(sample) == smells(plan, scope, panelist, sample) }
 
   own = plan.servings.entry_list()
-    .filter(entry => entry.key.panelist == panelist and plan.is_counted(entry.key))
+    .filter(entry => entry.key.panelist == panelist and is_in_scope(plan, scope, entry.key))
   Set.of(own.map(entry => Int(entry.value.sample)))
 }
 
@@ -234,20 +247,20 @@ fn Tally.add_pairs(edit self, smelled: Set<Int>) {
   }
 }
 
-fn tally_pairs(plan: Plan) -> Tally {
+fn tally_pairs(plan: Plan, scope: Scope) -> Tally {
   claim every one: Int, other: Int {
-    result.at(one, other) == panelists_smelling(plan, one, other)
+    result.at(one, other) == panelists_smelling(plan, scope, one, other)
   }
 
   var tally = Tally {}
   for done, panelist in plan.setup.panelists {
     invariant every one: Int, other: Int {
       tally.at(one, other) == plan.setup.panelists[..done].count(it => {
-        smells(plan, it.id, one) and smells(plan, it.id, other)
+        smells(plan, scope, it.id, one) and smells(plan, scope, it.id, other)
       })
     }
 
-    tally.add_pairs(smelled_by(plan, panelist.id))
+    tally.add_pairs(smelled_by(plan, scope, panelist.id))
   }
 
   tally

@@ -1,4 +1,4 @@
-import ./helpers { plan_of, with_served }
+import ./helpers { plan_of, random_plan, rows_of, with_served }
 
 // Writes a table as a word of digits for each of the samples A, B and C.
 fn digits(tally: Tally, columns: Int) -> List<Text> {
@@ -33,4 +33,29 @@ test "an absent panelist's order isn't counted, though their other sessions are"
   expect digits(counts.servings, 2) == ["21", "11", "10"]
   expect digits(counts.pairs, 3) == ["221", "221", "111"]
   expect digits(counts.successions, 3) == ["010", "100", "100"]
+}
+
+test "one session's counts have only its servings, and its pairs only what's smelled that day" {
+  counts = count(plan_of(3, ["AB CA", "BC BA"]), scope: 1)
+  expect digits(counts.positions, 2) == ["02", "10", "10"]
+  expect digits(counts.servings, 2) == ["11", "01", "10"]
+  expect digits(counts.pairs, 3) == ["211", "110", "101"]
+  expect digits(counts.successions, 3) == ["000", "100", "100"]
+}
+
+test "one session's counts are those of a study that has only its orders" (seed: u16) {
+  plan = random_plan(seed)
+  rows = rows_of(plan, shows_absent: false)
+  for session in 0..plan.setup.sessions {
+    orders = rows.map(row => row.split(' ').list()[session])
+    if orders.is_empty() { return }
+    (counts, alone) = (count(plan, scope: session), count(plan_of(7, orders)))
+    for row in 0..7 {
+      for column in 0..7 {
+        expect counts.positions.at(row, column) == alone.positions.at(row, column)
+        expect counts.pairs.at(row, column) == alone.pairs.at(row, column)
+        expect counts.successions.at(row, column) == alone.successions.at(row, column)
+      }
+    }
+  }
 }

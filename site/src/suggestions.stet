@@ -3,7 +3,7 @@
 import random
 import ./balance { Balance, weigh }
 import ./cells { Cell, codes_dont_count, exact_count }
-import ./counts { Counts, count }
+import ./counts { Counts, Scope, count }
 import ./plan { Code, Move, Plan, first_code, sample_after }
 import ./setup { SampleId, Slot }
 import ./sketch { Sketch, Step }
@@ -96,17 +96,17 @@ fn moved(plan: Plan, move: Move, wanted_code: Code) -> Plan? {
 }
 
 // A rehearsal uses one code, and the page draws another when the move is made.
-pub proof fn any_code_will_do(plan: Plan, move: Move, drawn: Code, cell: Cell) {
+pub proof fn any_code_will_do(plan: Plan, move: Move, drawn: Code, scope: Scope, cell: Cell) {
   claim (moved(plan, move, drawn) is none) == (moved(plan, move, first_code) is none)
   claim if moved(plan, move, drawn) is some(made)
       and moved(plan, move, first_code) is some(rehearsed) {
-    exact_count(made, cell) == exact_count(rehearsed, cell)
+    exact_count(made, scope, cell) == exact_count(rehearsed, scope, cell)
   }
 
   made = moved(plan, move, drawn) else return
   rehearsed = moved(plan, move, first_code) else return
-  codes_dont_count(made, rehearsed, cell)
-  codes_dont_count(rehearsed, made, cell)
+  codes_dont_count(made, rehearsed, scope, cell)
+  codes_dont_count(rehearsed, made, scope, cell)
 }
 
 // The moves that lower the imbalance without adding a repeat, best first. A swap wins a tie with a

@@ -2,20 +2,23 @@ part of cells
 
 // Used both ways round, this says that plans with the same samples in the same slots count the
 // same.
-pub proof fn codes_dont_count(a: Plan, b: Plan, cell: Cell) {
+pub proof fn codes_dont_count(a: Plan, b: Plan, scope: Scope, cell: Cell) {
   require identical(a.setup.panelists, b.setup.panelists) and identical(a.served, b.served)
   require every slot: Slot { a.sample_at(slot) == b.sample_at(slot) }
-  claim exact_count(a, cell) <= exact_count(b, cell)
+  claim exact_count(a, scope, cell) <= exact_count(b, scope, cell)
 
   match cell {
-    :total(sample) => no_more(a, b, (slot, it) => a.is_counted(slot) and it == sample)
-    :position(sample, position) =>
-      no_more(a, b, (slot, it) => a.is_counted(slot) and it == sample and slot.position == position)
+    :total(sample) => no_more(a, b, (slot, it) => is_in_scope(a, scope, slot) and it == sample)
+    :position(sample, position) => no_more(
+      a,
+      b,
+      (slot, it) => is_in_scope(a, scope, slot) and it == sample and slot.position == position,
+    )
     :succession(first, second) => {
       no_more(
         a,
         b,
-        (slot, it) => a.is_counted(slot) and it == first and is_followed(a, slot, second),
+        (slot, it) => is_in_scope(a, scope, slot) and it == first and is_followed(a, slot, second),
       )
       prove every slot, _ in b.servings {
         a.servings.has(slot) and is_followed(a, slot, second) == is_followed(b, slot, second)
@@ -23,11 +26,11 @@ pub proof fn codes_dont_count(a: Plan, b: Plan, cell: Cell) {
     }
     :pair(one, other) => {
       prove every it in a.setup.panelists {
-        if smells(a, it.id, one) { smells(b, it.id, one) }
+        if smells(a, scope, it.id, one) { smells(b, scope, it.id, one) }
       }
 
       prove every it in a.setup.panelists {
-        if smells(a, it.id, other) { smells(b, it.id, other) }
+        if smells(a, scope, it.id, other) { smells(b, scope, it.id, other) }
       }
     }
   }
