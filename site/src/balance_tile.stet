@@ -10,6 +10,7 @@ pub view BalanceTile() {
     <header>
       <h2>"Imbalance"</h2>
       <strong class="imbalance" class.success={@imbalance == 0}>"{@imbalance}"</strong>
+      if analysis.scope is not none { <p class="scope">"The whole study"</p> }
       <p>"Lower is better, and 0 is fully even."</p>
     </header>
     <dl>

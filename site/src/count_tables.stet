@@ -4,15 +4,26 @@ import extra/data_table/cells as grid
 import ./analysis
 import ./balance { FairShare }
 import ./cells { Cell }
-import ./parts { Letter, all_rows }
+import ./parts { Letter, SessionPicker, all_rows }
 import ./setup { SampleId, letter, max_samples }
 import ./study
-import ./wording { cell_text, ordinal, share_text, signed }
+import ./wording { cell_text, ordinal, scope_text, share_text, signed }
 
 table Kind    | title: Str    | hint: Str {
   positions   | "Positions"   | "Times served 1st, 2nd and so on"
   pairs       | "Pairs"       | "People who smell both"
   successions | "Successions" | "Row first, and the column right after"
+}
+
+pub view ScopePicker() {
+  <label class="scope-picker">
+    "Tables show"
+    <SessionPicker
+      sessions={study.setup.sessions}
+      chosen={analysis.scope}
+      on.pick={analysis.set_scope(value)}
+    />
+  </label>
 }
 
 pub view CountTables() {
@@ -67,6 +78,7 @@ view CountTable(kind: Kind, share: FairShare) {
     <header>
       <h2>{kind.title}</h2>
       <span class="share">"even at {share_text(share)}"</span>
+      <p class="scope" class.narrowed={analysis.scope is not none}>{scope_text(analysis.scope)}</p>
       <p>{kind.hint}</p>
     </header>
     <data_table.Table table={@table} label={kind.title} class="heat" cards={false}>
@@ -107,12 +119,12 @@ view CountTable(kind: Kind, share: FairShare) {
 view Count(cell: Cell, tabindex: Int) {
   live count = cell.count(study.setup, analysis.counts)
   live standing = analysis.shares.of(cell).standing(@count)
-  live change = analysis.preview.map(it => cell.count(study.setup, it.counts) - @count) else 0
+  live change = analysis.preview_counts.map(it => cell.count(study.setup, it) - @count) else 0
 
   <button
     class="count plain is-{@standing.name}"
     tabindex={tabindex}
-    aria-label={cell_text(study.setup, cell, @count)}
+    aria-label={cell_text(study.setup, analysis.scope, cell, @count)}
     aria-pressed={analysis.kept_cell == cell}
     on.pointerenter={analysis.point_at(cell)}
     on.pointerleave={analysis.point_at(none)}

@@ -1,7 +1,7 @@
 import json
 import test_tabs { BrowserTab, css, role }
-import ./helpers { plan_of, with_setup }
-import ./page_helpers { open_with, place }
+import ./helpers { plan_of, two_days_text, with_setup }
+import ./page_helpers { choose_file, open_two_days, open_with, place, totals_on }
 
 with test_tabs
 
@@ -122,4 +122,56 @@ test "Repeats says what it counts, which isn't the order of the sessions" {
   expect tab.texts(repeats) == ["Repeats 0"]
   expect tab.attribute(repeats, "data-tip")
     == "Each person gets all the samples they may smell equally often."
+}
+
+fn scopes_on(tab: BrowserTab) -> List<Text> { tab.texts(css(".counts .scope")) }
+
+test "one session's tables have its own counts, shares, colors and lit servings" {
+  set_time_limit(120s)
+  tab = open_two_days()
+  expect scopes_on(tab) == ["All sessions"; 3] and totals_on(tab) == ["4"; 4]
+  tab.type("Tables show", "Session 1")
+  expect scopes_on(tab) == ["Session 1"; 3]
+  expect tab.texts(css(".share")) == ["even at 1", "even at 0–1", "even at 0–1"]
+  expect cells(tab, "positions") == "224" + "112" + "112" + "000"
+  expect tab.texts(css(".of-positions td:last-child .is-over")) == ["4"]
+  expect tab.texts(css(".of-positions td:last-child .is-under")) == ["0"]
+  expect cells(tab, "pairs") == "·220" + "2·00" + "20·0" + "000·"
+  expect cells(tab, "successions") == "·110" + "1·00" + "10·0" + "000·"
+
+  tab.hover("Iris is served 2 times in session 1.")
+  expect shown(tab) == "Iris is served 2 times in session 1. BB"
+  expect tab.count(css("#place-0-0-1:not(.dimmed), #place-1-0-0:not(.dimmed)")) == 2
+  tab.hover("2 people smell both Rose and Iris in session 1.")
+  expect lit(tab) == "ABBA"
+  expect tab.texts(css(".imbalance")) == ["0"] and tab.is_disabled("Undo")
+  expect tab.stored(:unsent, "study") == two_days_text()
+
+  tab.type("Tables show", "Session 2")
+  expect totals_on(tab) == ["0", "2", "2", "4"]
+  tab.type("Tables show", "All sessions")
+  expect totals_on(tab) == ["4"; 4]
+}
+
+test "the tables show all sessions once theirs has gone, or after a reload or another study" {
+  set_time_limit(120s)
+  tab = open_two_days()
+  tab.type("Tables show", "Session 2")
+  match each("shrink", "reload", "open") {
+    "shrink" => {
+      tab.click("Study")
+      tab.type("Sessions", "1")
+      tab.click("Orders")
+      expect scopes_on(tab) == ["All sessions"; 3] and totals_on(tab) == ["4", "2", "2", "0"]
+      tab.click("Undo")
+    }
+    "reload" => tab.reload()
+    else => {
+      choose_file(tab, two_days_text())
+      tab.click("Replace")
+    }
+  }
+
+  expect scopes_on(tab) == ["All sessions"; 3] and totals_on(tab) == ["4"; 4]
+  expect tab.value("Tables show") == ""
 }

@@ -6,6 +6,7 @@ import uploads
 import widgets/dialog
 import widgets/menus
 import widgets/toasts
+import ./analysis
 import ./example
 import ./plan { Plan }
 import ./screens { Screen }
@@ -24,6 +25,7 @@ fn switch_to(next: Plan, screen: Screen) {
         is_destructive: true,
       ) {
     study.replace_plan(next)
+    analysis.set_scope(none)
     screens.show(screen)
   }
 }

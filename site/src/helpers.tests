@@ -63,6 +63,31 @@ pub fn oud_trial() -> Plan {
   })
 }
 
+// "Two days", as it was saved before sessions could be balanced. Its editions are 520937 and
+// 631645.
+pub fn two_days_text() -> Text {
+  samples = List.filled_by(4, id => {
+    "\{\"id\":{id},\"name\":\"{["Rose", "Iris", "Oud", "Musk"][id]}\",\"is_heavy\":false}"
+  })
+
+  panelists =
+    List.filled_by(4, id => "\{\"id\":{id},\"name\":\"{panelist_names[id]}\",\"excluded\":[]}")
+  servings = List.filled_by(16, at => {
+    slot = "\{\"panelist\":{at / 4},\"session\":{at / 2 % 2},\"position\":{at % 2}}"
+    sample = "ABCDBADCACDBCABD"[at] - 'A'
+    "[{slot},\{\"sample\":{sample},\"code\":{101 + at},\"is_pinned\":false}]"
+  })
+
+  `{"setup":{"title":"Two days","samples":[`
+    + samples.join(",")
+    + `],"panelists":[`
+    + panelists.join(",")
+    + `],"sessions":2,"positions":2,"pause_minutes":3,"pauses_after_all":false,`
+    + `"language":"english"},"servings":[`
+    + servings.join(",")
+    + `],"retired":[],"served":[]}`
+}
+
 pub fn with_served(take plan: Plan, session: Int) -> Plan {
   plan.mark_served(session)
   plan

@@ -3,7 +3,7 @@ import ./analysis
 import ./balance_tile { BalanceTile }
 import ./board { Board }
 import ./carrying
-import ./count_tables { CountTables }
+import ./count_tables { CountTables, ScopePicker }
 import ./editing
 import ./rack { CarriedSample, Rack }
 import ./screens
@@ -56,6 +56,7 @@ view Workbench() {
     </section>
     <aside class="analysis" aria-label="Counts">
       <SuggestionTile/>
+      <ScopePicker/>
       <BalanceTile/>
       <CountTables/>
     </aside>
@@ -72,7 +73,9 @@ view Caption() {
     } else if analysis.preview is some(suggestion) {
       <strong>{move_text(study.plan, suggestion.move)}</strong>
     } else if analysis.lit_cell is some(cell) {
-      <strong>{cell_text(study.setup, cell, cell.count(study.setup, analysis.counts))}</strong>
+      <strong>
+        {cell_text(study.setup, analysis.scope, cell, cell.count(study.setup, analysis.counts))}
+      </strong>
       if analysis.kept_cell is not none {
         <button class="link" on.click={analysis.show_all()}>"Show all"</button>
       }

@@ -1,11 +1,16 @@
 import json
 import test_tabs { BrowserTab, css, open_blank_tab }
+import ./helpers { two_days_text }
 import ./plan { Plan }
 
-pub fn open_with(plan: Plan) -> BrowserTab {
+pub fn open_with(plan: Plan) -> BrowserTab { open_saved(json.encode(plan)) }
+
+pub fn open_two_days() -> BrowserTab { open_saved(two_days_text()) }
+
+fn open_saved(text: Str) -> BrowserTab {
   tab = open_blank_tab()
   tab.visit("/")
-  tab.store(:unsent, "study", json.encode(plan))
+  tab.store(:unsent, "study", text)
   tab
 }
 
@@ -19,6 +24,8 @@ pub fn orders_on(tab: BrowserTab) -> List<Text> {
     at => places[at * positions..(at + 1) * positions].join(""),
   )
 }
+
+pub fn totals_on(tab: BrowserTab) -> List<Text> { tab.texts(css(".of-positions td:last-child")) }
 
 pub fn place(panelist: Int, session: Int, position: Int) -> Text {
   css("#place-{panelist}-{session}-{position}")

@@ -26,3 +26,11 @@ pub view ServedBadge() {
 }
 
 pub view AbsentBadge() { <span class="badge warning absent-badge">"absent"</span> }
+
+// None stands for all of them.
+pub view SessionPicker(sessions: Int, chosen: Int?, on.pick: Int?, ...select) {
+  <select value={chosen} on.change={on.pick(value)} ...>
+    <option value="">"All sessions"</option>
+    for session in 0..sessions { <option value="{session}">"Session {session + 1}"</option> }
+  </select>
+}

@@ -1,4 +1,5 @@
 // What the two printable screens share.
+import ./parts { SessionPicker }
 import ./screens
 import ./study
 
@@ -25,7 +26,14 @@ pub view PrintScreen(title: Str, summary: Str, controls: view(), children: view(
     <header class="screen-head">
       <hgroup><h1>{title}</h1><p>{summary}</p></hgroup>
       <div class="row">
-        if study.setup.sessions > 1 { <SessionPicker/> }
+        if study.setup.sessions > 1 {
+          <SessionPicker
+            aria-label="Sessions to print"
+            sessions={study.setup.sessions}
+            chosen={@only_session}
+            on.pick={@chosen = value}
+          />
+        }
         controls()
       </div>
     </header>
@@ -43,13 +51,4 @@ pub view PrintScreen(title: Str, summary: Str, controls: view(), children: view(
       children()
     }
   </div>
-}
-
-view SessionPicker() {
-  <select aria-label="Sessions to print" value={@only_session} on.change={@chosen = value}>
-    <option value="">"All sessions"</option>
-    for session in 0..study.setup.sessions {
-      <option value="{session}">"Session {session + 1}"</option>
-    }
-  </select>
 }

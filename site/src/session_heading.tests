@@ -1,6 +1,6 @@
 import test_tabs { BrowserTab, css, open_tab, role, wait }
 import ./helpers { oud_trial, plan_of, with_served, with_setup }
-import ./page_helpers { carry, choose_file, open_with, orders_on, place }
+import ./page_helpers { carry, choose_file, open_with, orders_on, place, totals_on }
 
 with test_tabs
 
@@ -18,8 +18,6 @@ fn open_served() -> BrowserTab {
 fn served_on(tab: BrowserTab) -> List<Text> {
   tab.texts(css("th:has(.served-badge) .session-name"))
 }
-
-fn totals_on(tab: BrowserTab) -> List<Text> { tab.texts(css(".of-positions td:last-child")) }
 
 fn expect_session_one_as_smelled(tab: BrowserTab) {
   tab.click("Key")

@@ -43,3 +43,14 @@ test "a suggestion names its session when there are several" {
   tab = open_with(with_setup(plan_of(2, ["A .", ". A"]), it => it.set_excluded(0, [1])))
   expect tab.texts(css(".suggestions li")) == ["A Bruno S2 · 1st B Iris instead −2 Replace"]
 }
+
+test "the suggestions are the whole study's, but a preview changes just the session that's shown" {
+  tab = open_with(with_setup(plan_of(2, ["A .", ". A"]), it => it.set_excluded(0, [1])))
+  for (shown, changes) in [("Session 1", ""), ("Session 2", "−1 −1 +1 +1")] {
+    tab.type("Tables show", shown)
+    expect tab.texts(css(".suggestions li")) == ["A Bruno S2 · 1st B Iris instead −2 Replace"]
+    tab.hover("Replace Rose (Bruno, session 2, 1st) with Iris")
+    expect tab.texts(css(".change")).join(" ") == changes
+    tab.hover(css("h1"))
+  }
+}

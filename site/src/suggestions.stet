@@ -82,6 +82,11 @@ fn rehearse(plan: Plan, move: Move) -> Suggestion? {
   Suggestion { move, counts, balance: weigh(after.setup, counts) }
 }
 
+// What one session's tables would show after the move, unless that's refused.
+pub fn counts_after(plan: Plan, move: Move, session: Int) -> Counts? {
+  count(try moved(plan, move, first_code), scope: session)
+}
+
 // The plan with the move made, unless that's refused.
 fn moved(plan: Plan, move: Move, wanted_code: Code) -> Plan? {
   claim if result is some(after) {

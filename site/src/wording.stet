@@ -1,6 +1,7 @@
 // How the page puts a plan's parts into words.
 import ./balance { FairShare }
 import ./cells { Cell }
+import ./counts { Scope }
 import ./plan { Move, Plan, Refusal }
 import ./setup { Setup, Slot }
 
@@ -36,14 +37,19 @@ pub fn share_text(share: FairShare) -> Text {
   if share.low == share.high { "{share.low}" } else { "{share.low}–{share.high}" }
 }
 
-pub fn cell_text(setup: Setup, cell: Cell, count: Int) -> Text {
-  times = count.with_noun("time", "times")
+pub fn scope_text(scope: Scope) -> Text {
+  if scope is some(session) { "Session {session + 1}" } else { "All sessions" }
+}
+
+pub fn cell_text(setup: Setup, scope: Scope, cell: Cell, count: Int) -> Text {
+  within = if scope is some(session) { " in session {session + 1}" } else { "" }
+  times = count.with_noun("time", "times") + within
   match cell {
     :total(sample) => "{setup.sample_name(sample)} is served {times}."
     :position(sample, at) => "{setup.sample_name(sample)} is in {ordinal(at)} position {times}."
     :pair(one, other) => {
       people = count.with_noun("person smells", "people smell")
-      "{people} both {setup.sample_name(one)} and {setup.sample_name(other)}."
+      "{people} both {setup.sample_name(one)} and {setup.sample_name(other)}{within}."
     }
     :succession(first, second) =>
       "{setup.sample_name(second)} comes right after {setup.sample_name(first)} {times}."

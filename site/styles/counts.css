@@ -10,6 +10,11 @@
 
 .share { color: var(--muted-foreground); font-size: 12px }
 
+.scope-picker { display: flex; flex-basis: 100%; align-items: center; justify-content: end; gap: 8px; margin: 0 }
+.scope-picker select { width: auto }
+.tile > header .scope { font-weight: 600 }
+.tile > header .scope.narrowed { color: var(--primary-text) }
+
 .heat { margin: 0; padding: 0 }
 .heat :is(td, th), .heat tr > :is(:first-child, :last-child) {
   height: auto;
