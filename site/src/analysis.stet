@@ -7,7 +7,7 @@ import ./study
 import ./suggestions { counts_after, suggest }
 
 live whole_counts = count(study.plan)
-pub live balance = weigh(study.setup, @whole_counts)
+pub live balance = weigh(study.plan, @whole_counts)
 pub live suggestions = suggest(study.plan, @balance)
 
 // What the tables show. The imbalance and the suggestions don't follow it.

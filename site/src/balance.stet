@@ -1,5 +1,5 @@
 // How far a plan's counts are from even.
-import ./counts { Counts, Scope, count, panelists_add_up, times_in_all }
+import ./counts { Counts, Scope, count, panelists_add_up, tally_positions, times_in_all }
 import ./plan { Plan }
 import ./setup { Panelist, SampleId, Setup }
 
@@ -9,10 +9,18 @@ pub table Measure | label: Str    | meaning: Str {
   pairs           | "Pairs"       | "Every two samples are smelled by equally many people."
   successions     | "Successions" | "Every sample follows every other equally often."
   repeats         | "Repeats"     | "Each person gets all the samples they may smell equally often."
+  sessions        | "Sessions"    | "Each session serves every sample equally often, in all and at each position."
 }
 
 // The unevenness of each measure. Zero is as even as whole numbers can be.
-pub data Balance { totals: Int, positions: Int, pairs: Int, successions: Int, repeats: Int }
+pub data Balance {
+  totals: Int,
+  positions: Int,
+  pairs: Int,
+  successions: Int,
+  repeats: Int,
+  sessions: Int,
+}
 
 pub fn Balance.of(self, measure: Measure) -> Int {
   match measure {
@@ -21,10 +29,13 @@ pub fn Balance.of(self, measure: Measure) -> Int {
     :pairs => @pairs
     :successions => @successions
     :repeats => @repeats
+    :sessions => @sessions
   }
 }
 
-pub fn Balance.imbalance(self) -> Int { @totals + @positions + @pairs + @successions + @repeats }
+pub fn Balance.imbalance(self) -> Int {
+  @totals + @positions + @pairs + @successions + @repeats + @sessions
+}
 
 // What each count would be if their total were shared out evenly.
 pub data FairShare { low: Int, high: Int }
@@ -108,9 +119,23 @@ pub proof fn totals_are_exact(plan: Plan, scope: Scope, sample: SampleId) {
   panelists_add_up(plan, scope, sample)
 }
 
-pub fn weigh(setup: Setup, counts: Counts) -> Balance {
-  claim every measure: Measure { 0 <= result.of(measure) <= result.imbalance() }
+// The samples' totals in one session are a group, and so are their counts at each of its positions.
+fn session_unevenness(plan: Plan, session: Int) -> Int {
+  claim result >= 0
 
+  tally = tally_positions(plan, session)
+  (ids, positions) = (plan.setup.sample_ids(), plan.setup.positions)
+  totals = ids.map(id => List.filled_by(positions, at => tally.at(id, at)).sum())
+  by_position = List.filled_by(positions, at => ids.map(id => tally.at(id, at)))
+  unevenness(totals) + by_position.sum(column => unevenness(column))
+}
+
+// `counts` are the plan's, for all sessions.
+pub fn weigh(plan: Plan, counts: Counts) -> Balance {
+  claim every measure: Measure { 0 <= result.of(measure) <= result.imbalance() }
+  claim if not plan.setup.balances_sessions or plan.setup.sessions == 1 { result.sessions == 0 }
+
+  setup = plan.setup
   by_position = List.filled_by(setup.positions, at => position_counts(setup, counts, at))
   Balance {
     totals: unevenness(total_counts(setup, counts)),
@@ -118,5 +143,10 @@ pub fn weigh(setup: Setup, counts: Counts) -> Balance {
     pairs: unevenness(pair_counts(setup, counts)),
     successions: unevenness(succession_counts(setup, counts)),
     repeats: setup.panelists.sum(panelist => unevenness(own_counts(setup, counts, panelist))),
+    sessions: if setup.weighs_sessions() {
+      List.filled_by(setup.sessions, session => session_unevenness(plan, session)).sum()
+    } else {
+      0
+    },
   }
 }

@@ -1,10 +1,12 @@
 import ./counts { count }
-import ./helpers { plan_of, random_plan, rows_of, with_setup }
+import ./helpers {
+  balanced_by_session, plan_of, random_plan, rows_of, two_days, with_served, with_setup,
+}
 import ./plan { Plan }
 import ./setup { letter }
 
 fn figures(plan: Plan) -> List<Int> {
-  Measure.all.map(measure => weigh(plan.setup, count(plan)).of(measure))
+  Measure.all.map(measure => weigh(plan, count(plan)).of(measure))
 }
 
 expect unevenness([]) == 0
@@ -15,22 +17,36 @@ expect fair_share([3, 3]) == FairShare { low: 3, high: 3 }
 expect [0, 1, 2, 3].map(it => fair_share([3, 0]).standing(it)) == [:under, :fair, :fair, :over]
 
 test "a Williams square, the textbook's balanced design, is even by every measure" {
-  expect figures(plan_of(4, ["ABDC", "BCAD", "CDBA", "DACB"])) == [0, 0, 0, 0, 0]
+  expect figures(plan_of(4, ["ABDC", "BCAD", "CDBA", "DACB"])) == [0, 0, 0, 0, 0, 0]
 }
 
 test "a cyclic Latin square is even in its positions, but not in its successions" {
   // Four successions come three times each, at a cost of 1, and so do the eight that never come.
-  expect figures(plan_of(4, ["ABCD", "BCDA", "CDAB", "DABC"])) == [0, 0, 0, 12, 0]
+  expect figures(plan_of(4, ["ABCD", "BCDA", "CDAB", "DABC"])) == [0, 0, 0, 12, 0, 0]
 }
 
 test "the same order for everyone is uneven all round" {
-  expect figures(plan_of(3, ["AB", "AB", "AB", "AB"])) == [5, 10, 5, 6, 0]
+  expect figures(plan_of(3, ["AB", "AB", "AB", "AB"])) == [5, 10, 5, 6, 0, 0]
 }
 
 test "a repeat costs nothing if the panelist may smell nothing else" {
   plan = plan_of(2, ["A A"])
   expect figures(plan)[4] == 1
   expect figures(with_setup(plan, it => it.set_excluded(0, [1])))[4] == 0
+}
+
+test "a study that's even as a whole can be uneven on each day" {
+  expect figures(two_days()) == [0, 0, 0, 0, 0, 0]
+  plan = balanced_by_session(two_days())
+  expect figures(plan) == [0, 0, 0, 0, 0, 12]
+  expect figures(with_setup(plan, it => it.sessions = 1)) == [4, 2, 2, 0, 0, 0]
+}
+
+test "a served session is weighed without those who were absent" {
+  var plan = with_served(balanced_by_session(two_days()), 0)
+  expect figures(plan)[5] == 12
+  plan.set_absent(1, 0, true)
+  expect figures(plan)[5] == 9
 }
 
 // README.md's rule, one step at a time.
@@ -72,12 +88,22 @@ fn plain_figures(plan: Plan) -> List<Int> {
     repeats += plain_cost(allowed.map(it => rows[row].bytes.count(byte => byte == it[0])))
   }
 
+  var sessions = 0
+  for session in 0..plan.setup.sessions {
+    if not plan.setup.balances_sessions or plan.setup.sessions == 1 { break }
+    day = rows.map(row => "{row.split(' ').list()[session]}")
+    sessions += plain_cost(letters.map(it => day.count(order => order.contains(it))))
+    for at in 0..plan.setup.positions {
+      sessions += plain_cost(letters.map(it => day.count(order => order[at] == it[0])))
+    }
+  }
+
   totals = plain_cost(letters.map(it => orders.count(order => order.contains(it))))
-  [totals, positions, plain_cost(pairs), plain_cost(successions), repeats]
+  [totals, positions, plain_cost(pairs), plain_cost(successions), repeats, sessions]
 }
 
 test "the figures, and their sum, are what the board's letters give" (seed: u16) {
   plan = random_plan(seed)
   expect figures(plan) == plain_figures(plan)
-  expect weigh(plan.setup, count(plan)).imbalance() == plain_figures(plan).sum()
+  expect weigh(plan, count(plan)).imbalance() == plain_figures(plan).sum()
 }

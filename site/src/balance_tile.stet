@@ -2,6 +2,7 @@
 import icons { Icon }
 import ./analysis
 import ./balance { Measure }
+import ./study
 
 pub view BalanceTile() {
   live imbalance = analysis.balance.imbalance()
@@ -15,6 +16,7 @@ pub view BalanceTile() {
     </header>
     <dl>
       for measure in Measure.all {
+        if measure == :sessions and not study.setup.balances_sessions { continue }
         uneven = analysis.balance.of(measure)
         <div tabindex="0" data-tip={measure.meaning}>
           <dt>{measure.label}</dt>

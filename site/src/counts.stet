@@ -149,7 +149,7 @@ pub fn count(plan: Plan, scope: Scope = none) -> Counts {
 }
 
 // Each table is proved by itself, since the search for all four at once is near the prover's limit.
-fn tally_positions(plan: Plan, scope: Scope) -> Tally {
+pub fn tally_positions(plan: Plan, scope: Scope) -> Tally {
   claim every sample: Int, position: Int {
     result.at(sample, position) == times_at(plan, scope, sample, position)
   }

@@ -1,3 +1,4 @@
+import json
 import random
 import ./plan { Plan, Refusal }
 import ./setup { Setup, Slot, letter }
@@ -88,13 +89,22 @@ pub fn two_days_text() -> Text {
     + `],"retired":[],"served":[]}`
 }
 
+pub fn two_days() -> Plan {
+  json.try_decode<Plan>(two_days_text()) else panic("it can't be read")
+}
+
+pub fn balanced_by_session(plan: Plan) -> Plan {
+  with_setup(plan, it => it.balances_sessions = true)
+}
+
 pub fn with_served(take plan: Plan, session: Int) -> Plan {
   plan.mark_served(session)
   plan
 }
 
 // A small untidy plan, with gaps, pins, exclusions, heavy samples and ids that skip a number. Half
-// of them may have served sessions, absences, and a setup that has changed since.
+// of them may have served sessions, absences, and a setup that has changed since. Odd seeds balance
+// each session.
 pub fn random_plan(seed: Int) -> Plan {
   var rng = random.new(seed)
   var setup = Setup { sessions: rng.between(1, 3), positions: rng.between(1, 4) }
@@ -108,6 +118,7 @@ pub fn random_plan(seed: Int) -> Plan {
   setup.remove_sample(rng.below(8))
   setup.remove_panelist(rng.below(8))
 
+  setup.balances_sessions = seed % 2 == 1
   var plan = Plan(setup)
   for slot in setup.slots() + setup.slots() {
     plan.put(slot, rng.below(7), rng.between(100, 130)) catch _ { continue }

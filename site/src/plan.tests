@@ -137,5 +137,8 @@ test "a study that the first version saved is still read" {
     + `{"sample":2,"code":417,"is_pinned":true}]]}`
   plan = json.decode<Plan>(text)
   expect rows_of(plan) == [".C"]
-  expect json.encode(plan) == text.replace(`]]}`, `]],"retired":[],"served":[]}`)
+  expect json.encode(plan)
+    == text
+      .replace(`"french"`, `"french","balances_sessions":false`)
+      .replace(`]]}`, `]],"retired":[],"served":[]}`)
 }

@@ -2,12 +2,12 @@ import random
 import ./answer_key { edition }
 import ./balance { weigh }
 import ./counts { count }
-import ./helpers { plan_of, random_plan, rows_of, with_setup }
+import ./helpers { balanced_by_session, plan_of, random_plan, rows_of, two_days, with_setup }
 import ./plan { Code }
 import ./sheets { session_sheets }
 
-fn searched(plan: Plan, goal: Goal) -> Plan {
-  var search = Search(plan, goal, 1)
+fn searched(plan: Plan, goal: Goal, seed: Int = 1) -> Plan {
+  var search = Search(plan, goal, seed)
   while not search.is_done() { search.run_round() }
   search.finish()
 }
@@ -23,7 +23,7 @@ fn codes_in(plan: Plan, sample: SampleId) -> List<Code> {
   plan.servings.values().filter(it => it.sample == sample).map(it => it.code)
 }
 
-fn imbalance_of(plan: Plan) -> Int { weigh(plan.setup, count(plan)).imbalance() }
+fn imbalance_of(plan: Plan) -> Int { weigh(plan, count(plan)).imbalance() }
 
 test "it finds the perfect design for seven people who each smell three of seven samples" {
   plan = searched(plan_of(7, ["..."; 7]), :fill)
@@ -36,6 +36,33 @@ test "it turns a cyclic square into a Williams square, and each code keeps its s
   expect imbalance_of(after) == 0
   expect after.servings.values().sorted_by(it => it.code)
     == before.servings.values().sorted_by(it => it.code)
+}
+
+// How often each sample comes at each position of each session.
+fn daily_positions(plan: Plan) -> List<List<Int>> {
+  List
+    .filled_by(plan.setup.sessions, session => count(plan, scope: session).positions)
+    .flat_map(tally => {
+      plan.setup.sample_ids()
+        .map(id => List.filled_by(plan.setup.positions, at => tally.at(id, at)))
+    })
+}
+
+test "evening out two days puts each sample once in each position of each" {
+  plan = searched(balanced_by_session(two_days()), :even_out, seed: each(0..10))
+  expect imbalance_of(plan) == 0 and daily_positions(plan).all(row => row == [1, 1])
+}
+
+test "filling a study of 12 samples, 24 people and 3 sessions of 4 makes each day nearly even" {
+  set_time_limit(120s)
+  empty = with_setup(balanced_by_session(plan_of(8, [".... .... ...."])), setup => {
+    for number in 8..12 { setup.add_sample("Sample {number}") }
+    for number in 1..24 { setup.add_panelist("Panelist {number}") }
+  })
+
+  plan = searched(empty, :fill)
+  for row in daily_positions(plan) { expect 7 <= row.sum() <= 9 and row.all(it => 1 <= it <= 3) }
+  expect weigh(plan, count(plan)).repeats == 0 and imbalance_of(plan) <= 20
 }
 
 test "a gap stays if the panelist has nothing left to smell" {
@@ -60,7 +87,7 @@ test "evening out keeps the pins and the gaps, and never makes things worse" (se
   expect before.servings.all((slot, it) => not it.is_pinned or after.servings.get(slot) == it)
   expect after.empty_slots() == before.empty_slots()
   expect after == before or imbalance_of(after) < imbalance_of(before)
-  expect weigh(after.setup, count(after)).repeats <= weigh(before.setup, count(before)).repeats
+  expect weigh(after, count(after)).repeats <= weigh(before, count(before)).repeats
 }
 
 test "the largest study can be filled" {

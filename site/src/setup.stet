@@ -40,6 +40,8 @@ pub data Setup {
   pauses_after_all: Bool = false,
   // This is for the panelists' sheets alone.
   language: Language = :english,
+  // A blank study has this on. The default is for studies that were saved without it.
+  balances_sessions: Bool = false,
 }
 
 pub Setup is Json
@@ -112,6 +114,9 @@ spec fn is_readable(setup: Setup) -> Bool {
 pub proof fn reading_checks_the_setup(setup: Setup) {
   claim (setup.has_rising_ids() and setup.is_sound()) == is_readable(setup)
 }
+
+// A lone session's counts are the whole study's, which are weighed already.
+pub fn Setup.weighs_sessions(self) -> Bool { @balances_sessions and @sessions > 1 }
 
 pub fn Setup.has_sample(self, id: SampleId) -> Bool { @samples.any(sample => sample.id == id) }
 

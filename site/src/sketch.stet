@@ -29,6 +29,16 @@ fn Group.unevenness(self) -> Int {
   (@squares - (2 * low + 1) * @total + @in_use * low * (low + 1)) / 2
 }
 
+// Bumps a count, and returns the change in the group's unevenness.
+fn Group.weigh_bump(edit self, at: Int, step: Int) -> Int {
+  before = @unevenness()
+  @bump(at, step)
+  @unevenness() - before
+}
+
+// One session's own groups.
+type Day { totals: Group, positions: List<Group> }
+
 // A move whose slots are given by their places in `Sketch.slots`.
 pub type Step = set(at: Int, sample: SampleId?) | swap(from: Int, to: Int)
 
@@ -46,6 +56,9 @@ pub type Sketch {
   successions: Group,
   by_panelist: List<Group>,
   repeats: Int = 0,
+  // There are none unless the sessions are weighed.
+  days: List<Day>,
+  sessions: Int = 0,
 }
 
 pub fn Sketch.new(plan: Plan) -> Sketch {
@@ -53,17 +66,20 @@ pub fn Sketch.new(plan: Plan) -> Sketch {
   (slots, samples) = (setup.slots(), setup.sample_ids())
   allowed = setup.panelists.map(panelist => samples.filter(id => not panelist.excluded.has(id)))
   ordered_pairs = samples.size * (samples.size - 1)
+  by_sample = Group(max_samples, samples.size)
+  day = Day { totals: by_sample, positions: List.filled(setup.positions, by_sample) }
   var sketch = Sketch {
     slots,
     samples,
     served: List<SampleId?>.filled(slots.size, none),
     allowed,
     slots_per_panelist: setup.sessions * setup.positions,
-    totals: Group(max_samples, samples.size),
-    positions: List.filled(setup.positions, Group(max_samples, samples.size)),
+    totals: day.totals,
+    positions: day.positions,
     pairs: Group(max_samples * max_samples, ordered_pairs / 2),
     successions: Group(max_samples * max_samples, ordered_pairs),
     by_panelist: allowed.map(own => Group(max_samples, own.size)),
+    days: if setup.weighs_sessions() { List.filled(setup.sessions, day) } else { [] },
   }
 
   for at, slot in slots {
@@ -84,7 +100,7 @@ pub fn Sketch.new(plan: Plan) -> Sketch {
 pub fn Sketch.score(self) -> Score {
   positions = @positions.sum(group => group.unevenness())
   tables = @totals.unevenness() + positions + @pairs.unevenness() + @successions.unevenness()
-  Score { imbalance: tables + @repeats, repeats: @repeats }
+  Score { imbalance: tables + @repeats + @sessions, repeats: @repeats }
 }
 
 pub fn Sketch.allowed_at(self, at: Int) -> [SampleId] { @allowed[at / @slots_per_panelist] }
@@ -181,15 +197,18 @@ fn Sketch.count(edit self, at: Int, sample: SampleId, step: Int) {
     @successions.bump(cell(sample, next), step)
   }
 
+  if edit @days.get(@slots[at].session) is some(day) {
+    @sessions += day.totals.weigh_bump(sample, step)
+    @sessions += day.positions[position].weigh_bump(sample, step)
+  }
+
   @count_for_panelist(at / @slots_per_panelist, sample, step)
 }
 
 fn Sketch.count_for_panelist(edit self, row: Int, sample: SampleId, step: Int) {
   edit own = @by_panelist[row]
   was_smelled = own.counts[sample] > 0
-  @repeats -= own.unevenness()
-  own.bump(sample, step)
-  @repeats += own.unevenness()
+  @repeats += own.weigh_bump(sample, step)
 
   if was_smelled == (own.counts[sample] > 0) { return }
   for other in @samples {

@@ -29,7 +29,7 @@ test "a sketch permits what the plan does, and scores it as a full count would" 
     expect sketch.permits(step) == (after != before)
 
     if sketch.permits(step) { sketch.make(step) }
-    balance = weigh(plan.setup, count(plan))
+    balance = weigh(plan, count(plan))
     expect sketch.served == after
     expect sketch.score() == Score { imbalance: balance.imbalance(), repeats: balance.repeats }
   }

@@ -46,7 +46,7 @@ spec fn touches_served(plan: Plan, move: Move) -> Bool {
 // promised.
 spec fn keeps_promise(plan: Plan, it: Suggestion) -> Bool {
   after = moved(plan, it.move, first_code) else return false
-  identical(it.counts, count(after)) and it.balance == weigh(after.setup, it.counts)
+  identical(it.counts, count(after)) and it.balance == weigh(after, it.counts)
 }
 
 // The best few moves, of which no two touch the same slot. `now` is the plan's balance.
@@ -79,7 +79,7 @@ fn rehearse(plan: Plan, move: Move) -> Suggestion? {
 
   after = try moved(plan, move, first_code)
   counts = count(after)
-  Suggestion { move, counts, balance: weigh(after.setup, counts) }
+  Suggestion { move, counts, balance: weigh(after, counts) }
 }
 
 // What one session's tables would show after the move, unless that's refused.

@@ -1,6 +1,6 @@
 import ./helpers { plan_of, random_plan, slot_at, with_setup }
 
-fn balance_of(plan: Plan) -> Balance { weigh(plan.setup, count(plan)) }
+fn balance_of(plan: Plan) -> Balance { weigh(plan, count(plan)) }
 
 fn moves_for(plan: Plan) -> List<Move> { suggest(plan, balance_of(plan)).map(it => it.move) }
 
