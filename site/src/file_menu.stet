@@ -13,9 +13,11 @@ import ./screens { Screen }
 import ./setup { Setup }
 import ./study
 
+fn blank_study() -> Plan { Plan(Setup { balances_sessions: true }) }
+
 // Undo doesn't outlast a reload, so this asks first unless there's nothing of hers to lose.
 fn switch_to(next: Plan, screen: Screen) {
-  is_disposable = study.plan == example.plan() or study.plan == Plan(Setup {})
+  is_disposable = [example.plan(), blank_study(), Plan(Setup {})].has(study.plan)
   detail = "This browser keeps one study at a time. To keep this one too, save it to a file first."
   if is_disposable
       or await dialog.confirm(
@@ -53,7 +55,7 @@ fn save_file() {
 pub view FileMenu() {
   <menus.Menu class="ghost">
     view label() { <Icon name={icons.file_plus}/><span>"New"</span> }
-    <menus.MenuItem on.click={start(Plan(Setup {}), :setup)}>"Blank study"</menus.MenuItem>
+    <menus.MenuItem on.click={start(blank_study(), :setup)}>"Blank study"</menus.MenuItem>
     <menus.MenuItem on.click={start(example.plan(), :orders)}>"The example"</menus.MenuItem>
   </menus.Menu>
   <uploads.FileButton

@@ -27,6 +27,12 @@ pub fn orders_on(tab: BrowserTab) -> List<Text> {
 
 pub fn totals_on(tab: BrowserTab) -> List<Text> { tab.texts(css(".of-positions td:last-child")) }
 
+pub fn figures_on(tab: BrowserTab) -> List<Text> { tab.texts(css(".balance .figure")) }
+
+pub fn switch_balancing(tab: BrowserTab) {
+  for control in ["Study", "Balance each session", "Orders"] { tab.click(control) }
+}
+
 pub fn place(panelist: Int, session: Int, position: Int) -> Text {
   css("#place-{panelist}-{session}-{position}")
 }

@@ -43,6 +43,15 @@ pub view SetupScreen() {
         most={max_pause_minutes}
         on.pick={change(it => it.pause_minutes = value)}
       />
+      <label class="balancing">
+        <input
+          type="checkbox"
+          role="switch"
+          checked={study.setup.balances_sessions}
+          on.change={change(it => it.balances_sessions = checked)}
+        />
+        "Balance each session"
+      </label>
     </section>
     <SampleRoster/>
     <PanelRoster/>

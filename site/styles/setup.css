@@ -12,6 +12,7 @@
 .settings { display: flex; flex-wrap: wrap; gap: 12px 16px }
 .settings label { flex: 1 1 9rem; margin: 0 }
 .settings label:first-child { flex: 4 1 16rem }
+.settings .balancing { flex-basis: 100% }
 
 .roster td { height: auto; padding-block: 4px }
 .roster .multi-select { min-width: min(17rem, 45vw) }
