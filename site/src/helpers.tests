@@ -97,14 +97,19 @@ pub fn balanced_by_session(plan: Plan) -> Plan {
   with_setup(plan, it => it.balances_sessions = true)
 }
 
+pub fn with_away(take plan: Plan, panelist: Int, session: Int) -> Plan {
+  plan.set_away(panelist, session, true)
+  plan
+}
+
 pub fn with_served(take plan: Plan, session: Int) -> Plan {
   plan.mark_served(session)
   plan
 }
 
-// A small untidy plan, with gaps, pins, exclusions, heavy samples and ids that skip a number. Half
-// of them may have served sessions, absences, and a setup that has changed since. Odd seeds balance
-// each session.
+// A small untidy plan, with gaps, pins, exclusions, heavy samples, people who are away and ids that
+// skip a number. Half of them may have served sessions, absences, and a setup that has changed
+// since. Odd seeds balance each session.
 pub fn random_plan(seed: Int) -> Plan {
   var rng = random.new(seed)
   var setup = Setup { sessions: rng.between(1, 3), positions: rng.between(1, 4) }
@@ -123,6 +128,12 @@ pub fn random_plan(seed: Int) -> Plan {
   for slot in setup.slots() + setup.slots() {
     plan.put(slot, rng.below(7), rng.between(100, 130)) catch _ { continue }
     plan.set_pinned(slot, rng.chance(0.1))
+  }
+
+  // The marks are drawn apart, so that a seed keeps the rest of its plan.
+  var away_rng = random.new(seed + 1)
+  for panelist in setup.panelists {
+    for session in 0..setup.sessions { plan.set_away(panelist.id, session, away_rng.chance(0.1)) }
   }
 
   if rng.chance(0.5) { return plan }

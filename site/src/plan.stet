@@ -4,6 +4,7 @@ import json { Json }
 import random { Rng }
 import ./setup { Minutes, PanelistId, SampleId, Setup, Slot }
 
+part away
 part rearranging
 part served_sessions
 
@@ -22,6 +23,7 @@ pub type Plan {
   pub readonly retired: Set<Int> = Set(),
   // The sessions that are marked as served.
   pub readonly served: Map<Int, Served> = Map(),
+  pub readonly away: Set<Away> = Set(),
 } where setup.has_rising_ids()
   // No name is blank or used twice, and only the study's own samples are excluded.
   claim @setup.is_sound()
@@ -66,6 +68,13 @@ pub type Plan {
   // A served session stays as it was smelled, until it's reopened or its mark is undone.
   claim every pub method except [go_back_to, reopen] { keeps_served(old self, self) }
   claim every pub method except [go_back_to, reopen, set_absent] { keeps_absences(old self, self) }
+  // Nobody has a serving in a session that they're away from.
+  claim every slot, _ in @servings {
+    not @away.has(Away { panelist: slot.panelist, session: slot.session })
+  }
+  // So no panelist or session that's added later can inherit a mark.
+  claim every mark in @away { mark.fits(@setup) }
+  claim every pub method except [go_back_to, set_away, set_setup] { identical(@away, old @away) }
 
 pub Plan is Json
 
@@ -76,6 +85,7 @@ pub type Refusal =
   | repeated(slot: Slot, sample: SampleId)
   | pinned
   | served(session: Int)
+  | away(slot: Slot)
   | missing
 
 pub fn Move.slots(self) -> List<Slot> {
@@ -108,9 +118,12 @@ pub fn Plan.is_movable(self, slot: Slot) -> Bool {
   @servings.has(slot) and not @is_pinned(slot) and not @is_locked(slot)
 }
 
-// A served session's gaps are left out, since they're there to stay.
+// Whether nothing can go in the slot, since its session is served or its panelist is away.
+pub fn Plan.is_closed(self, slot: Slot) -> Bool { @is_locked(slot) or @is_away_at(slot) }
+
+// Closed slots are left out, since those gaps are there to stay.
 pub fn Plan.empty_slots(self) -> List<Slot> {
-  @setup.slots().filter(slot => not @servings.has(slot) and not @is_locked(slot))
+  @setup.slots().filter(slot => not @servings.has(slot) and not @is_closed(slot))
 }
 
 // Finds the sample in the order that `slot` is part of.
@@ -159,7 +172,7 @@ fn Plan.used_codes(self) -> Set<Int> {
 // Retires those of the codes that no serving has.
 fn Plan.retire(edit self, codes: Set<Int>) {
   claim identical(@setup, old @setup) and identical(@servings, old @servings)
-  claim identical(@served, old @served)
+  claim identical(@served, old @served) and identical(@away, old @away)
   claim every code: Int {
     @retired.has(code)
       == ((old @retired).has(code) or (codes.has(code) and not is_served(self, code)))
@@ -196,7 +209,7 @@ pub fn Plan.put(edit self, slot: Slot, sample: SampleId, wanted_code: Code) {
     other == slot or @servings.get(other) == (old @servings).get(other)
   }
 
-  claim if old @is_pinned(slot) or @is_locked(slot) { fails }
+  claim if old @is_pinned(slot) or @is_closed(slot) { fails }
 
   // A blotter may be labeled already. So the sample that's there keeps its code, and another never
   // gets that code, or any other that was in use.
@@ -217,11 +230,12 @@ pub fn Plan.put(edit self, slot: Slot, sample: SampleId, wanted_code: Code) {
 
   // Nothing is refused but what the rules forbid.
   claim if @setup.allows(slot, sample) and (old @find_in_order(slot, sample)) is none {
-    succeeds or old @is_pinned(slot) or @is_locked(slot)
+    succeeds or old @is_pinned(slot) or @is_closed(slot)
   }
 
-  claim if old @sample_at(slot) == sample { succeeds or old @is_pinned(slot) or @is_locked(slot) }
+  claim if old @sample_at(slot) == sample { succeeds or old @is_pinned(slot) or @is_closed(slot) }
 
+  if @is_away_at(slot) { fail Refusal.away(slot) }
   if @is_locked(slot) { fail Refusal.served(slot.session) }
   if @is_pinned(slot) { fail Refusal.pinned }
   if @sample_at(slot) == sample { return }
@@ -234,7 +248,7 @@ pub fn Plan.put(edit self, slot: Slot, sample: SampleId, wanted_code: Code) {
 
 // Whether the rules let whatever is in `from` go to `to`, once both slots have been emptied.
 spec fn may_carry(plan: Plan, from: Slot, to: Slot) -> Bool {
-  if plan.is_locked(from) { return false }
+  if plan.is_closed(from) { return false }
   going = plan.servings.get(from) else return true
   not going.is_pinned
     and plan.setup.allows(to, going.sample)
@@ -255,11 +269,13 @@ pub fn Plan.swap(edit self, from: Slot, to: Slot) {
   }
 
   claim if old @is_pinned(from) or old @is_pinned(to) { fails }
-  claim if @is_locked(from) or @is_locked(to) { fails }
+  claim if @is_closed(from) or @is_closed(to) { fails }
 
   // Nothing is refused but what the rules forbid.
   claim if may_carry(old self, from, to) and may_carry(old self, to, from) { succeeds }
 
+  if @is_away_at(from) { fail Refusal.away(from) }
+  if @is_away_at(to) { fail Refusal.away(to) }
   if @is_locked(from) { fail Refusal.served(from.session) }
   if @is_locked(to) { fail Refusal.served(to.session) }
   if @is_pinned(from) or @is_pinned(to) { fail Refusal.pinned }
@@ -335,7 +351,7 @@ pub fn Plan.make(edit self, move: Move, wanted_code: Code) {
   claim match move {
     :put(slot, sample) => if @setup.allows(slot, sample)
         and (old @find_in_order(slot, sample)) is none {
-      succeeds or old @is_pinned(slot) or @is_locked(slot)
+      succeeds or old @is_pinned(slot) or @is_closed(slot)
     }
     :swap(from, to) => if may_carry(old self, from, to) and may_carry(old self, to, from) {
       succeeds
@@ -411,6 +427,14 @@ pub fn Plan.set_setup(edit self, setup: Setup) {
 
   claim every slot, _ in @servings { (old @servings).has(slot) }
 
+  // A mark goes with its panelist or its session, and in no other way.
+  claim every panelist: PanelistId, session: Int {
+    @is_away(panelist, session)
+      == (old @is_away(panelist, session)
+        and session < @setup.sessions
+        and any it in @setup.panelists { it.id == panelist })
+  }
+
   // It's refused just if a served session would lose something, or get more or fewer positions.
   claim succeeds == every slot, serving in old @servings {
     if @is_locked(slot) {
@@ -429,6 +453,7 @@ pub fn Plan.set_setup(edit self, setup: Setup) {
   @servings.retain(
     (slot, serving) => served.has(slot.session) or setup.allows(slot, serving.sample)
   )
+  @away.retain(mark => mark.fits(setup))
   @setup = setup
   @retire(codes)
 }
@@ -437,7 +462,7 @@ pub fn Plan.set_setup(edit self, setup: Setup) {
 // that either has used is retired.
 pub fn Plan.go_back_to(edit self, version: Plan) {
   claim @setup == version.setup and identical(@servings, version.servings)
-  claim identical(@served, version.served)
+  claim identical(@served, version.served) and identical(@away, version.away)
   claim forgets_no_code(old self, self) and keeps_retired(version, self)
 
   codes = @used_codes()

@@ -140,5 +140,5 @@ test "a study that the first version saved is still read" {
   expect json.encode(plan)
     == text
       .replace(`"french"`, `"french","balances_sessions":false`)
-      .replace(`]]}`, `]],"retired":[],"served":[]}`)
+      .replace(`]]}`, `]],"retired":[],"served":[],"away":[]}`)
 }

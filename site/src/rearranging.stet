@@ -18,6 +18,7 @@ pub fn Plan.rearrange(edit self, changes: Map<Slot, SampleId?>, edit rng: Rng) {
   for slot, wanted in changes {
     invariant @setup == start.setup and keeps_labels(start, self) and keeps_retired(start, self)
     invariant identical(@served, start.served) and keeps_served(start, self)
+    invariant identical(@away, start.away)
     invariant every other: Slot {
       changes.has(other) or @servings.get(other) == start.servings.get(other)
     }

@@ -12,7 +12,7 @@ const first_heat = 0.9
 const last_heat = 0.08
 
 // `fill` chooses samples for the empty slots alone, and `even_out` for the unpinned servings alone.
-// Neither touches a served session.
+// Neither touches a served session, or the order of someone who's away.
 pub type Goal = fill | even_out
 
 pub type Search {
@@ -28,7 +28,7 @@ pub type Search {
 
 fn is_open(plan: Plan, goal: Goal, slot: Slot) -> Bool {
   match goal {
-    :fill => not plan.servings.has(slot) and not plan.is_locked(slot)
+    :fill => not plan.servings.has(slot) and not plan.is_closed(slot)
     :even_out => plan.is_movable(slot)
   }
 }
@@ -94,7 +94,7 @@ pub fn Search.finish(edit self) -> Plan {
   claim identical(@start, old @start) and @goal == old @goal
   claim result.setup == @start.setup
   claim keeps_pins(@start, result) and keeps_codes(@start, result)
-  claim keeps_served(@start, result)
+  claim keeps_served(@start, result) and identical(result.away, @start.away)
   claim if @goal == :fill {
     every slot, serving in @start.servings { result.servings.get(slot) == serving }
   }

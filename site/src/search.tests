@@ -145,6 +145,9 @@ type Change =
   | mark_served
   | reopen
   | absence
+  | away
+  | set_sessions
+  | switch_balancing
   | pin
   | change_pauses
   | add_panelist
@@ -176,6 +179,14 @@ fn changed(plan: Plan, change: Change, edit rng: Rng) -> Plan {
     :mark_served => next.mark_served(slot.session)
     :reopen => next.reopen(slot.session)
     :absence => next.set_absent(slot.panelist, slot.session, rng.chance(0.7))
+    :away => next.set_away(slot.panelist, slot.session, rng.chance(0.7))
+    :set_sessions => next = with_setup(
+      plan,
+      it => it.sessions = rng.between(1, 3),
+    ) catch :served(_) {
+      plan
+    }
+    :switch_balancing => next = with_setup(plan, it => it.balances_sessions = rng.chance(0.5))
     :pin => next.set_pinned(slot, rng.chance(0.5))
     :change_pauses => next = with_setup(plan, setup => {
       setup.set_heavy(sample, rng.chance(0.5))
@@ -226,6 +237,26 @@ test "through any run of changes, a session's sheets and edition last as long as
     }
 
     expect change == :reopen or plan.served.all((session, _) => next.served.has(session))
+    plan = next
+  }
+}
+
+test "through any run of changes, nobody who's away has a sheet, and a served session keeps its marks" (
+  seed: u16,
+  changes: List<Change>,
+) {
+  set_time_limit(120s)
+  var plan = random_plan(seed), rng = random.new(seed)
+  for change in [Change.away] + changes {
+    next = changed(plan, change, edit rng)
+    for session in 0..next.setup.sessions {
+      expect session_sheets(next, session).all(sheet => not next.is_away(sheet.panelist, session))
+      if change == :away and not plan.served.has(session) { continue }
+      for it in next.setup.panelists {
+        expect next.is_away(it.id, session) == plan.is_away(it.id, session)
+      }
+    }
+
     plan = next
   }
 }

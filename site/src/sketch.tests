@@ -22,7 +22,7 @@ test "a sketch permits what the plan does, and scores it as a full count would" 
     move = sketch.move_for(step) else panic("it has a sample")
 
     // A sketch is only given steps among the places that are open.
-    if move.slots().any(slot => plan.is_locked(slot)) { continue }
+    if move.slots().any(slot => plan.is_closed(slot)) { continue }
     before = smelled(plan)
     plan.make(move, 500) catch _ {}
     after = smelled(plan)

@@ -42,6 +42,13 @@ spec fn touches_served(plan: Plan, move: Move) -> Bool {
   }
 }
 
+spec fn touches_away(plan: Plan, move: Move) -> Bool {
+  match move {
+    :put(slot, _) => plan.is_away_at(slot)
+    :swap(from, to) => plan.is_away_at(from) or plan.is_away_at(to)
+  }
+}
+
 // Whether the plan accepts the move, and then has just the counts and the balance that were
 // promised.
 spec fn keeps_promise(plan: Plan, it: Suggestion) -> Bool {
@@ -54,6 +61,7 @@ pub fn suggest(plan: Plan, now: Balance) -> List<Suggestion> {
   claim every it in result { not serves_excluded(plan, it.move) }
   claim every it in result { not touches_pin(plan, it.move) }
   claim every it in result { not touches_served(plan, it.move) }
+  claim every it in result { not touches_away(plan, it.move) }
   claim every it in result { keeps_promise(plan, it) }
   claim every it in result { it.balance.imbalance() < now.imbalance() }
   claim every it in result { it.balance.repeats <= now.repeats }
@@ -76,6 +84,7 @@ fn rehearse(plan: Plan, move: Move) -> Suggestion? {
   claim if result is some(it) { not serves_excluded(plan, it.move) }
   claim if result is some(it) { not touches_pin(plan, it.move) and keeps_promise(plan, it) }
   claim if result is some(it) { not touches_served(plan, it.move) }
+  claim if result is some(it) { not touches_away(plan, it.move) }
 
   after = try moved(plan, move, first_code)
   counts = count(after)
@@ -152,7 +161,7 @@ pub data Choice { key sample: SampleId, change: Int, adds_repeat: Bool, is_swap:
 
 spec fn is_open_to(plan: Plan, slot: Slot, sample: SampleId) -> Bool {
   plan.setup.allows(slot, sample)
-    and not plan.is_locked(slot)
+    and not plan.is_closed(slot)
     and plan.sample_at(slot) != sample
     and not touches_pin(plan, plan.move_to(slot, sample))
 }
@@ -168,7 +177,7 @@ pub fn choices(plan: Plan, slot: Slot) -> List<Choice> {
     }
   }
 
-  if plan.is_locked(slot) { return [] }
+  if plan.is_closed(slot) { return [] }
   var sketch = Sketch(plan), found = List<Choice>()
   now = sketch.score()
   ids = plan.setup.sample_ids()

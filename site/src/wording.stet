@@ -29,6 +29,7 @@ pub fn refusal_text(setup: Setup, refusal: Refusal) -> Text {
     :pinned => "That would move a pinned serving. Unpin it first."
     :served(session) =>
       "Session {session + 1} has been served. To make that change, reopen it first."
+    :away(slot) => "{setup.panelist_name(slot.panelist)} is away from session {slot.session + 1}."
     :missing => "That sample or position is no longer in the study."
   }
 }
