@@ -1,6 +1,6 @@
 // The grid of orders, with a row for each panelist and a column for each session.
 import extra/data_table
-import ./parts { AbsentBadge, all_rows }
+import ./parts { AbsentBadge, AwayBadge, all_rows }
 import ./place { Place }
 import ./session_heading { SessionHeading }
 import ./setup { Panelist, letter, panelist_number }
@@ -28,6 +28,7 @@ pub view Board() {
           }
         </div>
         if study.plan.is_absent(panelist.id, session) { <AbsentBadge/> }
+        if study.plan.is_away(panelist.id, session) { <AwayBadge/> }
       } else {
         <Who panelist={panelist}/>
       }

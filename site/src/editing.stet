@@ -2,9 +2,9 @@
 import widgets/toasts
 import ./plan { Move, first_code, last_short_code }
 import ./screens
-import ./setup { Slot, letter }
+import ./setup { PanelistId, Slot, letter }
 import ./study
-import ./wording { refusal_text }
+import ./wording { refusal_text, taken_out_text }
 
 var last_focused: Slot? = none
 
@@ -67,6 +67,16 @@ pub fn set_pinned(slots: [Slot], is_pinned: Bool) {
   study.change(plan => {
     for slot in slots { plan.set_pinned(slot, is_pinned) }
   })
+}
+
+// However many sessions there are, this is one step to undo.
+pub fn mark_away(panelist: PanelistId, sessions: [Int]) {
+  before = study.plan.servings.size
+  study.change(plan => {
+    for session in sessions { plan.set_away(panelist, session, true) }
+  })
+
+  toasts.show(taken_out_text(before - study.plan.servings.size))
 }
 
 // Moves the focus along the board in reading order, unless that would leave it.

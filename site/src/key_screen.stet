@@ -3,7 +3,7 @@ import browser
 import icons { Icon }
 import extra/data_table { column }
 import ./answer_key { codes_of, edition, to_csv }
-import ./parts { AbsentBadge, Letter, PauseMark, ServedBadge, all_rows }
+import ./parts { AbsentBadge, AwayBadge, Letter, PauseMark, ServedBadge, all_rows }
 import ./printing { PrintScreen }
 import ./setup { Slot, panelist_number }
 import ./sheets { edition_text }
@@ -32,6 +32,9 @@ view SessionKey(session: Int) {
   live unsmelled = Set.of(
     study.plan.servings.filter((slot, _) => not study.plan.is_counted(slot)).map((_, it) => it.code)
   )
+  live away = study.setup.panelists
+    .filter(it => study.plan.is_away(it.id, session))
+    .map(it => "{panelist_number(it.id)} {it.name}")
 
   <article class="key paper light">
     <header>
@@ -45,6 +48,7 @@ view SessionKey(session: Int) {
       if study.plan.served.has(session) { <ServedBadge/> }
       <strong>"Not for panelists"</strong>
     </header>
+    if not @away.is_empty() { <p class="away-list"><b>"Away: "</b>{@away.join(", ")}</p> }
     <h3>"Blotters to label"</h3>
     <dl class="blotters">
       for sample in study.setup.samples {
@@ -86,6 +90,7 @@ view Trays(session: Int) {
       } else {
         <b>{panelist_number(panelist.id)}</b>" {panelist.name} "
         if study.plan.is_absent(panelist.id, session) { <AbsentBadge/> }
+        if study.plan.is_away(panelist.id, session) { <AwayBadge/> }
       }
     }
   </data_table.Table>

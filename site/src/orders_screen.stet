@@ -33,6 +33,7 @@ pub view OrdersScreen() {
 
 view Workbench() {
   live uncounted = study.plan.servings.count((slot, _) => not study.plan.is_counted(slot))
+  live positions = study.setup.slots().count(slot => not study.plan.is_away_at(slot))
 
   <div
     class="workbench"
@@ -44,7 +45,7 @@ view Workbench() {
         <hgroup>
           <h1>{study.title}</h1>
           <p>
-            "{study.plan.servings.size - @uncounted} of {study.setup.slots().size} positions filled"
+            "{study.plan.servings.size - @uncounted} of {@positions} positions filled"
             if @uncounted > 0 { ", not counting {@uncounted} marked absent" }
           </p>
         </hgroup>

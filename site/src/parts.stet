@@ -27,6 +27,10 @@ pub view ServedBadge() {
 
 pub view AbsentBadge() { <span class="badge warning absent-badge">"absent"</span> }
 
+pub view AwayBadge() {
+  <span class="badge away-badge"><Icon name={icons.calendar_x}/>"away"</span>
+}
+
 // None stands for all of them.
 pub view SessionPicker(sessions: Int, chosen: Int?, on.pick: Int?, ...select) {
   <select value={chosen} on.change={on.pick(value)} ...>

@@ -8,7 +8,7 @@ import ./parts { Letter, PauseMark, hue }
 import ./setup { Slot }
 import ./study
 import ./suggestions { Choice, choices }
-import ./wording { signed, slot_name }
+import ./wording { refusal_text, signed, slot_name }
 
 pub view Place(slot: Slot) {
   var is_choosing = false
@@ -17,7 +17,14 @@ pub view Place(slot: Slot) {
   live is_pinned = study.plan.is_pinned(slot)
   live is_locked = study.plan.is_locked(slot)
   live is_absent = not study.plan.is_counted(slot)
-  live notes = [(@is_pinned, ", pinned"), (@is_locked, ", served"), (@is_absent, ", absent")]
+  live is_away = study.plan.is_away_at(slot)
+  live is_closed = study.plan.is_closed(slot)
+  live notes = [
+    (@is_pinned, ", pinned"),
+    (@is_locked, ", served"),
+    (@is_absent, ", absent"),
+    (@is_away, ", away"),
+  ]
     .filter(it => it.0)
     .map(it => it.1)
     .join("")
@@ -28,10 +35,11 @@ pub view Place(slot: Slot) {
     class.vacant={@sample is none}
     class.locked={@is_locked}
     class.absent={@is_absent}
+    class.away={@is_away}
     class.dimmed={analysis.lit_slots is some(lit) and not lit.has(slot)}
     class.barred={
       carrying.sample is some(carried)
-        and (@is_locked or study.setup.excludes(slot.panelist, carried))
+        and (@is_closed or study.setup.excludes(slot.panelist, carried))
     }
     class.targeted={carrying.target == slot or editing.held == slot}
     style.--hue={@sample.map(hue) else 0}
@@ -50,7 +58,7 @@ pub view Place(slot: Slot) {
       <span class="name">{@name}</span>
       if study.plan.is_heavy_in(slot.session, sample) { <PauseMark/> }
       if @is_pinned { <span class="pin"><Icon name={icons.pin}/></span> }
-    } else if @is_locked {
+    } else if @is_closed {
       "–"
     } else {
       "+"
@@ -71,6 +79,7 @@ view PlaceMenu(slot: Slot, on.close) {
   >
     if not @offered.is_empty() { <p><span>"Best fit first"</span><span>"Imbalance"</span></p> }
     for choice in @offered { <ChoiceItem slot={slot} choice={choice}/> }
+    if study.plan.is_away_at(slot) { <p>{refusal_text(study.setup, :away(slot))}</p> }
     if study.plan.is_locked(slot) {
       <p>"Session {slot.session + 1} has been served."</p>
       if study.plan.has_order(slot.panelist, slot.session) { <AbsenceItem slot={slot}/> }
@@ -89,10 +98,11 @@ view PlaceMenu(slot: Slot, on.close) {
       <menus.MenuItem on.click={editing.clear(slot)}>
         <Icon name={icons.eraser}/>"Clear"
       </menus.MenuItem>
-    } else if @offered.is_empty() {
+    } else if @offered.is_empty() and not study.plan.is_away_at(slot) {
       <p>"No sample is left for this position."</p>
     }
     if not @excluded.is_empty() { <p>"Excluded: {@excluded.map(it => it.name).join(", ")}"</p> }
+    if not study.plan.is_locked(slot) { <AwayItems slot={slot}/> }
   </menus.ContextMenu>
 }
 
@@ -112,6 +122,35 @@ view AbsenceItem(slot: Slot) {
       <Icon name={icons.user_x}/>"Mark {@name} as absent"
     }
   </menus.MenuItem>
+}
+
+view AwayItems(slot: Slot) {
+  live name = study.setup.panelist_name(slot.panelist)
+  live expected_at = List
+    .filled_by(study.setup.sessions, session => Int(session))
+    .filter(session => not study.plan.is_closed(Slot { ..slot, session }))
+
+  <hr/>
+  if study.plan.is_away_at(slot) {
+    <menus.MenuItem
+      class="away-item"
+      on.click={study.change(it => it.set_away(slot.panelist, slot.session, false))}
+    >
+      <Icon name={icons.calendar_check}/>"Unmark {@name} as away from session {slot.session + 1}"
+    </menus.MenuItem>
+  } else {
+    <menus.MenuItem class="away-item" on.click={editing.mark_away(slot.panelist, [slot.session])}>
+      <Icon name={icons.calendar_x}/>"Mark {@name} away from session {slot.session + 1}"
+    </menus.MenuItem>
+  }
+  if not @expected_at.is_empty() {
+    <menus.MenuItem
+      class="away-item"
+      on.click={editing.mark_away(slot.panelist, copy @expected_at)}
+    >
+      <Icon name={icons.calendar_off}/>"Mark {@name} away from every session that isn't served"
+    </menus.MenuItem>
+  }
 }
 
 view ChoiceItem(slot: Slot, choice: Choice) {

@@ -2,7 +2,7 @@
 import widgets/toasts
 import ./setup { NameProblem, Setup }
 import ./study
-import ./wording { refusal_text }
+import ./wording { refusal_text, taken_out_text }
 
 // A change may rule out servings on a board that isn't in view, so this says when it has.
 pub fn change<E>(make_change: fn(edit Setup) fails E) fails E {
@@ -15,9 +15,7 @@ pub fn change<E>(make_change: fn(edit Setup) fails E) fails E {
   }
 
   lost = before - study.plan.servings.size
-  if lost > 0 {
-    toasts.show("{lost.with_noun("serving was", "servings were")} taken out of the orders.")
-  }
+  if lost > 0 { toasts.show(taken_out_text(lost)) }
 }
 
 pub fn rename(name: Str, make_change: fn(edit Setup) fails NameProblem) {

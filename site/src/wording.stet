@@ -34,6 +34,10 @@ pub fn refusal_text(setup: Setup, refusal: Refusal) -> Text {
   }
 }
 
+pub fn taken_out_text(servings: Int) -> Text {
+  "{servings.with_noun("serving was", "servings were")} taken out of the orders."
+}
+
 pub fn share_text(share: FairShare) -> Text {
   if share.low == share.high { "{share.low}" } else { "{share.low}–{share.high}" }
 }

@@ -65,10 +65,11 @@ button.place.vacant {
 
 button.place.locked { background: var(--desk) }
 button.place.locked.vacant { border-color: transparent }
+button.place.away { border-color: transparent; background: var(--desk) }
 .place.absent .letter { background: var(--rule); color: var(--muted-foreground) }
 .place.absent .name { color: var(--muted-foreground); text-decoration: line-through }
 .board .served-badge { display: flex; width: fit-content }
-.board .absent-badge { margin-top: 3px }
+.board :is(.absent-badge, .away-badge) { margin-top: 3px }
 
 .place[aria-expanded="true"], .place.targeted, .place:focus-visible { outline: 2px solid var(--primary-text); outline-offset: 0 }
 
@@ -94,6 +95,10 @@ button.place.locked.vacant { border-color: transparent }
   color: var(--muted-foreground);
   font-size: 12px;
 }
+
+/* These are long, so they wrap rather than widen the menu. */
+.place-menu .away-item { min-width: 16rem; height: auto; contain: inline-size; white-space: normal }
+
 .choice small { color: var(--muted-foreground) }
 .choice b { margin-inline-start: auto; font-weight: 500; font-variant-numeric: tabular-nums }
 

@@ -57,6 +57,7 @@
 
 .key header { display: flex; flex-wrap: wrap; align-items: start; justify-content: space-between; gap: 8px }
 .key .served-badge { margin: 3px 0 0 auto }
+.key .away-list { margin-top: 12px; overflow-wrap: anywhere }
 .key h2 { font-size: 1.4rem }
 .key h3 { margin: 20px 0 8px; font: italic 1.15rem var(--font-heading) }
 
