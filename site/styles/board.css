@@ -97,7 +97,7 @@ button.place.away { border-color: transparent; background: var(--desk) }
 }
 
 /* These are long, so they wrap rather than widen the menu. */
-.place-menu .away-item { min-width: 16rem; height: auto; contain: inline-size; white-space: normal }
+.place-menu .away-item { min-width: 16rem; height: auto; padding-block: 5px; contain: inline-size; white-space: normal }
 
 .choice small { color: var(--muted-foreground) }
 .choice b { margin-inline-start: auto; font-weight: 500; font-variant-numeric: tabular-nums }
