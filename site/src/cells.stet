@@ -4,7 +4,7 @@ import ./counts {
   Counts, Scope, count, is_followed, is_in_scope, panelists_smelling, smells, times_at,
   times_followed, times_in_all,
 }
-import ./plan { Plan }
+import ./plan { Plan, Serving }
 import ./setup { SampleId, Setup, Slot }
 
 part proofs/cells
@@ -38,6 +38,25 @@ pub proof fn cells_are_exact(plan: Plan, scope: Scope, cell: Cell) {
   claim cell.count(plan.setup, count(plan, scope: scope)) == exact_count(plan, scope, cell)
 
   if cell is :total(sample) { balance.totals_are_exact(plan, scope, sample) }
+}
+
+// A pair doesn't add up, since its samples may be smelled in different sessions, or in several.
+pub proof fn sessions_add_up(plan: Plan, cell: Cell) {
+  require cell is not :pair(_, _)
+  claim range_list(0, plan.setup.sessions).sum(session => exact_count(plan, session, cell))
+    == exact_count(plan, none, cell)
+
+  entries = plan.servings.entry_list()
+  each_is_in_one_session(plan, entries, cell)
+  prove every scope: Scope {
+    exact_count(plan, scope, cell) == entries.count(it => adds_to(plan, scope, cell, it))
+  }
+
+  sum_same(
+    range_list(0, plan.setup.sessions),
+    session => exact_count(plan, session, cell),
+    session => entries.count(it => adds_to(plan, session, cell, it)),
+  )
 }
 
 pub data Shares {

@@ -8,6 +8,12 @@ import ./setup { Panelist, PanelistId, SampleId, Slot }
 pub type Scope = Int?
 
 pub fn is_in_scope(plan: Plan, scope: Scope, slot: Slot) -> Bool {
+  spec was_there = not plan.is_absent(slot.panelist, slot.session)
+  claim result == match scope {
+    some(session) => was_there and slot.session == session
+    none => was_there
+  }
+
   (scope is none or scope == slot.session) and plan.is_counted(slot)
 }
 

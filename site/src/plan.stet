@@ -123,6 +123,8 @@ pub fn Plan.is_closed(self, slot: Slot) -> Bool { @is_locked(slot) or @is_away_a
 
 // Closed slots are left out, since those gaps are there to stay.
 pub fn Plan.empty_slots(self) -> List<Slot> {
+  claim every slot in result { not @is_away(slot.panelist, slot.session) }
+
   @setup.slots().filter(slot => not @servings.has(slot) and not @is_closed(slot))
 }
 
@@ -426,6 +428,11 @@ pub fn Plan.set_setup(edit self, setup: Setup) {
   }
 
   claim every slot, _ in @servings { (old @servings).has(slot) }
+
+  // Switching Balance each session is never refused, and changes no serving or edition.
+  claim if setup == Setup { ..old @setup, balances_sessions: setup.balances_sessions } {
+    succeeds and every session: Int { keeps_session(old self, self, session) }
+  }
 
   // A mark goes with its panelist or its session, and in no other way.
   claim every panelist: PanelistId, session: Int {

@@ -81,6 +81,7 @@ pub fn session_sheets(plan: Plan, session: Int) -> List<Sheet> {
     any slot, _ in plan.servings { slot.panelist == sheet.panelist and slot.session == session }
   }
 
+  claim every sheet in result { not plan.is_away(sheet.panelist, session) }
   claim result.all_distinct(sheet => sheet.panelist)
   claim result.strictly_sorted((a, b) => a.panelist < b.panelist)
 

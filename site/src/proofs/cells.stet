@@ -53,3 +53,30 @@ proof fn no_more(a: Plan, b: Plan, f: fn(Slot, SampleId) -> Bool) {
 
   pigeonhole(own, it => it.key, keys)
 }
+
+// Whether a serving adds one to a cell that isn't a pair's.
+spec fn adds_to(plan: Plan, scope: Scope, cell: Cell, it: MapEntry<Slot, Serving>) -> Bool {
+  is_in_scope(plan, scope, it.key) and match cell {
+    :total(sample) => it.value.sample == sample
+    :position(sample, position) => it.value.sample == sample and it.key.position == position
+    :succession(first, second) => it.value.sample == first and is_followed(plan, it.key, second)
+    :pair(_, _) => false
+  }
+}
+
+proof fn each_is_in_one_session(plan: Plan, entries: [MapEntry<Slot, Serving>], cell: Cell) {
+  require every it in entries { 0 <= it.key.session < plan.setup.sessions }
+  claim range_list(0, plan.setup.sessions)
+      .sum(session => entries.count(it => adds_to(plan, session, cell, it)))
+    == entries.count(it => adds_to(plan, none, cell, it))
+
+  last = entries.last() else return
+  rest = entries[..entries.size - 1]
+  each_is_in_one_session(plan, rest, cell)
+  sum_differs_at(
+    range_list(0, plan.setup.sessions),
+    last.key.session,
+    session => entries.count(it => adds_to(plan, session, cell, it)),
+    session => rest.count(it => adds_to(plan, session, cell, it)),
+  )
+}
