@@ -119,7 +119,13 @@ pub fn Plan.is_movable(self, slot: Slot) -> Bool {
 }
 
 // Whether nothing can go in the slot, since its session is served or its panelist is away.
-pub fn Plan.is_closed(self, slot: Slot) -> Bool { @is_locked(slot) or @is_away_at(slot) }
+pub fn Plan.is_closed(self, slot: Slot) -> Bool {
+  claim result
+    == (@served.has(slot.session)
+      or any it in @away { it.panelist == slot.panelist and it.session == slot.session })
+
+  @is_locked(slot) or @is_away_at(slot)
+}
 
 // Closed slots are left out, since those gaps are there to stay.
 pub fn Plan.empty_slots(self) -> List<Slot> {
