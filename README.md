@@ -61,7 +61,7 @@ from.
   which session. Suggestions and searches leave it alone. Its positions aren't reported as empty, or
   counted in the M of "N of M positions filled".
 - They get no sheet for it. The board flags the order, and that session's key lists who is away. The
-  CSV has no row for it.
+  CSV has no row for it. A session with no servings still has no key.
 - The marks stay when a session is marked as served or reopened, and can't be changed while it's served.
 - Removing a panelist or a session drops its marks, and a new one starts with none.
 - A saved study is turned away if it gives someone a serving where they're away, or if a mark names a
@@ -133,6 +133,9 @@ and can't be undone. If there have been several, each is offered.
 - No two servings share a code, and nobody smells a sample twice in one session. A sample that someone
   excludes is in their orders only in a served session. Only a session with a serving is marked as
   served, and only someone with a serving in it is absent. (plan.stet)
+- Nobody has a serving or a sheet in a session that they're marked away from, and those positions
+  aren't among the empty ones. Every mark names one of the study's panelists and sessions. (plan.stet,
+  sheets.stet)
 - No name is blank, no two samples or two panelists have one name, and only the study's own samples
   are excluded. Adding, renaming, removing and excluding all keep this. What counts as blank, or as
   the same name, is only tested. (setup.stet)
@@ -141,29 +144,37 @@ and can't be undone. If there have been several, each is offered.
   changes only when it's set, or when a session is reopened. Undo and Redo bring back another version's
   servings and marks whole, and New and Open replace the study, so those are outside this rule.
   (plan.stet, served_sessions.stet, search.stet, answer_key.stet)
+- Marking someone away takes out just their servings in that session, and unmarking adds none. Neither
+  changes anything in a served session. Otherwise a mark changes only when its panelist or its
+  session is removed, which drops it, or by Undo, Redo, New or Open. (away.stet, plan.stet)
+- Switching Balance each session is never refused, and changes no serving, code, pause or edition.
+  Sessions is 0 while it's off, and in a study of one session. (plan.stet, answer_key.stet,
+  balance.stet)
 - Reopening takes out just the session's excluded servings, as many as were counted for the question,
   and leaves the other sessions' marks alone. A change to the setup is refused just if a served
   session would go, lose a sample or a panelist that it has served, or change in length.
   (served_sessions.stet, plan.stet)
 - An exclusion or a heavy mark changes only when it's set, or when its sample or panelist is removed.
   That adding, renaming and removing do what they're asked is only tested. (setup.stet)
-- Placing or swapping is refused only if it would break a rule, move a pin or touch a served session.
-  A swap moves two servings with their codes, and no others. A sample that replaces another gets a
-  code that wasn't in use. Pinning changes only the pin, and clearing leaves pinned servings alone. A
-  change to the setup keeps just the servings that it still allows, and those that were served.
-  (plan.stet)
+- Placing or swapping is refused only if it would break a rule, move a pin, or touch a served session
+  or the order of someone who's away. A swap moves two servings with their codes, and no others. A
+  sample that replaces another gets a code that wasn't in use. Pinning changes only the pin, and
+  clearing leaves pinned servings alone. A change to the setup keeps just the servings that it still
+  allows, and those that were served. (plan.stet)
 - No run of edits and searches gives a sample a code that another has had. A sample is known by its
   letter here, so it keeps its codes if it's renamed. Undo and Redo forget no code that has been
   used, but that they bring one back with its own sample is only tested. (plan.stet)
 - Fill the gaps leaves every serving alone, and Even out leaves pinned servings and gaps alone.
   (search.stet)
 - The number worked out for each cell of the tables is exact for those who weren't absent: totals,
-  positions, pairs and successions. A succession is counted only between neighboring positions of one
-  panelist in one session. (counts.stet, cells.stet)
+  positions, pairs and successions, for all sessions or for any one. The sessions' totals, positions
+  and successions add up to those for all sessions. A succession is counted only between neighboring
+  positions of one panelist in one session. (counts.stet, cells.stet)
 - A suggested move is one that the plan accepts. It brings nobody a sample that they exclude, and
-  moves no pin and nothing in a served session. Its counts and figures are those of the plan with that
-  move made. A position's choices are just the other samples that are allowed there and would move no
-  pin, and in a served session there are none. (suggestions.stet)
+  touches no pin, no served session and no order of someone who's away. Its counts and figures for the
+  whole study are those of the plan with that move made. A position's choices are just the other
+  samples that are allowed there and would move no pin. There are none in a served session, or for
+  someone who's away. (suggestions.stet)
 - A group of counts scores 0 just when no two of them are more than one apart. (balance.stet)
 - Everyone with a serving in a session gets exactly one sheet for it, and nobody else does. A sheet
   has its panelist's codes in order. It has a pause after each heavy scent, or after each serving if
@@ -183,7 +194,7 @@ study or the browser's storage, even through another view. That doesn't cover th
 
 **Checked on every call:**
 
-- A saved study is read only if it keeps the first two rules above. The second is also checked
+- A saved study is read only if it keeps the first three rules above. The third is also checked
   whenever a plan gets a new setup.
 - A suggestion is offered only if counting the whole plan again, with the move made, gives a lower
   imbalance and no higher Repeats.
@@ -196,19 +207,22 @@ study or the browser's storage, even through another view. That doesn't cover th
   the sheets and the key, and check that the printed sheets' text is the same once everything has
   been renamed. A script prints the sheets and the key to PDF, and checks that no dialog, menu or
   other element changes the pages.
-- The imbalance's figures and their sum, against a plain model, and the tables' colors and the
-  servings that a count lights.
+- The imbalance's figures, Sessions among them, and their sum, against a plain model. The tables'
+  colors, the servings that a count lights, which session they show, and a preview of one session.
 - That a suggestion is found when there is one, that the first is the best single move, and the
   figures beside a position's choices. Past about 140 unpinned servings, only a sample of the moves
   is tried.
 - That Fill the gaps fills all that it can, and that Even out empties no position, reuses the codes
-  that it can, and never raises the imbalance or Repeats.
+  that it can, and never raises the imbalance or Repeats. That filling 12 samples, 24 people and 3
+  sessions of 4 leaves each session nearly even is tested for one seed. The search is random.
 - That codes are random, and that an edition changes when its session does. Two different sessions
   have one chance in a million of sharing an edition.
 - Which sessions are printed, the key's trays, the CSV, saving, files, undo, and working in two tabs.
   A script kills Chromium after an edit, and checks that the edit is still there.
 - Which session a refusal names, that reopening asks first, that a served session's gaps aren't
   reported, and the download of an unreadable study.
+- That "every session that isn't served" reaches each of them, how many servings a marking says it
+  took, which refusal is given, the M of "N of M", and the key's list of who is away.
 - That what's typed on the Study screen outlasts a reload, and that the keyboard can swap servings and
   reach each count and tooltip.
 
@@ -216,10 +230,11 @@ That each sheet prints on one A4 page was checked by hand, and isn't tested.
 
 ## The code
 
-It's all in site/src. The rules have no vars or views: setup, plan and its parts rearranging and
-served_sessions, counts, balance, cells, suggestions, sheets and answer_key. The fast, unproved sketch
-and the search's rounds only propose moves, which the plan then has to accept. The open study is in
-study.stet, those that can't be read are in unread.stet, and app.stet draws the four screens.
+It's all in site/src. The rules have no vars or views: setup, plan and its parts away,
+rearranging and served_sessions, counts, balance, cells, suggestions, sheets and answer_key. The fast,
+unproved sketch and the search's rounds only propose moves, which the plan then has to accept. The
+open study is in study.stet, those that can't be read are in unread.stet, and app.stet draws the four
+screens.
 
 Every table is an extra/data_table, and the menus, tabs, dialog, toasts, tooltips, shortcuts,
 exclusion picker, file button, icons and undo are Stet's too. Two parts that might fit were left.
