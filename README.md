@@ -21,6 +21,7 @@ The page opens on an example. Choose **New** to start your own, and **Save to fi
    serving onto another to swap them, which its menu can do too. The arrows move, Delete clears, and
    Ctrl+Z undoes. Point at a count to see the servings behind it, or at a suggested swap to see what
    it would change. Tab reaches those too, and the arrows move within a table.
+   In a position's menu the samples scroll by themselves, so that its other choices stay in view.
    **Fill the gaps** chooses for the empty positions. **Even out** may change any serving that isn't
    pinned, so mark a session as served once it has been.
 3. **Sheets.** Print a page for each panelist and session, in English or French.
@@ -68,6 +69,21 @@ from.
   panelist or a session that it lacks.
 
 The switch, and each marking or unmarking, are one step to undo, and are saved with the study.
+
+## Stand-ins
+
+In a session that isn't served, any position of an order that has a serving offers **Hand this order
+to a stand-in**. It lists those who have no serving in that session, in the panel's order, or says
+that nobody is free. That includes those who are away from it, so reserves can be kept marked away.
+
+- The servings move to the same positions, with their codes and pins, so the labeled blotters stay
+  right. A gap stays a gap. No other order or session changes.
+- The first panelist is marked away from that session, and the stand-in no longer is.
+- The page says who took whose order, and that the session's sheets and key need printing again.
+- Pins don't stop it, and nor does a higher imbalance or Repeats.
+- An order is handed over whole or not at all. Someone who excludes one of its samples is listed, but
+  picking them changes nothing. The page names the first such sample, and the list stays open.
+- It's one step to undo, and is saved with the study.
 
 ## Served sessions
 
