@@ -93,6 +93,9 @@ pub fn two_days() -> Plan {
   json.try_decode<Plan>(two_days_text()) else panic("it can't be read")
 }
 
+// Elsa is P05. She has no servings, and isn't away.
+pub fn two_days_with_reserve() -> Plan { with_setup(two_days(), it => it.add_panelist("Elsa")) }
+
 pub fn balanced_by_session(plan: Plan) -> Plan {
   with_setup(plan, it => it.balances_sessions = true)
 }

@@ -2,9 +2,10 @@
 // plan, and everything in them has to keep the claims on `Plan`.
 import json { Json }
 import random { Rng }
-import ./setup { Minutes, PanelistId, SampleId, Setup, Slot }
+import ./setup { Minutes, Panelist, PanelistId, SampleId, Setup, Slot }
 
 part away
+part handover
 part rearranging
 part served_sessions
 
@@ -74,7 +75,9 @@ pub type Plan {
   }
   // So no panelist or session that's added later can inherit a mark.
   claim every mark in @away { mark.fits(@setup) }
-  claim every pub method except [go_back_to, set_away, set_setup] { identical(@away, old @away) }
+  claim every pub method except [go_back_to, hand_over, set_away, set_setup] {
+    identical(@away, old @away)
+  }
 
 pub Plan is Json
 
@@ -86,6 +89,8 @@ pub type Refusal =
   | pinned
   | served(session: Int)
   | away(slot: Slot)
+  | no_order(panelist: PanelistId, session: Int)
+  | not_free(panelist: PanelistId, session: Int)
   | missing
 
 pub fn Move.slots(self) -> List<Slot> {

@@ -146,6 +146,7 @@ type Change =
   | reopen
   | absence
   | away
+  | hand_over
   | set_sessions
   | switch_balancing
   | pin
@@ -180,6 +181,9 @@ fn changed(plan: Plan, change: Change, edit rng: Rng) -> Plan {
     :reopen => next.reopen(slot.session)
     :absence => next.set_absent(slot.panelist, slot.session, rng.chance(0.7))
     :away => next.set_away(slot.panelist, slot.session, rng.chance(0.7))
+    :hand_over => if rng.choice(plan.stand_ins(slot.session)) is some(stand_in) {
+      next.hand_over(slot.panelist, stand_in.id, slot.session) catch _ {}
+    }
     :set_sessions => next = with_setup(
       plan,
       it => it.sessions = rng.between(1, 3),
@@ -251,7 +255,7 @@ test "through any run of changes, nobody who's away has a sheet, and a served se
     next = changed(plan, change, edit rng)
     for session in 0..next.setup.sessions {
       expect session_sheets(next, session).all(sheet => not next.is_away(sheet.panelist, session))
-      if change == :away and not plan.served.has(session) { continue }
+      if change is :away | :hand_over and not plan.served.has(session) { continue }
       for it in next.setup.panelists {
         expect next.is_away(it.id, session) == plan.is_away(it.id, session)
       }

@@ -30,6 +30,10 @@ pub fn refusal_text(setup: Setup, refusal: Refusal) -> Text {
     :served(session) =>
       "Session {session + 1} has been served. To make that change, reopen it first."
     :away(slot) => "{setup.panelist_name(slot.panelist)} is away from session {slot.session + 1}."
+    :no_order(panelist, session) =>
+      "{setup.panelist_name(panelist)} has no serving in session {session + 1} to hand over."
+    :not_free(panelist, session) =>
+      "{setup.panelist_name(panelist)} already has a serving in session {session + 1}."
     :missing => "That sample or position is no longer in the study."
   }
 }
