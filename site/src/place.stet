@@ -6,12 +6,14 @@ import ./carrying
 import ./editing { place_id }
 import ./parts { Letter, PauseMark, hue }
 import ./setup { Slot }
+import ./stand_in_dialog { StandInDialog }
 import ./study
 import ./suggestions { Choice, choices }
 import ./wording { refusal_text, signed, slot_name }
 
 pub view Place(slot: Slot) {
   var is_choosing = false
+  var is_handing_over = false
   live sample = study.plan.sample_at(slot)
   live name = @sample.map(id => study.setup.sample_name(id)) else "empty"
   live is_pinned = study.plan.is_pinned(slot)
@@ -64,10 +66,14 @@ pub view Place(slot: Slot) {
       "+"
     }
   </button>
-  if @is_choosing { <PlaceMenu slot={slot} on.close={@is_choosing = false}/> }
+  if @is_choosing {
+    <PlaceMenu slot={slot} on.hand_over={@is_handing_over = true} on.close={@is_choosing = false}/>
+  } else if @is_handing_over {
+    <StandInDialog from={slot.panelist} session={slot.session} on.close={@is_handing_over = false}/>
+  }
 }
 
-view PlaceMenu(slot: Slot, on.close) {
+view PlaceMenu(slot: Slot, on.hand_over, on.close) {
   live offered = choices(study.plan, slot)
   live excluded = study.setup.samples.filter(it => study.setup.excludes(slot.panelist, it.id))
 
@@ -102,7 +108,16 @@ view PlaceMenu(slot: Slot, on.close) {
       <p>"No sample is left for this position."</p>
     }
     if not @excluded.is_empty() { <p>"Excluded: {@excluded.map(it => it.name).join(", ")}"</p> }
-    if not study.plan.is_locked(slot) { <AwayItems slot={slot}/> }
+    if not study.plan.is_locked(slot) {
+      <hr/>
+      // This comes first, since marking someone away would lose the codes.
+      if study.plan.can_hand_over(slot.panelist, slot.session) {
+        <menus.MenuItem on.click={on.hand_over()}>
+          <Icon name={icons.users}/>"Hand this order to a stand-in"
+        </menus.MenuItem>
+      }
+      <AwayItems slot={slot}/>
+    }
   </menus.ContextMenu>
 }
 
@@ -130,7 +145,6 @@ view AwayItems(slot: Slot) {
     .filled_by(study.setup.sessions, session => Int(session))
     .filter(session => not study.plan.is_closed(Slot { ..slot, session }))
 
-  <hr/>
   if study.plan.is_away_at(slot) {
     <menus.MenuItem
       class="away-item"

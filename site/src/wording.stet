@@ -3,7 +3,7 @@ import ./balance { FairShare }
 import ./cells { Cell }
 import ./counts { Scope }
 import ./plan { Move, Plan, Refusal }
-import ./setup { Setup, Slot }
+import ./setup { PanelistId, Setup, Slot }
 
 pub table ordinal(position: Int) -> Text {
   0    => "1st"
@@ -40,6 +40,11 @@ pub fn refusal_text(setup: Setup, refusal: Refusal) -> Text {
 
 pub fn taken_out_text(servings: Int) -> Text {
   "{servings.with_noun("serving was", "servings were")} taken out of the orders."
+}
+
+pub fn handover_text(setup: Setup, from: PanelistId, to: PanelistId, session: Int) -> Text {
+  "{setup.panelist_name(to)} took {setup.panelist_name(from)}'s order in session {session + 1}. "
+    + "That session's sheets and key need printing again."
 }
 
 pub fn share_text(share: FairShare) -> Text {

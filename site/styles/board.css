@@ -102,6 +102,12 @@ button.place.away { border-color: transparent; background: var(--desk) }
 .choice small { color: var(--muted-foreground) }
 .choice b { margin-inline-start: auto; font-weight: 500; font-variant-numeric: tabular-nums }
 
+/* The list scrolls by itself, so that the question and Cancel stay in view. */
+dialog.stand-ins[open] { display: flex; flex-direction: column; width: 26rem; white-space: normal; overflow-wrap: anywhere }
+.stand-ins ul { margin: 8px -4px 0; padding: 4px; overflow-y: auto; list-style: none }
+.stand-ins li { margin: 0 }
+.stand-ins li button { justify-content: start; width: 100%; height: auto; padding-block: 6px; text-align: start; white-space: normal }
+
 .search-buttons { --gap: 8px; outline: none }
 .search-buttons progress { width: 4rem }
 
