@@ -83,8 +83,11 @@ view PlaceMenu(slot: Slot, on.hand_over, on.close) {
     popup_class="place-menu"
     on.close={on.close()}
   >
-    if not @offered.is_empty() { <p><span>"Best fit first"</span><span>"Imbalance"</span></p> }
-    for choice in @offered { <ChoiceItem slot={slot} choice={choice}/> }
+    <div class="choices">
+      if not @offered.is_empty() { <p><span>"Best fit first"</span><span>"Imbalance"</span></p> }
+      for choice in @offered { <ChoiceItem slot={slot} choice={choice}/> }
+      if not @excluded.is_empty() { <p>"Excluded: {@excluded.map(it => it.name).join(", ")}"</p> }
+    </div>
     if study.plan.is_away_at(slot) { <p>{refusal_text(study.setup, :away(slot))}</p> }
     if study.plan.is_locked(slot) {
       <p>"Session {slot.session + 1} has been served."</p>
@@ -107,7 +110,6 @@ view PlaceMenu(slot: Slot, on.hand_over, on.close) {
     } else if @offered.is_empty() and not study.plan.is_away_at(slot) {
       <p>"No sample is left for this position."</p>
     }
-    if not @excluded.is_empty() { <p>"Excluded: {@excluded.map(it => it.name).join(", ")}"</p> }
     if not study.plan.is_locked(slot) {
       <hr/>
       // This comes first, since marking someone away would lose the codes.

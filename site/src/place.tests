@@ -1,9 +1,10 @@
-import test_tabs { BrowserTab, css, role, wait }
-import ./helpers { plan_of, two_days, with_away }
+import test_tabs { BoundingBox, BrowserTab, css, role, wait }
+import ./helpers { plan_of, two_days, with_away, with_setup }
 import ./page_helpers {
   carry, choose_file, figures_on, open_two_days, open_with, orders_on, place, switch_balancing,
   totals_on,
 }
+import ./plan { Plan }
 
 with test_tabs
 
@@ -170,4 +171,79 @@ test "someone with no servings can be marked, and unmarking is a step to undo" {
   expect tab.is_visible("0 of 7 positions filled") and tab.is_focused(place(3, 1, 0))
   tab.click("Undo")
   expect tab.is_visible("0 of 6 positions filled")
+}
+
+fn with_26_samples(rows: [Str]) -> Plan {
+  with_setup(plan_of(8, rows), setup => {
+    for number in 9..=26 { setup.add_sample("Accord {number}") }
+  })
+}
+
+// Scrolling goes by whole pixels, so a box may stick out by part of one.
+fn is_within(inner: BoundingBox, outer: BoundingBox) -> Bool {
+  inner.y > outer.y - 1.0 and inner.y + inner.height < outer.y + outer.height + 1.0
+}
+
+fn expect_actions_in_view(tab: BrowserTab, name: Str) {
+  actions = css(".place-menu [role=menuitem]:not(.choice)")
+  expect tab.texts(actions) == [
+    "Swap with another position",
+    "Pin in place",
+    "Clear",
+    "Hand this order to a stand-in",
+    "Mark {name} away from session 1",
+    "Mark {name} away from every session that isn't served",
+  ]
+
+  menu = tab.bounding_box(css(".place-menu"))
+  expect is_within(menu, BoundingBox { x: 0.0, y: 0.0, width: 1280.0, height: 800.0 })
+  expect tab.bounding_boxes(actions).all(box => is_within(box, menu))
+  samples = tab.bounding_box(css(".choices"))
+  expect is_within(samples, menu) and samples.height > 90.0
+  expect not tab.bounding_boxes(actions).any(box => box.overlaps(samples))
+}
+
+test "with 26 samples, a menu's other choices are in view, and every sample can still be chosen" {
+  set_time_limit(240s)
+  tab = open_with(with_26_samples([".... ....", ".... ....", ".... ....", ".... ...."]))
+  tab.resize(1280, 800)
+  expect_filling(tab, 32)
+  (target, first) = (place(1, 0, 0), orders_on(tab)[2].first_bytes(1))
+  tab.press_in(target, "enter")
+  expect_actions_in_view(tab, "Bruno")
+  offered = tab.texts(css(".choice .letter"))
+  expect (offered + [first]).sorted().join("") == "ABCDEFGHIJKLMNOPQRSTUVWXYZ"
+
+  // The keys still start at the best fit, and bring each sample into view.
+  for sample in offered {
+    expect tab.texts(css(".choice:focus .letter")) == [sample]
+    expect is_within(tab.bounding_box(css(".choice:focus")), tab.bounding_box(css(".choices")))
+    tab.press("down")
+  }
+
+  expect tab.is_focused("Swap with another position")
+  tab.press("escape")
+  for sample in offered {
+    tab.click(target)
+    tab.click(css(".choice .letter", text: sample))
+    expect tab.texts(css("#place-1-0-0 .letter")) == [sample]
+  }
+}
+
+test "they're in view from any row, even with a long name and many exclusions" {
+  set_time_limit(120s)
+  name = "Marie-Christine de la Tour d'Auvergne"
+  tab = open_with(with_setup(with_26_samples(["A", "A", "A", "A", "A", "A", "A", "A"]), setup => {
+    for id in 0..8 {
+      setup.rename_panelist(id, "{name} {id}")
+      setup.set_excluded(id, setup.sample_ids()[6..])
+    }
+  }))
+
+  tab.resize(1280, 800)
+  for id in 0..8 {
+    tab.click(place(id, 0, 0))
+    expect_actions_in_view(tab, "{name} {id}")
+    tab.press("escape")
+  }
 }

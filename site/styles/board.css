@@ -96,6 +96,11 @@ button.place.away { border-color: transparent; background: var(--desk) }
   font-size: 12px;
 }
 
+/* The samples scroll in the height that the other choices leave. In a very low window, the whole menu does. */
+.place-menu [role="menu"] { max-height: var(--available-height); grid-template-rows: 1fr }
+.place-menu .choices { display: grid; overflow-y: auto }
+.place-menu .choices:has(.choice) { min-height: 3.5rem }
+
 /* These are long, so they wrap rather than widen the menu. */
 .place-menu .away-item { min-width: 16rem; height: auto; padding-block: 5px; contain: inline-size; white-space: normal }
 
