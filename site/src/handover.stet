@@ -45,6 +45,9 @@ pub fn Plan.hand_over(edit self, from: PanelistId, to: PanelistId, session: Int)
         and @is_away_at(slot) == old @is_away_at(slot))
   }
 
+  // So the other sessions' sheets and editions stay, as `kept_sessions_print_the_same` shows.
+  claim every other: Int { other == session or keeps_session(old self, self, other) }
+
   // No labeled blotter is wasted, not even one of the stand-in's own.
   claim every slot, serving in old @servings {
     @servings.get(slot) == serving or @servings.get(Slot { ..slot, panelist: to }) == serving
@@ -65,12 +68,31 @@ pub fn Plan.hand_over(edit self, from: PanelistId, to: PanelistId, session: Int)
   if not @has_order(from, session) { fail Refusal.no_order(from, session) }
   if @has_order(to, session) { fail Refusal.not_free(to, session) }
   for position in 0..@setup.positions {
+    invariant every slot, serving in @servings {
+      if slot.panelist == from and slot.session == session and slot.position < position {
+        @setup.allows(Slot { ..slot, panelist: to }, serving.sample)
+      }
+    }
+
     sample = @sample_at(Slot { panelist: from, session, position }) else continue
-    slot = Slot { panelist: to, session, position }
-    @check_arrival(slot, sample, slot)
+    arrival = Slot { panelist: to, session, position }
+    @check_arrival(arrival, sample, arrival)
   }
 
   for position in 0..@setup.positions {
+    invariant identical(self, Plan { ..old self, servings: @servings })
+    invariant every slot: Slot {
+      is_done = slot.session == session and slot.position < position
+      @servings.get(slot)
+        == if is_done and slot.panelist == from {
+          none
+        } else if is_done and slot.panelist == to {
+          (old @servings).get(Slot { ..slot, panelist: from })
+        } else {
+          (old @servings).get(slot)
+        }
+    }
+
     serving = @servings.swap_remove(Slot { panelist: from, session, position }) else continue
     @servings[Slot { panelist: to, session, position }] = serving
   }
