@@ -57,7 +57,7 @@ that isn't served, or to unmark them there. Nobody ever has a serving in a sessi
 from.
 
 - Marking takes out their servings there, even pinned ones, says how many, and retires those codes.
-  Unmarking leaves empty positions.
+  To keep the codes, hand the order to a stand-in instead. Unmarking leaves empty positions.
 - Nothing can be typed, chosen, swapped or dragged into that order, and trying says who is away from
   which session. Suggestions and searches leave it alone. Its positions aren't reported as empty, or
   counted in the M of "N of M positions filled".
@@ -161,8 +161,16 @@ and can't be undone. If there have been several, each is offered.
   servings and marks whole, and New and Open replace the study, so those are outside this rule.
   (plan.stet, served_sessions.stet, search.stet, answer_key.stet)
 - Marking someone away takes out just their servings in that session, and unmarking adds none. Neither
-  changes anything in a served session. Otherwise a mark changes only when its panelist or its
-  session is removed, which drops it, or by Undo, Redo, New or Open. (away.stet, plan.stet)
+  changes anything in a served session. Otherwise a mark changes only in a handover, when its
+  panelist or its session is removed, which drops it, or by Undo, Redo, New or Open. (away.stet,
+  plan.stet)
+- An order is handed over whole or not at all. Each serving keeps its position, sample, code and pin,
+  and none is lost. The first panelist is then away from that session, and the stand-in isn't. Nobody
+  else's order or mark changes, and nor do any other session's servings, marks, sheets or edition.
+  (handover.stet, answer_key.stet)
+- The stand-ins for a session are just those who have no serving in it, in the order of their numbers.
+  A handover is refused just if the session is served, the order has no serving, or the person picked
+  isn't one of those or excludes one of its samples. (handover.stet)
 - Switching Balance each session is never refused, and changes no serving, code, pause or edition.
   Sessions is 0 while it's off, and in a study of one session. (plan.stet, answer_key.stet,
   balance.stet)
@@ -239,6 +247,9 @@ study or the browser's storage, even through another view. That doesn't cover th
   reported, and the download of an unreadable study.
 - That "every session that isn't served" reaches each of them, how many servings a marking says it
   took, which refusal is given, the M of "N of M", and the key's list of who is away.
+- Which positions offer a handover, what the page says of one, and that it's one step to undo and works
+  by keyboard. That a position's other choices stay in view beside 26 samples is tested in a window of
+  1280 by 800. In a very low window, the whole menu scrolls.
 - That what's typed on the Study screen outlasts a reload, and that the keyboard can swap servings and
   reach each count and tooltip.
 
@@ -246,14 +257,16 @@ That each sheet prints on one A4 page was checked by hand, and isn't tested.
 
 ## The code
 
-It's all in site/src. The rules have no vars or views: setup, plan and its parts away,
+It's all in site/src. The rules have no vars or views: setup, plan and its parts away, handover,
 rearranging and served_sessions, counts, balance, cells, suggestions, sheets and answer_key. The fast,
 unproved sketch and the search's rounds only propose moves, which the plan then has to accept. The
 open study is in study.stet, those that can't be read are in unread.stet, and app.stet draws the four
 screens.
 
 Every table is an extra/data_table, and the menus, tabs, dialog, toasts, tooltips, shortcuts,
-exclusion picker, file button, icons and undo are Stet's too. Two parts that might fit were left.
+exclusion picker, file button, icons and undo are Stet's too. Three parts that might fit were left.
 The lists of extra/sortable insert a row and shift the rest, while here two servings trade places in
 a table of fixed slots, so the board uses only its `dragging` helper. And data_table's grid is for
 selecting and editing cells, while a count is a button, so the tables use only its rules for the keys.
+The combobox is for picking by typing, while few people are usually free to stand in, so they're
+buttons in a dialog.
