@@ -27,7 +27,8 @@ The page opens on an example. Choose **New** to start your own, and **Save to fi
 3. **Sheets.** Print a page for each panelist and session, in English or French.
 4. **Key.** Print the codes to write on each sample's blotters and the tray to lay out for each
    panelist, or download them as CSV. A session's sheets and key carry the same edition number. If
-   the numbers differ, the orders were changed between the two printings.
+   the numbers differ, the orders or the pauses were changed between the two printings. Renaming doesn't
+   change the number, so print the key again after that.
 
 The *imbalance* adds up how far the counts are from even. In each group of counts that ought to be
 equal, a count costs nothing at the group's mean, rounded down, or at one more. Each step further
@@ -144,82 +145,99 @@ and can't be undone. If there have been several, each is offered.
 
 ## The rules, and how they're checked
 
-**Proved,** for every plan, of the calls that return:
+**Proved,** for every study, with three limits that all the rules below share:
 
-- No two servings share a code, and nobody smells a sample twice in one session. A sample that someone
-  excludes is in their orders only in a served session. Only a session with a serving is marked as
-  served, and only someone with a serving in it is absent. (plan.stet)
-- Nobody has a serving or a sheet in a session that they're marked away from, and those positions
-  aren't among the empty ones. Every mark names one of the study's panelists and sessions. (plan.stet,
-  sheets.stet)
-- No name is blank, no two samples or two panelists have one name, and only the study's own samples
-  are excluded. Adding, renaming, removing and excluding all keep this. What counts as blank, or as
-  the same name, is only tested. (setup.stet)
-- Marking a session as served changes none of its servings, codes, pins or pauses, and nor does any
-  later edit or search, until it's reopened. So its sheets and its edition stay the same. An absence
-  changes only when it's set, or when a session is reopened. Undo and Redo bring back another version's
-  servings and marks whole, and New and Open replace the study, so those are outside this rule.
-  (plan.stet, served_sessions.stet, search.stet, answer_key.stet)
-- Marking someone away takes out just their servings in that session, and unmarking adds none. Neither
-  changes anything in a served session. Otherwise a mark changes only in a handover, when its
-  panelist or its session is removed, which drops it, or by Undo, Redo, New or Open. (away.stet,
-  plan.stet)
-- An order is handed over whole or not at all. Each serving keeps its position, sample, code and pin,
-  and none is lost. The first panelist is then away from that session, and the stand-in isn't. Nobody
-  else's order or mark changes, and nor do any other session's servings, marks, sheets or edition.
-  (handover.stet, answer_key.stet)
-- The stand-ins for a session are just those who have no serving in it, in the order of their numbers.
-  A handover is refused just if the session is served, the order has no serving, or the person picked
-  isn't one of those or excludes one of its samples. (handover.stet)
-- Switching Balance each session is never refused, and changes no serving, code, pause or edition.
-  Sessions is 0 while it's off, and in a study of one session. (plan.stet, answer_key.stet,
-  balance.stet)
-- Reopening takes out just the session's excluded servings, as many as were counted for the question,
-  and leaves the other sessions' marks alone. A change to the setup is refused just if a served
-  session would go, lose a sample or a panelist that it has served, or change in length.
-  (served_sessions.stet, plan.stet)
+- The proofs are about the code that changes a study and works out its counts, sheets and key. That a
+  click or a typed name reaches that code, and that the screen and the paper show its answer, is only
+  tested. Nor is it proved that this code never stops with an error.
+- A rule about what a change leaves alone covers edits and searches. It doesn't cover Undo, Redo, New
+  or Open, which bring in another version or another study whole.
+- A sample is known by its letter, and a panelist by their number. So renaming one changes the names in
+  the key, even for a served session, while the codes and the edition stay the same.
+
+*Every study* (plan.stet, setup.stet)
+
+- No two servings share a code, and nobody smells a sample twice in one session.
+- Nobody has a serving of a sample that they exclude, except in a served session.
+- Nobody has a serving in a session that they're away from. Every away mark names one of the study's
+  panelists and sessions.
+- A served session has at least one serving, and only someone with a serving in it can be absent.
+- No name is blank, no two samples or two panelists have the same name, and only the study's own
+  samples are excluded. What counts as blank, or as the same name, is only tested.
+
+*Editing and searching* (plan.stet, setup.stet, search.stet)
+
+- A code that one sample has had is never given to another. Undo and Redo forget no used code, but that
+  they bring each back with its own sample is only tested. Opening an older file forgets the codes that
+  were drawn since it was saved.
+- Placing or swapping is refused only if it would break a rule above, move a pin, or touch a served
+  session or the order of someone who's away.
+- A swap moves two servings with their codes, and no others. A sample that replaces another gets a code
+  that wasn't in use. Pinning changes only the pin, and clearing leaves pinned servings alone.
+- Fill the gaps leaves every serving alone, and Even out leaves pinned servings and gaps alone. That
+  either makes the orders more even is only tested.
+- A change to the samples, the panel or the study's size keeps just the servings that it still allows,
+  and those that were served.
 - An exclusion or a heavy mark changes only when it's set, or when its sample or panelist is removed.
-  That adding, renaming and removing do what they're asked is only tested. (setup.stet)
-- Placing or swapping is refused only if it would break a rule, move a pin, or touch a served session
-  or the order of someone who's away. A swap moves two servings with their codes, and no others. A
-  sample that replaces another gets a code that wasn't in use. Pinning changes only the pin, and
-  clearing leaves pinned servings alone. A change to the setup keeps just the servings that it still
-  allows, and those that were served. (plan.stet)
-- No run of edits and searches gives a sample a code that another has had. A sample is known by its
-  letter here, so it keeps its codes if it's renamed. Undo and Redo forget no code that has been
-  used, but that they bring one back with its own sample is only tested. (plan.stet)
-- Fill the gaps leaves every serving alone, and Even out leaves pinned servings and gaps alone.
-  (search.stet)
-- The number worked out for each cell of the tables is exact for those who weren't absent: totals,
-  positions, pairs and successions, for all sessions or for any one. The sessions' totals, positions
-  and successions add up to those for all sessions. A succession is counted only between neighboring
-  positions of one panelist in one session. (counts.stet, cells.stet)
-- A suggested move is one that the plan accepts. It brings nobody a sample that they exclude, and
-  touches no pin, no served session and no order of someone who's away. Its counts and figures for the
-  whole study are those of the plan with that move made. A position's choices are just the other
-  samples that are allowed there and would move no pin. There are none in a served session, or for
-  someone who's away. (suggestions.stet)
-- A group of counts scores 0 just when no two of them are more than one apart. (balance.stet)
-- Everyone with a serving in a session gets exactly one sheet for it, and nobody else does. A sheet
-  has its panelist's codes in order. It has a pause after each heavy scent, or after each serving if
-  that was asked for, and nowhere else. A served session goes by the marks and settings that it had
-  when it was marked. (sheets.stet)
-- Changing the title or any name changes no sheet and no edition number. Apart from its edition, a
-  sheet depends only on its codes and pauses. The edition does depend on which letter is behind
-  each code, since it has to change when the key does. (sheets.stet, answer_key.stet)
-- The key lists each serving's code once, under its own sample and session, and lists no other
-  codes. So a code on a sheet leads to the sample that was planned there. (answer_key.stet)
+  That adding, renaming and removing do what they're asked is only tested.
+- Switching Balance each session is never refused, and changes no serving, code, pause or edition.
 
-The proofs stop at these functions' answers. None says that a screen passes them the right plan, or
-draws what they return.
+*Served sessions* (served_sessions.stet, plan.stet, answer_key.stet)
+
+- A session keeps its servings, codes, pins, pauses and edition when it's marked as served, and until
+  it's reopened. So the same people get sheets, with the same codes and pauses.
+- An absence changes only when it's set, or when its session is reopened.
+- Served sessions block a change to the study exactly when it would remove one of them, remove a sample
+  or a panelist that has a serving in one, or change the number of positions.
+- Reopening takes out just that session's excluded servings, as many as it counted when it asked. Other
+  sessions stay served, and keep their absences.
+
+*Away marks and stand-ins* (away.stet, handover.stet, plan.stet)
+
+- Marking someone away takes out just their servings in that session, and unmarking adds none. Neither
+  changes a served session. Their positions there aren't counted as gaps.
+- Otherwise an away mark changes only in a handover, or when its panelist or its session is removed.
+- An order is handed over whole or not at all. Each serving keeps its position, sample, code and pin.
+  The first panelist is then away from that session, and the stand-in isn't.
+- A handover changes nobody else's order or away marks, and no other session's servings, away marks,
+  sheets or edition.
+- The stand-ins for a session are just those who have no serving in it, in the order of their numbers.
+- A handover is refused exactly when the session is served, the order has no serving, or the person
+  picked isn't a stand-in or excludes one of the order's samples.
+
+*Counts and suggestions* (counts.stet, cells.stet, balance.stet, suggestions.stet)
+
+- Every total, position, pair and succession count is exact, for all sessions or for any one, leaving
+  out those who were absent. The sessions' counts add up to the whole study's, except for pairs.
+- A succession is counted only between neighboring positions of one panelist in one session.
+- A group of counts scores 0 exactly when no two of them are more than one apart. That the imbalance
+  scores the right groups is only tested, so it isn't proved that an imbalance of 0 means even tables.
+- The Sessions figure is 0 while Balance each session is off, and in a study of one session.
+- A suggested move can always be made. It brings nobody a sample that they exclude, and touches no pin,
+  no served session and no order of someone who's away. The counts and figures that it promises for the
+  whole study are those that the move gives.
+- A position's menu offers just the other samples that are allowed there and would move no pin. It
+  offers none in a served session, or for someone who's away.
+
+*Sheets and the key* (sheets.stet, answer_key.stet)
+
+- Everyone with a serving in a session gets exactly one sheet for it, and nobody else does.
+- A sheet has its panelist's codes in order. It has a pause after each heavy scent, or after each serving
+  if that was asked for, and nowhere else. A served session keeps the pauses that it had when it was marked.
+- Changing the title or any name changes no sheet and no edition. Only a sheet's pauses and its edition
+  depend on which samples are behind its codes. That the edition changes when a serving or a pause does
+  is only tested.
+- The key's "Blotters to label" has each serving's code once, under its own sample and session, and has
+  no other codes. So a code on a sheet leads to the sample that was planned there. The key's trays and
+  the CSV are only tested.
 
 **Checked by the compiler:** the view that draws a sheet is given no text, and can't read the open
 study or the browser's storage, even through another view. That doesn't cover the screen around it.
 
 **Checked on every call:**
 
-- A saved study is read only if it keeps the first three rules above. The third is also checked
-  whenever a plan gets a new setup.
+- A saved study is read only if it keeps the rules under *Every study*. The last of those is also
+  checked whenever the samples, the panel or the settings change.
 - A suggestion is offered only if counting the whole plan again, with the move made, gives a lower
   imbalance and no higher Repeats.
 - Each serving that a search chooses is placed as one by hand would be. If the plan refused it, the
