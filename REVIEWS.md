@@ -57,3 +57,64 @@ All on the built page in Chromium, mostly by real mouse and key events.
   handover. Double clicks, and an edit or a change of screen during a search.
 - Full storage, a saved study cut short, and files that were cut, doubled or broke a rule. Odd names and
   titles, such as `(+)-Carvone` beside `(-)-Carvone`, markup, tabs and slashes.
+
+## 2027-01-08, of 65b120c
+
+One new bug. The code hasn't changed since the review above, so its bug and its questions stand.
+
+### Bug: the key cuts off long names, so two samples can be printed under the same one
+
+**Input.** On the example, rename sample C to `HYDROXYCITRONELLAL_DPG_100`, and F to
+`HYDROXYCITRONELLAL_DPG_10`. Go to Key, and print it on A4.
+
+**What it did.** Under "Blotters to label", both read `HYDROXYCITRONELLAL_DPG_10`, cut at the right
+margin with no ellipsis. So session 1's codes 103, 148, 339, 557 and 938, which are for the pure
+material, stand under the name of its dilution. Only the letters differ, and the trays below have the
+whole names. It takes about 25 capitals with no space or hyphen.
+
+In the other columns, a longer name disappears behind its neighbor's letter, on screen too. With B, C
+and F named `HYDROXYCITRONELLAL_LOT27_DPG_10`, `…_50` and `…_01`, none of the three endings was printed,
+on A4 or on Letter.
+
+**The right answer.** Each sample's whole name. This list says which bottle each blotter is dipped in,
+and README.md says that a code leads to the sample that was planned there. The page accepts these names
+as different, and a lot or a dilution usually comes at the end of one.
+
+### For the owner to decide
+
+I saw each of these too. They're numbered on from those above.
+
+8. **Should a sample's exact name come first in "Must not smell"?** Add `Rose` to the example. In
+   Camille's field, type `Rose` and press Enter. That excludes Rose de mai, which the list had
+   highlighted, and the first suggestion then gives Camille Rose.
+9. **Should the page warn when a served session holds a newly excluded sample?** README.md says to
+   freeze a session by marking it as served, so it may still be to come. Mark the example's session 2,
+   and exclude Oud for Amélie. Nothing is said, and the key still lays out 786 Oud for her, unflagged.
+10. **Should every page of the key carry its session and edition?** With 30 panelists and 5 positions,
+    each session takes two pages. The second has trays, but no session, edition or "Not for panelists",
+    so it can be taken for another session's or an older printing's. The CSV has no edition either.
+11. **Should a letter typed in a position's menu only ever mean a sample?** A click opens the menu, where
+    a letter highlights that sample and Enter places it. If the sample isn't on offer, the letter goes
+    to a command. C and Enter on a position that has C cleared it, without a word. M and Enter, for
+    someone who excludes M, marked them away and took out their order.
+12. **Does "with no server" mean that the page should open from a folder?** Opened from disk, the built
+    index.html says only "This page doesn't run from a file. Put it on a web server." README.md doesn't
+    say that it has to be hosted.
+
+### What I tried
+
+All on the built page in Chromium, mostly by real mouse, touch and key events. Nothing else failed.
+
+- The key as it looks in a PDF, with long, numeric and Arabic names, and from dark mode. Its CSV.
+- 40 random studies with served sessions, absences, away marks, pins, gaps and later exclusions, against
+  a separate model. It agreed on the best single move in each, on 157 figures beside a position's
+  choices, and on the servings that 80 counts light. 35 previews matched what their moves then did.
+- Fill the gaps and Even out on 12 sizes, from one sample or one panelist up to known balanced designs.
+  Ten reached 0. An 8 by 8 square, where 0 is possible, stopped at 8, and 6 samples for 30 people in 2
+  sessions of 3 stopped at 3. README.md allows that.
+- Swiping, dragging and a canceled touch on a tablet, and turning the wheel during a drag. Ctrl+Z on an
+  AZERTY keyboard and in fields, refused renames and resizes, double clicks on Remove, a name left half
+  typed for Undo or New, and pasting more names than fit.
+- Storage that's blocked, and Chromium killed 0.1 to 2 s after a handover. Files without the newer
+  fields, with a byte-order mark or with huge codes, and JSON that isn't a study.
+- The largest study with 19,900 codes retired. It filled in 6 s with no code twice, and reloaded in 1 s.
