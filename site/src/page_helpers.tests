@@ -29,6 +29,8 @@ pub fn totals_on(tab: BrowserTab) -> List<Text> { tab.texts(css(".of-positions t
 
 pub fn figures_on(tab: BrowserTab) -> List<Text> { tab.texts(css(".balance .figure")) }
 
+pub fn toasts_on(tab: BrowserTab) -> List<Text> { tab.texts(css(".toast > span")) }
+
 pub fn switch_balancing(tab: BrowserTab) {
   for control in ["Study", "Balance each session", "Orders"] { tab.click(control) }
 }
