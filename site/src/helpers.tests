@@ -1,5 +1,5 @@
 import json
-import random
+import random { Rng }
 import ./plan { Plan, Refusal }
 import ./setup { Setup, Slot, letter }
 
@@ -152,4 +152,25 @@ pub fn random_plan(seed: Int) -> Plan {
     it.set_excluded(rng.below(3), it.sample_ids().filter(_ => rng.chance(0.4)))
     it.set_heavy(rng.below(7), rng.chance(0.5))
   })
+}
+
+const spaces = [" ", "\t", "\u{a0}", "\u{2003}", "\u{2009}", "\u{202f}", "\u{3000}"]
+const unseen = ["\u{ad}", "\u{200b}", "\u{200c}", "\u{200d}", "\u{200e}", "\u{2060}", "\u{feff}"]
+
+fn some_of(kinds: [Str], least: Int, edit rng: Rng) -> Text {
+  List.filled_by(rng.between(least, 2), _ => "{kinds[rng.below(kinds.size)]}").join("")
+}
+
+// One of the many ways to type a name that all look the same.
+pub fn disguised(name: Str, edit rng: Rng) -> Text {
+  var typed = some_of(spaces, 0, edit rng) + some_of(unseen, 0, edit rng)
+  for char in name.chars {
+    typed += if char == ' ' {
+      some_of(spaces, 1, edit rng) + some_of(unseen, 0, edit rng) + some_of(spaces, 0, edit rng)
+    } else {
+      "{char}" + some_of(unseen, 0, edit rng)
+    }
+  }
+
+  typed + some_of(spaces, 0, edit rng) + some_of(unseen, 0, edit rng)
 }

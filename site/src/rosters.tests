@@ -1,5 +1,9 @@
+import json
+import random
 import test_tabs { BrowserTab, css, open_tab, role }
-import ./page_helpers { toasts_on }
+import ./helpers { disguised, oud_trial }
+import ./page_helpers { open_with, toasts_on }
+import ./plan { Plan }
 
 with test_tabs
 
@@ -80,4 +84,78 @@ test "any other text is cleared, and the page says that it excluded nothing" {
   tab.type(field("Inès"), "Lav")
   tab.press("enter")
   expect shown_for(tab, "Inès") == ["Lavande"]
+}
+
+// The names of the samples that the saved study has as excluded for the person.
+fn saved_for(tab: BrowserTab, name: Str) -> List<Text> {
+  text = tab.stored(:unsent, "study") else panic("nothing is saved")
+  plan = json.try_decode<Plan>(text) else panic("it can't be read")
+  person =
+    plan.setup.panelists.first_where(it => it.name == name) else panic("nobody has that name")
+  plan.setup.samples.filter(it => person.excluded.has(it.id)).map(it => it.name)
+}
+
+type Exit =
+  | tab_key
+  | back_tab
+  | closed_list
+  | elsewhere
+  | another_field
+  | another_screen
+  | reload
+  | new_tab
+
+// Returns the tab that then shows the Study screen.
+fn leave_by(tab: BrowserTab, exit: Exit) -> BrowserTab {
+  match exit {
+    :tab_key => tab.press("tab")
+    :back_tab => tab.press("shift+tab")
+    :closed_list => for key in ["escape", "tab"] { tab.press(key) }
+    :elsewhere => tab.click(css("h1"))
+    :another_field => tab.focus(field("Chloé"))
+    :another_screen => for screen in ["Key", "Study"] { tab.click(screen) }
+    :reload => {
+      tab.reload()
+      tab.click("Study")
+    }
+    :new_tab => {
+      tab.close()
+      next = open_tab("/")
+      next.click("Study")
+      return next
+    }
+  }
+
+  tab
+}
+
+test "whatever was typed, and however it's left, a field shows just what's excluded" {
+  set_time_limit(240s)
+  exit = Exit.all[each(0..Exit.all.size)]
+  var rng = random.new(Int(exit)), tab = open_with(oud_trial())
+  tab.click("Study")
+
+  // Each text has the sample that it names, or "" if it names none.
+  var texts: List<(Text, Text)> = [
+    (disguised("ROSE de mai", edit rng), "Rose de mai"),
+    (disguised("iris", edit rng), "Iris"),
+    ("Oud", "Oud"),
+    ("oud ", "Oud"),
+    ("Rose", ""),
+    ("Irís", ""),
+    ("Iris, Oud", ""),
+    (disguised(" ", edit rng), ""),
+  ]
+  rng.shuffle(edit texts)
+  var named = Set<(Text, Text)>()
+  for (typed, sample) in texts {
+    name = ["Anne", "Bruno"][rng.below(2)]
+    named.add((name, sample))
+    tab.paste(field(name), typed)
+    tab = leave_by(tab, exit)
+    for person in ["Anne", "Bruno"] {
+      wanted = oud_trial().setup.samples.map(it => it.name).filter(it => named.has((person, it)))
+      expect shown_for(tab, person) == saved_for(tab, person) == wanted
+    }
+  }
 }

@@ -1,4 +1,5 @@
-import random { Rng }
+import random
+import ./helpers { disguised }
 
 test "a sample keeps its letter when another is removed, and a new one takes the free letter" {
   var setup = Setup {}
@@ -47,27 +48,6 @@ test "a new sample doesn't inherit the exclusions of the one whose letter it tak
   setup.remove_sample(0)
   setup.add_sample("Rose")
   expect not setup.excludes(0, 0)
-}
-
-const spaces = [" ", "\t", "\u{a0}", "\u{2003}", "\u{2009}", "\u{202f}", "\u{3000}"]
-const unseen = ["\u{ad}", "\u{200b}", "\u{200c}", "\u{200d}", "\u{200e}", "\u{2060}", "\u{feff}"]
-
-fn some_of(kinds: [Str], least: Int, edit rng: Rng) -> Text {
-  List.filled_by(rng.between(least, 2), _ => "{kinds[rng.below(kinds.size)]}").join("")
-}
-
-// One of the many ways to type a name that all look the same.
-fn disguised(name: Str, edit rng: Rng) -> Text {
-  var typed = some_of(spaces, 0, edit rng) + some_of(unseen, 0, edit rng)
-  for char in name.chars {
-    typed += if char == ' ' {
-      some_of(spaces, 1, edit rng) + some_of(unseen, 0, edit rng) + some_of(spaces, 0, edit rng)
-    } else {
-      "{char}" + some_of(unseen, 0, edit rng)
-    }
-  }
-
-  typed + some_of(spaces, 0, edit rng) + some_of(unseen, 0, edit rng)
 }
 
 type Entry = add_sample | rename_sample | add_panelist | rename_panelist
