@@ -35,6 +35,13 @@ equal, a count costs nothing at the group's mean, rounded down, or at one more. 
 away costs more: 1, 3, 6 and so on. Exclusions and served sessions can put 0 out of reach, and the
 search isn't sure to find the lowest figure there is.
 
+## Exclusions
+
+Under **Must not smell**, pick a sample from the list, or type its whole name and leave the field.
+Picking excludes only what was picked. Once a field is left, it shows just what's excluded. Any other
+text is cleared, and unless it was blank, the page says that it excluded nothing. Backspace in an empty
+field removes the last exclusion.
+
 ## Each session as its own day
 
 **Balance each session** is a switch on the Study screen. It's on in a blank study, and off in the

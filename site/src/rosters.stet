@@ -4,10 +4,12 @@ import storage
 import text_search
 import extra/data_table { actions_column, column }
 import widgets/combobox { MultiSelect, Option }
+import widgets/toasts
 import ./parts { Letter, all_rows }
-import ./setup { Panelist, Sample, letter, panelist_number }
+import ./setup { Panelist, Sample, letter, panelist_number, reads_as_blank }
 import ./setup_edits { Rejected, add_each, change, problem_text, rename }
 import ./study
+import ./wording { nothing_excluded_text }
 
 pub view SampleRoster() {
   live columns = [
@@ -96,21 +98,46 @@ fn option_for(sample: Sample) -> Option { Option { value: "{sample.id}", label: 
 view Exclusions(panelist: Panelist) {
   var typed = ""
 
+  // A MultiSelect keeps its own text, so the way to clear that is to draw a new one.
+  var times_cleared = 0
+  live named = study.setup.sample_named(@typed)
+
   fn exclude(chosen: [Option]) {
     ids = study.setup.sample_ids().filter(id => chosen.any(option => option.value == "{id}"))
     change(it => it.set_excluded(panelist.id, ids))
   }
 
-  <MultiSelect
-    aria-label="Excluded for {panelist.name}"
-    placeholder={if panelist.excluded.is_empty() { "No exclusions" } else { "" }}
-    chosen={study.setup.samples.filter(it => panelist.excluded.has(it.id)).map(option_for)}
-    options={study.setup.samples
-      .filter(it => text_search.contains(it.name, @typed))
-      .map(option_for)}
-    on.search={@typed = value}
-    on.change={exclude(value)}
-  />
+  // Text that stayed in the field would read as an exclusion.
+  fn settle_text() {
+    if @typed.is_empty() { return }
+    if @named is some(sample) {
+      if not panelist.excluded.has(sample) {
+        change(it => it.set_excluded(panelist.id, panelist.excluded + [sample]))
+      }
+    } else if not reads_as_blank(@typed) {
+      toasts.show(nothing_excluded_text(@typed.trim(), panelist.name), kind: :warning)
+    }
+
+    @typed = ""
+    @times_cleared += 1
+  }
+
+  // A press on a chip keeps the focus in the text, or the chip would be replaced before its click.
+  <div on.mousedown={if not @typed.is_empty() { event.prevent_default() }}>
+    <MultiSelect
+      key={@times_cleared}
+      aria-label="Excluded for {panelist.name}"
+      placeholder={if panelist.excluded.is_empty() { "No exclusions" } else { "" }}
+      chosen={study.setup.samples.filter(it => panelist.excluded.has(it.id)).map(option_for)}
+      options={study.setup.samples
+        .filter(it => text_search.contains(it.name, @typed))
+        .map(option_for)}
+      on.search={@typed = value}
+      on.change={exclude(value)}
+      on.mousedown={event.stop_propagation()}
+      on.blur={settle_text()}
+    />
+  </div>
 }
 
 view RemoveButton(what: Str, ...button) {

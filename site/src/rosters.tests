@@ -86,6 +86,18 @@ test "any other text is cleared, and the page says that it excluded nothing" {
   expect shown_for(tab, "Inès") == ["Lavande"]
 }
 
+test "a chip can be removed while there's text, which is settled once the field is left" {
+  tab = open_example()
+  tab.type(field("Éloïse"), "Lavande")
+  tab.click("Remove: Oud")
+  expect tab.is_focused(field("Éloïse")) and tab.value(field("Éloïse")) == "Lavande"
+  expect saved_for(tab, "Éloïse") == ["Vétiver"]
+  tab.press("tab")
+  expect shown_for(tab, "Éloïse") == saved_for(tab, "Éloïse") == ["Lavande", "Vétiver"]
+  tab.press_in(field("Éloïse"), "backspace")
+  expect saved_for(tab, "Éloïse") == ["Lavande"]
+}
+
 // The names of the samples that the saved study has as excluded for the person.
 fn saved_for(tab: BrowserTab, name: Str) -> List<Text> {
   text = tab.stored(:unsent, "study") else panic("nothing is saved")

@@ -206,6 +206,27 @@ fn squeezed(text: Str) -> Text {
 // key is taken again because squeezing can bring an accent next to its letter.
 fn reading(name: Str) -> Text { unicode.name_key(squeezed(unicode.name_key(name))) }
 
+pub fn reads_as_blank(typed: Str) -> Bool { reading(typed).is_empty() }
+
+// The sample whose whole name was typed. Of two that read alike, it prefers one that's spelled so.
+pub fn Setup.sample_named(self, typed: Str) -> SampleId? {
+  spec alike = @samples.filter(it => reading(it.name) == reading(typed))
+  claim (result is none) == (reads_as_blank(typed) or alike.is_empty())
+  claim if result is some(id) {
+    any it in alike { it.id == id }
+  }
+
+  // A sample's own name never stands for another, even in an older study.
+  claim if is_readable(self) and result is some(id) {
+    every it in @samples { it.name != typed or it.id == id }
+  }
+
+  if reads_as_blank(typed) { return none }
+  spelled = @samples.first_where(it => unicode.name_key(it.name) == unicode.name_key(typed))
+  if spelled is some(sample) { return sample.id }
+  @samples.first_where(it => reading(it.name) == reading(typed))?.id
+}
+
 fn checked_name(typed: Str, others: [Text]) -> Text {
   claim if succeeds { not is_blank(result) and not reading(result).is_empty() }
   claim if succeeds {

@@ -89,3 +89,25 @@ test "however it's typed, a name is refused just if it reads as nothing or as an
     expect problem_with(setup, entry, disguised(name, edit rng)) == problem
   }
 }
+
+test "however it's typed, a whole name finds its sample, and no other text finds any" (seed: u16) {
+  var rng = random.new(seed), setup = Setup {}
+  for name in ["Thé de mai", "Thé"] { setup.add_sample(disguised(name, edit rng)) }
+  for (name, sample) in [
+    ("THE\u{301} DE MAI", some(0)),
+    ("thé", 1),
+    ("The", none),
+    ("Thé de", none),
+    (" ", none),
+  ] {
+    expect setup.sample_named(disguised(name, edit rng)) == sample
+  }
+}
+
+test "in an older study, names that read alike each find their own sample, and a blank finds none" {
+  names: List<Text> = ["Rose de mai", "Rose  de mai", "\u{200b}"]
+  setup = Setup { samples: List.filled_by(3, id => Sample { id, name: names[id] }) }
+  expect setup.is_sound()
+  expect setup.sample_named("rose de mai") == 0 and setup.sample_named("rose  de mai") == 1
+  expect setup.sample_named("") is none
+}

@@ -6,7 +6,7 @@ import ./setup_edits { change }
 import ./study
 
 pub view SetupScreen() {
-  // A title or a name is saved when the focus leaves its field, which a reload wouldn't make it do.
+  // What's typed is saved when the focus leaves its field, which a reload wouldn't make it do.
   task save_what_is_typed {
     loop {
       await Window.wait_for(["beforeunload", "pagehide"])

@@ -42,6 +42,10 @@ pub fn taken_out_text(servings: Int) -> Text {
   "{servings.with_noun("serving was", "servings were")} taken out of the orders."
 }
 
+pub fn nothing_excluded_text(typed: Str, panelist: Str) -> Text {
+  "“{typed}” isn't a sample's whole name, so nothing was excluded for {panelist}."
+}
+
 pub fn handover_text(setup: Setup, from: PanelistId, to: PanelistId, session: Int) -> Text {
   "{setup.panelist_name(to)} took {setup.panelist_name(from)}'s order in session {session + 1}. "
     + "That session's sheets and key need printing again."
