@@ -98,6 +98,32 @@ test "a chip can be removed while there's text, which is settled once the field 
   expect saved_for(tab, "Éloïse") == ["Lavande"]
 }
 
+test "a whole name comes first, and Enter excludes that sample alone, however often" {
+  set_time_limit(120s)
+  tab = open_example()
+  tab.type("New samples", "Rose")
+  tab.press("enter")
+  for first in ["Rose", "Rose (already excluded)"] {
+    tab.type(field("Camille"), "Rose")
+    expect tab.texts(css("[role=option]")) == [first, "Rose de mai"]
+    tab.press("enter")
+    expect shown_for(tab, "Camille") == ["Rose"]
+  }
+
+  tab.type(field("Gaëlle"), "Rose")
+  tab.click(role(:option, "Rose de mai"))
+  tab.press("tab")
+  expect shown_for(tab, "Gaëlle") == ["Rose de mai"]
+  expect not suggestions_on(tab).any(it => it.contains("Camille") and it.ends_with("with Rose"))
+  tab.click("Key")
+  expect not tab.has_text(css(".key"), "938")
+  tab.click("Undo")
+  expect tab.has_text(css(".key"), "938 Rose de mai")
+  tab.click("Undo")
+  tab.click("Study")
+  expect shown_for(tab, "Camille") == []
+}
+
 // The names of the samples that the saved study has as excluded for the person.
 fn saved_for(tab: BrowserTab, name: Str) -> List<Text> {
   text = tab.stored(:unsent, "study") else panic("nothing is saved")
