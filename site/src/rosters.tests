@@ -1,9 +1,10 @@
 import json
 import random
 import test_tabs { BrowserTab, css, open_tab, role }
-import ./helpers { disguised, oud_trial }
+import ./helpers { disguised, oud_trial, plan_of, with_setup }
 import ./page_helpers { open_with, toasts_on }
 import ./plan { Plan }
+import ./setup { SampleId }
 
 with test_tabs
 
@@ -196,4 +197,41 @@ test "whatever was typed, and however it's left, a field shows just what's exclu
       expect shown_for(tab, person) == saved_for(tab, person) == wanted
     }
   }
+}
+
+// Each is part of another, or differs from it only by an accent.
+const tangled_names = ["Rose", "Rosé", "Rose de mai", "Primrose", "mai"]
+
+test "whatever else is listed or excluded, Enter on a whole name adds that sample and no other" {
+  set_time_limit(240s)
+  var rng = random.new(each(0..4)), names = tangled_names.map(it => "{it}")
+  rng.shuffle(edit names)
+  tab = open_with(with_setup(plan_of(5, ["."]), setup => {
+    for id, name in names { setup.rename_sample(id, name) }
+  }))
+
+  tab.click("Study")
+  var typed_names = names + names, named = Set<Text>()
+  rng.shuffle(edit typed_names)
+  for name in typed_names {
+    named.add(name)
+    tab.paste(field("Anne"), if rng.chance(0.5) { name } else { disguised(name, edit rng) })
+    if rng.chance(0.3) { tab.press("escape") }
+    tab.press("enter")
+    expect shown_for(tab, "Anne") == saved_for(tab, "Anne") == names.filter(it => named.has(it))
+    expect tab.is_focused(field("Anne"))
+  }
+}
+
+test "the arrows move on from a whole name, whether or not it's excluded already" {
+  excluded = each<List<SampleId>>([], [1])
+  tab = open_with(with_setup(oud_trial(), setup => {
+    setup.rename_sample(1, "Rose")
+    setup.set_excluded(0, excluded)
+  }))
+
+  tab.click("Study")
+  tab.type(field("Anne"), "Rose")
+  for key in ["down", "enter", "tab"] { tab.press(key) }
+  expect saved_for(tab, "Anne") == ["Rose de mai"] + excluded.map(_ => Text("Rose"))
 }
