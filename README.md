@@ -42,6 +42,10 @@ Picking excludes only what was picked. Once a field is left, it shows just what'
 text is cleared, and unless it was blank, the page says that it excluded nothing. Backspace in an empty
 field removes the last exclusion.
 
+A sample whose whole name is typed comes first in the list. Unless you move to another, Enter excludes
+that one alone, and changes nothing if it's excluded already. With part of a name, Enter picks the first
+that's listed.
+
 ## Each session as its own day
 
 **Balance each session** is a switch on the Study screen. It's on in a blank study, and off in the
