@@ -104,8 +104,10 @@ changes its servings, codes, pauses or edition.
 
 - Nothing in it can be placed, swapped, cleared, pinned or unpinned. Suggestions and searches leave
   it alone, and its gaps aren't reported as empty. Its servings still count.
-- A new exclusion leaves its servings in place. That sample is never suggested or newly placed for
-  that person. It stays in the tables, but Repeats looks only at what they may still smell.
+- A new exclusion leaves its servings in place, and the page says who has which sample in which served
+  sessions. While it lasts, the board and the key's tray flag each such serving as **excluded**, in a
+  way that prints in black and white. The counts, sheets, editions and CSV don't change. That sample is
+  never suggested or newly placed for that person, and Repeats looks only at what they may still smell.
 - Its samples and panelists can't be removed, nor can the session, and the number of positions can't
   change. The message names the first served session that's in the way.
 - It keeps the pauses that it had, whatever happens to the heavy marks and the pause settings. The
@@ -138,7 +140,7 @@ and can't be undone. If there have been several, each is offered.
 - **May a person smell a sample twice?** Yes, but not in one session. Suggestions and Even out never
   raise the Repeats figure. That figure doesn't look at which session a repeat comes in.
 - **What if a sample is excluded after it's been placed?** Those servings are taken out, even pinned
-  ones, and the page says how many. Those in a served session stay.
+  ones, and the page says how many. Those in a served session stay, and are flagged.
 - **Does pinning a session freeze it?** It pins the servings. An empty position can't be pinned, so
   Fill the gaps will still fill it. To freeze it, mark it as served.
 - **Which saved studies are read?** Only those that keep the rules below. So a file that was edited

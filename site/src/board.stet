@@ -1,6 +1,6 @@
 // The grid of orders, with a row for each panelist and a column for each session.
 import extra/data_table
-import ./parts { AbsentBadge, AwayBadge, all_rows }
+import ./parts { AbsentBadge, AwayBadge, ExcludedBadge, all_rows }
 import ./place { Place }
 import ./session_heading { SessionHeading }
 import ./setup { Panelist, letter, panelist_number }
@@ -22,11 +22,16 @@ pub view Board() {
     }
     view cell(panelist, field) {
       if field.to_int() is some(session) {
+        slots = study.setup.order_slots(panelist.id, session)
+        excluded = slots
+          .filter(slot => study.plan.is_excluded(slot))
+          .filter_map(slot => study.plan.sample_at(slot).map(letter))
         <div class="order">
-          for slot in study.setup.order_slots(panelist.id, session) key slot.position {
-            <Place slot={slot}/>
-          }
+          for slot in slots key slot.position { <Place slot={slot}/> }
         </div>
+        if not excluded.is_empty() {
+          <ExcludedBadge>"{excluded.join(" ")} excluded"</ExcludedBadge>
+        }
         if study.plan.is_absent(panelist.id, session) { <AbsentBadge/> }
         if study.plan.is_away(panelist.id, session) { <AwayBadge/> }
       } else {

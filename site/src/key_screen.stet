@@ -3,7 +3,7 @@ import browser
 import icons { Icon }
 import extra/data_table { column }
 import ./answer_key { codes_of, edition, to_csv }
-import ./parts { AbsentBadge, AwayBadge, Letter, PauseMark, ServedBadge, all_rows }
+import ./parts { AbsentBadge, AwayBadge, ExcludedBadge, Letter, PauseMark, ServedBadge, all_rows }
 import ./printing { PrintScreen }
 import ./setup { Slot, panelist_number }
 import ./sheets { edition_text }
@@ -100,6 +100,7 @@ view Decoded(slot: Slot) {
   if study.plan.servings.get(slot) is some(serving) {
     <b>"{serving.code}"</b>" {study.setup.sample_name(serving.sample)} "
     if study.plan.pause_after(slot.session, serving.sample) is not none { <PauseMark/> }
+    if study.plan.is_excluded(slot) { " " <ExcludedBadge>"excluded"</ExcludedBadge> }
   } else {
     "–"
   }

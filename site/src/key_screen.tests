@@ -114,8 +114,8 @@ test "a new exclusion names each served session that keeps the sample for that p
   tab.click("Study")
   taken_out = "1 serving was taken out of the orders."
   cases: List<(Str, Str, List<Text>)> = [
-    ("Anne", "Rose", [taken_out, kept("Anne still has Rose in served sessions 1, 2 and 4")]),
-    ("Anne", "Iris", [taken_out, kept("Anne still has Iris in served sessions 1 and 3")]),
+    ("Anne", "Rose", [kept("Anne still has Rose in served sessions 1, 2 and 4"), taken_out]),
+    ("Anne", "Iris", [kept("Anne still has Iris in served sessions 1 and 3"), taken_out]),
     ("Bruno", "Rose", [kept("Bruno still has Rose in served sessions 2 and 3")]),
     ("Anne", "Musk", []),
   ]

@@ -27,6 +27,10 @@ pub view ServedBadge() {
 
 pub view AbsentBadge() { <span class="badge warning absent-badge">"absent"</span> }
 
+pub view ExcludedBadge(children: view()) {
+  <span class="badge excluded-badge"><Icon name={icons.ban}/>children()</span>
+}
+
 pub view AwayBadge() {
   <span class="badge away-badge"><Icon name={icons.calendar_x}/>"away"</span>
 }

@@ -21,11 +21,13 @@ pub view Place(slot: Slot) {
   live is_absent = not study.plan.is_counted(slot)
   live is_away = study.plan.is_away_at(slot)
   live is_closed = study.plan.is_closed(slot)
+  live is_excluded = study.plan.is_excluded(slot)
   live notes = [
     (@is_pinned, ", pinned"),
     (@is_locked, ", served"),
     (@is_absent, ", absent"),
     (@is_away, ", away"),
+    (@is_excluded, ", excluded"),
   ]
     .filter(it => it.0)
     .map(it => it.1)
@@ -38,6 +40,7 @@ pub view Place(slot: Slot) {
     class.locked={@is_locked}
     class.absent={@is_absent}
     class.away={@is_away}
+    class.excluded={@is_excluded}
     class.dimmed={analysis.lit_slots is some(lit) and not lit.has(slot)}
     class.barred={
       carrying.sample is some(carried)
@@ -60,6 +63,7 @@ pub view Place(slot: Slot) {
       <span class="name">{@name}</span>
       if study.plan.is_heavy_in(slot.session, sample) { <PauseMark/> }
       if @is_pinned { <span class="pin"><Icon name={icons.pin}/></span> }
+      if @is_excluded { <span class="excluded-mark"><Icon name={icons.ban}/></span> }
     } else if @is_closed {
       "–"
     } else {

@@ -7,7 +7,7 @@ import widgets/combobox { MultiSelect, Option }
 import widgets/toasts
 import ./parts { Letter, all_rows }
 import ./setup { Panelist, Sample, SampleId, Setup, letter, panelist_number, reads_as_blank }
-import ./setup_edits { Rejected, add_each, change, problem_text, rename }
+import ./setup_edits { Rejected, add_each, change, problem_text, rename, set_excluded }
 import ./study
 import ./wording { nothing_excluded_text }
 
@@ -121,7 +121,7 @@ view Exclusions(panelist: Panelist) {
 
   fn exclude(wanted: [Option]) {
     ids = study.setup.sample_ids().filter(id => wanted.any(option => option.value == "{id}"))
-    if ids != @excluded { change(it => it.set_excluded(panelist.id, ids)) }
+    if ids != @excluded { set_excluded(panelist.id, ids) }
   }
 
   // Text that stayed in the field would read as an exclusion.

@@ -98,6 +98,33 @@ pub fn Plan.set_absent(edit self, panelist: PanelistId, session: Int, is_absent:
   }
 }
 
+// Whether the slot has a sample that its panelist has since excluded.
+pub fn Plan.is_excluded(self, slot: Slot) -> Bool {
+  claim result
+    == (@servings.get(slot) is some(serving) and any panelist in @setup.panelists {
+      panelist.id == slot.panelist and panelist.excluded.has(serving.sample)
+    })
+
+  // A serving that isn't flagged is safe to lay out, and only a served session has any that is.
+  claim if @servings.get(slot) is some(serving) { result or @setup.allows(slot, serving.sample) }
+  claim if result { @is_locked(slot) }
+
+  @sample_at(slot) is some(sample) and @setup.excludes(slot.panelist, sample)
+}
+
+// The served sessions in which the panelist has the sample, first to last.
+pub fn Plan.served_with(self, panelist: PanelistId, sample: SampleId) -> List<Int> {
+  claim every session: Int {
+    result.has(session) == (@served.has(session) and any slot, it in @servings {
+      slot.panelist == panelist and slot.session == session and it.sample == sample
+    })
+  }
+
+  @served.keys()
+    .filter(session => @find_in_order(Slot { panelist, session, position: 0 }, sample) is not none)
+    .sorted()
+}
+
 // How many of a session's servings are of a sample that their panelist has since excluded.
 pub fn Plan.excluded_in(self, session: Int) -> Int {
   @servings.count(

@@ -19,12 +19,14 @@ fn served_on(tab: BrowserTab) -> List<Text> {
   tab.texts(css("th:has(.served-badge) .session-name"))
 }
 
-fn expect_session_one_as_smelled(tab: BrowserTab) {
+fn expect_session_one_as_smelled(tab: BrowserTab, excluded_codes: [Str] = []) {
   tab.click("Key")
   expect tab.texts(css(".key:has(.served-badge) h2")) == ["Oud trial: key to session 1"]
   expect tab.texts(css(".stamp"))[0] == "Edition 112092"
   expect tab.texts(css(".trays td + td"))[..6]
-    == ["101 Rose de mai", "102 Iris", "105 Iris", "106 Oud", "109 Oud", "110 Rose de mai"]
+    == ["101 Rose de mai", "102 Iris", "105 Iris", "106 Oud", "109 Oud", "110 Rose de mai"].map(
+      it => if excluded_codes.has(it.first_bytes(3)) { "{it} excluded" } else { "{it}" }
+    )
   expect tab.count(css(".key:has(.served-badge) .pause-mark")) == 0
   tab.click("Orders")
 }
@@ -93,7 +95,7 @@ test "a later exclusion leaves a served session alone, and reopening asks before
   for button in ["New", "Blank study", "Replace"] { tab.click(button) }
   choose_file(tab, tab.downloads()[0].text())
   expect orders_on(tab)[..2] == ["AB", "C."] and totals_on(tab) == ["3", "4", "4"]
-  expect_session_one_as_smelled(tab)
+  expect_session_one_as_smelled(tab, excluded_codes: ["101"])
 
   choose(tab, 1, "Reopen")
   expect tab.has_text(role(:dialog), "1 serving is now excluded")
@@ -103,7 +105,7 @@ test "a later exclusion leaves a served session alone, and reopening asks before
   tab.click("Reopen")
   expect orders_on(tab)[0] == ".B" and totals_on(tab) == ["2", "4", "4"] and served_on(tab) == []
   tab.click("Undo")
-  expect_session_one_as_smelled(tab)
+  expect_session_one_as_smelled(tab, excluded_codes: ["101"])
 }
 
 test "a change to the study that would disturb a served session is refused, and names it" {
@@ -182,7 +184,7 @@ test "if another tab excludes more while the question is open, nothing is reopen
   other.click(role(:option, "Oud"))
   one.click("Reopen")
   expect one.is_visible("The study was changed meanwhile, so nothing was reopened.")
-  expect_session_one_as_smelled(one)
+  expect_session_one_as_smelled(one, excluded_codes: ["101", "106"])
 }
 
 fn choose_for_bruno(tab: BrowserTab, item: Str) {

@@ -1,8 +1,8 @@
 // Changes to the samples, the panel and the size of the study.
 import widgets/toasts
-import ./setup { NameProblem, Setup }
+import ./setup { NameProblem, PanelistId, SampleId, Setup }
 import ./study
-import ./wording { refusal_text, taken_out_text }
+import ./wording { refusal_text, still_served_text, taken_out_text }
 
 // A change may rule out servings on a board that isn't in view, so this says when it has.
 pub fn change<E>(make_change: fn(edit Setup) fails E) fails E {
@@ -16,6 +16,18 @@ pub fn change<E>(make_change: fn(edit Setup) fails E) fails E {
 
   lost = before - study.plan.servings.size
   if lost > 0 { toasts.show(taken_out_text(lost)) }
+}
+
+// A served session keeps a newly excluded sample, and may only have been frozen, so this says where.
+pub fn set_excluded(panelist: PanelistId, samples: [SampleId]) {
+  added = samples.filter(sample => not study.setup.excludes(panelist, sample))
+  change(it => it.set_excluded(panelist, samples))
+  for sample in added {
+    sessions = study.plan.served_with(panelist, sample)
+    if sessions.is_empty() { continue }
+    text = still_served_text(study.setup, panelist, sample, sessions)
+    toasts.show(text, kind: :warning, duration: 10s)
+  }
 }
 
 pub fn rename(name: Str, make_change: fn(edit Setup) fails NameProblem) {

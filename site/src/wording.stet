@@ -3,7 +3,7 @@ import ./balance { FairShare }
 import ./cells { Cell }
 import ./counts { Scope }
 import ./plan { Move, Plan, Refusal }
-import ./setup { PanelistId, Setup, Slot }
+import ./setup { PanelistId, SampleId, Setup, Slot }
 
 pub table ordinal(position: Int) -> Text {
   0    => "1st"
@@ -44,6 +44,17 @@ pub fn taken_out_text(servings: Int) -> Text {
 
 pub fn nothing_excluded_text(typed: Str, panelist: Str) -> Text {
   "“{typed}” isn't a sample's whole name, so nothing was excluded for {panelist}."
+}
+
+pub fn still_served_text(setup: Setup, who: PanelistId, sample: SampleId, sessions: [Int]) -> Text {
+  numbers = sessions.map(session => "{session + 1}")
+  listed = match numbers {
+    [only] => "session {only}"
+    else => "sessions {numbers[..numbers.size - 1].join(", ")} and {numbers[numbers.size - 1]}"
+  }
+
+  "{setup.panelist_name(who)} still has {setup.sample_name(sample)} in served {listed}. "
+    + "It's flagged as excluded."
 }
 
 pub fn handover_text(setup: Setup, from: PanelistId, to: PanelistId, session: Int) -> Text {

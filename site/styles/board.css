@@ -30,7 +30,7 @@
 .who { display: flex; align-items: baseline; gap: 6px; max-width: 14rem }
 .who > :is(span, .excludes) { overflow: hidden; text-overflow: ellipsis }
 .who small { color: var(--muted-foreground); font-size: 11px }
-.who .excludes { color: light-dark(#a3362b, #f0a097) }
+.who .excludes { color: var(--excluded) }
 
 button.place {
   position: relative;
@@ -69,7 +69,8 @@ button.place.away { border-color: transparent; background: var(--desk) }
 .place.absent .letter { background: var(--rule); color: var(--muted-foreground) }
 .place.absent .name { color: var(--muted-foreground); text-decoration: line-through }
 .board .served-badge { display: flex; width: fit-content }
-.board :is(.absent-badge, .away-badge) { margin-top: 3px }
+.board :is(.absent-badge, .away-badge, .excluded-badge) { margin-top: 3px }
+button.place.excluded { border: 2px solid var(--excluded) }
 
 .place[aria-expanded="true"], .place.targeted, .place:focus-visible { outline: 2px solid var(--primary-text); outline-offset: 0 }
 
@@ -85,6 +86,16 @@ button.place.away { border-color: transparent; background: var(--desk) }
   background: var(--primary);
   color: var(--primary-foreground);
   font-size: 8px;
+}
+
+.place .excluded-mark {
+  position: absolute;
+  inset: -6px auto auto -5px;
+  display: flex;
+  border-radius: 50%;
+  background: var(--surface);
+  color: var(--excluded);
+  font-size: 11px;
 }
 
 .place-menu { width: 16rem; white-space: normal }

@@ -5,6 +5,7 @@
   --desk: light-dark(#f7f3ec, #171415);
   --surface: light-dark(#fffefb, #211d1f);
   --rule: light-dark(#e5ddd1, #3a3436);
+  --excluded: light-dark(#a3362b, #f0a097);
 }
 
 @media screen {
@@ -86,6 +87,9 @@ h2 { font: 600 1.2rem / 1.3 var(--font-heading) }
 }
 
 .pause-mark { display: inline-flex; flex: none; font-size: 11px }
+
+/* It has an outline and no fill, so that it prints in black and white. */
+.badge.excluded-badge { border: 1.5px solid; background: none; color: var(--excluded); font-weight: 700 }
 
 @media screen and (max-width: 700px) {
   .app > main { padding-inline: 12px }
