@@ -1,5 +1,5 @@
 import random
-import test_tabs { css, wait }
+import test_tabs { css, open_tab, wait }
 import ./helpers { plan_of, random_plan, rows_of, with_setup }
 import ./page_helpers { open_with, place, toasts_on }
 import ./setup { Slot }
@@ -128,3 +128,27 @@ test "a new exclusion names each served session that keeps the sample for that p
 }
 
 fn kept(text: Str) -> Text { "{text}. It's flagged as excluded." }
+
+test "a long name with nowhere to break stays within its column, above its own codes" {
+  set_time_limit(120s)
+  tab = open_tab("/")
+  stem = each("HYDROXYCITRONELLAL_DPG", "HYDROXYCITRONELLAL_LOT27_DPG")
+  tab.click("Study")
+  for (letter, ending) in [("B", "50"), ("C", "100"), ("F", "10")] {
+    tab.type("Name of sample {letter}", "{stem}_{ending}")
+  }
+
+  tab.click("Key")
+  entries = tab.texts(css(".blotters div"))
+  expect entries[2] == "C {stem}_100 103 148 339 557 938"
+  expect entries[5] == "F {stem}_10 392 397 818 933 947"
+
+  // The first two are the widths of A4 and of Letter, within Chromium's margins.
+  for (width, is_printing) in [(717, true), (739, true), (1280, false), (390, false)] {
+    tab.resize(width, 800)
+    tab.set_printing(is_printing)
+    for at in 1..=8 {
+      expect not tab.overflows_horizontally(css(".key:first-of-type .blotters > :nth-child({at})"))
+    }
+  }
+}
