@@ -28,7 +28,8 @@ The page opens on an example. Choose **New** to start your own, and **Save to fi
 4. **Key.** Print the codes to write on each sample's blotters and the tray to lay out for each
    panelist, or download them as CSV. A session's sheets and key carry the same edition number. If
    the numbers differ, the orders or the pauses were changed between the two printings. Renaming doesn't
-   change the number, so print the key again after that.
+   change the number, so print the key again after that. Only the first page of a session's key has its
+   edition. Every name on the key is whole, and a long one wraps.
 
 The *imbalance* adds up how far the counts are from even. In each group of counts that ought to be
 equal, a count costs nothing at the group's mean, rounded down, or at one more. Each step further

@@ -10,6 +10,9 @@ import ./sheets { edition_text }
 import ./study
 import ./wording { ordinal }
 
+// About as many as fit a column of blotters. A longer word gets a row, so as not to be split.
+const column_capitals = 20
+
 pub view KeyScreen() {
   <PrintScreen title="Key" summary="For you alone: which scent is behind each code.">
     view controls() {
@@ -54,7 +57,9 @@ view SessionKey(session: Int) {
       for sample in study.setup.samples {
         codes = codes_of(study.plan, sample.id, session)
         if codes.is_empty() { continue }
-        <div>
+        <div
+          class.long-name={sample.name.words().list().any(it => it.char_count() > column_capitals)}
+        >
           <dt><Letter sample={sample.id}/>{sample.name}</dt>
           <dd>
             {
@@ -78,11 +83,12 @@ view Trays(session: Int) {
   )
   live table = data_table.table(study.setup.panelists, it => "{it.id}", @columns, all_rows)
 
+  // A phone has room for three positions side by side. With more, each tray is a list there.
   <data_table.Table
     table={@table}
     label="Trays for session {session + 1}"
     class="trays"
-    cards={false}
+    cards={study.setup.positions > 3}
   >
     view cell(panelist, field) {
       if field.to_int() is some(position) {

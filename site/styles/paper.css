@@ -55,9 +55,11 @@
 
 .edition { color: #6a6365; font-size: 0.85em }
 
+/* A name may have nowhere to break, and its ending may be all that tells it from another. */
+.key { overflow-wrap: anywhere }
 .key header { display: flex; flex-wrap: wrap; align-items: start; justify-content: space-between; gap: 8px }
 .key .served-badge { margin: 3px 0 0 auto }
-.key .away-list { margin-top: 12px; overflow-wrap: anywhere }
+.key .away-list { margin-top: 12px }
 .key h2 { font-size: 1.4rem }
 .key h3 { margin: 20px 0 8px; font: italic 1.15rem var(--font-heading) }
 
@@ -73,12 +75,19 @@
 
 .blotters { display: grid; grid-template-columns: repeat(auto-fill, minmax(13rem, 1fr)); gap: 10px 20px }
 .blotters div { display: block; break-inside: avoid }
-.blotters dt { display: flex; align-items: center; gap: 6px; color: inherit }
+.blotters .long-name { grid-column: 1 / -1 }
+.blotters dt { display: flex; align-items: baseline; gap: 6px; color: inherit }
 .blotters dd { margin-inline-start: 26px; font-weight: 600; word-spacing: 0.3em }
 
 .trays { --row-background: white }
 .trays th { background: white }
 .trays td { min-width: 0; height: auto; padding-block: 6px }
+
+/* The trays fit the paper's width, since scrolling them would hide the ends of names. */
+.trays { margin-inline: 0; padding-inline: 0 }
+.trays table { width: 100%; min-width: 0; table-layout: fixed }
+.trays :is(td, th) { padding-inline: 0 clamp(6px, 3vw - 6px, 20px) }
+.trays .badge { flex-wrap: wrap; max-width: 100%; height: auto; padding-inline: 3px; font-size: min(1em, 12px); white-space: normal }
 
 @media print {
   :root, body { background: white }
@@ -95,9 +104,7 @@
 
   .sheet { font-size: 13pt }
   .sheet:has(li:nth-child(6)) { font-size: 9.5pt }
-  .trays { margin-inline: 0; padding-inline: 0 }
-  .trays table { width: 100%; min-width: 0; table-layout: fixed }
-  .trays :is(td, th) { overflow-wrap: anywhere }
+  .trays tr { break-inside: avoid }
   .trays:has(th:nth-child(6)) :is(td, th) { padding-inline: 0 4px; font-size: 8pt }
   .paper + .paper { break-before: page }
 }
