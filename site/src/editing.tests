@@ -1,6 +1,6 @@
-import test_tabs { css, open_tab }
+import test_tabs { BrowserTab, css, open_tab }
 import ./helpers { plan_of, with_setup }
-import ./page_helpers { open_with, orders_on, place }
+import ./page_helpers { open_with, orders_on, place, toasts_on }
 
 with test_tabs
 
@@ -82,4 +82,43 @@ test "two tabs build on each other's changes, and neither can undo the other's" 
   expect one.is_disabled("Undo")
   one.click(css(".choice", showing: "Oud"))
   expect orders_on(one) == ["ABC"] and orders_on(other) == ["ABC"]
+}
+
+fn choose_by_letter(tab: BrowserTab, target: Str, letter: Str) {
+  tab.click(target)
+  for key in [letter, "enter"] { tab.press(key) }
+}
+
+test "in a position's menu, a letter that isn't on offer changes nothing, and nor does Enter" {
+  set_time_limit(120s)
+  tab = open_tab("/")
+  for letter in ["c", "s", "p", "m"] {
+    choose_by_letter(tab, place(0, 1, 0), letter)
+    tab.press("escape")
+    expect orders_on(tab)[1] == "CEH" and toasts_on(tab) == []
+    expect tab.count(css(".targeted")) == 0
+  }
+
+  choose_by_letter(tab, place(1, 0, 0), "g")
+  expect toasts_on(tab) == ["Tubéreuse is excluded for Bastien."]
+  tab.press("escape")
+  expect orders_on(tab)[2] == "BCD" and tab.is_disabled("Undo")
+  choose_by_letter(tab, place(0, 0, 0), "d")
+  expect tab.name_of(place(0, 0, 0)) == "Amélie, session 1, 1st: Iris pallida"
+}
+
+test "M doesn't mark someone away, even if they exclude M, but the arrows still can" {
+  set_time_limit(120s)
+  tab = open_tab("/")
+  tab.click("Study")
+  tab.paste("New samples", "Hedione\nIso E Super\nGalaxolide\nAmbroxan\nLinalol")
+  tab.click("Add samples")
+  tab.type("Excluded for Amélie", "Linalol")
+  tab.click("Orders")
+  saved = tab.stored(:unsent, "study")
+  choose_by_letter(tab, place(0, 0, 0), "m")
+  expect toasts_on(tab) == ["Linalol is excluded for Amélie."]
+  expect tab.stored(:unsent, "study") == saved and orders_on(tab)[0] == "BAF"
+  for key in ["up", "up", "enter"] { tab.press(key) }
+  expect tab.name_of(place(0, 0, 0)) == "Amélie, session 1, 1st: empty, away"
 }
