@@ -1,10 +1,12 @@
+import json
 import test_tabs { BoundingBox, BrowserTab, css, role, wait }
-import ./helpers { plan_of, two_days, with_away, with_setup }
+import ./helpers { plan_of, rows_of, slot_at, two_days, with_away, with_served, with_setup }
 import ./page_helpers {
   carry, choose_file, figures_on, open_two_days, open_with, orders_on, place, switch_balancing,
-  totals_on,
+  toasts_on, totals_on,
 }
 import ./plan { Plan }
+import ./setup { Slot }
 
 with test_tabs
 
@@ -245,5 +247,75 @@ test "they're in view from any row, even with a long name and many exclusions" {
     tab.click(place(id, 0, 0))
     expect_actions_in_view(tab, "{name} {id}")
     tab.press("escape")
+  }
+}
+
+// All that a command or a sample could change, apart from the codes, which are random.
+fn state_of(tab: BrowserTab) -> (List<Text>, List<Slot>, Int, Bool, Int) {
+  text = tab.stored(:unsent, "study") else panic("nothing is saved")
+  plan = json.try_decode<Plan>(text) else panic("it can't be read")
+  pinned = plan.setup.slots().filter(slot => plan.is_pinned(slot))
+  waiting = tab.count(css(".targeted, dialog[open]"))
+  (rows_of(plan), pinned, plan.away.size, plan.is_absent(0, 0), waiting)
+}
+
+// Returns what the keys led to and what the page said, and then takes that back.
+fn outcome_of(
+  tab: BrowserTab,
+  keys: [Str],
+) -> ((List<Text>, List<Slot>, Int, Bool, Int), List<Text>) {
+  for key in keys { tab.press(key) }
+  outcome = (state_of(tab), toasts_on(tab))
+  if tab.count(css(".place-menu")) > 0 { tab.press("escape") }
+  if tab.is_enabled("Undo") { tab.press("ctrl+z") }
+  for _ in outcome.1 { tab.click("Dismiss") }
+  outcome
+}
+
+type Position = filled | empty | pinned | beside_a_pin | away | served
+
+test "in any position's menu, a letter and Enter do just what that letter does with it closed" {
+  set_time_limit(240s)
+  position = Position.all[each(0..Position.all.size)]
+  rows: List<Str> = [if position == :empty { ".BH" } else { "CBH" }]
+
+  // Either way the commands' initials are tried, as excluded samples or as no sample at all.
+  var plan = with_setup(
+    if Int(position) % 2 == 0 { with_26_samples(rows) } else { plan_of(8, rows) },
+    setup => setup.set_excluded(0, setup.sample_ids().filter(id => id >= 3 and id != 7)),
+  )
+  match position {
+    :pinned => plan.set_pinned(slot_at(0, 0, 0), true)
+    :beside_a_pin => plan.set_pinned(slot_at(0, 0, 2), true)
+    :away => plan = with_away(plan, 0, 0)
+    :served => plan = with_served(plan, 0)
+    :filled | :empty => {}
+  }
+
+  tab = open_with(plan)
+  for at, letter in ["a", "shift+b", "c", "d", "h", "m", "p", "s", "u", "ç"] {
+    tab.focus(place(0, 0, 0))
+    closed = outcome_of(tab, [letter])
+
+    // The menu has nothing highlighted, or its first item, or its last.
+    if at % 3 == 1 { tab.press_in(place(0, 0, 0), "enter") } else { tab.click(place(0, 0, 0)) }
+    if at % 3 == 2 { tab.press("end") }
+    expect outcome_of(tab, [letter, "enter"]) == closed
+  }
+}
+
+test "in a position's menu the last letter counts, unless the letters spell a sample's name" {
+  set_time_limit(120s)
+  tab = open_with(with_setup(plan_of(6, ["AB"]), it => it.rename_sample(0, "Rose de mai")))
+  cases: List<(Text, Text)> = [
+    ("de", "EB"), ("mc", "CB"), ("dm", "AB"), ("oud", "AB"), ("rose de mai", "AB"), ("pin ", "AB"),
+  ]
+  for (typed, order) in cases {
+    tab.click(place(0, 0, 0))
+    for char in typed.chars {
+      tab.press(if char == ' ' { "space" } else { "{char}" })
+    }
+
+    expect outcome_of(tab, ["enter"]) == (([order], [], 0, false, 0), [])
   }
 }
