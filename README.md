@@ -21,7 +21,10 @@ The page opens on an example. Choose **New** to start your own, and **Save to fi
    serving onto another to swap them, which its menu can do too. The arrows move, Delete clears, and
    Ctrl+Z undoes. Point at a count to see the servings behind it, or at a suggested swap to see what
    it would change. Tab reaches those too, and the arrows move within a table.
-   In a position's menu the samples scroll by themselves, so that its other choices stay in view.
+   In a position's menu the samples scroll by themselves, so that its other choices stay in view. A
+   letter there only highlights that sample, for Enter to place. If it isn't on offer, nothing is
+   highlighted, and the page gives any refusal that it would on the board. Nor is anything highlighted
+   by typing out a sample's name. The arrows and the mouse reach every choice.
    **Fill the gaps** chooses for the empty positions. **Even out** may change any serving that isn't
    pinned, so mark a session as served once it has been.
 3. **Sheets.** Print a page for each panelist and session, in English or French.

@@ -2,7 +2,7 @@
 import widgets/toasts
 import ./plan { Move, first_code, last_short_code }
 import ./screens
-import ./setup { PanelistId, Slot, letter }
+import ./setup { PanelistId, SampleId, Slot, letter }
 import ./study
 import ./wording { refusal_text, taken_out_text }
 
@@ -53,6 +53,12 @@ pub fn attempt(move: Move) -> ignorable Bool {
   true
 }
 
+// Says what `attempt` would, and changes nothing.
+pub fn say_if_refused(move: Move) {
+  var trial = copy study.plan
+  trial.make(move, first_code) catch refusal { toasts.show(refusal_text(study.setup, refusal)) }
+}
+
 pub fn clear(slot: Slot) {
   if study.plan.is_locked(slot) {
     toasts.show(refusal_text(study.setup, :served(slot.session)))
@@ -86,6 +92,10 @@ fn step_from(slot: Slot, distance: Int) {
   if slots.get(at + distance) is some(next) { Window.focus("{place_id(next)}") }
 }
 
+pub fn sample_for(key: Str) -> SampleId? {
+  study.setup.sample_ids().first_where(id => letter(id) == key.upper_ascii())
+}
+
 pub fn press(slot: Slot, event: KeyEvent) {
   if event.ctrl or event.meta or event.alt { return }
   row = study.setup.sessions * study.setup.positions
@@ -96,8 +106,7 @@ pub fn press(slot: Slot, event: KeyEvent) {
     "ArrowDown" => step_from(slot, row)
     "Delete" | "Backspace" => clear(slot)
     else => {
-      ids = study.setup.sample_ids()
-      sample = ids.first_where(id => letter(id) == event.key.upper_ascii()) else return
+      sample = sample_for(event.key) else return
       if attempt(study.plan.move_to(slot, sample)) { step_from(slot, 1) }
     }
   }

@@ -1,5 +1,8 @@
 // One position on the board, and the menu that chooses what's served there.
+import browser
 import icons { Icon }
+import text_search { fold }
+import widgets/list_keys { Typeahead }
 import widgets/menus
 import ./analysis
 import ./carrying
@@ -63,7 +66,9 @@ pub view Place(slot: Slot) {
       <span class="name">{@name}</span>
       if study.plan.is_heavy_in(slot.session, sample) { <PauseMark/> }
       if @is_pinned { <span class="pin"><Icon name={icons.pin}/></span> }
-      if @is_excluded { <span class="excluded-mark"><Icon name={icons.ban}/></span> }
+      if @is_excluded {
+        <span class="excluded-mark"><Icon name={icons.ban}/></span>
+      }
     } else if @is_closed {
       "–"
     } else {
@@ -80,6 +85,32 @@ pub view Place(slot: Slot) {
 view PlaceMenu(slot: Slot, on.hand_over, on.close) {
   live offered = choices(study.plan, slot)
   live excluded = study.setup.samples.filter(it => study.setup.excludes(slot.panelist, it.id))
+  var typed = Typeahead()
+
+  // A letter highlights its sample. If that isn't on offer, nothing is left for Enter to pick.
+  fn press(menu: Element, event: KeyboardEvent) {
+    if event.ctrl_key or event.meta_key or event.alt_key { return }
+    if not @typed.add(event.key, event.time_stamp) { return }
+    event.prevent_default()
+    event.stop_propagation()
+    menu.focus()
+
+    // A name that's typed here mustn't pick the sample that has its last letter.
+    word = @typed.prefix()
+    if word.char_count() > 1 and study.setup.samples.any(it => fold(it.name) == word) { return }
+    sample = editing.sample_for(event.key) else return
+    if menu.query_selector("[data-sample='{sample}']") is some(item) {
+      item.focus()
+    } else {
+      editing.say_if_refused(study.plan.move_to(slot, sample))
+    }
+  }
+
+  // The widget would find any item by its first letters, so this has to hear them before it does.
+  fn take_letters(inner: Element) {
+    menu = inner.closest("[role=menu]") else panic("it's drawn in the menu")
+    menu.on_keydown(event => press(menu, event), capture: true)
+  }
 
   <menus.ContextMenu
     anchor={:element("#{place_id(slot)}")}
@@ -87,7 +118,7 @@ view PlaceMenu(slot: Slot, on.hand_over, on.close) {
     popup_class="place-menu"
     on.close={on.close()}
   >
-    <div class="choices">
+    <div class="choices" on.mount={take_letters(element)}>
       if not @offered.is_empty() { <p><span>"Best fit first"</span><span>"Imbalance"</span></p> }
       for choice in @offered { <ChoiceItem slot={slot} choice={choice}/> }
       if not @excluded.is_empty() { <p>"Excluded: {@excluded.map(it => it.name).join(", ")}"</p> }
@@ -176,6 +207,7 @@ view AwayItems(slot: Slot) {
 view ChoiceItem(slot: Slot, choice: Choice) {
   <menus.MenuItem
     class="choice"
+    data-sample={choice.sample}
     on.click={editing.attempt(study.plan.move_to(slot, choice.sample))}
   >
     <Letter sample={choice.sample}/>
