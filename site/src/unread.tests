@@ -108,3 +108,16 @@ test "the offer isn't printed, and fits a phone" {
   tab.set_printing(true)
   expect not tab.is_visible("Download unreadable study")
 }
+
+const not_read = "A study that was saved in this browser couldn't be read."
+const so_the_example = "The study saved in this browser couldn't be read, so this is the example."
+
+test "junk from another tab leaves her study on screen, and doesn't have it called the example" {
+  tab = open_tab("/")
+  tab.click("Study")
+  tab.type("Title", "Two days")
+  tab.click("Orders")
+  tab.store(:unsent, "study", "junk")
+  expect tab.texts(css("h1, .unread p")) == [not_read, "Two days"] and offered(tab) == ["junk"]
+  expect open_tab("/").texts(css("h1, .unread p")) == [so_the_example, "Spring raw materials"]
+}
