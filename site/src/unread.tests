@@ -1,4 +1,5 @@
 import json
+import random
 import test_tabs { BrowserTab, TabStorageArea, css, open_tab, wait }
 import ./helpers { plan_of }
 import ./page_helpers { place }
@@ -120,4 +121,36 @@ test "junk from another tab leaves her study on screen, and doesn't have it call
   tab.store(:unsent, "study", "junk")
   expect tab.texts(css("h1, .unread p")) == [not_read, "Two days"] and offered(tab) == ["junk"]
   expect open_tab("/").texts(css("h1, .unread p")) == [so_the_example, "Spring raw materials"]
+}
+
+type Origin = nothing_saved | saved | kept_by_earlier_version
+type Event = junk_arrives | change | change_with_no_room | reload
+
+test "whatever has happened, the warning speaks of the example only while that's on the board" {
+  set_time_limit(240s)
+  hers = json.encode(plan_of(3, ["ABC ABC"]))
+  tab = match Origin.all[each(0..Origin.all.size)] {
+    :nothing_saved => open_tab("/")
+    :saved => open_holding(:unsent, "study", hers)
+    :kept_by_earlier_version => open_holding(:local, "study", hers)
+  }
+
+  var rng = random.new(each(0..2)), events = Event.all.map(it => it)
+  rng.shuffle(edit events)
+  for at, event in [Event.junk_arrives] + events {
+    match event {
+      :junk_arrives => tab.store(:unsent, "study", "junk {at}")
+      :change | :change_with_no_room => {
+        tab.set_storage_full(event == :change_with_no_room)
+        tab.press_in(place(0, at / 3, at % 3), "delete")
+        tab.set_storage_full(false)
+      }
+      :reload => tab.reload()
+    }
+
+    is_junk_saved = tab.stored(:unsent, "study") is some(text) and text.starts_with("junk")
+    is_example = tab.is_visible("72 of 72 positions filled")
+    expect tab.texts(css(".unread p"))
+      == [if is_example and is_junk_saved { so_the_example } else { not_read }]
+  }
 }
