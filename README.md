@@ -127,9 +127,10 @@ Marking, reopening and each absence are one step to undo, and are saved with the
 
 ## A study that can't be read
 
-If the browser holds a study that can't be read, the page says so and shows the example. It offers
-that exact text as a download, through any edits and reloads, until it's discarded, which asks first
-and can't be undone. If there have been several, each is offered.
+If the browser holds a study that can't be read, the page says so. A tab that opens on it shows the
+example, while one that's already open keeps its study. The warning says "this is the example" only
+while that's true. The page offers that exact text as a download, through any edits and reloads, until
+it's discarded, which asks first and can't be undone. If there have been several, each is offered.
 
 ## Where the brief is silent
 

@@ -4,6 +4,7 @@ import icons { Icon }
 import page { StorageArea }
 import storage
 import widgets/dialog
+import ./example
 import ./study
 
 data Kept { area: StorageArea, name: Text, text: Text }
@@ -66,7 +67,7 @@ pub view UnreadStudies() {
   if @texts.is_empty() { return }
   <div class="alert warning unread" role="alert">
     <p>
-      if study.is_unreadable {
+      if study.is_unreadable and study.plan == example.plan() {
         "The study saved in this browser couldn't be read, so this is the example."
       } else {
         "A study that was saved in this browser couldn't be read."
