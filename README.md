@@ -11,6 +11,9 @@ It's written in Stet, whose pages are experimental. This one has been tried only
     stet prove           # proves the claims
     stet release         # writes the site to site/dist
 
+The built page has to be hosted as plain files, on any web server. It doesn't run when it's opened from
+a folder.
+
 ## Using it
 
 The page opens on an example. Choose **New** to start your own, and **Save to file** to keep several.
@@ -96,6 +99,7 @@ that nobody is free. That includes those who are away from it, so reserves can b
   right. A gap stays a gap. No other order or session changes.
 - The first panelist is marked away from that session, and the stand-in no longer is.
 - The page says who took whose order, and that the session's sheets and key need printing again.
+- A handover doesn't pin the tray, so Even out may still change it. Pin it if its blotters are labeled.
 - Pins don't stop it, and nor does a higher imbalance or Repeats.
 - An order is handed over whole or not at all. Someone who excludes one of its samples is listed, but
   picking them changes nothing. The page names the first such sample, and the list stays open.
@@ -198,6 +202,8 @@ it's discarded, which asks first and can't be undone. If there have been several
   and those that were served.
 - An exclusion or a heavy mark changes only when it's set, or when its sample or panelist is removed.
   That adding, renaming and removing do what they're asked is only tested.
+- Typed text names a sample exactly when it isn't blank and is the same name as that of a sample, and a
+  sample's own name never names another. What counts as blank, or as the same name, is only tested.
 - Switching Balance each session is never refused, and changes no serving, code, pause or edition.
 
 *Served sessions* (served_sessions.stet, plan.stet, answer_key.stet)
@@ -205,6 +211,9 @@ it's discarded, which asks first and can't be undone. If there have been several
 - A session keeps its servings, codes, pins, pauses and edition when it's marked as served, and until
   it's reopened. So the same people get sheets, with the same codes and pauses.
 - An absence changes only when it's set, or when its session is reopened.
+- A serving counts as excluded exactly when its panelist excludes its sample. The sessions that are found
+  for a new exclusion are just the served ones in which that person has that sample. Drawing the flag,
+  and saying so, are only tested.
 - Served sessions block a change to the study exactly when it would remove one of them, remove a sample
   or a panelist that has a serving in one, or change the number of positions.
 - Reopening takes out just that session's excluded servings, as many as it counted when it asked. Other
@@ -267,6 +276,13 @@ study or the browser's storage, even through another view. That doesn't cover th
   the sheets and the key, and check that the printed sheets' text is the same once everything has
   been renamed. A script prints the sheets and the key to PDF, and checks that no dialog, menu or
   other element changes the pages.
+- That the key shows every name whole and uncovered, and never lays out an excluded sample unflagged. A
+  script measures each line of its text at the widths of A4 and Letter, and in windows 320 to 1280 wide.
+  Where the pages break was checked by hand.
+- That a "Must not smell" field shows exactly what's excluded once it's left, and that a whole name there
+  never acts on another sample.
+- That a letter in a position's menu never acts on another sample or runs a command. With Enter, it's
+  compared with the same letter typed on the board.
 - The imbalance's figures, Sessions among them, and their sum, against a plain model. The tables'
   colors, the servings that a count lights, which session they show, and a preview of one session.
 - That a suggestion is found when there is one, that the first is the best single move, and the
@@ -280,7 +296,7 @@ study or the browser's storage, even through another view. That doesn't cover th
 - Which sessions are printed, the key's trays, the CSV, saving, files, undo, and working in two tabs.
   A script kills Chromium after an edit, and checks that the edit is still there.
 - Which session a refusal names, that reopening asks first, that a served session's gaps aren't
-  reported, and the download of an unreadable study.
+  reported, and the download of an unreadable study and what its warning says.
 - That "every session that isn't served" reaches each of them, how many servings a marking says it
   took, which refusal is given, the M of "N of M", and the key's list of who is away.
 - Which positions offer a handover, what the page says of one, and that it's one step to undo and works
@@ -305,4 +321,4 @@ The lists of extra/sortable insert a row and shift the rest, while here two serv
 a table of fixed slots, so the board uses only its `dragging` helper. And data_table's grid is for
 selecting and editing cells, while a count is a button, so the tables use only its rules for the keys.
 The combobox is for picking by typing, while few people are usually free to stand in, so they're
-buttons in a dialog.
+buttons in a dialog. A position's menu handles letters itself, since Stet's would match commands too.
