@@ -115,9 +115,10 @@ pub fn Plan.is_excluded(self, slot: Slot) -> Bool {
 // The served sessions in which the panelist has the sample, first to last.
 pub fn Plan.served_with(self, panelist: PanelistId, sample: SampleId) -> List<Int> {
   claim every session: Int {
-    result.has(session) == (@served.has(session) and any slot, it in @servings {
-      slot.panelist == panelist and slot.session == session and it.sample == sample
-    })
+    result.has(session)
+      == (@served.has(session) and any slot, it in @servings {
+        slot.panelist == panelist and slot.session == session and it.sample == sample
+      })
   }
 
   @served.keys()

@@ -18,7 +18,8 @@ pub fn change<E>(make_change: fn(edit Setup) fails E) fails E {
   if lost > 0 { toasts.show(taken_out_text(lost)) }
 }
 
-// A served session keeps a newly excluded sample, and may only have been frozen, so this says where.
+// A served session keeps a newly excluded sample, and may only have been frozen, so this says
+// where.
 pub fn set_excluded(panelist: PanelistId, samples: [SampleId]) {
   added = samples.filter(sample => not study.setup.excludes(panelist, sample))
   change(it => it.set_excluded(panelist, samples))
