@@ -97,7 +97,7 @@ test "the keyboard can call in a reserve, who stays away from the other session"
   set_time_limit(120s)
   tab = open_with(two_days_with_reserve())
   choose(tab, place(4, 0, 0), "Mark Elsa away from every session that isn't served")
-  for key in ["up", "up", "up", "enter", "h", "enter"] { tab.press(key) }
+  for key in ["up", "up", "up", "enter", "end", "up", "up", "enter"] { tab.press(key) }
   expect tab.is_focused("P05 Elsa")
   tab.press("enter")
   expect tab.is_focused(place(1, 0, 0)) and tab.is_visible("16 of 16 positions filled")
