@@ -2,7 +2,6 @@
 import browser
 import icons { Icon }
 import text_search { fold }
-import widgets/list_keys { Typeahead }
 import widgets/menus
 import ./analysis
 import ./carrying
@@ -85,19 +84,25 @@ pub view Place(slot: Slot) {
 view PlaceMenu(slot: Slot, on.hand_over, on.close) {
   live offered = choices(study.plan, slot)
   live excluded = study.setup.samples.filter(it => study.setup.excludes(slot.panelist, it.id))
-  var typed = Typeahead()
+  live names = study.setup.samples.map(it => fold(it.name))
+  var typed = ""
 
   // A letter highlights its sample. If that isn't on offer, nothing is left for Enter to pick.
   fn press(menu: Element, event: KeyboardEvent) {
-    if event.ctrl_key or event.meta_key or event.alt_key { return }
-    if not @typed.add(event.key, event.time_stamp) { return }
+    if event.ctrl_key or event.meta_key or event.alt_key or event.key.char_count() != 1 { return }
+
+    // A name that's typed out mustn't pick a sample, by a space in it or by its last letter.
+    if event.key == " "
+        and not @names.any(it => it.words().list().any(word => @typed.ends_with(word))) {
+      return
+    }
+
+    @typed += fold(event.key)
     event.prevent_default()
     event.stop_propagation()
     menu.focus()
+    if @names.any(it => it.char_count() > 1 and @typed.ends_with(it)) { return }
 
-    // A name that's typed here mustn't pick the sample that has its last letter.
-    word = @typed.prefix()
-    if word.char_count() > 1 and study.setup.samples.any(it => fold(it.name) == word) { return }
     sample = editing.sample_for(event.key) else return
     if menu.query_selector("[data-sample='{sample}']") is some(item) {
       item.focus()

@@ -308,7 +308,8 @@ test "in a position's menu the last letter counts, unless the letters spell a sa
   set_time_limit(120s)
   tab = open_with(with_setup(plan_of(6, ["AB"]), it => it.rename_sample(0, "Rose de mai")))
   cases: List<(Text, Text)> = [
-    ("de", "EB"), ("mc", "CB"), ("dm", "AB"), ("oud", "AB"), ("rose de mai", "AB"), ("pin ", "AB"),
+    ("de", "EB"), ("mc", "CB"), ("dm", "AB"), ("oud", "AB"), ("xoud", "AB"), ("rose de mai", "AB"),
+    ("pin ", "AB"),
   ]
   for (typed, order) in cases {
     tab.click(place(0, 0, 0))
@@ -318,4 +319,7 @@ test "in a position's menu the last letter counts, unless the letters spell a sa
 
     expect outcome_of(tab, ["enter"]) == (([order], [], 0, false, 0), [])
   }
+
+  tab.click(place(0, 0, 0))
+  expect outcome_of(tab, ["d", "space"]) == ((["DB"], [], 0, false, 0), [])
 }
