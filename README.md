@@ -164,6 +164,9 @@ it's discarded, which asks first and can't be undone. If there have been several
 - **How are codes made?** They're random three-digit numbers, and get another digit once all 900 have
   been used. A code that leaves the board may be on paper already, so it's retired: the study never
   draws it again, even after Undo. An older file doesn't know the codes drawn since it was saved.
+  Undoing Open retires the other study's codes too, so a small study may then draw only longer ones.
+- **Can an edition give anything away?** It's worked out from the letters behind the codes. So in a very
+  small session, someone could find those letters by trying every order, though no names.
 
 ## The rules, and how they're checked
 
