@@ -1,6 +1,6 @@
-import test_tabs { BrowserTab, css, wait }
+import test_tabs { BrowserTab, css, open_tab, wait }
 import ./helpers { plan_of, slot_at, with_setup }
-import ./page_helpers { carry, open_with, orders_on, place }
+import ./page_helpers { carry, open_with, orders_on, place, toasts_on }
 
 with test_tabs
 
@@ -64,6 +64,14 @@ test "the keyboard can swap two panelists' servings, with their codes" {
   expect orders_on(tab) == ["AC", "BD"]
   tab.click("Sheets")
   expect tab.texts(css(".blotter")) == ["101", "103", "102", "104"]
+}
+
+test "a swap that would give someone a sample twice is refused, and leaves nothing to undo" {
+  set_time_limit(120s)
+  tab = open_tab("/")
+  swap_by_keys(tab, place(0, 0, 0), place(2, 0, 2))
+  expect toasts_on(tab) == ["Camille already smells Néroli in that session."]
+  expect orders_on(tab)[0] == "BAF" and orders_on(tab)[4] == "BAH" and tab.is_disabled("Undo")
 }
 
 fn saved_by(tab: BrowserTab) -> Text { tab.stored(:unsent, "study") else "" }

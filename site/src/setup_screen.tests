@@ -34,6 +34,23 @@ test "a name that's taken stays in the field, and the others are added" {
   expect tab.value("New samples") == "rose"
 }
 
+test "names that don't fit stay in the field, a taken name isn't given, and one Undo takes all back" {
+  set_time_limit(120s)
+  tab = open_tab("/")
+  tab.click("Study")
+  tab.paste("New samples", List.filled_by(20, at => "Accord {at + 1}").join("\n"))
+  tab.click("Add samples")
+  expect tab.is_visible("26 samples") and tab.value("New samples") == "Accord 19\nAccord 20"
+  expect tab.is_visible("The list is full, so there's no room for “Accord 19”.")
+
+  tab.type("Name of sample B", "oud")
+  tab.press("enter")
+  expect tab.is_visible("“oud” is already on the list.")
+  expect tab.value("Name of sample B") == "Néroli"
+  tab.click("Undo")
+  expect tab.is_visible("8 samples") and tab.is_disabled("Undo")
+}
+
 test "a name that only looks like another is taken, and one that can't be seen is blank" {
   tab = open_with(oud_trial())
   tab.click("Study")
