@@ -38,7 +38,7 @@ pub fn Plan.set_away(edit self, panelist: PanelistId, session: Int, is_away: Boo
     return
   }
 
-  codes = @served_codes()
+  codes = @codes_on_board()
   @servings.retain((slot, _) => slot.panelist != panelist or slot.session != session)
   @away.add(mark)
   @retire(codes)

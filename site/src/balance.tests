@@ -91,10 +91,10 @@ fn plain_figures(plan: Plan) -> List<Int> {
   var sessions = 0
   for session in 0..plan.setup.sessions {
     if not plan.setup.balances_sessions or plan.setup.sessions == 1 { break }
-    day = rows.map(row => "{row.split(' ').list()[session]}")
-    sessions += plain_cost(letters.map(it => day.count(order => order.contains(it))))
+    own = rows.map(row => "{row.split(' ').list()[session]}")
+    sessions += plain_cost(letters.map(it => own.count(order => order.contains(it))))
     for at in 0..plan.setup.positions {
-      sessions += plain_cost(letters.map(it => day.count(order => order[at] == it[0])))
+      sessions += plain_cost(letters.map(it => own.count(order => order[at] == it[0])))
     }
   }
 

@@ -17,14 +17,14 @@ pub fn is_in_scope(plan: Plan, scope: Scope, slot: Slot) -> Bool {
   (scope is none or scope == slot.session) and plan.is_counted(slot)
 }
 
-// How many times a sample is served.
+// How many servings a sample has.
 pub spec fn times_in_all(plan: Plan, scope: Scope, sample: Int) -> Int {
   plan.servings.count(
     (slot, serving) => is_in_scope(plan, scope, slot) and serving.sample == sample
   )
 }
 
-// How many times a sample is served at this position of an order.
+// How many of them are at this position of an order.
 pub spec fn times_at(plan: Plan, scope: Scope, sample: Int, position: Int) -> Int {
   plan.servings.count(
     (slot, serving) => is_in_scope(plan, scope, slot)
@@ -33,8 +33,8 @@ pub spec fn times_at(plan: Plan, scope: Scope, sample: Int, position: Int) -> In
   )
 }
 
-// How many times a sample is served to this panelist.
-pub spec fn times_served(plan: Plan, scope: Scope, sample: Int, panelist: Int) -> Int {
+// How many of them are this panelist's.
+pub spec fn times_given(plan: Plan, scope: Scope, sample: Int, panelist: Int) -> Int {
   plan.servings.count(
     (slot, serving) => is_in_scope(plan, scope, slot)
       and serving.sample == sample
@@ -83,7 +83,7 @@ pub spec fn times_followed(plan: Plan, scope: Scope, first: Int, second: Int) ->
 
 // Every serving belongs to just one of the panel, so their counts add up to the sample's total.
 pub proof fn panelists_add_up(plan: Plan, scope: Scope, sample: Int) {
-  claim plan.setup.panelists.sum(it => times_served(plan, scope, sample, it.id))
+  claim plan.setup.panelists.sum(it => times_given(plan, scope, sample, it.id))
     == times_in_all(plan, scope, sample)
 
   each_counts_once(
@@ -135,7 +135,7 @@ pub fn count(plan: Plan, scope: Scope = none) -> Counts {
   }
 
   claim every sample: Int, panelist: Int {
-    result.servings.at(sample, panelist) == times_served(plan, scope, sample, panelist)
+    result.servings.at(sample, panelist) == times_given(plan, scope, sample, panelist)
   }
 
   claim every one: Int, other: Int {
@@ -165,7 +165,7 @@ pub fn tally_positions(plan: Plan, scope: Scope) -> Tally {
 
 fn tally_panelists(plan: Plan, scope: Scope) -> Tally {
   claim every sample: Int, panelist: Int {
-    result.at(sample, panelist) == times_served(plan, scope, sample, panelist)
+    result.at(sample, panelist) == times_given(plan, scope, sample, panelist)
   }
 
   tally_servings(plan, scope, :panelist)

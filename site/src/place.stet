@@ -1,4 +1,4 @@
-// One position on the board, and the menu that chooses what's served there.
+// One position on the board, and the menu that chooses what goes there.
 import browser
 import icons { Icon }
 import text_search { fold }

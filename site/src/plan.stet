@@ -163,15 +163,15 @@ fn Plan.check_arrival(self, slot: Slot, sample: SampleId, leaving: Slot) {
   }
 }
 
-spec fn is_served(plan: Plan, code: Int) -> Bool {
+spec fn is_on_board(plan: Plan, code: Int) -> Bool {
   any _, serving in plan.servings { serving.code == code }
 }
 
 // Whether the code is a serving's, or ever was.
-spec fn is_used(plan: Plan, code: Int) -> Bool { is_served(plan, code) or plan.retired.has(code) }
+spec fn is_used(plan: Plan, code: Int) -> Bool { is_on_board(plan, code) or plan.retired.has(code) }
 
-fn Plan.served_codes(self) -> Set<Int> {
-  claim every code: Int { result.has(code) == is_served(self, code) }
+fn Plan.codes_on_board(self) -> Set<Int> {
+  claim every code: Int { result.has(code) == is_on_board(self, code) }
 
   Set.of(@servings.map((_, serving) => Int(serving.code)))
 }
@@ -179,7 +179,7 @@ fn Plan.served_codes(self) -> Set<Int> {
 fn Plan.used_codes(self) -> Set<Int> {
   claim every code: Int { result.has(code) == is_used(self, code) }
 
-  @served_codes().union(@retired)
+  @codes_on_board().union(@retired)
 }
 
 // Retires those of the codes that no serving has.
@@ -188,10 +188,10 @@ fn Plan.retire(edit self, codes: Set<Int>) {
   claim identical(@served, old @served) and identical(@away, old @away)
   claim every code: Int {
     @retired.has(code)
-      == ((old @retired).has(code) or (codes.has(code) and not is_served(self, code)))
+      == ((old @retired).has(code) or (codes.has(code) and not is_on_board(self, code)))
   }
 
-  @retired.add_all(codes.difference(@served_codes()))
+  @retired.add_all(codes.difference(@codes_on_board()))
 }
 
 // Returns `wanted` if it's free, and otherwise the next short code that is. When there's none, it
@@ -405,7 +405,7 @@ pub fn Plan.clear(edit self, slots: [Slot]) {
 
   claim every slot, _ in @servings { (old @servings).has(slot) }
 
-  (chosen, codes) = (Set.of(slots.filter(slot => not @is_locked(slot))), @served_codes())
+  (chosen, codes) = (Set.of(slots.filter(slot => not @is_locked(slot))), @codes_on_board())
   @servings.retain((slot, serving) => serving.is_pinned or not chosen.has(slot))
   @retire(codes)
 }
@@ -467,7 +467,7 @@ pub fn Plan.set_setup(edit self, setup: Setup) {
     if @served.has(session) and @is_disturbed_by(setup, session) { fail Refusal.served(session) }
   }
 
-  (served, codes) = (copy @served, @served_codes())
+  (served, codes) = (copy @served, @codes_on_board())
   @servings.retain(
     (slot, serving) => served.has(slot.session) or setup.allows(slot, serving.sample)
   )

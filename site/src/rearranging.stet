@@ -58,5 +58,5 @@ pub fn Plan.rearrange(edit self, changes: Map<Slot, SampleId?>, edit rng: Rng) {
     }
   }
 
-  @retire(start.served_codes())
+  @retire(start.codes_on_board())
 }

@@ -42,8 +42,8 @@ pub fn Search.new(plan: Plan, goal: Goal, seed: Int) -> Search {
     for at in places { fill_one(edit sketch, at, edit rng) }
   }
 
-  filled = places.filter(at => sketch.served[at] is not none)
-  (best, best_imbalance) = (copy sketch.served, sketch.score().imbalance)
+  filled = places.filter(at => sketch.placed[at] is not none)
+  (best, best_imbalance) = (copy sketch.placed, sketch.score().imbalance)
   Search { start: plan, goal, sketch, places: filled, rng, best, best_imbalance }
 }
 
@@ -68,7 +68,7 @@ pub fn Search.run_round(edit self) {
   for _ in 0..min(100 * @places.size, 20_000) {
     now = @try_step(now, heat)
     if now.imbalance < @best_imbalance {
-      (@best, @best_imbalance) = (@sketch.served, now.imbalance)
+      (@best, @best_imbalance) = (@sketch.placed, now.imbalance)
     }
   }
 

@@ -39,7 +39,7 @@ test "it turns a cyclic square into a Williams square, and each code keeps its s
 }
 
 // How often each sample comes at each position of each session.
-fn daily_positions(plan: Plan) -> List<List<Int>> {
+fn positions_by_session(plan: Plan) -> List<List<Int>> {
   List
     .filled_by(plan.setup.sessions, session => count(plan, scope: session).positions)
     .flat_map(tally => {
@@ -50,10 +50,10 @@ fn daily_positions(plan: Plan) -> List<List<Int>> {
 
 test "evening out two days puts each sample once in each position of each" {
   plan = searched(balanced_by_session(two_days()), :even_out, seed: each(0..10))
-  expect imbalance_of(plan) == 0 and daily_positions(plan).all(row => row == [1, 1])
+  expect imbalance_of(plan) == 0 and positions_by_session(plan).all(row => row == [1, 1])
 }
 
-test "filling a study of 12 samples, 24 people and 3 sessions of 4 makes each day nearly even" {
+test "filling a study of 12 samples, 24 people and 3 sessions of 4 makes each session nearly even" {
   set_time_limit(120s)
   empty = with_setup(balanced_by_session(plan_of(8, [".... .... ...."])), setup => {
     for number in 8..12 { setup.add_sample("Sample {number}") }
@@ -61,7 +61,10 @@ test "filling a study of 12 samples, 24 people and 3 sessions of 4 makes each da
   })
 
   plan = searched(empty, :fill)
-  for row in daily_positions(plan) { expect 7 <= row.sum() <= 9 and row.all(it => 1 <= it <= 3) }
+  for row in positions_by_session(plan) {
+    expect 7 <= row.sum() <= 9 and row.all(it => 1 <= it <= 3)
+  }
+
   expect weigh(plan, count(plan)).repeats == 0 and imbalance_of(plan) <= 20
 }
 

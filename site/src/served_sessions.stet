@@ -152,7 +152,7 @@ pub fn Plan.reopen(edit self, session: Int) {
   claim every slot, _ in @servings { (old @servings).has(slot) }
   claim @servings.size == (old @servings).size - old @excluded_in(session)
 
-  (setup, codes) = (copy @setup, @served_codes())
+  (setup, codes) = (copy @setup, @codes_on_board())
   proof counts_split(
     @servings.entry_list(),
     it => it.key.session == session and setup.excludes(it.key.panelist, it.value.sample),

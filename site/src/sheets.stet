@@ -52,7 +52,7 @@ pub fn sheet_for(plan: Plan, panelist: PanelistId, session: Int) -> Sheet {
   Sheet { panelist, session, lines }
 }
 
-// Whatever the samples are called, and whichever of them are served, the same codes and pauses
+// Whatever the samples are called, and whichever of them are placed, the same codes and pauses
 // make the same sheet.
 pub proof fn sheets_are_blind(one: Plan, other: Plan, panelist: PanelistId, session: Int) {
   require one.setup.positions == other.setup.positions

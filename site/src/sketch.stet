@@ -36,8 +36,7 @@ fn Group.weigh_bump(edit self, at: Int, step: Int) -> Int {
   @unevenness() - before
 }
 
-// One session's own groups.
-type Day { totals: Group, positions: List<Group> }
+type SessionGroups { totals: Group, positions: List<Group> }
 
 // A move whose slots are given by their places in `Sketch.slots`.
 pub type Step = set(at: Int, sample: SampleId?) | swap(from: Int, to: Int)
@@ -47,7 +46,8 @@ pub data Score { imbalance: Int, repeats: Int }
 pub type Sketch {
   pub readonly slots: List<Slot>,
   pub readonly samples: List<SampleId>,
-  pub readonly served: List<SampleId?>,
+  // The sample in each of `slots`.
+  pub readonly placed: List<SampleId?>,
   allowed: List<List<SampleId>>,
   slots_per_panelist: Int,
   totals: Group,
@@ -57,8 +57,8 @@ pub type Sketch {
   by_panelist: List<Group>,
   repeats: Int = 0,
   // There are none unless the sessions are weighed.
-  days: List<Day>,
-  sessions: Int = 0,
+  by_session: List<SessionGroups>,
+  sessions_unevenness: Int = 0,
 }
 
 pub fn Sketch.new(plan: Plan) -> Sketch {
@@ -67,19 +67,19 @@ pub fn Sketch.new(plan: Plan) -> Sketch {
   allowed = setup.panelists.map(panelist => samples.filter(id => not panelist.excluded.has(id)))
   ordered_pairs = samples.size * (samples.size - 1)
   by_sample = Group(max_samples, samples.size)
-  day = Day { totals: by_sample, positions: List.filled(setup.positions, by_sample) }
+  empty = SessionGroups { totals: by_sample, positions: List.filled(setup.positions, by_sample) }
   var sketch = Sketch {
     slots,
     samples,
-    served: List<SampleId?>.filled(slots.size, none),
+    placed: List<SampleId?>.filled(slots.size, none),
     allowed,
     slots_per_panelist: setup.sessions * setup.positions,
-    totals: day.totals,
-    positions: day.positions,
+    totals: empty.totals,
+    positions: empty.positions,
     pairs: Group(max_samples * max_samples, ordered_pairs / 2),
     successions: Group(max_samples * max_samples, ordered_pairs),
     by_panelist: allowed.map(own => Group(max_samples, own.size)),
-    days: if setup.weighs_sessions() { List.filled(setup.sessions, day) } else { [] },
+    by_session: if setup.weighs_sessions() { List.filled(setup.sessions, empty) } else { [] },
   }
 
   for at, slot in slots {
@@ -100,17 +100,17 @@ pub fn Sketch.new(plan: Plan) -> Sketch {
 pub fn Sketch.score(self) -> Score {
   positions = @positions.sum(group => group.unevenness())
   tables = @totals.unevenness() + positions + @pairs.unevenness() + @successions.unevenness()
-  Score { imbalance: tables + @repeats + @sessions, repeats: @repeats }
+  Score { imbalance: tables + @repeats + @sessions_unevenness, repeats: @repeats }
 }
 
 pub fn Sketch.allowed_at(self, at: Int) -> [SampleId] { @allowed[at / @slots_per_panelist] }
 
 pub fn Sketch.permits(self, step: Step) -> Bool {
   match step {
-    :set(at, sample) => sample != @served[at] and @fits(at, sample, at)
-    :swap(from, to) => @served[from] != @served[to]
-      and @fits(to, @served[from], from)
-      and @fits(from, @served[to], to)
+    :set(at, sample) => sample != @placed[at] and @fits(at, sample, at)
+    :swap(from, to) => @placed[from] != @placed[to]
+      and @fits(to, @placed[from], from)
+      and @fits(from, @placed[to], to)
   }
 }
 
@@ -118,7 +118,7 @@ fn Sketch.fits(self, at: Int, arriving: SampleId?, leaving: Int) -> Bool {
   sample = arriving else return true
   start = at - @slots[at].position
   for other in start..start + @positions.size {
-    if other != at and other != leaving and @served[other] == sample { return false }
+    if other != at and other != leaving and @placed[other] == sample { return false }
   }
 
   @allowed_at(at).has(sample)
@@ -178,7 +178,7 @@ pub fn Sketch.random_step(self, places: [Int], edit rng: Rng) -> Step {
 
 // Returns what was there before.
 fn Sketch.set(edit self, at: Int, sample: SampleId?) -> ignorable SampleId? {
-  before = replace(edit @served[at], sample)
+  before = replace(edit @placed[at], sample)
   if before is some(leaving) { @count(at, leaving, -1) }
   if sample is some(arriving) { @count(at, arriving, 1) }
   before
@@ -189,17 +189,17 @@ fn Sketch.count(edit self, at: Int, sample: SampleId, step: Int) {
   position = @slots[at].position
   @totals.bump(sample, step)
   @positions[position].bump(sample, step)
-  if position > 0 and @served[at - 1] is some(previous) {
+  if position > 0 and @placed[at - 1] is some(previous) {
     @successions.bump(cell(previous, sample), step)
   }
 
-  if position + 1 < @positions.size and @served[at + 1] is some(next) {
+  if position + 1 < @positions.size and @placed[at + 1] is some(next) {
     @successions.bump(cell(sample, next), step)
   }
 
-  if edit @days.get(@slots[at].session) is some(day) {
-    @sessions += day.totals.weigh_bump(sample, step)
-    @sessions += day.positions[position].weigh_bump(sample, step)
+  if edit @by_session.get(@slots[at].session) is some(own) {
+    @sessions_unevenness += own.totals.weigh_bump(sample, step)
+    @sessions_unevenness += own.positions[position].weigh_bump(sample, step)
   }
 
   @count_for_panelist(at / @slots_per_panelist, sample, step)

@@ -30,7 +30,7 @@ test "a sketch permits what the plan does, and scores it as a full count would" 
 
     if sketch.permits(step) { sketch.make(step) }
     balance = weigh(plan, count(plan))
-    expect sketch.served == after
+    expect sketch.placed == after
     expect sketch.score() == Score { imbalance: balance.imbalance(), repeats: balance.repeats }
   }
 }

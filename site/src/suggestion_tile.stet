@@ -45,14 +45,14 @@ view SuggestionRow(suggestion: Suggestion) {
     <span class="move">
       match suggestion.move {
         :swap(from, to) => {
-          <Served slot={from}/>
+          <ServingLabel slot={from}/>
           <Icon name={icons.arrow_left_right}/>
-          <Served slot={to}/>
+          <ServingLabel slot={to}/>
         }
         :put(slot, sample) => {
-          <Served slot={slot}/>
+          <ServingLabel slot={slot}/>
           <Icon name={icons.arrow_right}/>
-          <span class="served">
+          <span class="serving">
             <Letter sample={sample}/><span>"{study.setup.sample_name(sample)} instead"</span>
           </span>
         }
@@ -73,10 +73,10 @@ view SuggestionRow(suggestion: Suggestion) {
   </li>
 }
 
-view Served(slot: Slot) {
+view ServingLabel(slot: Slot) {
   sample = study.plan.sample_at(slot) else return
 
-  <span class="served">
+  <span class="serving">
     <Letter sample={sample}/>
     <span>{study.setup.panelist_name(slot.panelist)}</span>
     <small>

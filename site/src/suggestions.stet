@@ -21,7 +21,7 @@ spec fn excludes_arrival(plan: Plan, from: Slot, to: Slot) -> Bool {
 }
 
 // Whether the move would bring someone a sample that they exclude.
-spec fn serves_excluded(plan: Plan, move: Move) -> Bool {
+spec fn brings_excluded(plan: Plan, move: Move) -> Bool {
   match move {
     :put(slot, sample) => plan.setup.excludes(slot.panelist, sample)
     :swap(from, to) => excludes_arrival(plan, from, to) or excludes_arrival(plan, to, from)
@@ -58,7 +58,7 @@ spec fn keeps_promise(plan: Plan, it: Suggestion) -> Bool {
 
 // The best few moves, of which no two touch the same slot. `now` is the plan's balance.
 pub fn suggest(plan: Plan, now: Balance) -> List<Suggestion> {
-  claim every it in result { not serves_excluded(plan, it.move) }
+  claim every it in result { not brings_excluded(plan, it.move) }
   claim every it in result { not touches_pin(plan, it.move) }
   claim every it in result { not touches_served(plan, it.move) }
   claim every it in result { not touches_away(plan, it.move) }
@@ -81,7 +81,7 @@ pub fn suggest(plan: Plan, now: Balance) -> List<Suggestion> {
 }
 
 fn rehearse(plan: Plan, move: Move) -> Suggestion? {
-  claim if result is some(it) { not serves_excluded(plan, it.move) }
+  claim if result is some(it) { not brings_excluded(plan, it.move) }
   claim if result is some(it) { not touches_pin(plan, it.move) and keeps_promise(plan, it) }
   claim if result is some(it) { not touches_served(plan, it.move) }
   claim if result is some(it) { not touches_away(plan, it.move) }

@@ -80,9 +80,9 @@
 .suggestions li button { width: 4.6rem }
 
 .move { display: grid; flex: 1; grid-template-columns: minmax(0, 11rem) auto minmax(0, 1fr); align-items: center; gap: 8px }
-.served { display: flex; align-items: center; gap: 5px; white-space: nowrap }
-.served .letter + span { overflow: hidden; text-overflow: ellipsis }
-.served small { color: var(--muted-foreground); font-size: 11px }
+.serving { display: flex; align-items: center; gap: 5px; white-space: nowrap }
+.serving .letter + span { overflow: hidden; text-overflow: ellipsis }
+.serving small { color: var(--muted-foreground); font-size: 11px }
 
 .verdict { display: flex; align-items: center; justify-content: center; gap: 8px; min-height: 84px; text-align: center }
 .verdict.success { font: italic 1.25rem var(--font-heading) }
