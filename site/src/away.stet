@@ -17,7 +17,7 @@ pub fn Plan.is_away_at(self, slot: Slot) -> Bool { @is_away(slot.panelist, slot.
 
 // Marking takes out their servings there, even pinned ones. A served session stays as it is.
 pub fn Plan.set_away(edit self, panelist: PanelistId, session: Int, is_away: Bool) {
-  spec is_open = not (old @served).has(session)
+  spec is_open = not old @is_served(session)
     and 0 <= session < old @setup.sessions
     and any it in old @setup.panelists { it.id == panelist }
   claim identical(@setup, old @setup) and identical(@served, old @served)
@@ -32,7 +32,7 @@ pub fn Plan.set_away(edit self, panelist: PanelistId, session: Int, is_away: Boo
   }
 
   mark = Away { panelist, session }
-  if @served.has(session) or not mark.fits(@setup) { return }
+  if @is_served(session) or not mark.fits(@setup) { return }
   if not is_away {
     @away.swap_remove(mark)
     return

@@ -60,7 +60,7 @@ pub fn say_if_refused(move: Move) {
 }
 
 pub fn clear(slot: Slot) {
-  if study.plan.is_locked(slot) {
+  if study.plan.is_served_at(slot) {
     toasts.show(refusal_text(study.setup, :served(slot.session)))
   } else if study.plan.is_pinned(slot) {
     toasts.show(refusal_text(study.setup, :pinned))

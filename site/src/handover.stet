@@ -2,9 +2,9 @@
 part of plan
 
 pub fn Plan.can_hand_over(self, panelist: PanelistId, session: Int) -> Bool {
-  claim result == (not @served.has(session) and has_a_serving(self, panelist, session))
+  claim result == (not @is_served(session) and has_a_serving(self, panelist, session))
 
-  not @served.has(session) and @has_order(panelist, session)
+  not @is_served(session) and @has_order(panelist, session)
 }
 
 spec fn has_a_serving(plan: Plan, panelist: PanelistId, session: Int) -> Bool {
@@ -64,7 +64,7 @@ pub fn Plan.hand_over(edit self, from: PanelistId, to: PanelistId, session: Int)
 
   claim succeeds == (old @can_hand_over(from, session) and is_free and may_smell_it)
 
-  if @served.has(session) { fail Refusal.served(session) }
+  if @is_served(session) { fail Refusal.served(session) }
   if not @has_order(from, session) { fail Refusal.no_order(from, session) }
   if @has_order(to, session) { fail Refusal.not_free(to, session) }
   for position in 0..@setup.positions {

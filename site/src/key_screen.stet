@@ -48,7 +48,7 @@ view SessionKey(session: Int) {
           <b class="stamp">"Edition {edition_text(edition(study.plan, session))}"</b>
         </p>
       </hgroup>
-      if study.plan.served.has(session) { <ServedBadge/> }
+      if study.plan.is_served(session) { <ServedBadge/> }
       <strong>"Not for panelists"</strong>
     </header>
     if not @away.is_empty() { <p class="away-list"><b>"Away: "</b>{@away.join(", ")}</p> }

@@ -19,14 +19,14 @@ pub view Place(slot: Slot) {
   live sample = study.plan.sample_at(slot)
   live name = @sample.map(id => study.setup.sample_name(id)) else "empty"
   live is_pinned = study.plan.is_pinned(slot)
-  live is_locked = study.plan.is_locked(slot)
+  live is_served = study.plan.is_served_at(slot)
   live is_absent = not study.plan.is_counted(slot)
   live is_away = study.plan.is_away_at(slot)
   live is_closed = study.plan.is_closed(slot)
   live is_excluded = study.plan.is_excluded(slot)
   live notes = [
     (@is_pinned, ", pinned"),
-    (@is_locked, ", served"),
+    (@is_served, ", served"),
     (@is_absent, ", absent"),
     (@is_away, ", away"),
     (@is_excluded, ", excluded"),
@@ -39,7 +39,7 @@ pub view Place(slot: Slot) {
     id={place_id(slot)}
     class="place plain"
     class.vacant={@sample is none}
-    class.locked={@is_locked}
+    class.served={@is_served}
     class.absent={@is_absent}
     class.away={@is_away}
     class.excluded={@is_excluded}
@@ -129,7 +129,7 @@ view PlaceMenu(slot: Slot, on.hand_over, on.close) {
       if not @excluded.is_empty() { <p>"Excluded: {@excluded.map(it => it.name).join(", ")}"</p> }
     </div>
     if study.plan.is_away_at(slot) { <p>{refusal_text(study.setup, :away(slot))}</p> }
-    if study.plan.is_locked(slot) {
+    if study.plan.is_served_at(slot) {
       <p>"Session {slot.session + 1} has been served."</p>
       if study.plan.has_order(slot.panelist, slot.session) { <AbsenceItem slot={slot}/> }
     } else if study.plan.is_pinned(slot) {
@@ -150,7 +150,7 @@ view PlaceMenu(slot: Slot, on.hand_over, on.close) {
     } else if @offered.is_empty() and not study.plan.is_away_at(slot) {
       <p>"No sample is left for this position."</p>
     }
-    if not study.plan.is_locked(slot) {
+    if not study.plan.is_served_at(slot) {
       <hr/>
       // This comes first, since marking someone away would lose the codes.
       if study.plan.can_hand_over(slot.panelist, slot.session) {

@@ -120,7 +120,7 @@ pub fn Plan.is_pinned(self, slot: Slot) -> Bool {
 }
 
 pub fn Plan.is_movable(self, slot: Slot) -> Bool {
-  @servings.has(slot) and not @is_pinned(slot) and not @is_locked(slot)
+  @servings.has(slot) and not @is_pinned(slot) and not @is_served_at(slot)
 }
 
 // Whether nothing can go in the slot, since its session is served or its panelist is away.
@@ -129,7 +129,7 @@ pub fn Plan.is_closed(self, slot: Slot) -> Bool {
     == (@served.has(slot.session)
       or any it in @away { it.panelist == slot.panelist and it.session == slot.session })
 
-  @is_locked(slot) or @is_away_at(slot)
+  @is_served_at(slot) or @is_away_at(slot)
 }
 
 // Closed slots are left out, since those gaps are there to stay.
@@ -249,7 +249,7 @@ pub fn Plan.put(edit self, slot: Slot, sample: SampleId, wanted_code: Code) {
   claim if old @sample_at(slot) == sample { succeeds or old @is_pinned(slot) or @is_closed(slot) }
 
   if @is_away_at(slot) { fail Refusal.away(slot) }
-  if @is_locked(slot) { fail Refusal.served(slot.session) }
+  if @is_served_at(slot) { fail Refusal.served(slot.session) }
   if @is_pinned(slot) { fail Refusal.pinned }
   if @sample_at(slot) == sample { return }
   @check_arrival(slot, sample, slot)
@@ -289,8 +289,8 @@ pub fn Plan.swap(edit self, from: Slot, to: Slot) {
 
   if @is_away_at(from) { fail Refusal.away(from) }
   if @is_away_at(to) { fail Refusal.away(to) }
-  if @is_locked(from) { fail Refusal.served(from.session) }
-  if @is_locked(to) { fail Refusal.served(to.session) }
+  if @is_served_at(from) { fail Refusal.served(from.session) }
+  if @is_served_at(to) { fail Refusal.served(to.session) }
   if @is_pinned(from) or @is_pinned(to) { fail Refusal.pinned }
   (going, coming) = (copy @servings.get(from), copy @servings.get(to))
   if going is some(serving) { @check_arrival(to, serving.sample, from) }
@@ -396,7 +396,7 @@ pub fn Plan.clear(edit self, slots: [Slot]) {
   claim @setup == old @setup
   claim every slot, serving in old @servings {
     @servings.get(slot)
-      == if slots.has(slot) and not serving.is_pinned and not @is_locked(slot) {
+      == if slots.has(slot) and not serving.is_pinned and not @is_served_at(slot) {
         none
       } else {
         some(serving)
@@ -405,7 +405,7 @@ pub fn Plan.clear(edit self, slots: [Slot]) {
 
   claim every slot, _ in @servings { (old @servings).has(slot) }
 
-  (chosen, codes) = (Set.of(slots.filter(slot => not @is_locked(slot))), @codes_on_board())
+  (chosen, codes) = (Set.of(slots.filter(slot => not @is_served_at(slot))), @codes_on_board())
   @servings.retain((slot, serving) => serving.is_pinned or not chosen.has(slot))
   @retire(codes)
 }
@@ -413,7 +413,7 @@ pub fn Plan.clear(edit self, slots: [Slot]) {
 // An empty slot can't be pinned, and a served session's pins stay as they are.
 pub fn Plan.set_pinned(edit self, slot: Slot, is_pinned: Bool) {
   claim @setup == old @setup
-  claim if not @is_locked(slot) {
+  claim if not @is_served_at(slot) {
     @servings.get(slot) == (old @servings).get(slot).map(it => Serving { ..it, is_pinned })
   }
 
@@ -421,7 +421,7 @@ pub fn Plan.set_pinned(edit self, slot: Slot, is_pinned: Bool) {
     other == slot or @servings.get(other) == (old @servings).get(other)
   }
 
-  if @is_locked(slot) { return }
+  if @is_served_at(slot) { return }
   if edit @servings.get(slot) is some(serving) { serving.is_pinned = is_pinned }
 }
 
@@ -434,7 +434,11 @@ pub fn Plan.set_setup(edit self, setup: Setup) {
   claim if succeeds {
     every slot, serving in old @servings {
       @servings.get(slot)
-        == if @is_locked(slot) or setup.allows(slot, serving.sample) { some(serving) } else { none }
+        == if @is_served_at(slot) or setup.allows(slot, serving.sample) {
+          some(serving)
+        } else {
+          none
+        }
     }
   }
 
@@ -455,7 +459,7 @@ pub fn Plan.set_setup(edit self, setup: Setup) {
 
   // It's refused just if a served session would lose something, or get more or fewer positions.
   claim succeeds == every slot, serving in old @servings {
-    if @is_locked(slot) {
+    if @is_served_at(slot) {
       setup.positions == old @setup.positions
         and slot.session < setup.sessions
         and setup.panelists.any(it => it.id == slot.panelist)
@@ -464,7 +468,7 @@ pub fn Plan.set_setup(edit self, setup: Setup) {
   }
 
   for session in 0..@setup.sessions {
-    if @served.has(session) and @is_disturbed_by(setup, session) { fail Refusal.served(session) }
+    if @is_served(session) and @is_disturbed_by(setup, session) { fail Refusal.served(session) }
   }
 
   (served, codes) = (copy @served, @codes_on_board())

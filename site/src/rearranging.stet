@@ -11,7 +11,7 @@ pub fn Plan.rearrange(edit self, changes: Map<Slot, SampleId?>, edit rng: Rng) {
 
   start = copy self
   @servings.retain(
-    (slot, serving) => serving.is_pinned or start.is_locked(slot) or not changes.has(slot)
+    (slot, serving) => serving.is_pinned or start.is_served_at(slot) or not changes.has(slot)
   )
   var spare = start.servings.filter((slot, _) => not @servings.has(slot)).values()
   var taken = start.used_codes()

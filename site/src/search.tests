@@ -243,7 +243,7 @@ test "through any run of changes, a session's sheets and edition last as long as
       expect edition(next, session) == edition(plan, session)
     }
 
-    expect change == :reopen or plan.served.all((session, _) => next.served.has(session))
+    expect change == :reopen or plan.served.all((session, _) => next.is_served(session))
     plan = next
   }
 }
@@ -258,7 +258,7 @@ test "through any run of changes, nobody who's away has a sheet, and a served se
     next = changed(plan, change, edit rng)
     for session in 0..next.setup.sessions {
       expect session_sheets(next, session).all(sheet => not next.is_away(sheet.panelist, session))
-      if change is :away | :hand_over and not plan.served.has(session) { continue }
+      if change is :away | :hand_over and not plan.is_served(session) { continue }
       for it in next.setup.panelists {
         expect next.is_away(it.id, session) == plan.is_away(it.id, session)
       }

@@ -9,8 +9,14 @@ pub data Served {
   absent: List<PanelistId> = [],
 }
 
+pub fn Plan.is_served(self, session: Int) -> Bool {
+  claim result == @served.has(session)
+
+  @served.has(session)
+}
+
 // Whether the slot is in a served session.
-pub fn Plan.is_locked(self, slot: Slot) -> Bool { @served.has(slot.session) }
+pub fn Plan.is_served_at(self, slot: Slot) -> Bool { @is_served(slot.session) }
 
 pub fn Plan.has_serving_in(self, session: Int) -> Bool {
   @servings.any((slot, _) => slot.session == session)
@@ -32,7 +38,7 @@ pub fn Plan.is_heavy_in(self, session: Int, sample: SampleId) -> Bool {
 }
 
 pub fn Plan.pause_after(self, session: Int, sample: SampleId) -> Minutes? {
-  claim @served.has(session) or result == @setup.pause_after(sample)
+  claim @is_served(session) or result == @setup.pause_after(sample)
 
   then = @served.get(session) else return @setup.pause_after(sample)
   if then.pauses_after_all or then.heavy.has(sample) { then.pause_minutes } else { none }
@@ -51,7 +57,7 @@ pub spec fn keeps_session(before: Plan, after: Plan, session: Int) -> Bool {
 
 pub spec fn keeps_served(before: Plan, after: Plan) -> Bool {
   every session, _ in before.served {
-    after.served.has(session) and keeps_session(before, after, session)
+    after.is_served(session) and keeps_session(before, after, session)
   }
 }
 
@@ -64,13 +70,13 @@ pub spec fn keeps_absences(before: Plan, after: Plan) -> Bool {
 // A session with no serving can't be marked.
 pub fn Plan.mark_served(edit self, session: Int) {
   claim identical(self, Plan { ..old self, served: @served })
-  claim @served.has(session) == @has_serving_in(session)
+  claim @is_served(session) == @has_serving_in(session)
   claim keeps_session(old self, self, session)
   claim every other: Int {
     other == session or @served.get(other) == (old @served).get(other)
   }
 
-  if @served.has(session) or not @has_serving_in(session) { return }
+  if @is_served(session) or not @has_serving_in(session) { return }
   @served[session] = Served {
     heavy: @setup.sample_ids().filter(id => @setup.is_heavy(id)),
     pause_minutes: @setup.pause_minutes,
@@ -81,9 +87,9 @@ pub fn Plan.mark_served(edit self, session: Int) {
 // Only someone who has a serving in a served session can be absent from it.
 pub fn Plan.set_absent(edit self, panelist: PanelistId, session: Int, is_absent: Bool) {
   claim identical(self, Plan { ..old self, served: @served })
-  claim every other: Int { @served.has(other) == (old @served).has(other) }
+  claim every other: Int { @is_served(other) == old @is_served(other) }
   claim @is_absent(panelist, session)
-    == (is_absent and @served.has(session) and @has_order(panelist, session))
+    == (is_absent and @is_served(session) and @has_order(panelist, session))
   claim every who: PanelistId, other: Int {
     (who == panelist and other == session) or @is_absent(who, other) == old @is_absent(who, other)
   }
@@ -107,7 +113,7 @@ pub fn Plan.is_excluded(self, slot: Slot) -> Bool {
 
   // A serving that isn't flagged is safe to lay out, and only a served session has any that is.
   claim if @servings.get(slot) is some(serving) { result or @setup.allows(slot, serving.sample) }
-  claim if result { @is_locked(slot) }
+  claim if result { @is_served_at(slot) }
 
   @sample_at(slot) is some(sample) and @setup.excludes(slot.panelist, sample)
 }
@@ -116,7 +122,7 @@ pub fn Plan.is_excluded(self, slot: Slot) -> Bool {
 pub fn Plan.served_with(self, panelist: PanelistId, sample: SampleId) -> List<Int> {
   claim every session: Int {
     result.has(session)
-      == (@served.has(session) and any slot, it in @servings {
+      == (@is_served(session) and any slot, it in @servings {
         slot.panelist == panelist and slot.session == session and it.sample == sample
       })
   }
@@ -134,7 +140,7 @@ pub fn Plan.excluded_in(self, session: Int) -> Int {
 }
 
 pub fn Plan.reopen(edit self, session: Int) {
-  claim @setup == old @setup and not @served.has(session)
+  claim @setup == old @setup and not @is_served(session)
   claim every other: Int {
     other == session or @served.get(other) == (old @served).get(other)
   }

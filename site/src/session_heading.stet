@@ -33,7 +33,7 @@ action reopen(session: Int) {
 }
 
 pub view SessionHeading(session: Int) {
-  live is_served = study.plan.served.has(session)
+  live is_served = study.plan.is_served(session)
 
   if @is_served { <ServedBadge/> }
   <menus.Menu class="session-name ghost small">

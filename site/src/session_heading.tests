@@ -142,7 +142,8 @@ test "a scent that's marked heavy later gets no pause in a served session" {
   expect tab.texts(css(".sheet li:has(.pause) .blotter")) == ["103", "112"]
   expect tab.texts(css(".edition"))[0] == "Edition 112092"
   expect_session_one_as_smelled(tab)
-  expect tab.count(css(".place .pause-mark")) == 2 and tab.count(css(".locked .pause-mark")) == 0
+  expect tab.count(css(".place .pause-mark")) == 2
+    and tab.count(css(".place.served .pause-mark")) == 0
   choose(tab, 1, "Reopen")
   expect tab.count(css(".place .pause-mark")) == 4
 }

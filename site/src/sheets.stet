@@ -31,7 +31,7 @@ pub fn sheet_for(plan: Plan, panelist: PanelistId, session: Int) -> Sheet {
   }
 
   // A heavy scent is never served without its pause. A served session keeps those that it had.
-  claim plan.served.has(session) or every position, line in result.lines {
+  claim plan.is_served(session) or every position, line in result.lines {
     every sample in plan.setup.samples {
       if sample.is_heavy and plan.sample_at(Slot { panelist, session, position }) == sample.id {
         line.pause == plan.setup.pause_minutes

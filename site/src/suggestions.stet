@@ -37,8 +37,8 @@ spec fn touches_pin(plan: Plan, move: Move) -> Bool {
 
 spec fn touches_served(plan: Plan, move: Move) -> Bool {
   match move {
-    :put(slot, _) => plan.is_locked(slot)
-    :swap(from, to) => plan.is_locked(from) or plan.is_locked(to)
+    :put(slot, _) => plan.is_served_at(slot)
+    :swap(from, to) => plan.is_served_at(from) or plan.is_served_at(to)
   }
 }
 

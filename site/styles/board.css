@@ -63,8 +63,8 @@ button.place.vacant {
   color: var(--muted-foreground);
 }
 
-button.place.locked { background: var(--desk) }
-button.place.locked.vacant { border-color: transparent }
+button.place.served { background: var(--desk) }
+button.place.served.vacant { border-color: transparent }
 button.place.away { border-color: transparent; background: var(--desk) }
 .place.absent .letter { background: var(--rule); color: var(--muted-foreground) }
 .place.absent .name { color: var(--muted-foreground); text-decoration: line-through }
