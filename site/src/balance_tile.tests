@@ -1,16 +1,9 @@
 import test_tabs { BrowserTab, css, open_tab, wait }
 import ./page_helpers {
-  choose_file, figures_on, open_two_days, orders_on, place, switch_balancing, totals_on,
+  choose_file, figures_on, key_on, open_two_days, orders_on, place, switch_balancing, totals_on,
 }
 
 with test_tabs
-
-fn editions_on(tab: BrowserTab) -> List<Text> {
-  tab.click("Key")
-  stamps = tab.texts(css(".stamp"))
-  tab.click("Orders")
-  stamps
-}
 
 fn is_balancing(tab: BrowserTab) -> Bool {
   tab.click("Study")
@@ -26,7 +19,7 @@ test "switching on adds a sixth figure, which the suggestions, the choices and E
   switch_balancing(tab)
   expect figures_on(tab) == ["0", "0", "0", "0", "0", "12"]
   expect tab.texts(css(".balance dt"))[5] == "Sessions" and tab.texts(css(".imbalance")) == ["12"]
-  expect editions_on(tab) == ["Edition 520937", "Edition 631645"]
+  expect key_on(tab).editions == ["520937", "631645"]
   expect [
     "A Chloé S1 · 1st D Chloé S2 · 1st −6 Swap",
     "A David S1 · 2nd D David S2 · 2nd −6 Swap",
@@ -68,9 +61,9 @@ test "a served session counts toward Sessions without its absent, and Even out l
   expect figures_on(tab)[5] == "9" and totals_on(tab) == ["3", "1", "2", "0"]
   tab.click("Even out")
   wait(3s)
-  expect editions_on(tab)[0] == "Edition 520937"
-  tab.click("Key")
-  expect tab.texts(css(".trays td + td"))[..8].join(", ")
+  key = key_on(tab)
+  expect key.editions[0] == "520937"
+  expect key.servings()[..8].join(", ")
     == "101 Rose, 102 Iris, 105 Iris, 106 Rose, 109 Rose, 110 Oud, 113 Oud, 114 Rose"
 }
 

@@ -1,6 +1,6 @@
 import test_tabs { BrowserTab, css, open_tab, wait }
 import ./helpers { plan_of, slot_at, with_setup }
-import ./page_helpers { carry, open_with, orders_on, place, toasts_on }
+import ./page_helpers { carry, open_with, orders_on, place, saved_text, toasts_on }
 
 with test_tabs
 
@@ -74,8 +74,6 @@ test "a swap that would give someone a sample twice is refused, and leaves nothi
   expect orders_on(tab)[0] == "BAF" and orders_on(tab)[4] == "BAH" and tab.is_disabled("Undo")
 }
 
-fn saved_by(tab: BrowserTab) -> Text { tab.stored(:unsent, "study") else "" }
-
 // The targets are in the same order, another session and another panelist's orders. Among them are
 // a gap, a pin, an exclusion and a sample that's there already.
 test "wherever a serving is taken, the keyboard does just what a drag does" {
@@ -83,16 +81,16 @@ test "wherever a serving is taken, the keyboard does just what a drag does" {
   var plan = with_setup(plan_of(4, ["AB C.", "CD BA", "BC DC"]), it => it.set_excluded(2, [0]))
   plan.set_pinned(slot_at(1, 0, 1), true)
   tab = open_with(plan)
-  start = saved_by(tab)
+  start = saved_text(tab)
   var outcomes = Set<Text>()
   for slot in plan.setup.slots()[..9] {
     (from, to) = (place(0, 0, 0), place(slot.panelist, slot.session, slot.position))
     carry(tab, from, to)
     tab.pointer_up()
-    dragged = saved_by(tab)
+    dragged = saved_text(tab)
     tab.store(:unsent, "study", start)
     swap_by_keys(tab, from, to)
-    expect saved_by(tab) == dragged
+    expect saved_text(tab) == dragged
     outcomes.add(dragged)
     tab.store(:unsent, "study", start)
   }

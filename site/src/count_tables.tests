@@ -1,7 +1,7 @@
 import json
 import test_tabs { BrowserTab, css, role }
 import ./helpers { plan_of, two_days_text, with_setup }
-import ./page_helpers { choose_file, open_two_days, open_with, place, totals_on }
+import ./page_helpers { choose_file, open_two_days, open_with, place, saved_text, totals_on }
 
 with test_tabs
 
@@ -145,7 +145,7 @@ test "one session's tables have its own counts, shares, colors and lit servings"
   tab.hover("2 people smell both Rose and Iris in session 1.")
   expect lit(tab) == "ABBA"
   expect tab.texts(css(".imbalance")) == ["0"] and tab.is_disabled("Undo")
-  expect tab.stored(:unsent, "study") == two_days_text()
+  expect saved_text(tab) == two_days_text()
 
   tab.type("Tables show", "Session 2")
   expect totals_on(tab) == ["0", "2", "2", "4"]

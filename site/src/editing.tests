@@ -1,6 +1,6 @@
 import test_tabs { BrowserTab, css, open_tab }
 import ./helpers { plan_of, with_setup }
-import ./page_helpers { open_with, orders_on, place, toasts_on }
+import ./page_helpers { open_with, orders_on, place, saved_text, toasts_on }
 
 with test_tabs
 
@@ -115,10 +115,10 @@ test "M doesn't mark someone away, even if they exclude M, but the arrows still 
   tab.click("Add samples")
   tab.type("Excluded for Amélie", "Linalol")
   tab.click("Orders")
-  saved = tab.stored(:unsent, "study")
+  saved = saved_text(tab)
   choose_by_letter(tab, place(0, 0, 0), "m")
   expect toasts_on(tab) == ["Linalol is excluded for Amélie."]
-  expect tab.stored(:unsent, "study") == saved and orders_on(tab)[0] == "BAF"
+  expect saved_text(tab) == saved and orders_on(tab)[0] == "BAF"
   for key in ["up", "up", "enter"] { tab.press(key) }
   expect tab.name_of(place(0, 0, 0)) == "Amélie, session 1, 1st: empty, away"
 }

@@ -14,6 +14,14 @@ fn open_saved(text: Str) -> BrowserTab {
   tab
 }
 
+pub fn saved_text(tab: BrowserTab) -> Text {
+  tab.stored(:unsent, "study") else panic("nothing is saved")
+}
+
+pub fn saved_plan(tab: BrowserTab) -> Plan {
+  json.try_decode<Plan>(saved_text(tab)) else panic("it can't be read")
+}
+
 // Each order on the board, in reading order, with a dot for an empty position.
 pub fn orders_on(tab: BrowserTab) -> List<Text> {
   places = tab.texts(css(".board .place"))
@@ -30,6 +38,41 @@ pub fn totals_on(tab: BrowserTab) -> List<Text> { tab.texts(css(".of-positions t
 pub fn figures_on(tab: BrowserTab) -> List<Text> { tab.texts(css(".balance .figure")) }
 
 pub fn toasts_on(tab: BrowserTab) -> List<Text> { tab.texts(css(".toast > span")) }
+
+// A row of the key, such as "P04 David" with "115 Iris" and "–".
+pub data Tray { who: Text, servings: List<Text> }
+
+// The trays are those of the first session that has a key, and then those of the next.
+pub data Key { editions: List<Text>, trays: List<Tray> }
+
+// Reads the Key screen, and goes back to the orders.
+pub fn key_on(tab: BrowserTab) -> Key {
+  tab.click("Key")
+  (people, cells) = (tab.texts(css(".trays td:first-child")), tab.texts(css(".trays td + td")))
+  positions = cells.size / people.size
+  trays = List.filled_by(people.size, row => Tray {
+    who: people[row],
+    servings: cells[row * positions..(row + 1) * positions],
+  })
+
+  editions = tab.texts(css(".key .stamp")).map(it => it.replace("Edition ", ""))
+  tab.click("Orders")
+  Key { editions, trays }
+}
+
+pub fn Key.rows(self) -> List<Text> { @trays.map(it => "{it.who}, {it.servings.join(", ")}") }
+
+pub fn Key.servings(self) -> List<Text> { @trays.flat_map(it => it.servings) }
+
+pub fn Key.servings_of(self, name: Str) -> List<Text> {
+  @trays.filter(it => it.who.contains(name)).flat_map(it => it.servings)
+}
+
+// Opens the menu of a position or of a session's heading, and picks an item.
+pub fn choose(tab: BrowserTab, menu: Str, item: Str) {
+  tab.click(menu)
+  tab.click(item)
+}
 
 pub fn switch_balancing(tab: BrowserTab) {
   for control in ["Study", "Balance each session", "Orders"] { tab.click(control) }

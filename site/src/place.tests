@@ -1,23 +1,16 @@
-import json
 import test_tabs { BoundingBox, BrowserTab, css, role, wait }
 import ./helpers { plan_of, rows_of, slot_at, two_days, with_away, with_served, with_setup }
 import ./page_helpers {
-  carry, choose_file, figures_on, open_two_days, open_with, orders_on, place, switch_balancing,
-  toasts_on, totals_on,
+  carry, choose, choose_file, figures_on, key_on, open_two_days, open_with, orders_on, place,
+  saved_plan, saved_text, switch_balancing, toasts_on, totals_on,
 }
 import ./plan { Plan }
-import ./setup { Slot }
 
 with test_tabs
 
 const mark = "Mark David away from session 2"
 const mark_all = "Mark David away from every session that isn't served"
 const unmark = "Unmark David as away from session 2"
-
-fn choose_for_david(tab: BrowserTab, item: Str) {
-  tab.click(place(3, 1, 0))
-  tab.click(item)
-}
 
 // The orders that are flagged, as their first positions are named.
 fn away_on(tab: BrowserTab) -> List<Text> {
@@ -44,19 +37,11 @@ fn expect_filling(tab: BrowserTab, count: Int) {
   expect tab.is_visible("Filled {count} positions.")
 }
 
-// David's servings in each session's key.
-fn davids_trays(tab: BrowserTab) -> List<Text> {
-  tab.click("Key")
-  trays = tab.texts(css(".trays tr:nth-child(4) td + td"))
-  tab.click("Orders")
-  trays
-}
-
 test "marking takes out even a pinned serving, in one step, and the codes are never drawn again" {
   set_time_limit(120s)
   tab = open_two_days()
   switch_balancing(tab)
-  for item in ["Pin in place", mark] { choose_for_david(tab, item) }
+  for item in ["Pin in place", mark] { choose(tab, place(3, 1, 0), item) }
   expect tab.is_visible("2 servings were taken out of the orders.")
   expect tab.is_visible("14 of 14 positions filled") and tab.is_disabled("Fill the gaps")
   expect totals_on(tab) == ["4", "3", "4", "3"] and figures_on(tab)[5] == "9"
@@ -65,19 +50,21 @@ test "marking takes out even a pinned serving, in one step, and the codes are ne
 
   tab.click("Undo")
   expect tab.name_of(place(3, 1, 0)) == "David, session 2, 1st: Iris, pinned"
-  expect davids_trays(tab)[2..] == ["115 Iris", "116 Musk"]
+  expect key_on(tab).servings_of("David")[2..] == ["115 Iris", "116 Musk"]
   tab.click("Redo")
   tab.reload()
-  choose_for_david(tab, unmark)
+  choose(tab, place(3, 1, 0), unmark)
   expect orders_on(tab)[7] == ".." and tab.is_visible("14 of 16 positions filled")
   expect_filling(tab, 2)
-  expect davids_trays(tab).all(it => not it.starts_with("115") and not it.starts_with("116"))
+  expect key_on(tab)
+    .servings_of("David")
+    .all(it => not it.starts_with("115") and not it.starts_with("116"))
 }
 
 test "nothing can be typed, dragged, swapped or chosen for someone who's away, and trying says so" {
   set_time_limit(120s)
   tab = open_with(with_away(two_days(), 3, 1))
-  (saved, target) = (tab.stored(:unsent, "study"), place(3, 1, 0))
+  (saved, target) = (saved_text(tab), place(3, 1, 0))
   match each("type", "drag", "rack", "swap", "choose") {
     "type" => tab.press_in(target, "b")
     "drag" => {
@@ -96,7 +83,7 @@ test "nothing can be typed, dragged, swapped or chosen for someone who's away, a
     }
   }
 
-  expect tab.is_visible("David is away from session 2.") and tab.stored(:unsent, "study") == saved
+  expect tab.is_visible("David is away from session 2.") and saved_text(tab) == saved
 }
 
 test "someone who's away gets no sheet and no row in the spreadsheet, and the key lists them" {
@@ -119,7 +106,7 @@ test "someone who has left is away from all that isn't served, through serving, 
   tab = open_two_days()
   set_sessions(tab, 3)
   for control in ["Session 1", "Mark as served"] { tab.click(control) }
-  choose_for_david(tab, mark_all)
+  choose(tab, place(3, 1, 0), mark_all)
   expect tab.is_visible("2 servings were taken out of the orders.")
   away: List<Text> = ["David, session 2, 1st: empty, away", "David, session 3, 1st: empty, away"]
   expect away_on(tab) == away
@@ -127,7 +114,7 @@ test "someone who has left is away from all that isn't served, through serving, 
   expect away_on(tab) == [] and orders_on(tab)[9..] == ["CA", "BD", ".."]
   tab.click("Redo")
   expect_filling(tab, 6)
-  expect davids_trays(tab) == ["113 Oud", "114 Rose", "–", "–", "–", "–"]
+  expect key_on(tab).servings_of("David") == ["113 Oud", "114 Rose", "–", "–", "–", "–"]
 
   for control in ["Session 2", "Mark as served", place(3, 1, 0)] { tab.click(control) }
   expect tab.is_visible("David is away from session 2.") and tab.count(role(:menuitem)) == 0
@@ -135,10 +122,10 @@ test "someone who has left is away from all that isn't served, through serving, 
   for control in ["Session 2", "Reopen", "Save to file"] { tab.click(control) }
   expect away_on(tab) == away
 
-  (text, saved) = (tab.downloads()[0].text(), tab.stored(:unsent, "study"))
+  (text, saved) = (tab.downloads()[0].text(), saved_text(tab))
   for button in ["New", "Blank study", "Replace"] { tab.click(button) }
   choose_file(tab, text)
-  expect away_on(tab) == away and tab.stored(:unsent, "study") == saved
+  expect away_on(tab) == away and saved_text(tab) == saved
 
   serving = `[{"panelist":3,"session":2,"position":0},{"sample":1,"code":1000,"is_pinned":false}],`
   choose_file(tab, text.replace(`"servings":[`, `"servings":[` + serving))
@@ -148,12 +135,12 @@ test "someone who has left is away from all that isn't served, through serving, 
 test "a session or a panelist that's added has no marks from the one that was removed" {
   set_time_limit(120s)
   tab = open_two_days()
-  choose_for_david(tab, mark)
+  choose(tab, place(3, 1, 0), mark)
   for count in [1, 2] { set_sessions(tab, count) }
   expect away_on(tab) == []
   expect_filling(tab, 8)
 
-  choose_for_david(tab, mark)
+  choose(tab, place(3, 1, 0), mark)
   for control in ["Study", "Remove panelist David"] { tab.click(control) }
   tab.type("New panelists", "Zoé")
   for control in ["Add panelists", "Orders"] { tab.click(control) }
@@ -164,7 +151,7 @@ test "a session or a panelist that's added has no marks from the one that was re
 test "someone with no servings can be marked, and unmarking is a step to undo" {
   set_time_limit(120s)
   tab = open_with(plan_of(2, [". .", ". .", ". .", ". ."]))
-  choose_for_david(tab, mark_all)
+  choose(tab, place(3, 1, 0), mark_all)
   expect tab.is_visible("0 servings were taken out of the orders.")
   expect tab.is_visible("0 of 6 positions filled")
   tab.click(place(3, 1, 0))
@@ -251,24 +238,32 @@ test "they're in view from any row, even with a long name and many exclusions" {
 }
 
 // All that a command or a sample could change, apart from the codes, which are random.
-fn state_of(tab: BrowserTab) -> (List<Text>, List<Slot>, Int, Bool, Int) {
-  text = tab.stored(:unsent, "study") else panic("nothing is saved")
-  plan = json.try_decode<Plan>(text) else panic("it can't be read")
-  pinned = plan.setup.slots().filter(slot => plan.is_pinned(slot))
-  waiting = tab.count(css(".targeted, dialog[open]"))
-  (rows_of(plan), pinned, plan.away.size, plan.is_absent(0, 0), waiting)
+data Outcome {
+  orders: List<Text>,
+  pinned: List<Slot> = [],
+  away_marks: Int = 0,
+  is_absent: Bool = false,
+  // Swaps and handovers that have been begun.
+  waiting: Int = 0,
+  said: List<Text> = [],
 }
 
-// Returns what the keys led to and what the page said, and then takes that back.
-fn outcome_of(
-  tab: BrowserTab,
-  keys: [Str],
-) -> ((List<Text>, List<Slot>, Int, Bool, Int), List<Text>) {
+// Returns what the keys led to, and then takes that back.
+fn outcome_of(tab: BrowserTab, keys: [Str]) -> Outcome {
   for key in keys { tab.press(key) }
-  outcome = (state_of(tab), toasts_on(tab))
+  plan = saved_plan(tab)
+  outcome = Outcome {
+    orders: rows_of(plan),
+    pinned: plan.setup.slots().filter(slot => plan.is_pinned(slot)),
+    away_marks: plan.away.size,
+    is_absent: plan.is_absent(0, 0),
+    waiting: tab.count(css(".targeted, dialog[open]")),
+    said: toasts_on(tab),
+  }
+
   if tab.count(css(".place-menu")) > 0 { tab.press("escape") }
   if tab.is_enabled("Undo") { tab.press("ctrl+z") }
-  for _ in outcome.1 { tab.click("Dismiss") }
+  for _ in outcome.said { tab.click("Dismiss") }
   outcome
 }
 
@@ -317,9 +312,9 @@ test "in a position's menu the last letter counts, unless the letters spell a sa
       tab.press(if char == ' ' { "space" } else { "{char}" })
     }
 
-    expect outcome_of(tab, ["enter"]) == (([order], [], 0, false, 0), [])
+    expect outcome_of(tab, ["enter"]) == Outcome { orders: [order] }
   }
 
   tab.click(place(0, 0, 0))
-  expect outcome_of(tab, ["d", "space"]) == ((["DB"], [], 0, false, 0), [])
+  expect outcome_of(tab, ["d", "space"]) == Outcome { orders: ["DB"] }
 }

@@ -1,5 +1,5 @@
 import test_tabs { css, open_tab }
-import ./page_helpers { place, toasts_on }
+import ./page_helpers { key_on, place, toasts_on }
 
 with test_tabs
 
@@ -9,18 +9,15 @@ test "the session to print comes back with Undo, though the one that the tables 
   tab.type("Tables show", "Session 2")
   tab.click("Sheets")
   tab.type("Sessions to print", "Session 2")
-  tab.click("Key")
-  expect tab.texts(css(".stamp")) == ["Edition 959368"]
+  expect key_on(tab).editions == ["959368"]
 
   tab.click("Study")
   tab.type("Sessions", "1")
   expect toasts_on(tab) == ["36 servings were taken out of the orders."]
-  tab.click("Key")
-  expect tab.texts(css(".stamp")) == ["Edition 687618"]
+  expect key_on(tab).editions == ["687618"]
 
   tab.click("Undo")
-  expect tab.texts(css(".stamp")) == ["Edition 959368"]
-  tab.click("Orders")
+  expect key_on(tab).editions == ["959368"]
   expect tab.texts(css(".counts .scope")) == ["All sessions"; 3]
 }
 

@@ -1,10 +1,7 @@
-import json
 import random
 import test_tabs { BrowserTab, css, open_tab, role }
 import ./helpers { disguised, oud_trial, plan_of, with_setup }
-import ./page_helpers { figures_on, open_with, place, toasts_on }
-import ./plan { Plan }
-import ./setup { SampleId }
+import ./page_helpers { figures_on, key_on, open_with, place, saved_plan, toasts_on }
 
 with test_tabs
 
@@ -26,12 +23,6 @@ fn nothing_excluded(typed: Str, name: Str) -> Text {
   "“{typed}” isn't a sample's whole name, so nothing was excluded for {name}."
 }
 
-// Amélie's tray in session 2.
-fn amelies_tray(tab: BrowserTab) -> List<Text> {
-  tab.click("Key")
-  tab.texts(css(".trays tbody tr:first-child td + td"))[3..]
-}
-
 fn suggestions_on(tab: BrowserTab) -> List<Text> {
   tab.click("Orders")
   names = List.filled_by(
@@ -51,11 +42,12 @@ test "leaving the field with a whole name in it excludes that sample, as one ste
   tab.click("Orders")
   expect toasts_on(tab) == ["1 serving was taken out of the orders."]
   expect not suggestions_on(tab).any(it => it.contains("Inès") and it.contains("Lavande"))
-  expect amelies_tray(tab) == ["642 Rose de mai", "840 Lavande", "–"]
-  expect tab.texts(css(".stamp")) == ["Edition 687618", "Edition 620301"]
+  key = key_on(tab)
+  expect key.servings_of("Amélie")[3..] == ["642 Rose de mai", "840 Lavande", "–"]
+  expect key.editions == ["687618", "620301"]
 
   tab.click("Undo")
-  expect amelies_tray(tab)[2] == "786 Oud"
+  expect key_on(tab).servings_of("Amélie")[5] == "786 Oud"
   tab.click("Study")
   expect shown_for(tab, "Inès") == ["Lavande"] and shown_for(tab, "Amélie") == []
   tab.click("Redo")
@@ -92,11 +84,11 @@ test "a chip can be removed while there's text, which is settled once the field 
   tab.type(field("Éloïse"), "Lavande")
   tab.click("Remove: Oud")
   expect tab.is_focused(field("Éloïse")) and tab.value(field("Éloïse")) == "Lavande"
-  expect saved_for(tab, "Éloïse") == ["Vétiver"]
+  expect excluded_for(tab, "Éloïse") == ["Vétiver"]
   tab.press("tab")
-  expect shown_for(tab, "Éloïse") == saved_for(tab, "Éloïse") == ["Lavande", "Vétiver"]
+  expect shown_for(tab, "Éloïse") == excluded_for(tab, "Éloïse") == ["Lavande", "Vétiver"]
   tab.press_in(field("Éloïse"), "backspace")
-  expect saved_for(tab, "Éloïse") == ["Lavande"]
+  expect excluded_for(tab, "Éloïse") == ["Lavande"]
 }
 
 test "a whole name comes first, and Enter excludes that sample alone, however often" {
@@ -156,18 +148,15 @@ test "a serving that an exclusion leaves in a served session is named, and flagg
 
   tab.click("Study")
   tab.press_in(field("Amélie"), "backspace")
-  expect amelies_tray(tab)[2] == "786 Oud"
-  tab.click("Orders")
+  expect key_on(tab).servings_of("Amélie")[5] == "786 Oud"
   expect tab.count(css(".excluded-badge, .place.excluded")) == 0
 }
 
 // The names of the samples that the saved study has as excluded for the person.
-fn saved_for(tab: BrowserTab, name: Str) -> List<Text> {
-  text = tab.stored(:unsent, "study") else panic("nothing is saved")
-  plan = json.try_decode<Plan>(text) else panic("it can't be read")
-  person =
-    plan.setup.panelists.first_where(it => it.name == name) else panic("nobody has that name")
-  plan.setup.samples.filter(it => person.excluded.has(it.id)).map(it => it.name)
+fn excluded_for(tab: BrowserTab, name: Str) -> List<Text> {
+  setup = saved_plan(tab).setup
+  person = setup.panelists.first_where(it => it.name == name) else panic("nobody has that name")
+  setup.samples.filter(it => person.excluded.has(it.id)).map(it => it.name)
 }
 
 type Exit =
@@ -230,7 +219,7 @@ test "whatever was typed, and however it's left, a field shows just what's exclu
     tab = leave_by(tab, exit)
     for person in ["Anne", "Bruno"] {
       wanted = oud_trial().setup.samples.map(it => it.name).filter(it => named.has((person, it)))
-      expect shown_for(tab, person) == saved_for(tab, person) == wanted
+      expect shown_for(tab, person) == excluded_for(tab, person) == wanted
     }
   }
 }
@@ -254,7 +243,7 @@ test "whatever else is listed or excluded, Enter on a whole name adds that sampl
     tab.paste(field("Anne"), if rng.chance(0.5) { name } else { disguised(name, edit rng) })
     if rng.chance(0.3) { tab.press("escape") }
     tab.press("enter")
-    expect shown_for(tab, "Anne") == saved_for(tab, "Anne") == names.filter(it => named.has(it))
+    expect shown_for(tab, "Anne") == excluded_for(tab, "Anne") == names.filter(it => named.has(it))
     expect tab.is_focused(field("Anne"))
   }
 }
@@ -269,5 +258,5 @@ test "the arrows move on from a whole name, whether or not it's excluded already
   tab.click("Study")
   tab.type(field("Anne"), "Rose")
   for key in ["down", "enter", "tab"] { tab.press(key) }
-  expect saved_for(tab, "Anne") == ["Rose de mai"] + excluded.map(_ => Text("Rose"))
+  expect excluded_for(tab, "Anne") == ["Rose de mai"] + excluded.map(_ => Text("Rose"))
 }

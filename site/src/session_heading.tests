@@ -1,17 +1,14 @@
 import test_tabs { BrowserTab, css, open_tab, role, wait }
 import ./helpers { oud_trial, plan_of, with_served, with_setup }
-import ./page_helpers { carry, choose_file, open_with, orders_on, place, totals_on }
+import ./page_helpers {
+  carry, choose, choose_file, key_on, open_with, orders_on, place, saved_text, totals_on,
+}
 
 with test_tabs
 
-fn choose(tab: BrowserTab, session: Int, item: Str) {
-  tab.click("Session {session}")
-  tab.click(item)
-}
-
 fn open_served() -> BrowserTab {
   tab = open_with(oud_trial())
-  choose(tab, 1, "Mark as served")
+  choose(tab, "Session 1", "Mark as served")
   tab
 }
 
@@ -22,19 +19,19 @@ fn served_on(tab: BrowserTab) -> List<Text> {
 fn expect_session_one_as_smelled(tab: BrowserTab, excluded_codes: [Str] = []) {
   tab.click("Key")
   expect tab.texts(css(".key:has(.served-badge) h2")) == ["Oud trial: key to session 1"]
-  expect tab.texts(css(".stamp"))[0] == "Edition 112092"
-  expect tab.texts(css(".trays td + td"))[..6]
+  expect tab.count(css(".key:has(.served-badge) .pause-mark")) == 0
+  key = key_on(tab)
+  expect key.editions[0] == "112092"
+  expect key.servings()[..6]
     == ["101 Rose de mai", "102 Iris", "105 Iris", "106 Oud", "109 Oud", "110 Rose de mai"].map(
       it => if excluded_codes.has(it.first_bytes(3)) { "{it} excluded" } else { "{it}" }
     )
-  expect tab.count(css(".key:has(.served-badge) .pause-mark")) == 0
-  tab.click("Orders")
 }
 
 test "a served session is the same after typing, dragging, clearing, searching and a reload" {
   set_time_limit(120s)
   tab = open_served()
-  saved = tab.stored(:unsent, "study")
+  saved = saved_text(tab)
   for (position, key) in [(0, "c"), (1, "delete")] {
     tab.press_in(place(0, 0, position), key)
     expect tab.has_text(css(".toast"), "Session 1 has been served.")
@@ -45,9 +42,9 @@ test "a served session is the same after typing, dragging, clearing, searching a
   expect tab.count(css(".barred")) == 6
   tab.pointer_up()
   expect tab.has_text(css(".toast"), "Session 1 has been served.")
-  expect tab.stored(:unsent, "study") == saved
+  expect saved_text(tab) == saved
 
-  choose(tab, 2, "Clear all that isn't pinned")
+  choose(tab, "Session 2", "Clear all that isn't pinned")
   tab.click("Fill the gaps")
   wait(3s)
   if tab.is_enabled("Even out") { tab.click("Even out") }
@@ -72,13 +69,13 @@ test "a served session's gaps are neither reported nor filled" {
   tab.click("Sheets")
   expect tab.is_visible("2 positions are still empty.")
   tab.click("Orders")
-  choose(tab, 1, "Mark as served")
+  choose(tab, "Session 1", "Mark as served")
   expect tab.is_disabled("Fill the gaps")
   tab.click("Sheets")
   expect tab.count(css(".alert")) == 0
 
   tab.click("Orders")
-  choose(tab, 2, "Clear all that isn't pinned")
+  choose(tab, "Session 2", "Clear all that isn't pinned")
   tab.click("Fill the gaps")
   wait(3s)
   expect tab.is_visible("Filled 6 positions.") and orders_on(tab)[4] == ".."
@@ -97,11 +94,11 @@ test "a later exclusion leaves a served session alone, and reopening asks before
   expect orders_on(tab)[..2] == ["AB", "C."] and totals_on(tab) == ["3", "4", "4"]
   expect_session_one_as_smelled(tab, excluded_codes: ["101"])
 
-  choose(tab, 1, "Reopen")
+  choose(tab, "Session 1", "Reopen")
   expect tab.has_text(role(:dialog), "1 serving is now excluded")
   tab.click("Cancel")
   expect served_on(tab) == ["Session 1"]
-  choose(tab, 1, "Reopen")
+  choose(tab, "Session 1", "Reopen")
   tab.click("Reopen")
   expect orders_on(tab)[0] == ".B" and totals_on(tab) == ["2", "4", "4"] and served_on(tab) == []
   tab.click("Undo")
@@ -111,7 +108,7 @@ test "a later exclusion leaves a served session alone, and reopening asks before
 test "a change to the study that would disturb a served session is refused, and names it" {
   set_time_limit(120s)
   tab = open_served()
-  saved = tab.stored(:unsent, "study")
+  saved = saved_text(tab)
   tab.click("Study")
   for control in ["Remove sample Oud", "Remove panelist Bruno", "1", "3"] {
     if control.to_int() is none {
@@ -124,13 +121,13 @@ test "a change to the study that would disturb a served session is refused, and 
     tab.click("Dismiss")
   }
 
-  expect tab.stored(:unsent, "study") == saved and tab.value("Positions per session") == "2"
+  expect saved_text(tab) == saved and tab.value("Positions per session") == "2"
   tab.type("Sessions", "1")
   tab.click("Orders")
   expect orders_on(tab) == ["AB", "BC", "CA"]
 
   tab.click("Undo")
-  choose(tab, 2, "Mark as served")
+  choose(tab, "Session 2", "Mark as served")
   tab.click("Study")
   tab.type("Sessions", "1")
   expect tab.has_text(css(".toasts"), "Session 2 has been served.") and tab.value("Sessions") == "2"
@@ -144,7 +141,7 @@ test "a scent that's marked heavy later gets no pause in a served session" {
   expect_session_one_as_smelled(tab)
   expect tab.count(css(".place .pause-mark")) == 2
     and tab.count(css(".place.served .pause-mark")) == 0
-  choose(tab, 1, "Reopen")
+  choose(tab, "Session 1", "Reopen")
   expect tab.count(css(".place .pause-mark")) == 4
 }
 
@@ -153,7 +150,7 @@ test "only a session with a serving can be marked, and marking and reopening are
   tab.click("Session 2")
   expect tab.is_visible("Pin the whole session") and not tab.is_visible("Mark as served")
   tab.press("escape")
-  choose(tab, 1, "Mark as served")
+  choose(tab, "Session 1", "Mark as served")
   tab.click("Session 1")
   expect tab.texts(role(:menuitem)) == ["Reopen"]
   tab.click("Reopen")
@@ -171,7 +168,7 @@ test "marking a session stops a search that would have changed it" {
   }))
 
   tab.click("Even out")
-  choose(tab, 1, "Mark as served")
+  choose(tab, "Session 1", "Mark as served")
   wait(3s)
   expect orders_on(tab) == ["A", "A", "A", "A"] and served_on(tab) == ["Session 1"]
 }
@@ -179,7 +176,7 @@ test "marking a session stops a search that would have changed it" {
 test "if another tab excludes more while the question is open, nothing is reopened" {
   one = open_with(with_setup(with_served(oud_trial(), 0), it => it.set_excluded(0, [0])))
   other = open_tab("/")
-  choose(one, 1, "Reopen")
+  choose(one, "Session 1", "Reopen")
   other.click("Study")
   other.type("Excluded for Bruno", "oud")
   other.click(role(:option, "Oud"))
@@ -188,16 +185,11 @@ test "if another tab excludes more while the question is open, nothing is reopen
   expect_session_one_as_smelled(one, excluded_codes: ["101", "106"])
 }
 
-fn choose_for_bruno(tab: BrowserTab, item: Str) {
-  tab.click(place(1, 0, 0))
-  tab.click("{item} Bruno as absent")
-}
-
 test "an absent panelist's order is in no count, until they're unmarked" {
   set_time_limit(120s)
   tab = open_served()
   expect tab.is_visible("Oud comes right after Iris 2 times.")
-  choose_for_bruno(tab, "Mark")
+  choose(tab, place(1, 0, 0), "Mark Bruno as absent")
   tab.reload()
   expect totals_on(tab) == ["4", "3", "3"]
   for count in [
@@ -212,11 +204,11 @@ test "an absent panelist's order is in no count, until they're unmarked" {
 
   expect tab.texts(css("td:has(.absent-badge)")) == ["B Iris C Oud absent"]
   expect tab.name_of(place(1, 0, 0)) == "Bruno, session 1, 1st: Iris, served, absent"
-  choose_for_bruno(tab, "Unmark")
+  choose(tab, place(1, 0, 0), "Unmark Bruno as absent")
   expect totals_on(tab) == ["4", "4", "4"] and tab.count(css(".absent-badge")) == 0
   tab.click("Undo")
   expect totals_on(tab) == ["4", "3", "3"]
-  choose(tab, 1, "Reopen")
+  choose(tab, "Session 1", "Reopen")
   expect totals_on(tab) == ["4", "4", "4"] and tab.count(css(".absent-badge")) == 0
 }
 
@@ -226,7 +218,7 @@ test "an absence is flagged in the key and the spreadsheet, and changes no sheet
   tab.click("Sheets")
   sheets = tab.texts(css(".sheet"))
   tab.click("Orders")
-  choose_for_bruno(tab, "Mark")
+  choose(tab, place(1, 0, 0), "Mark Bruno as absent")
   expect_session_one_as_smelled(tab)
   tab.click("Sheets")
   expect tab.texts(css(".sheet")) == sheets and sheets.size == 6

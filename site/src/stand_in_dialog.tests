@@ -1,16 +1,13 @@
 import test_tabs { BrowserTab, css, open_tab, role }
 import ./helpers { two_days_with_reserve, with_away, with_setup }
-import ./page_helpers { figures_on, open_with, orders_on, place, totals_on }
+import ./page_helpers {
+  choose, figures_on, key_on, open_with, orders_on, place, saved_text, totals_on,
+}
 
 with test_tabs
 
 const offer = "Hand this order to a stand-in"
 const reprint = "That session's sheets and key need printing again."
-
-fn choose(tab: BrowserTab, position: Str, item: Str) {
-  tab.click(position)
-  tab.click(item)
-}
 
 fn hand_over(tab: BrowserTab, position: Str, stand_in: Str) {
   choose(tab, position, offer)
@@ -27,22 +24,10 @@ fn is_offered(tab: BrowserTab, position: Str) -> Bool {
   is_there
 }
 
-data Key { editions: List<Text>, trays: List<Text> }
-
-// The trays are session 1's five, and then session 2's.
-fn key_on(tab: BrowserTab) -> Key {
-  tab.click("Key")
-  cells = tab.texts(css(".trays td"))
-  trays = List.filled_by(cells.size / 3, row => cells[3 * row..3 * row + 3].join(", "))
-  editions = tab.texts(css(".key .stamp")).map(it => it.replace("Edition ", ""))
-  tab.click("Orders")
-  Key { editions, trays }
-}
-
 test "a stand-in takes the tray, the counts and the papers follow, and it can be handed back" {
   set_time_limit(120s)
   tab = open_with(two_days_with_reserve())
-  var trays = key_on(tab).trays
+  var trays = key_on(tab).rows()
   choose(tab, place(3, 1, 1), offer)
   expect tab.is_visible(role(:dialog, "Who takes David's order in session 2?"))
   expect listed_on(tab) == ["P05 Elsa"]
@@ -65,15 +50,16 @@ test "a stand-in takes the tray, the counts and the papers follow, and it can be
   expect tab.texts(css(".key:has(.away-list) :is(h2, .away-list)"))
     == ["Two days: key to session 2", "Away: P04 David"]
   key = key_on(tab)
-  expect key.editions == ["520937", "116203"] and key.trays[..8] == trays[..8]
-  expect key.trays[3] == "P04 David, 113 Oud, 114 Rose"
-  expect key.trays[8..] == ["P04 David away, –, –", "P05 Elsa, 115 Iris, 116 Musk"]
+  expect key.editions == ["520937", "116203"] and key.rows()[..8] == trays[..8]
+  expect key.rows()[3] == "P04 David, 113 Oud, 114 Rose"
+  expect key.rows()[8..] == ["P04 David away, –, –", "P05 Elsa, 115 Iris, 116 Musk"]
 
   choose(tab, place(4, 1, 0), offer)
   expect listed_on(tab) == ["P04 David"]
   tab.click("P04 David")
   trays[9] = "P05 Elsa away, –, –"
-  expect key_on(tab) == Key { editions: ["520937", "631645"], trays }
+  back = key_on(tab)
+  expect back.editions == ["520937", "631645"] and back.rows() == trays
 }
 
 test "a pin goes with its serving, and a handover is one step to undo and outlasts a reload" {
@@ -86,11 +72,11 @@ test "a pin goes with its serving, and a handover is one step to undo and outlas
   tab.click("Undo")
   expect tab.name_of(place(3, 1, 0)) == "David, session 2, 1st: Iris, pinned"
   expect tab.count(css(".away-badge")) == 0
-  expect key_on(tab).trays[8..] == ["P04 David, 115 Iris, 116 Musk", "P05 Elsa, –, –"]
+  expect key_on(tab).rows()[8..] == ["P04 David, 115 Iris, 116 Musk", "P05 Elsa, –, –"]
   tab.click("Redo")
   tab.reload()
   expect tab.name_of(place(4, 1, 0)) == "Elsa, session 2, 1st: Iris, pinned"
-  expect key_on(tab).trays[8..] == ["P04 David away, –, –", "P05 Elsa, 115 Iris, 116 Musk"]
+  expect key_on(tab).rows()[8..] == ["P04 David away, –, –", "P05 Elsa, 115 Iris, 116 Musk"]
 }
 
 test "the keyboard can call in a reserve, who stays away from the other session" {
@@ -103,7 +89,7 @@ test "the keyboard can call in a reserve, who stays away from the other session"
   expect tab.is_focused(place(1, 0, 0)) and tab.is_visible("16 of 16 positions filled")
   key = key_on(tab)
   expect key.editions == ["783045", "631645"]
-  expect [1, 4, 6, 9].map(at => copy key.trays[at]) == [
+  expect [1, 4, 6, 9].map(at => key.rows()[at]) == [
     "P02 Bruno away, –, –",
     "P05 Elsa, 105 Iris, 106 Rose",
     "P02 Bruno, 107 Musk, 108 Oud",
@@ -117,7 +103,7 @@ test "an order can be handed over from its gap, which stays a gap" {
   choose(tab, place(2, 0, 0), "Clear")
   hand_over(tab, place(2, 0, 0), "P05 Elsa")
   expect tab.is_visible("15 of 18 positions filled")
-  expect key_on(tab).trays[4] == "P05 Elsa, –, 110 Oud"
+  expect key_on(tab).rows()[4] == "P05 Elsa, –, 110 Oud"
 }
 
 test "a handover may raise Repeats" {
@@ -126,7 +112,7 @@ test "a handover may raise Repeats" {
   hand_over(tab, place(0, 0, 0), "P05 Elsa")
   hand_over(tab, place(2, 1, 0), "P05 Elsa")
   expect figures_on(tab) == ["0", "0", "0", "0", "1"]
-  trays = key_on(tab).trays
+  trays = key_on(tab).rows()
   expect trays[4] == "P05 Elsa, 101 Rose, 102 Iris" and trays[9] == "P05 Elsa, 111 Musk, 112 Iris"
 }
 
@@ -159,11 +145,11 @@ test "a stand-in who excludes a sample is listed but refused, and another can th
     setup.add_panelist("Agnès")
   }))
 
-  saved = tab.stored(:unsent, "study")
+  saved = saved_text(tab)
   choose(tab, place(3, 1, 0), offer)
   expect listed_on(tab) == ["P01 Anne", "P05 Elsa", "P06 Agnès"]
   tab.click("P05 Elsa")
-  expect tab.is_visible("Musk is excluded for Elsa.") and tab.stored(:unsent, "study") == saved
+  expect tab.is_visible("Musk is excluded for Elsa.") and saved_text(tab) == saved
   for key in ["tab", "enter"] { tab.press(key) }
   expect orders_on(tab)[6..] == ["CA", "..", "..", "..", "..", "BD"]
 }
@@ -181,7 +167,7 @@ test "a handover is refused if another tab has served the session or emptied the
     "David has no serving in session 2 to hand over."
   }
 
-  saved = other.stored(:unsent, "study")
+  saved = saved_text(other)
   one.click("P05 Elsa")
-  expect one.is_visible(reason) and one.stored(:unsent, "study") == saved
+  expect one.is_visible(reason) and saved_text(one) == saved
 }

@@ -1,17 +1,9 @@
 import json
 import test_tabs { BrowserTab, css, open_tab, wait }
 import ./helpers { plan_of }
-import ./page_helpers { open_with, orders_on, place }
+import ./page_helpers { key_on, open_with, orders_on, place }
 
 with test_tabs
-
-// Each serving's code and sample, as the key gives them.
-fn labels_on(tab: BrowserTab) -> List<(Text, Text)> {
-  tab.click("Key")
-  cells = tab.texts(css(".trays td + td")).filter(cell => cell != "–")
-  tab.click("Orders")
-  cells.map(cell => (cell.first_bytes(3), "{cell[4..]}"))
-}
 
 fn fill(tab: BrowserTab) {
   tab.click("Fill the gaps")
@@ -22,7 +14,7 @@ test "a code that the key has shown never stands for another scent, however it l
   set_time_limit(120s)
   tab = open_with(plan_of(8, ["........"; 8]))
   fill(tab)
-  labeled = labels_on(tab)
+  labeled = key_on(tab).servings().filter(it => it != "–")
   for button in each<List<Text>>(
     ["Undo"],
     ["Undo", "Redo", "Undo"],
@@ -33,9 +25,9 @@ test "a code that the key has shown never stands for another scent, however it l
 
   tab.reload()
   fill(tab)
-  later = labels_on(tab)
+  later = key_on(tab).servings().filter(it => it != "–")
   expect labeled.size == 64 and later.size == 64
-  expect later.filter(((code, name)) => labeled.any(it => it.0 == code and it.1 != name)) == []
+  expect later.filter(label => labeled.any(it => it[..3] == label[..3] and it != label)) == []
 }
 
 fn open_after_update(earlier_text: Str) -> BrowserTab {
