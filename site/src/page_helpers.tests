@@ -1,5 +1,5 @@
 import json
-import test_tabs { BrowserTab, css, open_blank_tab }
+import test_tabs { BrowserTab, css, open_blank_tab, wait }
 import ./helpers { two_days_text }
 import ./plan { Plan }
 
@@ -92,4 +92,10 @@ pub fn carry(tab: BrowserTab, from: Str, to: Str) {
   tab.pointer_down()
   tab.point_at(from, 30.0, 12.0)
   tab.point_at(to, 12.0, 12.0)
+}
+
+pub fn expect_filling(tab: BrowserTab, count: Int) {
+  tab.click("Fill the gaps")
+  wait(3s)
+  expect tab.is_visible("Filled {count} positions.")
 }
