@@ -51,16 +51,6 @@ test "a pinned serving can't be typed over or cleared until it's unpinned" {
   expect orders_on(tab) == ["..", "CA"]
 }
 
-test "a whole session can be pinned and unpinned" {
-  tab = open_with(plan_of(3, ["AB CA"]))
-  tab.click("Session 2")
-  tab.click("Pin the whole session")
-  expect tab.texts(css(".place:has(.pin)")) == ["C Oud", "A Rose"]
-  tab.click("Session 2")
-  tab.click("Unpin the whole session")
-  expect tab.count(css(".place:has(.pin)")) == 0
-}
-
 test "changes can be undone and redone, and are still there after a reload" {
   tab = open_with(plan_of(3, [".."]))
   tab.focus(place(0, 0, 0))

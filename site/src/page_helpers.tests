@@ -99,3 +99,7 @@ pub fn expect_filling(tab: BrowserTab, count: Int) {
   wait(3s)
   expect tab.is_visible("Filled {count} positions.")
 }
+
+pub fn served_on(tab: BrowserTab) -> List<Text> {
+  tab.texts(css("th:has(.served-badge) .session-name"))
+}

@@ -1,5 +1,6 @@
 import test_tabs { css, open_tab, role }
-import ./page_helpers { place, toasts_on }
+import ./helpers { plan_of, with_served }
+import ./page_helpers { open_with, place, toasts_on }
 
 with test_tabs
 
@@ -63,4 +64,21 @@ test "for someone who excludes every sample, a menu lists them by letter and off
   expect tab.texts(css(".place-menu p"))
     == ["Excluded: {names.join(", ")}", "No sample is left for this position."]
   expect tab.texts(role(:menuitem)) == away_marks
+}
+
+test "a position in a served session offers only an absence, and only to someone with a serving" {
+  tab = open_with(with_served(plan_of(3, ["A. BC", ".. CA"]), 0))
+  for (target, items) in [
+    (place(0, 0, 0), "Mark Anne as absent"),
+    (place(0, 0, 1), "Mark Anne as absent"),
+    (place(1, 0, 0), ""),
+  ] {
+    tab.click(target)
+    expect tab.is_visible("Session 1 has been served.")
+      and tab.texts(role(:menuitem)).join(", ") == items
+    tab.press("escape")
+  }
+
+  tab.click(place(0, 1, 0))
+  expect tab.is_visible("Clear") and not tab.is_visible("Mark Anne as absent")
 }

@@ -1,7 +1,6 @@
 import test_tabs { css, open_tab, wait }
 import ./helpers { plan_of, with_setup }
-import ./page_helpers { open_with, orders_on, place }
-import ./plan { Plan }
+import ./page_helpers { choose, open_with, orders_on, place, served_on }
 
 with test_tabs
 
@@ -63,6 +62,14 @@ test "an edit during a search isn't overwritten" {
   wait(3s)
   expect orders_on(tab) == ["A", "A", "A", "."]
   expect tab.is_visible("The orders were changed, so the search has stopped.")
+}
+
+test "marking a session stops a search that would have changed it" {
+  tab = open_with(never_even())
+  tab.click("Even out")
+  choose(tab, "Session 1", "Mark as served")
+  wait(3s)
+  expect orders_on(tab) == ["A", "A", "A", "A"] and served_on(tab) == ["Session 1"]
 }
 
 test "a search doesn't change the sheets while they're on the screen" {
