@@ -174,3 +174,9 @@ pub fn disguised(name: Str, edit rng: Rng) -> Text {
 
   typed + some_of(spaces, 0, edit rng) + some_of(unseen, 0, edit rng)
 }
+
+pub fn with_26_samples(rows: [Str]) -> Plan {
+  with_setup(plan_of(8, rows), setup => {
+    for number in 9..=26 { setup.add_sample("Accord {number}") }
+  })
+}

@@ -52,3 +52,26 @@ test "if what an earlier version kept can't be read, the page says so and leaves
   expect not tab.has_text(css(".alert"), "this is the example")
     and tab.stored(:local, "study") == "["
 }
+
+test "changes can be undone and redone, and are still there after a reload" {
+  tab = open_with(plan_of(3, [".."]))
+  tab.focus(place(0, 0, 0))
+  for key in ["a", "b", "ctrl+z"] { tab.press(key) }
+  expect orders_on(tab) == ["A."]
+  tab.click("Undo")
+  expect orders_on(tab) == [".."] and tab.is_disabled("Undo")
+  tab.click("Redo")
+  tab.reload()
+  expect orders_on(tab) == ["A."]
+}
+
+test "two tabs build on each other's changes, and neither can undo the other's" {
+  one = open_with(plan_of(3, ["..."]))
+  other = open_tab("/")
+  one.press_in(place(0, 0, 0), "a")
+  one.click(place(0, 0, 2))
+  other.press_in(place(0, 0, 1), "b")
+  expect one.is_disabled("Undo")
+  one.click(css(".choice", showing: "Oud"))
+  expect orders_on(one) == ["ABC"] and orders_on(other) == ["ABC"]
+}

@@ -1,83 +1,47 @@
-import test_tabs { BoundingBox, BrowserTab, css }
-import ./helpers { plan_of, rows_of, slot_at, with_away, with_served, with_setup }
-import ./page_helpers { expect_filling, open_with, orders_on, place, saved_plan, toasts_on }
-import ./plan { Plan }
+import test_tabs { BrowserTab, css, open_tab }
+import ./helpers { plan_of, rows_of, slot_at, with_26_samples, with_away, with_served, with_setup }
+import ./page_helpers { open_with, orders_on, place, saved_plan, saved_text, toasts_on }
+import ./setup { Slot }
 
 with test_tabs
 
-fn with_26_samples(rows: [Str]) -> Plan {
-  with_setup(plan_of(8, rows), setup => {
-    for number in 9..=26 { setup.add_sample("Accord {number}") }
-  })
+fn choose_by_letter(tab: BrowserTab, target: Str, letter: Str) {
+  tab.click(target)
+  for key in [letter, "enter"] { tab.press(key) }
 }
 
-// Scrolling goes by whole pixels, so a box may stick out by part of one.
-fn is_within(inner: BoundingBox, outer: BoundingBox) -> Bool {
-  inner.y > outer.y - 1.0 and inner.y + inner.height < outer.y + outer.height + 1.0
-}
-
-fn expect_actions_in_view(tab: BrowserTab, name: Str) {
-  actions = css(".place-menu [role=menuitem]:not(.choice)")
-  expect tab.texts(actions) == [
-    "Swap with another position",
-    "Pin in place",
-    "Clear",
-    "Hand this order to a stand-in",
-    "Mark {name} away from session 1",
-    "Mark {name} away from every session that isn't served",
-  ]
-
-  menu = tab.bounding_box(css(".place-menu"))
-  expect is_within(menu, BoundingBox { x: 0.0, y: 0.0, width: 1280.0, height: 800.0 })
-  expect tab.bounding_boxes(actions).all(box => is_within(box, menu))
-  samples = tab.bounding_box(css(".choices"))
-  expect is_within(samples, menu) and samples.height > 90.0
-  expect not tab.bounding_boxes(actions).any(box => box.overlaps(samples))
-}
-
-test "with 26 samples, a menu's other choices are in view, and every sample can still be chosen" {
-  set_time_limit(240s)
-  tab = open_with(with_26_samples([".... ....", ".... ....", ".... ....", ".... ...."]))
-  tab.resize(1280, 800)
-  expect_filling(tab, 32)
-  (target, first) = (place(1, 0, 0), orders_on(tab)[2].first_bytes(1))
-  tab.press_in(target, "enter")
-  expect_actions_in_view(tab, "Bruno")
-  offered = tab.texts(css(".choice .letter"))
-  expect (offered + [first]).sorted().join("") == "ABCDEFGHIJKLMNOPQRSTUVWXYZ"
-
-  // The keys still start at the best fit, and bring each sample into view.
-  for sample in offered {
-    expect tab.texts(css(".choice:focus .letter")) == [sample]
-    expect is_within(tab.bounding_box(css(".choice:focus")), tab.bounding_box(css(".choices")))
-    tab.press("down")
-  }
-
-  expect tab.is_focused("Swap with another position")
-  tab.press("escape")
-  for sample in offered {
-    tab.click(target)
-    tab.click(css(".choice .letter", text: sample))
-    expect tab.texts(css("#place-1-0-0 .letter")) == [sample]
-  }
-}
-
-test "they're in view from any row, even with a long name and many exclusions" {
+test "in a position's menu, a letter that isn't on offer changes nothing, and nor does Enter" {
   set_time_limit(120s)
-  name = "Marie-Christine de la Tour d'Auvergne"
-  tab = open_with(with_setup(with_26_samples(["A", "A", "A", "A", "A", "A", "A", "A"]), setup => {
-    for id in 0..8 {
-      setup.rename_panelist(id, "{name} {id}")
-      setup.set_excluded(id, setup.sample_ids()[6..])
-    }
-  }))
-
-  tab.resize(1280, 800)
-  for id in 0..8 {
-    tab.click(place(id, 0, 0))
-    expect_actions_in_view(tab, "{name} {id}")
+  tab = open_tab("/")
+  for letter in ["c", "s", "p", "m"] {
+    choose_by_letter(tab, place(0, 1, 0), letter)
     tab.press("escape")
+    expect orders_on(tab)[1] == "CEH" and toasts_on(tab) == []
+    expect tab.count(css(".targeted")) == 0
   }
+
+  choose_by_letter(tab, place(1, 0, 0), "g")
+  expect toasts_on(tab) == ["Tubéreuse is excluded for Bastien."]
+  tab.press("escape")
+  expect orders_on(tab)[2] == "BCD" and tab.is_disabled("Undo")
+  choose_by_letter(tab, place(0, 0, 0), "d")
+  expect tab.name_of(place(0, 0, 0)) == "Amélie, session 1, 1st: Iris pallida"
+}
+
+test "M doesn't mark someone away, even if they exclude M, but the arrows still can" {
+  set_time_limit(120s)
+  tab = open_tab("/")
+  tab.click("Study")
+  tab.paste("New samples", "Hedione\nIso E Super\nGalaxolide\nAmbroxan\nLinalol")
+  tab.click("Add samples")
+  tab.type("Excluded for Amélie", "Linalol")
+  tab.click("Orders")
+  saved = saved_text(tab)
+  choose_by_letter(tab, place(0, 0, 0), "m")
+  expect toasts_on(tab) == ["Linalol is excluded for Amélie."]
+  expect saved_text(tab) == saved and orders_on(tab)[0] == "BAF"
+  for key in ["up", "up", "enter"] { tab.press(key) }
+  expect tab.name_of(place(0, 0, 0)) == "Amélie, session 1, 1st: empty, away"
 }
 
 // All that a command or a sample could change, apart from the codes, which are random.
