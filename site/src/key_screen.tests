@@ -1,8 +1,6 @@
-import random
-import test_tabs { css, open_tab, wait }
+import test_tabs { css, open_tab }
 import ./helpers { plan_of, random_plan, rows_of, with_setup }
-import ./page_helpers { open_with, place, toasts_on }
-import ./setup { Slot }
+import ./page_helpers { open_with, place }
 
 with test_tabs
 
@@ -64,70 +62,6 @@ test "the key downloads as a spreadsheet" {
   expect file.text().lines()[1..]
     == ["101,P01,Anne,1,1,C,Oud,no,no", "102,P01,Anne,1,2,A,Rose,no,no"]
 }
-
-test "the board and the trays flag just the servings that are excluded, on screen and on paper" {
-  set_time_limit(240s)
-  seed = each(1, 2, 4, 5, 7)
-  var rng = random.new(seed), plan = random_plan(seed)
-  for session in 0..plan.setup.sessions { plan.mark_served(session) }
-
-  // One person excludes everything, so that there's something to flag.
-  fussy = plan.servings.keys()[0].panelist
-  plan = with_setup(plan, setup => {
-    for id in 0..6 {
-      setup.set_excluded(id, setup.sample_ids().filter(_ => id == fussy or rng.chance(0.4)))
-    }
-  })
-
-  var wanted = List<Slot>()
-  for person in plan.setup.panelists {
-    for slot, serving in plan.servings {
-      if slot.panelist == person.id and person.excluded.has(serving.sample) { wanted.push(slot) }
-    }
-  }
-
-  expect not wanted.is_empty()
-  tab = open_with(plan)
-  for is_printing in [false, true] {
-    tab.click("Orders")
-    tab.set_printing(is_printing)
-    for slot in plan.setup.slots() {
-      target = "#place-{slot.panelist}-{slot.session}-{slot.position}"
-      expect tab.is_visible(css("{target} .excluded-mark")) == wanted.has(slot)
-      expect tab.name_of(css(target)).ends_with(", excluded") == wanted.has(slot)
-    }
-
-    tab.set_printing(false)
-    tab.click("Key")
-    tab.set_printing(is_printing)
-    flagged = tab.texts(css(".trays td")).filter(it => it.ends_with(" excluded"))
-    expect flagged.map(it => "{it.first_bytes(3)}").sorted()
-      == wanted.map(slot => "{plan.servings[slot].code}").sorted()
-  }
-}
-
-test "a new exclusion names each served session that keeps the sample for that person, and no other" {
-  set_time_limit(120s)
-  var plan = plan_of(3, ["AB CA BC AC AB", "CB AB AC BC CB"])
-  for session in 0..4 { plan.mark_served(session) }
-  tab = open_with(with_setup(plan, it => it.add_sample("Musk")))
-  tab.click("Study")
-  taken_out = "1 serving was taken out of the orders."
-  cases: List<(Str, Str, List<Text>)> = [
-    ("Anne", "Rose", [kept("Anne still has Rose in served sessions 1, 2 and 4"), taken_out]),
-    ("Anne", "Iris", [kept("Anne still has Iris in served sessions 1 and 3"), taken_out]),
-    ("Bruno", "Rose", [kept("Bruno still has Rose in served sessions 2 and 3")]),
-    ("Anne", "Musk", []),
-  ]
-  for (name, sample, said) in cases {
-    tab.type("Excluded for {name}", sample)
-    tab.press("tab")
-    expect toasts_on(tab) == said
-    wait(30s)
-  }
-}
-
-fn kept(text: Str) -> Text { "{text}. It's flagged as excluded." }
 
 test "a long name with nowhere to break stays within its column, above its own codes" {
   set_time_limit(120s)

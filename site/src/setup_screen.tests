@@ -133,7 +133,7 @@ test "no field loses what was typed in it, however the screen is left" {
   var tab = open_setup()
   exit = each(Exit.another_screen, Exit.reload, Exit.new_tab)
 
-  // The exclusions' fields turn their text into chips, so they're in rosters.tests.
+  // The exclusions' fields turn their text into chips, so they're in exclusions_field.tests.
   for field in ["Title", "Name of sample A", "Name of P01", "New samples", "New panelists"] {
     tab.type(field, "Santal")
     match exit {

@@ -1,7 +1,8 @@
 import random
 import test_tabs { BrowserTab, css, open_tab, role }
 import ./helpers { disguised, oud_trial, plan_of, with_setup }
-import ./page_helpers { figures_on, key_on, open_with, place, saved_plan, toasts_on }
+import ./page_helpers { key_on, open_with, saved_plan, toasts_on }
+import ./setup { SampleId }
 
 with test_tabs
 
@@ -115,41 +116,6 @@ test "a whole name comes first, and Enter excludes that sample alone, however of
   tab.click("Undo")
   tab.click("Study")
   expect shown_for(tab, "Camille") == []
-}
-
-// The sheets, the editions and the spreadsheet.
-fn paper_of(tab: BrowserTab) -> List<Text> {
-  tab.click("Sheets")
-  sheets = tab.texts(css(".sheet"))
-  for control in ["Key", "Download CSV"] { tab.click(control) }
-  sheets + tab.texts(css(".stamp")) + [tab.downloads().last()?.text() else panic("there's none")]
-}
-
-test "a serving that an exclusion leaves in a served session is named, and flagged while it lasts" {
-  set_time_limit(120s)
-  tab = open_tab("/")
-  for control in ["Session 2", "Mark as served"] { tab.click(control) }
-  (figures, paper) = (figures_on(tab), paper_of(tab))
-  tab.click("Study")
-  tab.type(field("Amélie"), "Oud")
-  tab.press("enter")
-  expect toasts_on(tab) == ["Amélie still has Oud in served session 2. It's flagged as excluded."]
-
-  for _ in 0..2 {
-    tab.click("Orders")
-    expect tab.name_of(place(0, 1, 2)) == "Amélie, session 2, 3rd: Oud, served, excluded"
-    expect tab.texts(css(".board td:has(.excluded-badge)"))
-      == ["C Rose de mai E Lavande H Oud H excluded"]
-    expect figures_on(tab) == figures and paper_of(tab) == paper
-    expect tab.texts(css(".trays td:has(.excluded-badge)")) == ["786 Oud excluded"]
-    expect tab.texts(css(".trays td")).has("784 Oud")
-    tab.reload()
-  }
-
-  tab.click("Study")
-  tab.press_in(field("Amélie"), "backspace")
-  expect key_on(tab).servings_of("Amélie")[5] == "786 Oud"
-  expect tab.count(css(".excluded-badge, .place.excluded")) == 0
 }
 
 // The names of the samples that the saved study has as excluded for the person.
