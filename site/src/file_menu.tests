@@ -1,7 +1,7 @@
 import json
 import test_tabs { css, open_tab, role }
 import ./helpers { oud_trial, plan_of }
-import ./page_helpers { choose_file, open_with, orders_on, place }
+import ./page_helpers { choose_file, open_with, orders_on }
 
 with test_tabs
 
@@ -34,20 +34,6 @@ test "a file that's damaged, or that has one code twice, is turned away" {
   }
 }
 
-test "a study with two samples of one name is neither opened from a file nor from the browser" {
-  unclear = json.encode(plan_of(3, ["AB"])).replace("Iris", "rose")
-  tab = open_with(plan_of(3, ["CA"]))
-  choose_file(tab, unclear)
-  expect tab.is_visible("That file isn't a valid study, so nothing was changed.")
-  expect orders_on(tab) == ["CA"]
-
-  tab.store(:unsent, "study", unclear)
-  tab.reload()
-  expect tab.has_text(css(".alert"), "couldn't be read")
-  tab.press_in(place(0, 0, 0), "delete")
-  expect tab.stored(:unsent, "study.unread") == unclear
-}
-
 test "a saved study whose names only look alike or blank still opens, and can be edited" {
   tab = open_tab("/")
   text = json.encode(oud_trial()).replace(`"Oud"`, `"Rose  de mai"`).replace("Anne", "\u{200b}")
@@ -58,11 +44,4 @@ test "a saved study whose names only look alike or blank still opens, and can be
   tab.reload()
   expect tab.texts(css(".vial")) == ["A Rose de mai", "B Iris", "C Rose de mai", "D Musk"]
   expect tab.texts(css(".vial:has(.pause-mark)")) == ["B Iris"]
-}
-
-test "the page says so if what the browser kept can't be read" {
-  tab = open_tab("/")
-  tab.store(:unsent, "study", "[")
-  tab.reload()
-  expect tab.has_text(css(".alert"), "couldn't be read")
 }

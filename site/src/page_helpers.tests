@@ -1,5 +1,5 @@
 import json
-import test_tabs { BrowserTab, css, open_blank_tab, wait }
+import test_tabs { BrowserTab, TabStorageArea, css, open_blank_tab, open_tab, wait }
 import ./helpers { two_days_text }
 import ./plan { Plan }
 
@@ -11,6 +11,14 @@ fn open_saved(text: Str) -> BrowserTab {
   tab = open_blank_tab()
   tab.visit("/")
   tab.store(:unsent, "study", text)
+  tab
+}
+
+// Opens the page in a browser that has this text in its storage.
+pub fn open_holding(area: TabStorageArea, name: Str, text: Str) -> BrowserTab {
+  tab = open_tab("/")
+  tab.store(area, name, text, is_heard: false)
+  tab.reload()
   tab
 }
 

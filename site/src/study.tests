@@ -1,7 +1,7 @@
 import json
 import test_tabs { BrowserTab, css, open_tab, wait }
 import ./helpers { plan_of }
-import ./page_helpers { key_on, open_with, orders_on, place }
+import ./page_helpers { key_on, open_holding, open_with, orders_on, place }
 
 with test_tabs
 
@@ -30,27 +30,12 @@ test "a code that the key has shown never stands for another scent, however it l
   expect later.filter(label => labeled.any(it => it[..3] == label[..3] and it != label)) == []
 }
 
-fn open_after_update(earlier_text: Str) -> BrowserTab {
-  tab = open_tab("/")
-  tab.store(:local, "study", earlier_text)
-  tab.reload()
-  tab
-}
-
 test "a study that an earlier version kept is opened, and changes to it last" {
-  tab = open_after_update(json.encode(plan_of(3, ["AB"])))
+  tab = open_holding(:local, "study", json.encode(plan_of(3, ["AB"])))
   expect orders_on(tab) == ["AB"] and tab.count(css(".alert")) == 0
   tab.press_in(place(0, 0, 0), "c")
   tab.reload()
   expect orders_on(tab) == ["CB"]
-}
-
-test "if what an earlier version kept can't be read, the page says so and leaves it there" {
-  tab = open_after_update("[")
-  expect tab.has_text(css(".alert"), "couldn't be read, so this is the example")
-  tab.press_in(place(0, 0, 0), "delete")
-  expect not tab.has_text(css(".alert"), "this is the example")
-    and tab.stored(:local, "study") == "["
 }
 
 test "changes can be undone and redone, and are still there after a reload" {

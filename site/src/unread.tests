@@ -2,16 +2,9 @@ import json
 import random
 import test_tabs { BrowserTab, TabStorageArea, css, open_tab, wait }
 import ./helpers { plan_of }
-import ./page_helpers { place }
+import ./page_helpers { choose_file, open_holding, open_with, orders_on, place }
 
 with test_tabs
-
-fn open_holding(area: TabStorageArea, name: Str, text: Str) -> BrowserTab {
-  tab = open_tab("/")
-  tab.store(area, name, text, is_heard: false)
-  tab.reload()
-  tab
-}
 
 // The text of each download that's on offer.
 fn offered(tab: BrowserTab) -> List<Text> {
@@ -24,6 +17,35 @@ fn offered(tab: BrowserTab) -> List<Text> {
 fn discard_on(tab: BrowserTab, name: Str, answer: Str = "Discard") {
   tab.click("Discard {name}")
   tab.click(css("dialog button", text: answer))
+}
+
+test "the page says so if what the browser kept can't be read" {
+  tab = open_tab("/")
+  tab.store(:unsent, "study", "[")
+  tab.reload()
+  expect tab.has_text(css(".alert"), "couldn't be read")
+}
+
+test "if what an earlier version kept can't be read, the page says so and leaves it there" {
+  tab = open_holding(:local, "study", "[")
+  expect tab.has_text(css(".alert"), "couldn't be read, so this is the example")
+  tab.press_in(place(0, 0, 0), "delete")
+  expect not tab.has_text(css(".alert"), "this is the example")
+    and tab.stored(:local, "study") == "["
+}
+
+test "a study with two samples of one name is neither opened from a file nor from the browser" {
+  unclear = json.encode(plan_of(3, ["AB"])).replace("Iris", "rose")
+  tab = open_with(plan_of(3, ["CA"]))
+  choose_file(tab, unclear)
+  expect tab.is_visible("That file isn't a valid study, so nothing was changed.")
+  expect orders_on(tab) == ["CA"]
+
+  tab.store(:unsent, "study", unclear)
+  tab.reload()
+  expect tab.has_text(css(".alert"), "couldn't be read")
+  tab.press_in(place(0, 0, 0), "delete")
+  expect tab.stored(:unsent, "study.unread") == unclear
 }
 
 test "an unreadable study is offered through edits and reloads, until it's discarded" {
