@@ -1,3 +1,4 @@
+// The switch "Balance each session", on the page.
 import test_tabs { BrowserTab, css, open_tab, wait }
 import ./page_helpers {
   choose_file, figures_on, key_on, open_two_days, orders_on, place, switch_balancing, totals_on,
