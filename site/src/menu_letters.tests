@@ -5,6 +5,14 @@ import ./setup { Slot }
 
 with test_tabs
 
+test is_typing {
+  "d", "", ["rose de mai"]        => true
+  "Enter", "d", ["rose de mai"]   => false
+  " ", "d", ["rose de mai"]       => false
+  " ", "rose", ["rose de mai"]    => true
+  " ", "rose de", ["rose de mai"] => true
+}
+
 fn choose_by_letter(tab: BrowserTab, target: Str, letter: Str) {
   tab.click(target)
   for key in [letter, "enter"] { tab.press(key) }

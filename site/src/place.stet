@@ -1,11 +1,11 @@
 // One position on the board, and the menu that chooses what goes there.
 import browser
 import icons { Icon }
-import text_search { fold }
 import widgets/menus
 import ./analysis
 import ./carrying
 import ./editing { place_id }
+import ./menu_letters { menu_letters }
 import ./parts { Letter, PauseMark, hue }
 import ./setup { Slot }
 import ./stand_in_dialog { StandInDialog }
@@ -84,38 +84,7 @@ pub view Place(slot: Slot) {
 view PlaceMenu(slot: Slot, on.hand_over, on.close) {
   live offered = choices(study.plan, slot)
   live excluded = study.setup.samples.filter(it => study.setup.excludes(slot.panelist, it.id))
-  live names = study.setup.samples.map(it => fold(it.name))
-  var typed = ""
-
-  // A letter highlights its sample. If that isn't on offer, nothing is left for Enter to pick.
-  fn press(menu: Element, event: KeyboardEvent) {
-    if event.ctrl_key or event.meta_key or event.alt_key or event.key.char_count() != 1 { return }
-
-    // A name that's typed out mustn't pick a sample, by a space in it or by its last letter.
-    if event.key == " "
-        and not @names.any(it => it.words().list().any(word => @typed.ends_with(word))) {
-      return
-    }
-
-    @typed += fold(event.key)
-    event.prevent_default()
-    event.stop_propagation()
-    menu.focus()
-    if @names.any(it => it.char_count() > 1 and @typed.ends_with(it)) { return }
-
-    sample = editing.sample_for(event.key) else return
-    if menu.query_selector("[data-sample='{sample}']") is some(item) {
-      item.focus()
-    } else {
-      editing.say_if_refused(study.plan.move_to(slot, sample))
-    }
-  }
-
-  // The widget would find any item by its first letters, so this has to hear them before it does.
-  fn take_letters(inner: Element) {
-    menu = inner.closest("[role=menu]") else panic("it's drawn in the menu")
-    menu.on_keydown(event => press(menu, event), capture: true)
-  }
+  live letters = menu_letters(slot)
 
   <menus.ContextMenu
     anchor={:element("#{place_id(slot)}")}
@@ -123,7 +92,7 @@ view PlaceMenu(slot: Slot, on.hand_over, on.close) {
     popup_class="place-menu"
     on.close={on.close()}
   >
-    <div class="choices" on.mount={take_letters(element)}>
+    <div class="choices" on.mount={@letters.listen_around(element)}>
       if not @offered.is_empty() { <p><span>"Best fit first"</span><span>"Imbalance"</span></p> }
       for choice in @offered { <ChoiceItem slot={slot} choice={choice}/> }
       if not @excluded.is_empty() { <p>"Excluded: {@excluded.map(it => it.name).join(", ")}"</p> }
