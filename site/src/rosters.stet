@@ -1,15 +1,12 @@
 // The lists of samples and of panelists.
 import icons { Icon }
 import storage
-import text_search
 import extra/data_table { actions_column, column }
-import widgets/combobox { MultiSelect, Option }
-import widgets/toasts
+import ./exclusions_field { ExclusionsField }
 import ./parts { Letter, all_rows }
-import ./setup { Panelist, Sample, SampleId, Setup, letter, panelist_number, reads_as_blank }
-import ./setup_edits { Rejected, add_each, change, problem_text, rename, set_excluded }
+import ./setup { Panelist, Sample, letter, panelist_number }
+import ./setup_edits { Rejected, add_each, change, problem_text, rename }
 import ./study
-import ./wording { nothing_excluded_text }
 
 pub view SampleRoster() {
   live columns = [
@@ -85,81 +82,12 @@ view PanelistCell(panelist: Panelist, field: Str) {
         on.change={rename(value, it => it.rename_panelist(panelist.id, value))}
       />
     </div>
-    "exclusions" => <Exclusions panelist={panelist}/>
+    "exclusions" => <ExclusionsField panelist={panelist}/>
     else => <RemoveButton
       what="panelist {panelist.name}"
       on.click={change(it => it.remove_panelist(panelist.id))}
     />
   }
-}
-
-fn option_for(setup: Setup, id: SampleId) -> Option {
-  Option { value: "{id}", label: setup.sample_name(id) }
-}
-
-// Enter picks the first, so a sample whose whole name was typed comes first. A MultiSelect leaves
-// out what's chosen, so if it's excluded already, an option that's no sample's keeps its place.
-fn options_for(setup: Setup, panelist: Panelist, typed: Str) -> List<Option> {
-  named = setup.sample_named(typed)
-  others = setup.samples
-    .filter(it => it.id != named and text_search.contains(it.name, typed))
-    .map(it => option_for(setup, it.id))
-  id = named else return others
-  if not panelist.excluded.has(id) { return [option_for(setup, id)] + others }
-  [Option { value: "none", label: "{setup.sample_name(id)} (already excluded)" }] + others
-}
-
-view Exclusions(panelist: Panelist) {
-  var typed = ""
-
-  // A MultiSelect keeps its own text, so the way to clear that is to draw a new one.
-  var times_cleared = 0
-  live excluded = study.setup.sample_ids().filter(id => panelist.excluded.has(id))
-  live chosen = @excluded.map(id => option_for(study.setup, id))
-  live named = study.setup.sample_named(@typed)
-  live field_id: HtmlName = "excluded-{panelist.id}"
-
-  fn exclude(wanted: [Option]) {
-    ids = study.setup.sample_ids().filter(id => wanted.any(option => option.value == "{id}"))
-    if ids != @excluded { set_excluded(panelist.id, ids) }
-  }
-
-  // Text that stayed in the field would read as an exclusion.
-  fn settle_text() {
-    if @typed.is_empty() { return }
-    if @named is some(sample) {
-      exclude(@chosen + [option_for(study.setup, sample)])
-    } else if not reads_as_blank(@typed) {
-      toasts.show(nothing_excluded_text(@typed.trim(), panelist.name), kind: :warning)
-    }
-
-    @typed = ""
-    @times_cleared += 1
-  }
-
-  // An open list has taken the key by now, and emptied the field. This is for one that was closed.
-  fn enter() {
-    if @named is none { return }
-    settle_text()
-    Window.focus("{@field_id}")
-  }
-
-  // A press on a chip keeps the focus in the text, or the chip would be replaced before its click.
-  <div on.mousedown={if not @typed.is_empty() { event.prevent_default() }}>
-    <MultiSelect
-      key={@times_cleared}
-      id={@field_id}
-      aria-label="Excluded for {panelist.name}"
-      placeholder={if panelist.excluded.is_empty() { "No exclusions" } else { "" }}
-      chosen={@chosen}
-      options={options_for(study.setup, panelist, @typed)}
-      on.search={@typed = value}
-      on.change={exclude(value)}
-      on.mousedown={event.stop_propagation()}
-      on.keydown.enter={enter()}
-      on.blur={settle_text()}
-    />
-  </div>
 }
 
 view RemoveButton(what: Str, ...button) {
