@@ -3,6 +3,7 @@ import browser
 import extra/sortable/dragging
 import ./analysis
 import ./editing { place_id }
+import ./plan_edits
 import ./setup { SampleId, Slot }
 import ./study
 
@@ -45,7 +46,7 @@ fn aim() {
 fn put_down() {
   aim()
   if @source is some(from) and @target is some(to) {
-    editing.attempt(match from {
+    plan_edits.make_move(match from {
       :rack(id) => study.plan.move_to(to, id)
       :board(slot) => :swap(slot, to)
     })

@@ -3,6 +3,7 @@
 import browser
 import text_search { fold }
 import ./editing
+import ./plan_edits
 import ./setup { Slot }
 import ./study
 
@@ -50,7 +51,7 @@ pub helper menu_letters(slot: Slot) {
     if menu.query_selector("[data-sample='{sample}']") is some(item) {
       item.focus()
     } else {
-      editing.say_if_refused(study.plan.move_to(slot, sample))
+      plan_edits.say_if_refused(study.plan.move_to(slot, sample))
     }
   }
 }

@@ -5,6 +5,7 @@ import widgets/menus
 import ./editing { place_id }
 import ./menu_letters { menu_letters }
 import ./parts { Letter }
+import ./plan_edits
 import ./setup { Slot }
 import ./study
 import ./suggestions { Choice, choices }
@@ -68,7 +69,7 @@ view ChoiceItem(slot: Slot, choice: Choice) {
   <menus.MenuItem
     class="choice"
     data-sample={choice.sample}
-    on.click={editing.attempt(study.plan.move_to(slot, choice.sample))}
+    on.click={plan_edits.make_move(study.plan.move_to(slot, choice.sample))}
   >
     <Letter sample={choice.sample}/>
     <span>{study.setup.sample_name(choice.sample)}</span>
@@ -83,7 +84,7 @@ view ChoiceItem(slot: Slot, choice: Choice) {
 
 view PositionItems(slot: Slot, has_choices: Bool) {
   if study.plan.is_pinned(slot) {
-    <menus.MenuItem on.click={editing.set_pinned([slot], false)}>
+    <menus.MenuItem on.click={plan_edits.set_pinned([slot], false)}>
       <Icon name={icons.pin_off}/>"Unpin"
     </menus.MenuItem>
   } else if study.plan.servings.has(slot) {
@@ -91,10 +92,10 @@ view PositionItems(slot: Slot, has_choices: Bool) {
     <menus.MenuItem on.click={editing.hold(slot)}>
       <Icon name={icons.arrow_left_right}/>"Swap with another position"
     </menus.MenuItem>
-    <menus.MenuItem on.click={editing.set_pinned([slot], true)}>
+    <menus.MenuItem on.click={plan_edits.set_pinned([slot], true)}>
       <Icon name={icons.pin}/>"Pin in place"
     </menus.MenuItem>
-    <menus.MenuItem on.click={editing.clear(slot)}>
+    <menus.MenuItem on.click={plan_edits.clear(slot)}>
       <Icon name={icons.eraser}/>"Clear"
     </menus.MenuItem>
   } else if not has_choices {
@@ -111,7 +112,7 @@ view OrderItems(slot: Slot, on.hand_over) {
       <Icon name={icons.users}/>"Hand this order to a stand-in"
     </menus.MenuItem>
   }
-  <menus.MenuItem class="away-item" on.click={editing.mark_away(slot.panelist, [slot.session])}>
+  <menus.MenuItem class="away-item" on.click={plan_edits.mark_away(slot.panelist, [slot.session])}>
     <Icon name={icons.calendar_x}/>"Mark {name_at(slot)} away from session {slot.session + 1}"
   </menus.MenuItem>
   <AwayFromAllItem slot={slot}/>
@@ -123,17 +124,17 @@ view AwayFromAllItem(slot: Slot) {
     .filter(session => not study.plan.is_closed(Slot { ..slot, session }))
 
   if @expected_at.is_empty() { return }
-  <menus.MenuItem class="away-item" on.click={editing.mark_away(slot.panelist, copy @expected_at)}>
+  <menus.MenuItem
+    class="away-item"
+    on.click={plan_edits.mark_away(slot.panelist, copy @expected_at)}
+  >
     <Icon name={icons.calendar_off}/>
     "Mark {name_at(slot)} away from every session that isn't served"
   </menus.MenuItem>
 }
 
 view UnmarkAwayItem(slot: Slot) {
-  <menus.MenuItem
-    class="away-item"
-    on.click={study.change(it => it.set_away(slot.panelist, slot.session, false))}
-  >
+  <menus.MenuItem class="away-item" on.click={plan_edits.unmark_away(slot.panelist, slot.session)}>
     <Icon name={icons.calendar_check}/>
     "Unmark {name_at(slot)} as away from session {slot.session + 1}"
   </menus.MenuItem>
@@ -142,12 +143,7 @@ view UnmarkAwayItem(slot: Slot) {
 view AbsenceItem(slot: Slot) {
   live is_absent = study.plan.is_absent(slot.panelist, slot.session)
 
-  fn toggle() {
-    is_absent_now = not @is_absent
-    study.change(plan => plan.set_absent(slot.panelist, slot.session, is_absent_now))
-  }
-
-  <menus.MenuItem on.click={toggle()}>
+  <menus.MenuItem on.click={plan_edits.set_absent(slot.panelist, slot.session, not @is_absent)}>
     if @is_absent {
       <Icon name={icons.user_check}/>"Unmark {name_at(slot)} as absent"
     } else {

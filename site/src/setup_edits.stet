@@ -1,21 +1,16 @@
 // Changes to the samples, the panel and the size of the study.
 import widgets/toasts
+import ./plan_edits { attempt_and_count }
 import ./setup { NameProblem, PanelistId, SampleId, Setup }
 import ./study
-import ./wording { refusal_text, still_served_text, taken_out_text }
+import ./wording { still_served_text, taken_out_text }
 
 // A change may rule out servings on a board that isn't in view, so this says when it has.
 pub fn change<E>(make_change: fn(edit Setup) fails E) fails E {
   var setup = copy study.setup
   make_change(edit setup)
-  before = study.plan.servings.size
-  study.change(plan => plan.set_setup(setup)) catch refusal {
-    toasts.show(refusal_text(study.setup, refusal))
-    return
-  }
-
-  lost = before - study.plan.servings.size
-  if lost > 0 { toasts.show(taken_out_text(lost)) }
+  taken_out = attempt_and_count(plan => plan.set_setup(setup))
+  if taken_out > 0 { toasts.show(taken_out_text(taken_out)) }
 }
 
 // A served session keeps a newly excluded sample, and may only have been frozen, so this says

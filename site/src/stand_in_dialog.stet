@@ -1,22 +1,15 @@
 // Picking the stand-in who takes someone's order.
 import widgets/dialog
-import widgets/toasts
+import ./plan_edits
 import ./setup { PanelistId, panelist_number }
 import ./study
-import ./wording { handover_text, refusal_text }
 
 pub view StandInDialog(from: PanelistId, session: Int, on.close) {
   live stand_ins = study.plan.stand_ins(session)
 
   // After a refusal the list stays open, so that someone else can be picked.
   fn pick(to: PanelistId) {
-    study.change(plan => plan.hand_over(from, to, session)) catch refusal {
-      toasts.show(refusal_text(study.setup, refusal))
-      return
-    }
-
-    toasts.show(handover_text(study.setup, from, to, session), duration: 15s)
-    on.close()
+    if plan_edits.hand_over(from, to, session) { on.close() }
   }
 
   <dialog.Dialog class="stand-ins" aria-labelledby="stand-ins-title" on.close={on.close()}>

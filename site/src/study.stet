@@ -38,12 +38,6 @@ pub fn replace_plan(next: Plan) {
   @saved.set(next)
 }
 
-pub fn change<E>(make_change: fn(edit Plan) fails E) fails E {
-  var next = copy @plan
-  make_change(edit next)
-  replace_plan(next)
-}
-
 // The slot would skip a save that doesn't change the plan. This is false if there's no room.
 pub fn save_over_unreadable() -> Bool { Storage.set(:unsent, "study", json.encode(@plan)) }
 

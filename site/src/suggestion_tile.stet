@@ -1,8 +1,8 @@
 // The moves that would even the tables out.
 import icons { Icon }
 import ./analysis
-import ./editing
 import ./parts { Letter }
+import ./plan_edits
 import ./setup { Slot }
 import ./study
 import ./suggestions { Suggestion }
@@ -66,7 +66,7 @@ view SuggestionRow(suggestion: Suggestion) {
       aria-label={move_text(study.plan, suggestion.move)}
       on.focus={analysis.consider(suggestion.move)}
       on.blur={analysis.consider(none)}
-      on.click={editing.attempt(suggestion.move)}
+      on.click={plan_edits.make_move(suggestion.move)}
     >
       if suggestion.move is :swap(_, _) { "Swap" } else { "Replace" }
     </button>
