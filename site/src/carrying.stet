@@ -2,7 +2,7 @@
 import browser
 import extra/sortable/dragging
 import ./analysis
-import ./editing { place_id }
+import ./cursor { place_id }
 import ./plan_edits
 import ./setup { SampleId, Slot }
 import ./study

@@ -2,7 +2,7 @@
 // item by its first letters, commands too.
 import browser
 import text_search { fold }
-import ./editing
+import ./cursor
 import ./plan_edits
 import ./setup { Slot }
 import ./study
@@ -47,7 +47,7 @@ pub helper menu_letters(slot: Slot) {
   }
 
   fn highlight(menu: Element, key: Str) {
-    sample = editing.sample_for(key) else return
+    sample = cursor.sample_for(key) else return
     if menu.query_selector("[data-sample='{sample}']") is some(item) {
       item.focus()
     } else {

@@ -4,7 +4,7 @@ import ./balance_tile { BalanceTile }
 import ./board { Board }
 import ./carrying
 import ./count_tables { CountTables, ScopePicker }
-import ./editing
+import ./cursor
 import ./rack { CarriedSample, Rack }
 import ./screens
 import ./search_buttons { SearchButtons }
@@ -67,7 +67,7 @@ view Workbench() {
 
 view Caption() {
   <p class="caption">
-    if editing.held is some(slot) {
+    if cursor.held is some(slot) {
       <strong>
         "Choose a position to swap with {serving_name(study.plan, slot)}. Escape cancels."
       </strong>

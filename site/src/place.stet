@@ -2,7 +2,7 @@
 import icons { Icon }
 import ./analysis
 import ./carrying
-import ./editing { place_id }
+import ./cursor { place_id }
 import ./parts { Letter, PauseMark, hue }
 import ./place_menu { PlaceMenu }
 import ./setup { Slot }
@@ -45,17 +45,17 @@ pub view Place(slot: Slot) {
       carrying.sample is some(carried)
         and (@is_closed or study.setup.excludes(slot.panelist, carried))
     }
-    class.targeted={carrying.target == slot or editing.held == slot}
+    class.targeted={carrying.target == slot or cursor.held == slot}
     style.--hue={@sample.map(hue) else 0}
     title={@name}
     aria-label="{slot_name(study.setup, slot)}: {@name}{@notes}"
     aria-haspopup="menu"
     aria-expanded={@is_choosing}
-    tabindex={if editing.cursor == slot { 0 } else { -1 }}
-    on.focus={editing.note_focus(slot)}
-    on.keydown={editing.press(slot, event)}
+    tabindex={if cursor.current == slot { 0 } else { -1 }}
+    on.focus={cursor.note_focus(slot)}
+    on.keydown={cursor.press(slot, event)}
     on.pointerdown={if study.plan.is_movable(slot) { carrying.begin(:board(slot), event) }}
-    on.click={if editing.held is none { @is_choosing = true } else { editing.swap_held_with(slot) }}
+    on.click={if cursor.held is none { @is_choosing = true } else { cursor.swap_held_with(slot) }}
   >
     if @sample is some(sample) {
       <Letter sample={sample}/>

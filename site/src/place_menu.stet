@@ -2,7 +2,7 @@
 import browser
 import icons { Icon }
 import widgets/menus
-import ./editing { place_id }
+import ./cursor { place_id }
 import ./menu_letters { menu_letters }
 import ./parts { Letter }
 import ./plan_edits
@@ -89,7 +89,7 @@ view PositionItems(slot: Slot, has_choices: Bool) {
     </menus.MenuItem>
   } else if study.plan.servings.has(slot) {
     <hr/>
-    <menus.MenuItem on.click={editing.hold(slot)}>
+    <menus.MenuItem on.click={cursor.hold(slot)}>
       <Icon name={icons.arrow_left_right}/>"Swap with another position"
     </menus.MenuItem>
     <menus.MenuItem on.click={plan_edits.set_pinned([slot], true)}>

@@ -5,8 +5,9 @@ import extra/data_table { actions_column, column }
 import ./exclusions_field { ExclusionsField }
 import ./parts { Letter, all_rows }
 import ./setup { Panelist, Sample, letter, panelist_number }
-import ./setup_edits { Rejected, add_each, change, problem_text, rename }
+import ./setup_edits { Rejected, add_each, change_setup, rename }
 import ./study
+import ./wording { name_problem_text }
 
 pub view SampleRoster() {
   live columns = [
@@ -43,11 +44,11 @@ view SampleCell(sample: Sample, field: Str) {
       role="switch"
       aria-label="{sample.name} is heavy"
       checked={sample.is_heavy}
-      on.change={change(it => it.set_heavy(sample.id, checked))}
+      on.change={change_setup(it => it.set_heavy(sample.id, checked))}
     />
     else => <RemoveButton
       what="sample {sample.name}"
-      on.click={change(it => it.remove_sample(sample.id))}
+      on.click={change_setup(it => it.remove_sample(sample.id))}
     />
   }
 }
@@ -85,7 +86,7 @@ view PanelistCell(panelist: Panelist, field: Str) {
     "exclusions" => <ExclusionsField panelist={panelist}/>
     else => <RemoveButton
       what="panelist {panelist.name}"
-      on.click={change(it => it.remove_panelist(panelist.id))}
+      on.click={change_setup(it => it.remove_panelist(panelist.id))}
     />
   }
 }
@@ -126,7 +127,7 @@ view AddForm(roster: Roster) {
     ></textarea>
     <button aria-label="Add {roster.name}" disabled={@typed.value.is_blank()}>"Add"</button>
     if @rejected.first() is some(first) {
-      <p class="danger" role="alert">{problem_text(first.problem, first.name)}</p>
+      <p class="danger" role="alert">{name_problem_text(first.problem, first.name)}</p>
     }
   </form>
 }

@@ -3,10 +3,10 @@ import widgets/toasts
 import ./plan_edits { attempt_and_count }
 import ./setup { NameProblem, PanelistId, SampleId, Setup }
 import ./study
-import ./wording { still_served_text, taken_out_text }
+import ./wording { name_problem_text, still_served_text, taken_out_text }
 
 // A change may rule out servings on a board that isn't in view, so this says when it has.
-pub fn change<E>(make_change: fn(edit Setup) fails E) fails E {
+pub fn change_setup<E>(make_change: fn(edit Setup) fails E) fails E {
   var setup = copy study.setup
   make_change(edit setup)
   taken_out = attempt_and_count(plan => plan.set_setup(setup))
@@ -17,7 +17,7 @@ pub fn change<E>(make_change: fn(edit Setup) fails E) fails E {
 // where.
 pub fn set_excluded(panelist: PanelistId, samples: [SampleId]) {
   added = samples.filter(sample => not study.setup.excludes(panelist, sample))
-  change(it => it.set_excluded(panelist, samples))
+  change_setup(it => it.set_excluded(panelist, samples))
   for sample in added {
     sessions = study.plan.served_with(panelist, sample)
     if sessions.is_empty() { continue }
@@ -27,7 +27,7 @@ pub fn set_excluded(panelist: PanelistId, samples: [SampleId]) {
 }
 
 pub fn rename(name: Str, make_change: fn(edit Setup) fails NameProblem) {
-  change(make_change) catch problem { toasts.show(problem_text(problem, name)) }
+  change_setup(make_change) catch problem { toasts.show(name_problem_text(problem, name)) }
 }
 
 pub data Rejected { name: Text, problem: NameProblem }
@@ -36,7 +36,7 @@ pub data Rejected { name: Text, problem: NameProblem }
 // part names, since some have them, as in "2,6-nonadienal".
 pub fn add_each(lines: Str, add: fn(edit Setup, Str) fails NameProblem) -> List<Rejected> {
   var rejected = List<Rejected>()
-  change(setup => {
+  change_setup(setup => {
     for line in lines.lines() {
       if line.is_blank() { continue }
       add(edit setup, line) catch problem { rejected.push(Rejected { name: line.trim(), problem }) }
@@ -44,12 +44,4 @@ pub fn add_each(lines: Str, add: fn(edit Setup, Str) fails NameProblem) -> List<
   })
 
   rejected
-}
-
-pub fn problem_text(problem: NameProblem, name: Str) -> Text {
-  match problem {
-    :blank => "A name can't be blank."
-    :taken => "“{name}” is already on the list."
-    :full => "The list is full, so there's no room for “{name}”."
-  }
 }

@@ -2,7 +2,7 @@
 import browser
 import ./rosters { PanelRoster, SampleRoster }
 import ./setup { max_pause_minutes, max_positions, max_sessions }
-import ./setup_edits { change }
+import ./setup_edits { change_setup }
 import ./study
 
 pub view SetupScreen() {
@@ -22,33 +22,33 @@ pub view SetupScreen() {
         <input
           placeholder="Untitled study"
           value={study.setup.title}
-          on.change={change(it => it.title = value.trim())}
+          on.change={change_setup(it => it.title = value.trim())}
         />
       </label>
       <CountField
         label="Sessions"
         count={study.setup.sessions}
         most={max_sessions}
-        on.pick={change(it => it.sessions = value)}
+        on.pick={change_setup(it => it.sessions = value)}
       />
       <CountField
         label="Positions per session"
         count={study.setup.positions}
         most={max_positions}
-        on.pick={change(it => it.positions = value)}
+        on.pick={change_setup(it => it.positions = value)}
       />
       <CountField
         label="Minutes of pause"
         count={study.setup.pause_minutes}
         most={max_pause_minutes}
-        on.pick={change(it => it.pause_minutes = value)}
+        on.pick={change_setup(it => it.pause_minutes = value)}
       />
       <label class="balancing">
         <input
           type="checkbox"
           role="switch"
           checked={study.setup.balances_sessions}
-          on.change={change(it => it.balances_sessions = checked)}
+          on.change={change_setup(it => it.balances_sessions = checked)}
         />
         "Balance each session"
       </label>

@@ -3,7 +3,7 @@ import icons { Icon }
 import ./answer_key { edition }
 import ./printing { PrintScreen }
 import ./setup { Language }
-import ./setup_edits { change }
+import ./setup_edits { change_setup }
 import ./sheet_card { SheetCard }
 import ./sheets { session_sheets }
 import ./study
@@ -19,7 +19,7 @@ pub view SheetsScreen() {
       <select
         aria-label="Language of the sheets"
         value={study.setup.language}
-        on.change={change(it => it.language = value)}
+        on.change={change_setup(it => it.language = value)}
       >
         for language in Language.all { <option value={language.name}>{language.label}</option> }
       </select>
@@ -32,7 +32,7 @@ pub view SheetsScreen() {
         type="checkbox"
         role="switch"
         checked={study.setup.pauses_after_all}
-        on.change={change(it => it.pauses_after_all = checked)}
+        on.change={change_setup(it => it.pauses_after_all = checked)}
       />
       "Pause after every serving, so that heavy scents don't stand out"
     </label>

@@ -3,7 +3,7 @@ import ./balance { FairShare }
 import ./cells { Cell }
 import ./counts { Scope }
 import ./plan { Move, Plan, Refusal }
-import ./setup { PanelistId, SampleId, Setup, Slot }
+import ./setup { NameProblem, PanelistId, SampleId, Setup, Slot }
 
 pub table ordinal(position: Int) -> Text {
   0    => "1st"
@@ -35,6 +35,14 @@ pub fn refusal_text(setup: Setup, refusal: Refusal) -> Text {
     :not_free(panelist, session) =>
       "{setup.panelist_name(panelist)} already has a serving in session {session + 1}."
     :missing => "That sample or position is no longer in the study."
+  }
+}
+
+pub fn name_problem_text(problem: NameProblem, name: Str) -> Text {
+  match problem {
+    :blank => "A name can't be blank."
+    :taken => "“{name}” is already on the list."
+    :full => "The list is full, so there's no room for “{name}”."
   }
 }
 

@@ -7,7 +7,7 @@ import ./study
 var last_focused: Slot? = none
 
 // The board is one stop for the Tab key, and this is the slot that it stops at.
-pub live cursor: Slot? = if @last_focused is some(slot) and study.setup.has_slot(slot) {
+pub live current: Slot? = if @last_focused is some(slot) and study.setup.has_slot(slot) {
   slot
 } else {
   copy study.setup.slots().first()

@@ -39,3 +39,19 @@ test "a pinned serving can't be typed over or cleared until it's unpinned" {
 
   expect orders_on(tab) == ["..", "CA"]
 }
+
+test "a swap that was begun from the menu ends at Escape, another change or another screen" {
+  tab = open_with(plan_of(4, ["AB", "CD"]))
+  tab.click(place(0, 0, 0))
+  tab.click("Swap with another position")
+  expect tab.is_visible("Choose a position to swap with Rose (Anne, 1st). Escape cancels.")
+  expect tab.is_focused(place(0, 0, 0))
+  match each("escape", "change", "screen") {
+    "escape" => tab.press("escape")
+    "change" => for key in ["c", "ctrl+z"] { tab.press(key) }
+    else => for screen in ["Key", "Orders"] { tab.click(screen) }
+  }
+
+  tab.click(place(1, 0, 0))
+  expect orders_on(tab) == ["AB", "CD"] and tab.is_visible("Pin in place")
+}
