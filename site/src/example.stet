@@ -1,6 +1,6 @@
 // The study that a first visit opens with. It's a little uneven, so that there's something to try.
 import random
-import ./plan { Plan, first_code, last_short_code }
+import ./plan { Plan, draw_code }
 import ./setup { Panelist, Sample, Setup }
 
 const samples: List<Sample> = [
@@ -37,7 +37,7 @@ pub fn plan() -> Plan {
   letters = orders.replace(" ", "")
   var example = Plan(setup), rng = random.new(1747)
   for at, slot in setup.slots() {
-    code = rng.between(first_code, last_short_code)
+    code = draw_code(n => rng.below(n))
     example.put(slot, letters[at] - 'A', code) catch _ { panic("the example breaks a rule") }
   }
 

@@ -1,7 +1,7 @@
 // Every edit that's made by hand to the orders and their marks. Each is one step to undo.
 import widgets/dialog
 import widgets/toasts
-import ./plan { Move, Plan, Refusal, first_code, last_short_code }
+import ./plan { Move, Plan, Refusal, draw_code, first_code }
 import ./setup { PanelistId, Slot }
 import ./study
 import ./wording { handover_text, refusal_text, taken_out_text }
@@ -32,7 +32,7 @@ pub fn attempt_and_count(make_edit: fn(edit Plan) fails Refusal) -> Int {
 }
 
 pub fn make_move(move: Move) -> ignorable Bool {
-  code = first_code + Random.below(last_short_code - first_code + 1)
+  code = draw_code(n => Random.below(n))
   attempt(plan => plan.make(move, code))
 }
 

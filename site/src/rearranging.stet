@@ -40,7 +40,7 @@ pub fn Plan.rearrange(edit self, changes: Map<Slot, SampleId?>, edit rng: Rng) {
     code = if spare.find_where(blotter => blotter.sample == sample) is some(found) {
       spare.swap_remove(found).code
     } else {
-      free_code(taken, rng.between(first_code, last_short_code))
+      free_code(taken, draw_code(n => rng.below(n)))
     }
 
     // The code is free, so `put` takes it as it is, and no other sample has had it.
