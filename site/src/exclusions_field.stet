@@ -2,7 +2,7 @@
 import text_search
 import widgets/combobox { MultiSelect, Option }
 import widgets/toasts
-import ./setup { Panelist, SampleId, Setup, reads_as_blank }
+import ./setup { Panelist, SampleId, Setup, is_blank_as_typed }
 import ./setup_edits { set_excluded }
 import ./study
 import ./wording { nothing_excluded_text }
@@ -57,7 +57,7 @@ pub view ExclusionsField(panelist: Panelist) {
     if @typed.is_empty() { return }
     if @named is some(sample) {
       exclude_just(@excluded + [sample])
-    } else if not reads_as_blank(@typed) {
+    } else if not is_blank_as_typed(@typed) {
       toasts.show(nothing_excluded_text(@typed.trim(), panelist.name), kind: :warning)
     }
 

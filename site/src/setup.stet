@@ -3,6 +3,8 @@ import fields
 import json { Json }
 import unicode
 
+part names
+
 // Each sample goes by a letter, and the count tables have a row and a column for each.
 pub const max_samples = 26
 pub const max_panelists = 60
@@ -48,8 +50,6 @@ pub Setup is Json
 pub Sample is fields.Fields
 pub Panelist is fields.Fields
 
-pub type NameProblem = blank | taken | full
-
 fn are_rising(ids: [Int]) -> Bool {
   claim result == every later in 0..ids.size {
     every earlier in 0..later { ids[earlier] < ids[later] }
@@ -67,27 +67,11 @@ pub fn Setup.has_rising_ids(self) -> Bool {
   are_rising(@samples.map(it => Int(it.id))) and are_rising(@panelists.map(it => Int(it.id)))
 }
 
-fn is_blank(name: Str) -> Bool { unicode.trim(name).is_empty() }
-
-// Whether none is blank, and no two differ only in case or in the spaces around them.
-fn are_clear(names: [Text]) -> Bool {
-  claim result
-    == ((every name in names { not is_blank(name) })
-      and names.all_distinct(name => unicode.name_key(name)))
-
-  keys = names.map(name => unicode.name_key(name))
-  for later in 1..keys.size {
-    if keys[..later].has(keys[later]) { return false }
-  }
-
-  not names.any(name => is_blank(name))
-}
-
 // Without clear names, the key wouldn't say what to serve. And an exclusion of a letter that's free
 // would pass to the next sample that's added.
 pub fn Setup.is_sound(self) -> Bool {
-  are_clear(@samples.map(it => it.name))
-    and are_clear(@panelists.map(it => it.name))
+  are_clear_as_saved(@samples.map(it => it.name))
+    and are_clear_as_saved(@panelists.map(it => it.name))
     and @panelists.all(panelist => panelist.excluded.all(id => @has_sample(id)))
 }
 
@@ -104,8 +88,8 @@ spec fn is_readable(setup: Setup) -> Bool {
 
   samples_rise
     and panelists_rise
-    and samples.all(it => not is_blank(it.name))
-    and panelists.all(it => not is_blank(it.name))
+    and samples.all(it => not is_blank_as_saved(it.name))
+    and panelists.all(it => not is_blank_as_saved(it.name))
     and samples.all_distinct(it => unicode.name_key(it.name))
     and panelists.all_distinct(it => unicode.name_key(it.name))
     and panelists.all(it => it.excluded.all(id => samples.any(sample => sample.id == id)))
@@ -190,57 +174,6 @@ pub fn Setup.slots(self) -> List<Slot> {
   }
 
   slots
-}
-
-// Leaves out what's invisible, and puts one space between the words.
-fn squeezed(text: Str) -> Text {
-  var visible = ""
-  for char in text.chars {
-    if not unicode.is_default_ignorable(char) { visible.push_char(char) }
-  }
-
-  unicode.words(visible).join(" ")
-}
-
-// Only a name that's typed is judged by this, since older studies may have two that read alike. The
-// key is taken again because squeezing can bring an accent next to its letter.
-fn reading(name: Str) -> Text { unicode.name_key(squeezed(unicode.name_key(name))) }
-
-pub fn reads_as_blank(typed: Str) -> Bool { reading(typed).is_empty() }
-
-// The sample whose whole name was typed. Of two that read alike, it prefers one that's spelled so.
-pub fn Setup.sample_named(self, typed: Str) -> SampleId? {
-  spec alike = @samples.filter(it => reading(it.name) == reading(typed))
-  claim (result is none) == (reads_as_blank(typed) or alike.is_empty())
-  claim if result is some(id) {
-    any it in alike { it.id == id }
-  }
-
-  // A sample's own name never stands for another, even in an older study.
-  claim if is_readable(self) and result is some(id) {
-    every it in @samples { it.name != typed or it.id == id }
-  }
-
-  if reads_as_blank(typed) { return none }
-  spelled = @samples.first_where(it => unicode.name_key(it.name) == unicode.name_key(typed))
-  if spelled is some(sample) { return sample.id }
-  @samples.first_where(it => reading(it.name) == reading(typed))?.id
-}
-
-fn checked_name(typed: Str, others: [Text]) -> Text {
-  claim if succeeds { not is_blank(result) and not reading(result).is_empty() }
-  claim if succeeds {
-    every other in others { unicode.name_key(other) != unicode.name_key(result) }
-  }
-
-  claim if succeeds {
-    every other in others { reading(other) != reading(result) }
-  }
-
-  name = unicode.trim(typed)
-  if is_blank(name) or reading(name).is_empty() { fail NameProblem.blank }
-  if others.any(other => reading(other) == reading(name)) { fail NameProblem.taken }
-  name
 }
 
 // Ids rise along their list, so the first that's free is also the place to insert it.
