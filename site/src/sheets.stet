@@ -82,7 +82,6 @@ pub fn session_sheets(plan: Plan, session: Int) -> List<Sheet> {
   }
 
   claim every sheet in result { not plan.is_away(sheet.panelist, session) }
-  claim result.all_distinct(sheet => sheet.panelist)
   claim result.strictly_sorted((a, b) => a.panelist < b.panelist)
 
   all = plan.setup.panelists.map(panelist => sheet_for(plan, panelist.id, session))

@@ -28,25 +28,15 @@ spec fn brings_excluded(plan: Plan, move: Move) -> Bool {
   }
 }
 
-spec fn touches_pin(plan: Plan, move: Move) -> Bool {
+spec fn touches(move: Move, is_such: fn(Slot) -> Bool) -> Bool {
   match move {
-    :put(slot, _) => plan.is_pinned(slot)
-    :swap(from, to) => plan.is_pinned(from) or plan.is_pinned(to)
+    :put(slot, _) => is_such(slot)
+    :swap(from, to) => is_such(from) or is_such(to)
   }
 }
 
-spec fn touches_served(plan: Plan, move: Move) -> Bool {
-  match move {
-    :put(slot, _) => plan.is_served_at(slot)
-    :swap(from, to) => plan.is_served_at(from) or plan.is_served_at(to)
-  }
-}
-
-spec fn touches_away(plan: Plan, move: Move) -> Bool {
-  match move {
-    :put(slot, _) => plan.is_away_at(slot)
-    :swap(from, to) => plan.is_away_at(from) or plan.is_away_at(to)
-  }
+spec fn is_off_limits(plan: Plan, slot: Slot) -> Bool {
+  plan.is_pinned(slot) or plan.is_served_at(slot) or plan.is_away_at(slot)
 }
 
 // Whether the plan accepts the move, and then has just the counts and the balance that were
@@ -59,9 +49,7 @@ spec fn keeps_promise(plan: Plan, it: Suggestion) -> Bool {
 // The best few moves, of which no two touch the same slot. `now` is the plan's balance.
 pub fn suggest(plan: Plan, now: Balance) -> List<Suggestion> {
   claim every it in result { not brings_excluded(plan, it.move) }
-  claim every it in result { not touches_pin(plan, it.move) }
-  claim every it in result { not touches_served(plan, it.move) }
-  claim every it in result { not touches_away(plan, it.move) }
+  claim every it in result { not touches(it.move, slot => is_off_limits(plan, slot)) }
   claim every it in result { keeps_promise(plan, it) }
   claim every it in result { it.balance.imbalance() < now.imbalance() }
   claim every it in result { it.balance.repeats <= now.repeats }
@@ -82,9 +70,8 @@ pub fn suggest(plan: Plan, now: Balance) -> List<Suggestion> {
 
 fn rehearse(plan: Plan, move: Move) -> Suggestion? {
   claim if result is some(it) { not brings_excluded(plan, it.move) }
-  claim if result is some(it) { not touches_pin(plan, it.move) and keeps_promise(plan, it) }
-  claim if result is some(it) { not touches_served(plan, it.move) }
-  claim if result is some(it) { not touches_away(plan, it.move) }
+  claim if result is some(it) { not touches(it.move, slot => is_off_limits(plan, slot)) }
+  claim if result is some(it) { keeps_promise(plan, it) }
 
   after = try moved(plan, move, first_code)
   counts = count(after)
@@ -163,7 +150,7 @@ spec fn is_open_to(plan: Plan, slot: Slot, sample: SampleId) -> Bool {
   plan.setup.allows(slot, sample)
     and not plan.is_closed(slot)
     and plan.sample_at(slot) != sample
-    and not touches_pin(plan, plan.move_to(slot, sample))
+    and not touches(plan.move_to(slot, sample), it => plan.is_pinned(it))
 }
 
 // What else could go in one slot, best first.
