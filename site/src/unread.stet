@@ -1,37 +1,14 @@
 // Saved studies that can't be read, whose text is offered as a download until it's discarded.
 import browser
 import icons { Icon }
-import page { StorageArea }
 import storage
 import widgets/dialog
 import ./example
 import ./study
 
-data Kept { area: StorageArea, name: Text, text: Text }
-
-// Before a slot saves over a text that it can't read, it copies that to "study.unread", then to
-// "study.unread.2", and so on. Earlier versions had their slot in :local.
-fn find_kept() -> List<Kept> {
-  var found = List<Kept>()
-  for (area, is_unreadable) in [
-    (StorageArea.unsent, study.is_unreadable),
-    (StorageArea.local, study.is_earlier_unreadable),
-  ] {
-    for name in Storage.keys(area) {
-      if not (name.starts_with("study.unread") or (name == "study" and is_unreadable)) { continue }
-      found.push(Kept { area, name, text: Storage.get(area, name) else continue })
-    }
-  }
-
-  found
-}
-
 var texts = List<Text>()
 
-// They're sorted, so that a text keeps its number when it moves to another key.
-fn look_again() {
-  @texts = Set.of(find_kept().map(it => it.text)).keys().sorted()
-}
+fn look_again() { @texts = study.unreadable_texts() }
 
 action discard(text: Text) {
   skip if running
@@ -46,17 +23,14 @@ action discard(text: Text) {
     return
   }
 
-  for kept in find_kept().filter(it => it.text == text) {
-    // If the slot were left empty, a reload could open a study that an earlier version kept.
-    if kept.area == :unsent and kept.name == "study" and study.save_over_unreadable() { continue }
-    _ = Storage.set(kept.area, kept.name, none)
-  }
-
+  study.discard_unreadable(text)
   look_again()
 }
 
 pub view UnreadStudies() {
-  live other_tabs = storage.watch("study", on.outside_change: look_again())
+  // Nothing reads this, but the watch lasts only while it's declared. Without it, this tab would go
+  // on offering a text that another tab has discarded.
+  live other_tabs = storage.watch(study.storage_key, on.outside_change: look_again())
 
   task look {
     restart on study.is_unreadable

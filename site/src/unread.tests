@@ -112,6 +112,15 @@ test "discarding in one tab ends the offer in another, and brings no older study
   expect one.texts(css("h1")) == ["Spring raw materials"]
 }
 
+test "discarding a copy ends the offer in another tab too, though the study itself is unchanged" {
+  set_time_limit(120s)
+  one = open_holding(:unsent, "study.unread", "[broken")
+  other = open_tab("/")
+  expect offered(other) == ["[broken"]
+  discard_on(one, "unreadable study")
+  expect other.count(css(".alert")) == 0
+}
+
 test "while the browser's storage is full, the text is still offered, and can be discarded" {
   tab = open_holding(:unsent, "study", "[broken")
   tab.set_storage_full(true)
