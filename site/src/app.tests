@@ -1,6 +1,6 @@
 import test_tabs { css, open_tab }
 import ./helpers { plan_of, with_setup }
-import ./page_helpers { open_with, orders_on, place }
+import ./page_helpers { key_on, open_with, orders_on, place, toasts_on }
 
 with test_tabs
 
@@ -8,6 +8,33 @@ test "a first visit shows the example" {
   tab = open_tab("/")
   expect tab.texts(css("h1")) == ["Spring raw materials"]
   expect tab.is_visible("72 of 72 positions filled")
+}
+
+test "README.md's example runs as it's shown" {
+  set_time_limit(120s)
+  tab = open_tab("/")
+  tab.click("Study")
+  tab.type("Excluded for Amélie", "Oud")
+  tab.press("enter")
+  expect toasts_on(tab) == ["1 serving was taken out of the orders."]
+
+  for control in ["Orders", css(".place", text: "+")] { tab.click(control) }
+  tab.click(css(".choice:first-of-type", showing: "Iris pallida"))
+  expect tab.texts(css(".imbalance")) == ["23"]
+  expect tab.texts(css(".suggestions li"))[0] == "A Inès S2 · 3rd E Lavande instead −6 Replace"
+  tab.click(css(".suggestions li:first-child button"))
+  expect tab.texts(css(".imbalance")) == ["17"]
+
+  tab.click("Sheets")
+  expect tab.is_enabled("Print 24 sheets") and tab.texts(css(".sheet header strong"))[0] == "P01"
+  expect tab.texts(css(".blotter"))[..3] == ["859", "267", "818"]
+  expect tab.texts(css(".edition"))[0] == "Edition 687618"
+
+  tab.click("Key")
+  expect tab.is_enabled("Print the key")
+  key = key_on(tab)
+  expect key.editions[0] == "687618"
+  expect key.rows()[0] == "P01 Amélie, 859 Néroli, 267 Bergamote, 818 Vétiver"
 }
 
 test "the board shows each order, each exclusion and each heavy scent" {
