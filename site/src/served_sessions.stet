@@ -10,6 +10,7 @@ pub data Served {
 }
 
 pub fn Plan.is_served(self, session: Int) -> Bool {
+  // Many claims share this function with the code that they check, so this ties it to the field.
   claim result == @served.has(session)
 
   @served.has(session)
